@@ -1,0 +1,25 @@
+// A lot's label, and the key by which two labels are compared.
+import unicode
+
+pub const max_bytes = 100
+
+// Two labels are the same lot's if they have the same key.
+pub type LabelKey = Text
+
+// Makes each run of whitespace one space, and drops it at the ends. Spaces inside aren't dropped,
+// or "Lot 1 1" would be "Lot 11".
+fn with_plain_spacing(written: Str) -> Text { unicode.words(written).join(" ") }
+
+pub fn key_of(label: Str) -> LabelKey { unicode.name_key(with_plain_spacing(label)) }
+
+// Returns the label as it's shown, which keeps the surveyor's capitals.
+pub fn read(written: Str) -> Text? {
+  label = with_plain_spacing(written)
+  if 1 <= label.size <= max_bytes and not label.chars.any(c => c.is_unsafe_to_print()) {
+    label
+  } else {
+    none
+  }
+}
+
+pub const requirement = "must be 1 to 100 bytes of printable text"
