@@ -49,6 +49,21 @@ pub data Lots {
 
 pub fn Lots.has(self, key: LabelKey) -> Bool { @plan.has(key) or @schedule.has(key) }
 
+pub fn Lots.on_plan(self, key: LabelKey) -> [PlanEntry] {
+  if @plan.get(key) is some(supplied) { supplied.entries } else { [] }
+}
+
+pub fn Lots.on_schedule(self, key: LabelKey) -> [ScheduleEntry] {
+  if @schedule.get(key) is some(supplied) { supplied.entries } else { [] }
+}
+
+// Returns each lot's key once: the schedule's, and then those that are only on the plan.
+pub fn Lots.keys(self) -> List<LabelKey> {
+  claim every key: LabelKey { result.has(key) == (@plan.has(key) or @schedule.has(key)) }
+
+  @schedule.keys() + @plan.keys().filter(key => not @schedule.has(key))
+}
+
 pub fn Lots.merge(edit self, bundle: Bundle, upload: Int) {
   // A lot that isn't named keeps its values and their source.
   claim every key: LabelKey {
