@@ -14,3 +14,33 @@ pub fn send_form(client: TestClient, path: Str, parts: [Part]) -> Reply {
   form = multipart.encode(parts)
   client.with_header("content-type", form.content_type).call_with_bytes("POST", path, form.body)
 }
+
+// Each lot is its label and area, as in "Lot 1|100".
+pub fn plan_text(lots: [Str]) -> Text { lots.map(lot => "LOT|{lot}|M1 M2 M3\n").join("") }
+
+pub fn schedule_text(rows: [Str]) -> Text { "label,area_dm2,owner\n{rows.join("\n")}\n" }
+
+pub fn plan_part(text: Str) -> Part { :file("plan", "plan.txt", "text/plain", text) }
+
+pub fn schedule_part(text: Str) -> Part { :file("schedule", "lots.csv", "text/csv", text) }
+
+// Lodges a subdivision of a parcel of 300 dm².
+pub fn lodge(client: TestClient, plan: [Str], schedule: [Str]) -> Reply {
+  send_form(client, "/lodgements", [
+    :field("parcel", "CT 12/345 of {client.name}"),
+    :field("parent_area_dm2", "300"),
+    plan_part(plan_text(plan)),
+    schedule_part(schedule_text(schedule)),
+  ])
+}
+
+pub fn lodge_two_lots(client: TestClient) -> Reply {
+  lodge(client, ["Lot 1|100", "Lot 2|200"], ["lot 1,100,Iris", "LOT  2,200,Jon"])
+}
+
+// Each of a reply's disagreements, as in "Lot 1: areas_differ".
+pub fn disagreements(reply: Reply) -> List<Text> {
+  List.filled_by(reply.int_at("disagreements.size"), at => {
+    "{reply.json_at("disagreements.{at}.lot").replace(`"`, "")}: {reply.text_at("disagreements.{at}.kind")}"
+  })
+}

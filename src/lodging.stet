@@ -1,33 +1,67 @@
 // The routes by which a surveyor lodges a plan.
 import error
 import json { Json }
-import multipart
-import unicode
-import server/http { Created, Reply, Request, Response, SignedIn }
+import multipart { Form }
+import server/attachments
+import server/http { Request, Response, SignedIn }
 import server/private_rows { Private }
+import server/saved_state { Tx }
 import server/verbs { Verbs }
-import ./areas { Area }
-import ./state { database, Lodgement, Parcel }
+import ./forms { FileProblem }
+import ./lodgements { Lodgement }
+import ./state { database, State }
+import ./views
 
-pub fn add_routes(edit router: http.Router<Text>) { router.write("POST /lodgements", lodge) }
+const max_form_bytes = 8 << 20
 
-data Receipt is Json { id: Text }
-
-fn lodge(caller: SignedIn<Text>, request: Request, form: multipart.Form) -> Response {
-  parcel = error.check_field("parcel", parcel_in(form), "must be 1 to 200 bytes of text")
-  parent_area = error.check_field("parent_area_dm2", parent_area_in(form), areas.requirement)
-  database.write(request, caller, (state, tx) => {
-    id = tx.new_id()
-    lodgement = Lodgement { parcel, parent_area, lodged_at: tx.now }
-    state.lodgements.insert(id, Private(tx.user_id, lodgement))
-    Created(Receipt { id }).respond()
+pub fn add_routes(edit router: http.Router<Text>) {
+  router.with(http.Options { max_body: max_form_bytes, cpu: 2s }, group => {
+    group.write("POST /lodgements", lodge)
   })
 }
 
-fn parcel_in(form: multipart.Form) -> Parcel? {
-  Parcel.of(copy unicode.trim(try form.fields.get("parcel")))
+fn lodge(caller: SignedIn<Text>, request: Request, form: Form) -> Response {
+  forms.check_names(form, ["parcel", "parent_area_dm2"])
+  (parcel, parent_area) = (forms.parcel(form), forms.parent_area(form))
+  forms.require_file(form, "plan")
+  forms.require_file(form, "schedule")
+  receive(caller, request, form, (_, tx) => {
+    surveyor = tx.members.get(tx.user_id) else panic("a caller is a member")
+    (
+      tx.new_id(),
+      Lodgement { surveyor_name: surveyor.name, parcel, parent_area, lodged_at: tx.now },
+    )
+  })
 }
 
-fn parent_area_in(form: multipart.Form) -> Area? {
-  areas.read(try form.fields.get("parent_area_dm2"))
+data Unreadable is Json { error: Text, message: Text, problems: List<FileProblem> }
+
+// Reads the form's files, and then in one change keeps them and merges their lots into the
+// lodgement that `choose` returns with its id.
+fn receive(
+  caller: SignedIn<Text>,
+  request: Request,
+  form: Form,
+  choose: pure fn(State, edit Tx) -> (Text, Lodgement) fails error.Error,
+) -> Response {
+  bundle = match request.compute(() => forms.contents(form)) {
+    :readable(bundle) => bundle
+    :unreadable(problems) => {
+      message = "Nothing was lodged, because a file can't be read."
+      return http.json(422, json.encode(Unreadable { error: "unreadable", message, problems }))
+    }
+  }
+
+  contents = form.files.map(file => file.content[..])
+  folder = database.upload_folder()
+  attachments.create_many(caller, caller.id, folder, contents, database, (state, tx, stored) => {
+    (id, chosen) = choose(state, edit tx)
+    var lodgement = chosen
+    lodgement.merge(bundle)
+    receipt = views.receipt(id, lodgement.last_upload, lodgement)
+    upload = forms.upload(form, stored, bundle, tx.now)
+    state.uploads.insert((id, lodgement.last_upload), Private(tx.user_id, upload))
+    state.lodgements.put(id, Private(tx.user_id, lodgement))
+    http.json_of(201, receipt)
+  })
 }

@@ -16,7 +16,11 @@ pub data BadLine { message: Text }
 
 // Adds the entry that `read_entry` finds on this line, or else its problem. Returns false once the
 // file is too long to read any further.
-pub fn Reading.add_line<T: Owned>(edit self, line: Int, read_entry: fn() -> T fails BadLine) -> Bool {
+pub fn Reading.add_line<T: Owned>(
+  edit self,
+  line: Int,
+  read_entry: fn() -> T fails BadLine,
+) -> Bool {
   if @entries.size + @problems.size >= max_lots {
     @problems.push(Problem { line, message: "A file can't have more than {max_lots} lots." })
     return false

@@ -2,29 +2,40 @@
 import server/private_rows { Private }
 import server/saved_state { Tx }
 import server/store
-import ./areas { Area }
+import ./lodgements { Lodgement, Upload }
 
-// The parent parcel's title reference.
-pub type Parcel = Text where 1 <= it.size <= 200
+// Each row's owner is the surveyor who lodged it.
+pub type State {
+  pub lodgements: store.Table<Text, Private<Lodgement>> = store.Table(),
+  // by lodgement and number
+  pub uploads: store.Table<(Text, Int), Private<Upload>> = store.Table(),
+}
 
-pub data Lodgement { parcel: Parcel, parent_area: Area, lodged_at: Moment }
-
-// A row's owner is the surveyor who lodged it.
-pub type State { pub lodgements: store.Table<Text, Private<Lodgement>> = store.Table() }
 pub State is store.Tables
 
 pub const database = saved_state.Database<State>.new()
 
 pub State is saved_state.Stored {
   keeps_members = true
+  keeps_files = true
 
   fn rules(before: State, after: State, edit tx: Tx) {
-    State { lodgements } = after  // A new table won't compile until it's listed here.
+    State { lodgements, uploads } = after  // A new table won't compile until it's listed here.
 
     only_own = lodgements.all_changes(before.lodgements, (_, was, now) => {
       now?.owner == tx.user_id and (was is none or was?.owner == tx.user_id)
     })
 
     tx.guard_rule("only its surveyor changes a lodgement, and nobody removes one", only_own)
+
+    // A file is kept for as long as a row holds it, so this keeps the originals too.
+    only_added = uploads.all_old_rows(before.uploads, _ => false)
+    tx.guard_rule("an upload is never altered or removed", only_added)
+
+    is_tied = uploads.all_changes(before.uploads, ((id, _), _, now) => {
+      now?.owner == tx.user_id and lodgements.get(id)?.owner == tx.user_id
+    })
+
+    tx.guard_rule("an upload belongs to a lodgement of the surveyor who sent it", is_tied)
   }
 }

@@ -1,0 +1,89 @@
+// Reads the form that carries a bundle.
+import error
+import json { Json }
+import multipart { Form }
+import unicode
+import server/attachments
+import ./areas { Area }
+import ./lodgements { Original, Parcel, Upload }
+import ./lots { Bundle }
+import ./plan_export
+import ./reading { Reading }
+import ./schedule_sheet
+
+const max_file_name_bytes = 255
+
+// Refuses a part with any other name, since a misspelled one would be dropped without a word.
+pub fn check_names(form: Form, fields: [Str]) {
+  for (name, _) in form.fields.all {
+    if not fields.has(name) { fail bad_part(name, "isn't a text field of this form") }
+  }
+
+  for file in form.files {
+    name = file.header.field_name
+    if name != "plan" and name != "schedule" { fail bad_part(name, "isn't a file of this form") }
+    if file.header.client_file_name.size > max_file_name_bytes {
+      fail bad_part(name, "has too long a file name")
+    }
+  }
+}
+
+fn bad_part(name: Str, take reason: error.Sentence) -> error.Error {
+  error.with_field(error.bad_request(reason), name)
+}
+
+pub fn parcel(form: Form) -> Parcel {
+  written = form.fields.get("parcel") else fail bad_part("parcel", "is needed")
+  Parcel.of(copy unicode.trim(written))
+    else fail bad_part("parcel", "must be 1 to 200 bytes of text")
+}
+
+pub fn parent_area(form: Form) -> Area {
+  written = form.fields.get("parent_area_dm2") else fail bad_part("parent_area_dm2", "is needed")
+  areas.read(written) else fail bad_part("parent_area_dm2", areas.requirement)
+}
+
+pub fn require_file(form: Form, name: Str) {
+  if form.file(name) is none { fail bad_part(name, "is needed") }
+}
+
+pub data FileProblem is Json { file: Text, line: Int?, message: Text }
+
+pub type Contents = readable(Bundle) | unreadable(List<FileProblem>)
+
+pub fn contents(form: Form) -> Contents {
+  var problems = List<FileProblem>()
+  plan = entries_in(form, "plan", plan_export.read, edit problems)
+  schedule = entries_in(form, "schedule", schedule_sheet.read, edit problems)
+  if problems.is_empty() { :readable(Bundle.of(plan, schedule)) } else { :unreadable(problems) }
+}
+
+fn entries_in<T: Copy + Owned>(
+  form: Form,
+  name: Str,
+  read: fn([u8]) -> Reading<T>,
+  edit problems: List<FileProblem>,
+) -> List<T> {
+  file = form.file(name) else return []
+  found = read(file.content)
+  for problem in found.problems {
+    problems.push(FileProblem { file: name, line: problem.line, message: problem.message })
+  }
+
+  found.entries
+}
+
+// `stored` has the form's files, in the form's order.
+pub fn upload(form: Form, stored: [attachments.File], bundle: Bundle, now: Moment) -> Upload {
+  Upload {
+    received_at: now,
+    plan: original(form, stored, "plan"),
+    schedule: original(form, stored, "schedule"),
+    bundle,
+  }
+}
+
+fn original(form: Form, stored: [attachments.File], name: Str) -> Original? {
+  at = try form.files.find_where(file => file.header.field_name == name)
+  Original { name: form.files[at].header.client_file_name, file: stored[at] }
+}

@@ -1,0 +1,71 @@
+// What the routes send as JSON. These are apart from the stored types, so that a new stored field
+// isn't sent by accident.
+import json { Json }
+import ./labels { LabelKey }
+import ./lodgements { Lodgement }
+import ./lots { Lots }
+import ./reconcile { Report }
+
+type Status = accepted | needs_correction
+
+fn status_of(report: Report) -> Status {
+  if report.is_accepted() { :accepted } else { :needs_correction }
+}
+
+// A disagreement about a total has no lot, and its areas are those totals.
+data DisagreementView {
+  lot: Text?,
+  kind: Text,
+  message: Text,
+  plan_areas_dm2: List<Int>,
+  schedule_areas_dm2: List<Int>,
+}
+
+DisagreementView is Json { writes_null = true }
+
+fn disagreements(merged: Lots, report: Report) -> List<DisagreementView> {
+  var views = report.by_lot.map(found => DisagreementView {
+    lot: label_of(merged, found.key),
+    kind: found.fault.name,
+    message: found.fault.message,
+    plan_areas_dm2: merged.on_plan(found.key).map(entry => Int(entry.area)),
+    schedule_areas_dm2: merged.on_schedule(found.key).map(entry => Int(entry.area)),
+  })
+
+  for (document, total) in [("plan", report.plan_total), ("schedule", report.schedule_total)] {
+    if total == report.parent_area { continue }
+    views.push(DisagreementView {
+      lot: none,
+      kind: "{document}_total",
+      message: "The {document}'s lots add up to {total} dm², and the parent parcel is {report.parent_area} dm².",
+      plan_areas_dm2: [report.plan_total],
+      schedule_areas_dm2: [report.schedule_total],
+    })
+  }
+
+  views
+}
+
+// A lot is shown by the plan's spelling of its label, if it's on the plan.
+fn label_of(merged: Lots, key: LabelKey) -> Text {
+  if merged.on_plan(key).first() is some(entry) { return entry.label }
+  merged.on_schedule(key).first()?.label else panic("a lot is on the plan or the schedule")
+}
+
+// The reply to an upload.
+pub data Receipt is Json {
+  id: Text,
+  upload: Int,
+  status: Status,
+  disagreements: List<DisagreementView>,
+}
+
+pub fn receipt(id: Str, upload: Int, lodgement: Lodgement) -> Receipt {
+  report = lodgement.report()
+  Receipt {
+    id,
+    upload,
+    status: status_of(report),
+    disagreements: disagreements(lodgement.lots, report),
+  }
+}
