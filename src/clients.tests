@@ -11,7 +11,7 @@ fn enter(path: Str, name: Str) -> TestClient {
 }
 
 pub fn send_form(client: TestClient, path: Str, parts: [Part]) -> Reply {
-  form = multipart.encode(parts)
+  form = multipart.encode(parts) catch e { panic("the form can't be encoded: {e}") }
   client.with_header("content-type", form.content_type).call_with_bytes("POST", path, form.body)
 }
 

@@ -6,14 +6,21 @@ import server/auth
 import server/config
 import server/http
 import server/members
+import server/private_rows
 import server/saved_state
+import ./access
 import ./accounts
 import ./lodging
 import ./state { database }
+import ./viewing
+
+// No route can look inside a row except through access.stet, whose claims say who may.
+claim never uses private_rows.read_as except [access.read]
 
 fn add_routes(edit router: http.Router<Text>) {
   accounts.add_routes(edit router)
   lodging.add_routes(edit router)
+  viewing.add_routes(edit router)
   router.health("/healthz", () => true)
 }
 

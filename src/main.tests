@@ -1,5 +1,7 @@
 // These tests run the real server on a simulated network, disk and clock.
 import multipart { Part }
+import server/access_test { Customer }
+import server/request_search
 import server/scenarios { anonymous }
 import ./clients {
   disagreements, lodge, lodge_two_lots, plan_part, schedule_part, send_form, sign_up,
@@ -69,4 +71,50 @@ test "a first form needs each of its parts once, and no others" with scenarios {
     expect send_form(ann, "/lodgements", [parcel, area, plan, plan, schedule]).status() == 400
     expect send_form(ann, "/lodgements", [parcel, area, area, plan, schedule]).status() == 400
   })
+}
+
+test "a lodgement shows each lot on both documents, to its surveyor alone" with scenarios {
+  with_server(() => {
+    (ann, bo) = (sign_up("ann"), sign_up("bo"))
+    id = lodge_two_lots(ann).text_at("id")
+    shown = ann.get("/lodgements/{id}")
+    expect shown.text_at("surveyor") == "ann" and shown.text_at("parcel") == "CT 12/345 of ann"
+    expect shown.text_at("status") == "accepted" and shown.int_at("lots.size") == 2
+    expect shown.json_at("lots.1.plan") == `[{"label":"Lot 2","area_dm2":200,"upload":1}]`
+    expect shown.json_at("lots.1.schedule")
+      == `[{"label":"LOT 2","area_dm2":200,"owner":"Jon","upload":1}]`
+
+    expect bo.get("/lodgements/{id}").status() == 404
+    expect bo.get("/lodgements").int_at("lodgements.size") == 0
+  })
+}
+
+test "a surveyor's lodgements are listed in pages, newest first" with scenarios {
+  with_server(() => {
+    ann = sign_up("ann")
+    older = lodge_two_lots(ann).text_at("id")
+    newer = lodge(ann, ["1|300"], ["2,300,Iris"]).text_at("id")
+    first = ann.get("/lodgements?limit=1")
+    expect first.text_at("lodgements.0.id") == newer
+    expect first.text_at("lodgements.0.status") == "needs_correction"
+
+    second = ann.get("/lodgements?limit=1&from={first.text_at("next")}")
+    expect second.text_at("lodgements.0.id") == older and second.json_at("next") == "null"
+  })
+}
+
+// The next two tests find each route by themselves, starting from the requests that are sent here.
+fn set_up_surveyor(name: Str) -> Customer {
+  (surveyor, spare) = (sign_up(name), clients.log_in(name))
+  _ = lodge_two_lots(surveyor)
+  Customer { people: [surveyor], leavers: [(spare, spare.new_request("POST", "/logout", ""))] }
+}
+
+test "each route keeps surveyors apart" with scenarios {
+  set_time_limit(5m)
+  access_test.run(with_server, set_up_surveyor)
+}
+
+test "no sequence of requests breaks a rule" (seed: request_search.Seed) with scenarios {
+  request_search.run(with_server, seed, set_up_surveyor)
 }

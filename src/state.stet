@@ -4,9 +4,16 @@ import server/saved_state { Tx }
 import server/store
 import ./lodgements { Lodgement, Upload }
 
+pub data LodgementIndexes { surveyor: store.Index<Text> }
+
+pub LodgementIndexes is store.Indexes<Text, Private<Lodgement>> {
+  fn add_keys(edit self, _id: Text, stored: Private<Lodgement>) { @surveyor.add(stored.owner) }
+}
+
 // Each row's owner is the surveyor who lodged it.
 pub type State {
-  pub lodgements: store.Table<Text, Private<Lodgement>> = store.Table(),
+  pub lodgements: store.Table<Text, Private<Lodgement>, store.InMemory, LodgementIndexes> =
+    store.Table(),
   // by lodgement and number
   pub uploads: store.Table<(Text, Int), Private<Upload>> = store.Table(),
 }

@@ -1,9 +1,10 @@
 // What the routes send as JSON. These are apart from the stored types, so that a new stored field
 // isn't sent by accident.
+import format
 import json { Json }
 import ./labels { LabelKey }
 import ./lodgements { Lodgement }
-import ./lots { Lots }
+import ./lots { Lots, PlanEntry, ScheduleEntry }
 import ./reconcile { Report }
 
 type Status = accepted | needs_correction
@@ -60,12 +61,76 @@ pub data Receipt is Json {
   disagreements: List<DisagreementView>,
 }
 
-pub fn receipt(id: Str, upload: Int, lodgement: Lodgement) -> Receipt {
-  report = lodgement.report()
+pub fn receipt(id: Str, upload: Int, stored: Lodgement) -> Receipt {
+  report = stored.report()
   Receipt {
     id,
     upload,
     status: status_of(report),
-    disagreements: disagreements(lodgement.lots, report),
+    disagreements: disagreements(stored.lots, report),
+  }
+}
+
+pub data Summary is Json {
+  id: Text,
+  surveyor: Text,
+  parcel: Text,
+  parent_area_dm2: Int,
+  lodged_at: Moment,
+  last_upload: Int,
+  status: Status,
+}
+
+pub fn summary(id: Str, stored: Lodgement) -> Summary {
+  Summary {
+    id,
+    surveyor: stored.surveyor_name,
+    parcel: stored.parcel,
+    parent_area_dm2: stored.parent_area,
+    lodged_at: stored.lodged_at,
+    last_upload: stored.last_upload,
+    status: status_of(stored.report()),
+  }
+}
+
+data PlanView is Json { label: Text, area_dm2: Int, upload: Int }
+data ScheduleView is Json { label: Text, area_dm2: Int, owner: Text, upload: Int }
+
+// Each list has one entry, unless the lot is missing from that document or repeated in it.
+data LotView is Json { lot: Text, plan: List<PlanView>, schedule: List<ScheduleView> }
+
+fn lot(merged: Lots, key: LabelKey) -> LotView {
+  LotView {
+    lot: label_of(merged, key),
+    plan: merged.plan.get(key).map(side => plan_views(side.entries, side.upload)) else [],
+    schedule: merged.schedule.get(key).map(side => schedule_views(side.entries, side.upload))
+      else [],
+  }
+}
+
+fn plan_views(entries: [PlanEntry], upload: Int) -> List<PlanView> {
+  entries.map(entry => PlanView { label: entry.label, area_dm2: entry.area, upload })
+}
+
+fn schedule_views(entries: [ScheduleEntry], upload: Int) -> List<ScheduleView> {
+  entries.map(entry => ScheduleView {
+    label: entry.label,
+    area_dm2: entry.area,
+    owner: entry.owner,
+    upload,
+  })
+}
+
+pub data LodgementView is Json {
+  summary: format.Flat<Summary>,
+  disagreements: List<DisagreementView>,
+  lots: List<LotView>,
+}
+
+pub fn lodgement(id: Str, stored: Lodgement) -> LodgementView {
+  LodgementView {
+    summary: format.Flat { value: summary(id, stored) },
+    disagreements: disagreements(stored.lots, stored.report()),
+    lots: stored.lots.keys().map(key => lot(stored.lots, key)),
   }
 }

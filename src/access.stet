@@ -1,0 +1,20 @@
+// Who may do what. Handlers look inside rows only through these functions.
+import error
+import server/http { SignedIn }
+import server/private_rows { Private }
+import ./lodgements { Lodgement }
+import ./state { State }
+
+// Returns none if the caller may not see this row.
+pub fn read<T>(caller: SignedIn<Text>, stored: Private<T>) -> read T? {
+  from stored
+  claim (result is not none) == (stored.owner == caller.id)
+
+  stored.read(private_rows.read_as(caller.id))
+}
+
+// Someone else's lodgement gets 404, as if it didn't exist.
+pub fn lodgement(state: State, caller: SignedIn<Text>, id: Str) -> Lodgement {
+  stored = error.found(state.lodgements.get(id))
+  error.found(read(caller, stored))
+}

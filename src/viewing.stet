@@ -1,0 +1,33 @@
+// The routes that show lodgements.
+import json { Json }
+import server/http { Request, SignedIn }
+import server/verbs { Verbs }
+import ./access
+import ./state { database }
+import ./views { LodgementView, Summary }
+
+pub fn add_routes(edit router: http.Router<Text>) {
+  router.read("GET /lodgements", list)
+  router.read("GET /lodgements/:id", show)
+}
+
+type PageSize = Int where 1 <= it <= 50
+data Wanted is http.Query { from: Text = "", limit: PageSize = 50 }
+
+data LodgementPage { lodgements: List<Summary>, next: Text? }
+LodgementPage is Json { writes_null = true }
+
+fn list(caller: SignedIn<Text>, request: Request, wanted: Wanted) -> LodgementPage {
+  database.read(request, state => {
+    newest_first = state.lodgements.all_with_key(it => it.surveyor, caller.id).reversed()
+    page = newest_first.page(wanted.from, wanted.limit, (id, stored) => {
+      views.summary(id, try access.read(caller, stored))
+    })
+
+    LodgementPage { lodgements: page.items, next: page.next }
+  })
+}
+
+fn show(caller: SignedIn<Text>, request: Request, id: Str) -> LodgementView {
+  database.read(request, state => views.lodgement(id, access.lodgement(state, caller, id)))
+}
