@@ -2,6 +2,7 @@
 import error
 import server/http { SignedIn }
 import server/private_rows { Private }
+import server/saved_state { Tx }
 import ./lodgements { Lodgement }
 import ./state { State }
 
@@ -11,6 +12,14 @@ pub fn read<T>(caller: SignedIn<Text>, stored: Private<T>) -> read T? {
   claim (result is not none) == (stored.owner == caller.id)
 
   stored.read(private_rows.read_as(caller.id))
+}
+
+// Returns the lodgement for the change's caller to add an upload to.
+pub fn own_lodgement(state: State, tx: Tx, id: Str) -> Lodgement {
+  claim if succeeds { state.lodgements.row(id)?.owner == tx.user_id }
+
+  stored = error.found(state.lodgements.get(id))
+  error.found(stored.read(private_rows.read_as(tx.user_id)))
 }
 
 // Someone else's lodgement gets 404, as if it didn't exist.

@@ -38,6 +38,21 @@ pub fn lodge_two_lots(client: TestClient) -> Reply {
   lodge(client, ["Lot 1|100", "Lot 2|200"], ["lot 1,100,Iris", "LOT  2,200,Jon"])
 }
 
+// Leaves out a file that would have no lots.
+pub fn resubmit(
+  client: TestClient,
+  id: Str,
+  plan: [Str] = [],
+  schedule: [Str] = [],
+  withdraw: [Str] = [],
+) -> Reply {
+  (plan_file, schedule_file) = (plan_text(plan), schedule_text(schedule))
+  var parts = withdraw.map(label => Part.field("withdraw", label))
+  if not plan.is_empty() { parts.push(plan_part(plan_file)) }
+  if not schedule.is_empty() { parts.push(schedule_part(schedule_file)) }
+  send_form(client, "/lodgements/{id}/uploads", parts)
+}
+
 // Each of a reply's disagreements, as in "Lot 1: areas_differ".
 pub fn disagreements(reply: Reply) -> List<Text> {
   List.filled_by(reply.int_at("disagreements.size"), at => {

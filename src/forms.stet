@@ -5,7 +5,7 @@ import multipart { Form }
 import unicode
 import server/attachments
 import ./areas { Area }
-import ./lodgements { Original, Parcel, Upload }
+import ./lodgements { Original, Parcel, Refusal, Upload }
 import ./lots { Bundle }
 import ./plan_export
 import ./reading { Reading }
@@ -47,27 +47,44 @@ pub fn require_file(form: Form, name: Str) {
   if form.file(name) is none { fail bad_part(name, "is needed") }
 }
 
-pub data FileProblem is Json { file: Text, line: Int?, message: Text }
+pub data FormProblem is Json { field: Text?, line: Int?, message: Text }
 
-pub type Contents = readable(Bundle) | unreadable(List<FileProblem>)
+pub type Contents = readable(Bundle) | unreadable(List<FormProblem>)
 
 pub fn contents(form: Form) -> Contents {
-  var problems = List<FileProblem>()
+  var problems = List<FormProblem>()
   plan = entries_in(form, "plan", plan_export.read, edit problems)
   schedule = entries_in(form, "schedule", schedule_sheet.read, edit problems)
-  if problems.is_empty() { :readable(Bundle.of(plan, schedule)) } else { :unreadable(problems) }
+  if not problems.is_empty() { return :unreadable(problems) }
+  :readable(Bundle.of(plan, schedule, withdrawn(form)))
+}
+
+// A browser sends an input that was left blank, which withdraws nothing.
+pub fn withdrawn(form: Form) -> List<Text> {
+  form.fields.get_all("withdraw").filter(label => not label.is_blank()).map(label => copy label)
+}
+
+pub fn explain(refusal: Refusal) -> FormProblem {
+  (field, message) = match refusal {
+    :sent_and_withdrawn(key) =>
+      (some("withdraw"), "This upload both has \"{key}\" and withdraws it.")
+    :no_such_lot(key) => (some("withdraw"), "The lodgement has no lot \"{key}\".")
+    :too_many_lots => (none, "A lodgement can't have more than {reading.max_lots} lots.")
+  }
+
+  FormProblem { field, line: none, message }
 }
 
 fn entries_in<T: Copy + Owned>(
   form: Form,
   name: Str,
   read: fn([u8]) -> Reading<T>,
-  edit problems: List<FileProblem>,
+  edit problems: List<FormProblem>,
 ) -> List<T> {
   file = form.file(name) else return []
   found = read(file.content)
   for problem in found.problems {
-    problems.push(FileProblem { file: name, line: problem.line, message: problem.message })
+    problems.push(FormProblem { field: name, line: problem.line, message: problem.message })
   }
 
   found.entries

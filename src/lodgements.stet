@@ -1,7 +1,9 @@
 // A lodgement, and the uploads that it's made from.
 import server/attachments
 import ./areas { Area }
-import ./lots { Bundle, Lots }
+import ./labels { LabelKey }
+import ./lots { Bundle, Lots, Supplied }
+import ./reading
 import ./reconcile { Report }
 
 // The parent parcel's title reference.
@@ -24,7 +26,36 @@ pub data Upload { received_at: Moment, plan: Original?, schedule: Original?, bun
 
 pub fn Lodgement.report(self) -> Report { reconcile.report(@lots, @parent_area) }
 
-pub fn Lodgement.merge(edit self, bundle: Bundle) {
-  @last_upload += 1
-  @lots.merge(bundle, @last_upload)
+pub type Refusal = sent_and_withdrawn(LabelKey) | no_such_lot(LabelKey) | too_many_lots
+
+// Returns the lodgement as it is after this upload. A bundle that only disagrees isn't refused.
+pub fn Lodgement.with_upload(self, bundle: Bundle) -> Lodgement {
+  claim if succeeds {
+    lots.is_merge(result.lots, @lots, bundle, result.last_upload)
+  }
+
+  claim if succeeds { result.last_upload == @last_upload + 1 }
+  claim if succeeds {
+    result.parcel == @parcel and result.parent_area == @parent_area
+  }
+
+  for key in bundle.withdrawn {
+    if bundle.plan.has(key) or bundle.schedule.has(key) { fail Refusal.sent_and_withdrawn(key) }
+    if not @lots.has(key) { fail Refusal.no_such_lot(key) }
+  }
+
+  var next = copy self
+  next.last_upload += 1
+  next.lots.merge(bundle, next.last_upload)
+  if max(entry_count(next.lots.plan), entry_count(next.lots.schedule)) > reading.max_lots {
+    fail Refusal.too_many_lots
+  }
+
+  next
+}
+
+fn entry_count<T>(side: Map<LabelKey, Supplied<T>>) -> Int {
+  var count = 0
+  for _, supplied in side { count += supplied.entries.size }
+  count
 }

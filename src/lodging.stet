@@ -7,7 +7,8 @@ import server/http { Request, Response, SignedIn }
 import server/private_rows { Private }
 import server/saved_state { Tx }
 import server/verbs { Verbs }
-import ./forms { FileProblem }
+import ./access
+import ./forms { FormProblem }
 import ./lodgements { Lodgement }
 import ./state { database, State }
 import ./views
@@ -17,6 +18,7 @@ const max_form_bytes = 8 << 20
 pub fn add_routes(edit router: http.Router<Text>) {
   router.with(http.Options { max_body: max_form_bytes, cpu: 2s }, group => {
     group.write("POST /lodgements", lodge)
+    group.write("POST /lodgements/:id/uploads", resubmit)
   })
 }
 
@@ -34,7 +36,16 @@ fn lodge(caller: SignedIn<Text>, request: Request, form: Form) -> Response {
   })
 }
 
-data Unreadable is Json { error: Text, message: Text, problems: List<FileProblem> }
+fn resubmit(caller: SignedIn<Text>, request: Request, id: Str, form: Form) -> Response {
+  // The change checks this again. Here it spares reading and storing a stranger's files.
+  _ = database.read(request, state => access.lodgement(state, caller, id).last_upload)
+  forms.check_names(form, ["withdraw"])
+  if form.files.is_empty() and forms.withdrawn(form).is_empty() {
+    fail error.bad_request("a resubmission needs a plan, a schedule or a lot to withdraw")
+  }
+
+  receive(caller, request, form, (state, tx) => (copy id, access.own_lodgement(state, tx, id)))
+}
 
 // Reads the form's files, and then in one change keeps them and merges their lots into the
 // lodgement that `choose` returns with its id.
@@ -46,22 +57,25 @@ fn receive(
 ) -> Response {
   bundle = match request.compute(() => forms.contents(form)) {
     :readable(bundle) => bundle
-    :unreadable(problems) => {
-      message = "Nothing was lodged, because a file can't be read."
-      return http.json(422, json.encode(Unreadable { error: "unreadable", message, problems }))
-    }
+    :unreadable(problems) => return refuse(problems)
   }
 
   contents = form.files.map(file => file.content[..])
   folder = database.upload_folder()
   attachments.create_many(caller, caller.id, folder, contents, database, (state, tx, stored) => {
     (id, chosen) = choose(state, edit tx)
-    var lodgement = chosen
-    lodgement.merge(bundle)
+    lodgement = chosen.with_upload(bundle) catch refusal { return refuse([forms.explain(refusal)]) }
     receipt = views.receipt(id, lodgement.last_upload, lodgement)
     upload = forms.upload(form, stored, bundle, tx.now)
     state.uploads.insert((id, lodgement.last_upload), Private(tx.user_id, upload))
     state.lodgements.put(id, Private(tx.user_id, lodgement))
     http.json_of(201, receipt)
   })
+}
+
+data Refused is Json { error: Text, message: Text, problems: List<FormProblem> }
+
+fn refuse(problems: [FormProblem]) -> Response {
+  message = "Nothing was saved, because of these problems."
+  http.json(422, json.encode(Refused { error: "refused", message, problems }))
 }

@@ -72,16 +72,20 @@ pub fn Lots.merge(edit self, bundle: Bundle, upload: Int) {
     }
   }
 
-  claim is_merged(@plan, old @plan, bundle.plan, bundle.withdrawn, upload)
-  claim is_merged(@schedule, old @schedule, bundle.schedule, bundle.withdrawn, upload)
+  claim is_merge(self, old self, bundle, upload)
 
   merge_side(edit @plan, bundle.plan, bundle.withdrawn, upload)
   merge_side(edit @schedule, bundle.schedule, bundle.withdrawn, upload)
 }
 
+pub spec fn is_merge(after: Lots, before: Lots, bundle: Bundle, upload: Int) -> Bool {
+  is_side_merge(after.plan, before.plan, bundle.plan, bundle.withdrawn, upload)
+    and is_side_merge(after.schedule, before.schedule, bundle.schedule, bundle.withdrawn, upload)
+}
+
 // A label that was sent has just what was sent, and is credited to this upload. Any other is gone
 // if it was withdrawn, and is otherwise as it was.
-spec fn is_merged<T: Equal>(
+spec fn is_side_merge<T: Equal>(
   after: Map<LabelKey, Supplied<T>>,
   before: Map<LabelKey, Supplied<T>>,
   sent: Map<LabelKey, List<T>>,
@@ -105,7 +109,7 @@ fn merge_side<T: Copy + Owned + Equal>(
   withdrawn: Set<LabelKey>,
   upload: Int,
 ) {
-  claim is_merged(side, old side, sent, withdrawn, upload)
+  claim is_side_merge(side, old side, sent, withdrawn, upload)
 
   side.retain((key, _) => not withdrawn.has(key))
   for key, entries in sent { side[key] = Supplied { upload, entries } }

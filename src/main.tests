@@ -1,10 +1,11 @@
 // These tests run the real server on a simulated network, disk and clock.
 import multipart { Part }
+import tasks
 import server/access_test { Customer }
 import server/request_search
 import server/scenarios { anonymous }
 import ./clients {
-  disagreements, lodge, lodge_two_lots, plan_part, schedule_part, send_form, sign_up,
+  disagreements, lodge, lodge_two_lots, plan_part, resubmit, schedule_part, send_form, sign_up,
 }
 
 fn with_server(scene: fn()) { scenarios.run(main, scene) }
@@ -40,8 +41,8 @@ test "files that can't be read are refused, with each bad line of both" with sce
   with_server(() => {
     refusal = lodge(sign_up("ann"), ["Lot 1|100", "Lot 2|2.5"], ["Lot 1,100,", "Lot 2,200,Jon"])
     expect refusal.status() == 422 and refusal.int_at("problems.size") == 2
-    expect refusal.text_at("problems.0.file") == "plan" and refusal.int_at("problems.0.line") == 2
-    expect refusal.text_at("problems.1.file") == "schedule"
+    expect refusal.text_at("problems.0.field") == "plan" and refusal.int_at("problems.0.line") == 2
+    expect refusal.text_at("problems.1.field") == "schedule"
       and refusal.int_at("problems.1.line") == 2
   })
 }
@@ -103,10 +104,86 @@ test "a surveyor's lodgements are listed in pages, newest first" with scenarios 
   })
 }
 
+test "a resubmission changes the lots that it names, and no others" with scenarios {
+  with_server(() => {
+    ann = sign_up("ann")
+    id = lodge_two_lots(ann).text_at("id")
+    before = ann.get("/lodgements/{id}")
+    receipt = resubmit(ann, id, ["lot 2|150", "Lot 3|50"], ["Lot 3,50,Kai", "Lot 2,150,Jon"])
+    expect receipt.int_at("upload") == 2 and receipt.text_at("status") == "accepted"
+    expect resubmit(ann, id, schedule: ["LOT 3,50,Lee"]).text_at("status") == "accepted"
+
+    after = ann.get("/lodgements/{id}")
+    expect after.json_at("lots.0") == before.json_at("lots.0") and after.int_at("lots.size") == 3
+    expect after.json_at("lots.2.plan") == `[{"label":"Lot 3","area_dm2":50,"upload":2}]`
+    expect after.json_at("lots.2.schedule")
+      == `[{"label":"LOT 3","area_dm2":50,"owner":"Lee","upload":3}]`
+  })
+}
+
+test "a resubmission is checked against the lots that it leaves alone" with scenarios {
+  with_server(() => {
+    ann = sign_up("ann")
+    id = lodge_two_lots(ann).text_at("id")
+    receipt = resubmit(ann, id, ["Lot 2|190"], ["Lot 2,190,Jon"])
+    expect receipt.text_at("status") == "needs_correction"
+    expect disagreements(receipt) == ["null: plan_total", "null: schedule_total"]
+    expect disagreements(resubmit(ann, id, ["Lot 1|110"]))
+      == ["Lot 1: areas_differ", "null: schedule_total"]
+    expect resubmit(ann, id, schedule: ["Lot 1,110,Iris"]).text_at("status") == "accepted"
+  })
+}
+
+test "a mistyped label is mended by withdrawing it" with scenarios {
+  with_server(() => {
+    ann = sign_up("ann")
+    id = lodge(ann, ["1|100", "2|200"], ["1,100,Iris", "22,200,Jon"]).text_at("id")
+    expect disagreements(resubmit(ann, id, schedule: ["2,200,Jon"]))
+      == ["22: not_on_plan", "null: schedule_total"]
+    expect resubmit(ann, id, withdraw: [" 22", ""]).text_at("status") == "accepted"
+  })
+}
+
+test "a refused resubmission changes nothing" with scenarios {
+  with_server(() => {
+    ann = sign_up("ann")
+    id = lodge_two_lots(ann).text_at("id")
+    before = ann.get("/lodgements/{id}").body
+    expect resubmit(sign_up("bo"), id, schedule: ["Lot 1,100,Bo"]).status() == 404
+    expect resubmit(ann, "unknown", schedule: ["Lot 1,100,Bo"]).status() == 404
+    expect resubmit(ann, id, withdraw: [" "]).status() == 400
+    expect resubmit(ann, id, ["Lot 1|99"], ["Lot 1,many,Iris"]).status() == 422
+    expect resubmit(ann, id, ["Lot 1|99"], withdraw: ["LOT 1"]).status() == 422
+    expect resubmit(ann, id, ["Lot 1|99"], withdraw: ["Lot 9"]).text_at("problems.0.message")
+      == `The lodgement has no lot "lot 9".`
+
+    resized = [Part.field("parent_area_dm2", "100"), Part.field("withdraw", "Lot 2")]
+    expect send_form(ann, "/lodgements/{id}/uploads", resized).text_at("field") == "parent_area_dm2"
+    expect ann.get("/lodgements/{id}").body == before
+  })
+}
+
+test "two resubmissions at once both take effect" with scenarios {
+  with_server(() => {
+    ann = sign_up("ann")
+    id = lodge_two_lots(ann).text_at("id")
+    rows = ["Lot 1,100,Kai", "Lot 2,200,Lee"]
+    receipts =
+      simulate(only: [], () => tasks.map_index(2, at => resubmit(ann, id, schedule: [rows[at]])))
+    shown = ann.get("/lodgements/{id}")
+    expect receipts.map(receipt => receipt.int_at("upload")).sorted() == [2, 3]
+    for at, owner in ["Kai", "Lee"] {
+      expect shown.text_at("lots.{at}.schedule.0.owner") == owner
+      expect shown.int_at("lots.{at}.schedule.0.upload") == receipts[at].int_at("upload")
+    }
+  })
+}
+
 // The next two tests find each route by themselves, starting from the requests that are sent here.
 fn set_up_surveyor(name: Str) -> Customer {
   (surveyor, spare) = (sign_up(name), clients.log_in(name))
-  _ = lodge_two_lots(surveyor)
+  id = lodge_two_lots(surveyor).text_at("id")
+  _ = resubmit(surveyor, id, schedule: ["Lot 2,200,{name}"])
   Customer { people: [surveyor], leavers: [(spare, spare.new_request("POST", "/logout", ""))] }
 }
 

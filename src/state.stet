@@ -3,6 +3,7 @@ import server/private_rows { Private }
 import server/saved_state { Tx }
 import server/store
 import ./lodgements { Lodgement, Upload }
+import ./lots { Bundle }
 
 pub data LodgementIndexes { surveyor: store.Index<Text> }
 
@@ -44,5 +45,25 @@ pub State is saved_state.Stored {
     })
 
     tx.guard_rule("an upload belongs to a lodgement of the surveyor who sent it", is_tied)
+
+    as_named = lodgements.all_changes(before.lodgements, (id, was, now) => {
+      reader = private_rows.read_as(tx.user_id)
+      earlier = was?.read(reader) else return true
+      later = now?.read(reader) else return false
+      upload = uploads.get((id, earlier.last_upload + 1)) else return false
+      upload.read(reader) is some(sent) and changes_only_named_lots(earlier, later, sent.bundle)
+    })
+
+    tx.guard_rule("a lodgement changes only in the lots that its next upload names", as_named)
   }
+}
+
+fn changes_only_named_lots(earlier: Lodgement, later: Lodgement, bundle: Bundle) -> Bool {
+  (was, now) = (earlier.lots, later.lots)
+  later == Lodgement { ..earlier, last_upload: earlier.last_upload + 1, lots: now }
+    and (was.keys() + now.keys()).all(key => {
+      bundle.names(key)
+        or (now.plan.get(key) == was.plan.get(key)
+          and now.schedule.get(key) == was.schedule.get(key))
+    })
 }

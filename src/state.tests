@@ -1,13 +1,14 @@
 // These tests break each rule in `State.rules` on purpose. The routes never do, so nothing else
 // would notice if a rule were weakened or removed.
 
-import ./lots { Bundle }
+import ./lots { PlanEntry }
 
 const lodgement = Lodgement {
   surveyor_name: "ann",
   parcel: "CT 12/345",
   parent_area: 300,
   lodged_at: Moment.epoch(),
+  last_upload: 1,
 }
 
 fn upload_by(owner: Str, bundle: Bundle = Bundle {}) -> Private<Upload> {
@@ -45,4 +46,21 @@ test "an upload belongs to a lodgement of the surveyor who sent it" {
   expect not is_allowed("ann", state => state.uploads.insert(("a", 2), upload_by("bo")))
   expect not is_allowed("ann", state => state.uploads.insert(("b", 1), upload_by("ann")))
   expect not is_allowed("bo", state => state.uploads.insert(("a", 2), upload_by("bo")))
+}
+
+fn plan_of(label: Str) -> Bundle { Bundle.of([PlanEntry { label, area: 300 }], []) }
+
+test "a lodgement changes only in the lots that its next upload names" {
+  next = lodgement.with_upload(plan_of("Lot 1"))
+  expect is_allowed("ann", state => resubmit(edit state, plan_of("Lot 1"), next))
+  expect not is_allowed("ann", state => resubmit(edit state, plan_of("Lot 2"), next))
+  expect not is_allowed("ann", state => state.lodgements.put("a", Private("ann", next)))
+
+  resized = Lodgement { ..next, parent_area: 301 }
+  expect not is_allowed("ann", state => resubmit(edit state, plan_of("Lot 1"), resized))
+}
+
+fn resubmit(edit state: State, bundle: Bundle, next: Lodgement) {
+  state.uploads.insert(("a", 2), upload_by("ann", bundle))
+  state.lodgements.put("a", Private("ann", next))
 }
