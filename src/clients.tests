@@ -6,6 +6,17 @@ pub fn sign_up(name: Str) -> TestClient { enter("/join", name) }
 
 pub fn log_in(name: Str) -> TestClient { enter("/login", name) }
 
+pub const registrar_settings: List<Text> = [
+  "REGISTRAR_NAME=registrar",
+  "REGISTRAR_PASSWORD=registrar password",
+]
+
+pub fn new_examiner(name: Str) -> TestClient {
+  examiner = sign_up(name)
+  expect log_in("registrar").put("/examiners/{name}", "").status() == 204
+  examiner
+}
+
 fn enter(path: Str, name: Str) -> TestClient {
   as_user(name).with_login(anonymous().post(path, "name={name}&password={name}+password", :form))
 }

@@ -23,6 +23,7 @@ pub fn add_routes(edit router: http.Router<Text>) {
 }
 
 fn lodge(caller: SignedIn<Text>, request: Request, form: Form) -> Response {
+  access.permit_lodging(caller)
   forms.check_names(form, ["parcel", "parent_area_dm2"])
   (parcel, parent_area) = (forms.parcel(form), forms.parent_area(form))
   forms.require_file(form, "plan")
@@ -37,6 +38,8 @@ fn lodge(caller: SignedIn<Text>, request: Request, form: Form) -> Response {
 }
 
 fn resubmit(caller: SignedIn<Text>, request: Request, id: Str, form: Form) -> Response {
+  access.permit_lodging(caller)
+
   // The change checks this again. Here it spares reading and storing a stranger's files.
   _ = database.read(request, state => access.lodgement(state, caller, id).last_upload)
   forms.check_names(form, ["withdraw"])

@@ -5,10 +5,13 @@ import server/access_test { Customer }
 import server/request_search
 import server/scenarios { anonymous }
 import ./clients {
-  disagreements, lodge, lodge_two_lots, plan_part, resubmit, schedule_part, send_form, sign_up,
+  disagreements, lodge, lodge_two_lots, log_in, new_examiner, plan_part, resubmit, schedule_part,
+  send_form, sign_up,
 }
 
-fn with_server(scene: fn()) { scenarios.run(main, scene) }
+fn with_server(scene: fn()) {
+  scenarios.run(main, settings: clients.registrar_settings, scene)
+}
 
 test "a bundle that agrees is accepted" with scenarios {
   with_server(() => {
@@ -179,12 +182,44 @@ test "two resubmissions at once both take effect" with scenarios {
   })
 }
 
+test "an examiner sees every lodgement until they're dismissed, and changes none" with scenarios {
+  with_server(() => {
+    id = lodge_two_lots(sign_up("ann")).text_at("id")
+    _ = lodge_two_lots(sign_up("bo"))
+    eve = new_examiner("eve")
+    expect eve.get("/lodgements").int_at("lodgements.size") == 2
+    expect eve.get("/lodgements/{id}").text_at("surveyor") == "ann"
+    expect resubmit(eve, id, schedule: ["Lot 1,100,Eve"]).status() == 403
+    expect lodge_two_lots(eve).status() == 403
+
+    expect log_in("registrar").delete("/examiners/eve").status() == 204
+    expect eve.get("/lodgements/{id}").status() == 404
+    expect eve.get("/lodgements").int_at("lodgements.size") == 0
+  })
+}
+
+test "only the registrar appoints examiners" with scenarios {
+  with_server(() => {
+    (ann, eve, registrar) = (sign_up("ann"), new_examiner("eve"), log_in("registrar"))
+    expect ann.put("/examiners/ann", "").status() == 403
+    expect eve.put("/examiners/ann", "").status() == 403
+    expect registrar.put("/examiners/nobody", "").status() == 404
+    expect registrar.delete("/examiners/registrar").status() == 403
+  })
+}
+
 // The next two tests find each route by themselves, starting from the requests that are sent here.
 fn set_up_surveyor(name: Str) -> Customer {
-  (surveyor, spare) = (sign_up(name), clients.log_in(name))
+  (surveyor, spare) = (sign_up(name), log_in(name))
   id = lodge_two_lots(surveyor).text_at("id")
   _ = resubmit(surveyor, id, schedule: ["Lot 2,200,{name}"])
-  Customer { people: [surveyor], leavers: [(spare, spare.new_request("POST", "/logout", ""))] }
+  _ = new_examiner("examiner_{name}")
+  Customer {
+    people: [surveyor],
+    staff: [log_in("registrar")],
+    staff_only: ["/examiners/*"],
+    leavers: [(spare, spare.new_request("POST", "/logout", ""))],
+  }
 }
 
 test "each route keeps surveyors apart" with scenarios {

@@ -1,8 +1,10 @@
 // The routes that show lodgements.
 import json { Json }
 import server/http { Request, SignedIn }
+import server/private_rows { Private }
 import server/verbs { Verbs }
 import ./access
+import ./lodgements { Lodgement }
 import ./state { database }
 import ./views { LodgementView, Summary }
 
@@ -19,13 +21,20 @@ LodgementPage is Json { writes_null = true }
 
 fn list(caller: SignedIn<Text>, request: Request, wanted: Wanted) -> LodgementPage {
   database.read(request, state => {
-    newest_first = state.lodgements.all_with_key(it => it.surveyor, caller.id).reversed()
-    page = newest_first.page(wanted.from, wanted.limit, (id, stored) => {
-      views.summary(id, try access.read(caller, stored))
-    })
+    page = if access.is_examiner(caller) {
+      newest_first = state.lodgements.all().reversed()
+      newest_first.page(wanted.from, wanted.limit, (id, stored) => summary(caller, id, stored))
+    } else {
+      newest_first = state.lodgements.all_with_key(it => it.surveyor, caller.id).reversed()
+      newest_first.page(wanted.from, wanted.limit, (id, stored) => summary(caller, id, stored))
+    }
 
     LodgementPage { lodgements: page.items, next: page.next }
   })
+}
+
+fn summary(caller: SignedIn<Text>, id: Str, stored: Private<Lodgement>) -> Summary? {
+  views.summary(id, try access.read(caller, stored))
 }
 
 fn show(caller: SignedIn<Text>, request: Request, id: Str) -> LodgementView {
