@@ -208,6 +208,27 @@ test "only the registrar appoints examiners" with scenarios {
   })
 }
 
+test "an examiner downloads the merged schedule, but only while it's accepted" with scenarios {
+  with_server(() => {
+    (ann, eve) = (sign_up("ann"), new_examiner("eve"))
+    id = lodge_two_lots(ann).text_at("id")
+    path = "/lodgements/{id}/schedule.csv"
+    _ = resubmit(ann, id, ["Lot 2|150", "3-4|50"])
+    expect eve.get(path).status() == 409 and eve.get(path).text_at("error") == "needs_correction"
+
+    _ = resubmit(ann, id, schedule: ["3-4,50,=1+1", `lot 2,150,"Smith, Zoë"`])
+    download = eve.get(path)
+    expect download.header("content-type") == "text/csv; charset=utf-8"
+    expect download.body.lines() == [
+      "label,area_dm2,owner,plan_upload,schedule_upload",
+      "Lot 1,100,Iris,1,1",
+      `Lot 2,150,"Smith, Zoë",2,3`,
+      `"'3-4","50","'=1+1","2","3"`,
+    ]
+    expect ann.get(path).body == download.body and sign_up("bo").get(path).status() == 404
+  })
+}
+
 // The next two tests find each route by themselves, starting from the requests that are sent here.
 fn set_up_surveyor(name: Str) -> Customer {
   (surveyor, spare) = (sign_up(name), log_in(name))
