@@ -3,7 +3,7 @@ import error
 import server/http { SignedIn }
 import server/private_rows { Private }
 import server/saved_state { Tx }
-import ./lodgements { Lodgement }
+import ./lodgements { Lodgement, Upload }
 import ./state { State }
 
 // A member's role. Anyone who joins is a surveyor. The registrar appoints examiners, and is one
@@ -40,5 +40,10 @@ pub fn own_lodgement(state: State, tx: Tx, id: Str) -> Lodgement {
 // Another surveyor's lodgement gets 404, as if it didn't exist.
 pub fn lodgement(state: State, caller: SignedIn<Text>, id: Str) -> Lodgement {
   stored = error.found(state.lodgements.get(id))
+  error.found(read(caller, stored))
+}
+
+pub fn upload(state: State, caller: SignedIn<Text>, id: Str, number: Int) -> Upload {
+  stored = error.found(state.uploads.get((id, number)))
   error.found(read(caller, stored))
 }

@@ -10,6 +10,7 @@ import server/private_rows
 import server/saved_state
 import ./access
 import ./accounts
+import ./history
 import ./lodging
 import ./state { database }
 import ./viewing
@@ -21,6 +22,7 @@ fn add_routes(edit router: http.Router<Text>) {
   accounts.add_routes(edit router)
   lodging.add_routes(edit router)
   viewing.add_routes(edit router)
+  history.add_routes(edit router)
   router.health("/healthz", () => true)
 }
 

@@ -17,8 +17,8 @@ pub fn add_routes(edit router: http.Router<Text>) {
   router.read("GET /lodgements/:id/schedule.csv", download_schedule)
 }
 
-type PageSize = Int where 1 <= it <= 50
-data Wanted is http.Query { from: Text = "", limit: PageSize = 50 }
+pub type PageSize = Int where 1 <= it <= 50
+pub data Wanted is http.Query { from: Text = "", limit: PageSize = 50 }
 
 data LodgementPage { lodgements: List<Summary>, next: Text? }
 LodgementPage is Json { writes_null = true }

@@ -93,8 +93,8 @@ pub fn summary(id: Str, stored: Lodgement) -> Summary {
   }
 }
 
-data PlanView is Json { label: Text, area_dm2: Int, upload: Int }
-data ScheduleView is Json { label: Text, area_dm2: Int, owner: Text, upload: Int }
+pub data PlanView is Json { label: Text, area_dm2: Int, upload: Int }
+pub data ScheduleView is Json { label: Text, area_dm2: Int, owner: Text, upload: Int }
 
 // Each list has one entry, unless the lot is missing from that document or repeated in it.
 data LotView is Json { lot: Text, plan: List<PlanView>, schedule: List<ScheduleView> }
@@ -108,11 +108,11 @@ fn lot(merged: Lots, key: LabelKey) -> LotView {
   }
 }
 
-fn plan_views(entries: [PlanEntry], upload: Int) -> List<PlanView> {
+pub fn plan_views(entries: [PlanEntry], upload: Int) -> List<PlanView> {
   entries.map(entry => PlanView { label: entry.label, area_dm2: entry.area, upload })
 }
 
-fn schedule_views(entries: [ScheduleEntry], upload: Int) -> List<ScheduleView> {
+pub fn schedule_views(entries: [ScheduleEntry], upload: Int) -> List<ScheduleView> {
   entries.map(entry => ScheduleView {
     label: entry.label,
     area_dm2: entry.area,
