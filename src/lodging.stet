@@ -10,6 +10,7 @@ import server/verbs { Verbs }
 import ./access
 import ./forms { FormProblem }
 import ./lodgements { Lodgement }
+import ./repeats
 import ./state { database, State }
 import ./views
 
@@ -66,12 +67,22 @@ fn receive(
   contents = form.files.map(file => file.content[..])
   folder = database.upload_folder()
   attachments.create_many(caller, caller.id, folder, contents, database, (state, tx, stored) => {
+    attempt = repeats.attempt(request, form, stored)
+    if attempt?.earlier(state, caller) is some(used) {
+      current = access.own_lodgement(state, tx, used.lodgement)
+      return http.json_of(200, views.receipt(used.lodgement, used.upload, current))
+    }
+
     (id, chosen) = choose(state, edit tx)
     lodgement = chosen.with_upload(bundle) catch refusal { return refuse([forms.explain(refusal)]) }
     receipt = views.receipt(id, lodgement.last_upload, lodgement)
     upload = forms.upload(form, stored, bundle, tx.now)
     state.uploads.insert((id, lodgement.last_upload), Private(tx.user_id, upload))
     state.lodgements.put(id, Private(tx.user_id, lodgement))
+    if attempt is some(first) {
+      first.remember(edit state, tx.user_id, id, lodgement.last_upload)
+    }
+
     http.json_of(201, receipt)
   })
 }

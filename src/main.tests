@@ -3,7 +3,7 @@ import multipart { Part }
 import tasks
 import server/access_test { Customer }
 import server/request_search
-import server/scenarios { anonymous }
+import server/scenarios { anonymous, power_loss, start }
 import ./clients {
   disagreements, lodge, lodge_two_lots, log_in, new_examiner, plan_part, resubmit, schedule_part,
   send_form, sign_up,
@@ -272,6 +272,61 @@ test "a lot's history has each upload that named it, and what that said" with sc
     expect past.text_at("history.1.schedule.0.owner") == "Lee"
     expect past.int_at("history.2.upload") == 4 and past.json_at("history.2.is_withdrawn") == "true"
     expect ann.get("/lodgements/{id}/history?lot=Lot+9").int_at("history.size") == 0
+  })
+}
+
+test "a late retry neither lodges twice nor undoes a later correction" with scenarios {
+  with_server(() => {
+    ann = sign_up("ann")
+    (first, second) =
+      (ann.with_header("idempotency-key", "1"), ann.with_header("idempotency-key", "2"))
+    id = lodge_two_lots(first).text_at("id")
+    expect resubmit(second, id, schedule: ["Lot 1,100,Kai"]).status() == 201
+    _ = resubmit(ann, id, schedule: ["Lot 1,100,Lee"])
+
+    retry = resubmit(second, id, schedule: ["Lot 1,100,Kai"])
+    expect retry.status() == 200 and retry.int_at("upload") == 2
+    expect lodge_two_lots(first).text_at("id") == id
+    expect resubmit(second, id, schedule: ["Lot 1,100,Max"]).text_at("error") == "key_reused"
+    expect ann.get("/lodgements/{id}").text_at("lots.0.schedule.0.owner") == "Lee"
+    expect ann.get("/lodgements").int_at("lodgements.size") == 1
+
+    // A key is only its sender's.
+    expect lodge_two_lots(sign_up("bo").with_header("idempotency-key", "1")).status() == 201
+  })
+}
+
+test "an upload that's sent twice at once under one key is merged once" with scenarios {
+  with_server(() => {
+    ann = sign_up("ann").with_header("idempotency-key", "1")
+    receipts = simulate(only: [], () => tasks.map_index(2, _ => lodge_two_lots(ann)))
+    expect receipts.map(receipt => receipt.status()).sorted() == [200, 201]
+    expect receipts[0].body == receipts[1].body
+  })
+}
+
+test "whatever fails, an upload is kept whole or not at all, and a retry saves it once"
+    with scenarios {
+  with_server(() => {
+    ann = sign_up("ann")
+    id = lodge_two_lots(ann).text_at("id")
+    keyed = ann.with_header("idempotency-key", "1")
+    (plan, schedule) = (["Lot 2|150", "Lot 3|50"], ["Lot 2,150,Jon", "Lot 3,50,Kai"])
+    reply = simulate(() => resubmit(keyed, id, plan, schedule))
+
+    shown = ann.get("/lodgements/{id}")
+    expect shown.text_at("status") == "accepted"
+    expect [(1, 2), (2, 3)].has((shown.int_at("last_upload"), shown.int_at("lots.size")))
+    if reply.end is :status(201) { expect shown.int_at("last_upload") == 2 }
+
+    expect resubmit(keyed, id, plan, schedule).int_at("upload") == 2
+    power_loss()
+    start([])
+    uploads = "/lodgements/{id}/uploads"
+    expect ann.get(uploads).int_at("uploads.size") == 2
+    expect ann.get("{uploads}/1/plan").body == clients.plan_text(["Lot 1|100", "Lot 2|200"])
+    expect ann.get("{uploads}/2/plan").body == clients.plan_text(plan)
+    expect ann.get("{uploads}/2/schedule").body == clients.schedule_text(schedule)
   })
 }
 

@@ -11,12 +11,17 @@ pub LodgementIndexes is store.Indexes<Text, Private<Lodgement>> {
   fn add_keys(edit self, _id: Text, stored: Private<Lodgement>) { @surveyor.add(stored.owner) }
 }
 
+// The upload that was made under an idempotency key.
+pub data UsedKey { request_hash: Text, lodgement: Text, upload: Int }
+
 // Each row's owner is the surveyor who lodged it.
 pub type State {
   pub lodgements: store.Table<Text, Private<Lodgement>, store.InMemory, LodgementIndexes> =
     store.Table(),
   // by lodgement and number
   pub uploads: store.Table<(Text, Int), Private<Upload>> = store.Table(),
+  // by surveyor and the key's hash
+  pub used_keys: store.Table<(Text, Text), Private<UsedKey>> = store.Table(),
 }
 
 pub State is store.Tables
@@ -28,7 +33,8 @@ pub State is saved_state.Stored {
   keeps_files = true
 
   fn rules(before: State, after: State, edit tx: Tx) {
-    State { lodgements, uploads } = after  // A new table won't compile until it's listed here.
+    // A new table won't compile until it's listed here.
+    State { lodgements, uploads, used_keys: _ } = after
 
     only_own = lodgements.all_changes(before.lodgements, (_, was, now) => {
       now?.owner == tx.user_id and (was is none or was?.owner == tx.user_id)

@@ -1,0 +1,46 @@
+// Recognizes an upload that's sent again under the same idempotency-key header, which
+// `attachments.create_many` doesn't do. Otherwise a retry after a lost reply would lodge twice, or
+// undo a correction that was made in between.
+import error
+import json { Json }
+import multipart { Form }
+import server/attachments
+import server/http { Request, SignedIn }
+import server/private_rows { Private }
+import server/rules
+import ./access
+import ./state { State, UsedKey }
+
+pub type Attempt { key_hash: Text, request_hash: Text }
+
+// What two requests have to share to be the same. Their bodies needn't, since each time that a
+// client encodes a form it chooses a new boundary.
+data Compared is Json { path: Text, fields: List<(Text, Text)>, files: List<(Text, Text)> }
+
+// `stored` has the form's files, in the form's order.
+pub fn attempt(request: Request, form: Form, stored: [attachments.File]) -> Attempt? {
+  key = try request.header("idempotency-key")
+  error.check(not key.is_blank(), "the idempotency-key header can't be blank")
+  files = List.filled_by(
+    stored.size,
+    at => (copy form.files[at].header.field_name, copy stored[at].sha256),
+  )
+  compared = Compared { path: request.path, fields: form.fields.all, files }
+  Attempt { key_hash: rules.hash_key(key), request_hash: rules.hash_key(json.encode(compared)) }
+}
+
+// Returns the upload that this attempt repeats, if there is one.
+pub fn Attempt.earlier(self, state: State, caller: SignedIn<Text>) -> UsedKey? {
+  stored = try state.used_keys.get((caller.id, @key_hash))
+  used = access.read(caller, stored) else panic("a key is stored under its owner")
+  if used.request_hash != @request_hash {
+    fail error.conflict("that idempotency key was used for another request", code: "key_reused")
+  }
+
+  used
+}
+
+pub fn Attempt.remember(self, edit state: State, surveyor: Str, id: Str, upload: Int) {
+  used = UsedKey { request_hash: @request_hash, lodgement: id, upload }
+  state.used_keys.insert((surveyor, @key_hash), Private(surveyor, used))
+}
