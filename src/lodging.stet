@@ -29,12 +29,11 @@ fn lodge(caller: SignedIn<Text>, request: Request, form: Form) -> Response {
   (parcel, parent_area) = (forms.parcel(form), forms.parent_area(form))
   forms.require_file(form, "plan")
   forms.require_file(form, "schedule")
-  receive(caller, request, form, (_, tx) => {
+  receive(caller, request, form, (state, tx) => {
+    id = tx.new_id()
+    if state.lodgements.has(id) { panic("a new id is in use") }
     surveyor = tx.members.get(tx.user_id) else panic("a caller is a member")
-    (
-      tx.new_id(),
-      Lodgement { surveyor_name: surveyor.name, parcel, parent_area, lodged_at: tx.now },
-    )
+    (id, Lodgement { surveyor_name: surveyor.name, parcel, parent_area, lodged_at: tx.now })
   })
 }
 

@@ -40,17 +40,22 @@ pub State is saved_state.Stored {
       now?.owner == tx.user_id and (was is none or was?.owner == tx.user_id)
     })
 
-    tx.guard_rule("only its surveyor changes a lodgement, and nobody removes one", only_own)
+    kept_only_own =
+      tx.keeps_rule("only its surveyor changes a lodgement, and nobody removes one", only_own)
+    proved require kept_only_own
 
     // A file is kept for as long as a row holds it, so this keeps the originals too.
     only_added = uploads.all_old_rows(before.uploads, _ => false)
-    tx.guard_rule("an upload is never altered or removed", only_added)
+    kept_only_added = tx.keeps_rule("an upload is never altered or removed", only_added)
+    proved require kept_only_added
 
     is_tied = uploads.all_changes(before.uploads, ((id, _), _, now) => {
       now?.owner == tx.user_id and lodgements.get(id)?.owner == tx.user_id
     })
 
-    tx.guard_rule("an upload belongs to a lodgement of the surveyor who sent it", is_tied)
+    kept_is_tied =
+      tx.keeps_rule("an upload belongs to a lodgement of the surveyor who sent it", is_tied)
+    proved require kept_is_tied
 
     as_named = lodgements.all_changes(before.lodgements, (id, was, now) => {
       reader = private_rows.read_as(tx.user_id)
