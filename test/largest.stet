@@ -1,0 +1,79 @@
+// Sends the built server the largest bundle that it allows, corrects one lot, kills the server, and
+// checks what's left. PROGRAM, PORT and URL come from the test runner.
+import exec
+import json
+import multipart { Part }
+import settings
+import web
+
+const lot_count = 5_000
+
+fn start() -> exec.Child {
+  program = settings.program("PROGRAM") else panic("PROGRAM isn't set")
+  options = exec.Start { output: :pipe, error: :inherit, overrides: exec.any_environment() }
+  :started(server) = exec.start(program, options) else panic("the server didn't start")
+  if Exec.stream(server, :output)?.next() is none { panic("the server didn't start") }
+  server
+}
+
+fn post_form(api: web.Client, path: Url, parts: [Part]) -> json.Doc {
+  form = multipart.encode(parts)
+  api.post(path, :bytes(form.content_type, form.body)).json()
+}
+
+// Labels and owners are as long as they may be.
+fn label(number: Int) -> Text { "Lot {number.zero_pad(96)}" }
+
+fn owner(number: Int) -> Text { "Owner {number.zero_pad(994)}" }
+
+fn main() {
+  url = settings.url("URL") else panic("URL isn't set")
+  var api = web.Client { site: web.site(url) }, server = start()
+  joined = api.post_json<json.Tree>("/join", `{"name":"ann","password":"a long password"}`)
+  api.auth = web.bearer_from_secret(copy joined.at("token").text(), url)
+
+  marks = "M1 ".repeat(145)
+  var plan = "", schedule = "label,area_dm2,owner\n"
+  for number in 0..lot_count {
+    plan.add("LOT|{label(number)}|100|{marks}\n")
+    schedule.add("{label(number).upper_ascii()},100,{owner(number)}\n")
+  }
+
+  receipt = post_form(api, "/lodgements", [
+    :field("parcel", "CT 12/345"),
+    :field("parent_area_dm2", "{lot_count * 100}"),
+    :file("plan", "plan.txt", "text/plain", plan),
+    :file("schedule", "lots.csv", "text/csv", schedule),
+  ])
+  if receipt.at("status").text() != "accepted" { panic("the bundle wasn't accepted") }
+
+  id = receipt.at("id").text()
+  correction = "label,area_dm2,owner\n{label(7)},100,Kai\n"
+  _ = post_form(api, "/lodgements/{id}/uploads", [
+    :file("schedule", "fix.csv", "text/csv", correction),
+  ])
+
+  _ = exec.stop(server, :kill, 0s)
+  server = start()
+
+  var merged = "\u{feff}label,area_dm2,owner,plan_upload,schedule_upload\r\n"
+  for number in 0..lot_count {
+    (name, upload) = if number == 7 { (copy "Kai", 2) } else { (owner(number), 1) }
+    merged.add("{label(number)},100,{name},1,{upload}\r\n")
+  }
+
+  if api.get("/lodgements/{id}/schedule.csv").body != merged.bytes {
+    panic("the merged schedule is wrong")
+  }
+
+  if api.get("/lodgements/{id}/uploads/1/plan").body != plan.bytes { panic("the plan has changed") }
+  if api.get("/lodgements/{id}/uploads/1/schedule").body != schedule.bytes {
+    panic("the schedule has changed")
+  }
+
+  if api.get("/lodgements/{id}").json().at("lots").items().count() != lot_count {
+    panic("a lot is missing")
+  }
+
+  if exec.stop(server, :term, 10s) is not :exited(0) { panic("the server didn't stop cleanly") }
+}
