@@ -2,6 +2,7 @@
 import cores
 import settings
 import system
+import server/attachments
 import server/auth
 import server/config
 import server/http
@@ -40,9 +41,13 @@ fn main() {
     staff_role: access.registrar,
   }
 
+  // This bounds a surveyor's share of memory too, since the lots that a file lists are kept there.
+  quota_mib = settings.int("SURVEYOR_QUOTA_MIB", min: 1, max: 1_000_000) else 100
+  files = attachments.Options { max_bytes_per_owner: quota_mib << 20 }
+
   // Check the settings first, since opening the data may upgrade it, and that can't be undone.
   http_config.validate(host)
-  with saved_state.Store = database.open() {
+  with saved_state.Store = database.open(saved_state.Options { files }) {
     members.add_admin_from_env(
       "REGISTRAR_NAME",
       "REGISTRAR_PASSWORD",

@@ -330,6 +330,22 @@ test "whatever fails, an upload is kept whole or not at all, and a retry saves i
   })
 }
 
+test "an upload past its surveyor's quota is refused whole" with scenarios {
+  scenarios.run(main, settings: ["SURVEYOR_QUOTA_MIB=1"], () => {
+    ann = sign_up("ann")
+    id = lodge_two_lots(ann).text_at("id")
+    uploads = "/lodgements/{id}/uploads"
+    padded = "LOT|Lot 1|100|M1\n#{"-".repeat(600_000)}"
+
+    // A refused upload's files aren't kept, so they don't count.
+    expect send_form(ann, uploads, [plan_part(padded), :field("withdraw", "Lot 9")]).status() == 422
+    expect send_form(ann, uploads, [plan_part(padded)]).status() == 201
+    expect send_form(ann, uploads, [plan_part(padded)]).text_at("error") == "over_quota"
+    expect ann.get("/lodgements/{id}").int_at("last_upload") == 2
+    expect lodge_two_lots(sign_up("bo")).status() == 201
+  })
+}
+
 // The next two tests find each route by themselves, starting from the requests that are sent here.
 fn set_up_surveyor(name: Str) -> Customer {
   (surveyor, spare) = (sign_up(name), log_in(name))
