@@ -8,6 +8,7 @@ import ./clients {
   disagreements, lodge, lodge_two_lots, log_in, new_examiner, plan_part, resubmit, schedule_part,
   send_form, sign_up,
 }
+import ./model { Line, Model, Steps, replace_lines }
 
 fn with_server(scene: fn()) {
   scenarios.run(main, settings: clients.registrar_settings, scene)
@@ -343,6 +344,43 @@ test "an upload past its surveyor's quota is refused whole" with scenarios {
     expect send_form(ann, uploads, [plan_part(padded)]).text_at("error") == "over_quota"
     expect ann.get("/lodgements/{id}").int_at("last_upload") == 2
     expect lodge_two_lots(sign_up("bo")).status() == 201
+  })
+}
+
+test "after any resubmissions, the download is the model's" (steps: Steps) with scenarios {
+  set_time_limit(120s)
+  with_server(() => {
+    ann = sign_up("ann")
+    id = lodge(ann, ["Lot 1|100", "Lot 2|200"], ["lot 1,100,Owner 1", "lot 2,200,Owner 1"])
+      .text_at("id")
+    lodged = [(Line { lot: 1, hundreds: 1 }, 1), (Line { lot: 2, hundreds: 2 }, 1)]
+    var modeled = Model { plan: lodged, schedule: lodged }, upload = 1
+    for step in steps {
+      (plan, schedule, withdrawn) = step.parts()
+      drawn = plan.map(line => "Lot  {line.lot}|{line.hundreds}00")
+      rows = schedule.map(line => "LOT {line.lot} ,{line.hundreds}00,Owner {upload + 1}")
+      names = withdrawn.map(lot => "lot {lot}")
+      reply =
+        resubmit(ann, id, drawn.map(it => it[..]), rows.map(it => it[..]), names.map(it => it[..]))
+      if withdrawn.any(
+        lot => not (modeled.plan + modeled.schedule).any(((line, _)) => line.lot == lot)
+      ) {
+        expect reply.status() == 422
+        continue
+      }
+
+      upload += 1
+      replace_lines(edit modeled.plan, plan, withdrawn, upload)
+      replace_lines(edit modeled.schedule, schedule, withdrawn, upload)
+      download = ann.get("/lodgements/{id}/schedule.csv")
+      if modeled.rows() is some(expected) {
+        expect reply.text_at("status") == "accepted" and disagreements(reply) == []
+        expect download.body.lines()[1..].map(row => copy row).sorted() == expected.sorted()
+      } else {
+        expect reply.text_at("status") == "needs_correction" and disagreements(reply) != []
+        expect download.status() == 409
+      }
+    }
   })
 }
 
