@@ -24,3 +24,23 @@
    says which upload supplied them.
 5. An upload that was acknowledged is never lost or altered, and can be fetched byte for byte.
 6. Only I can change my lodgement, and only I and the examiners can see it.
+
+## Other rules that a user would notice
+- A resubmitted plan names just the lots that it lists, even if it's a whole new export. A lot that
+  it leaves out stays until it's withdrawn.
+- A resubmitted file replaces only that document's side of a lot, so a new owner needs no plan.
+- Withdrawing removes a label from both documents. It's refused if the lodgement has no such label,
+  or if the same upload also lists it. Its history stays, and a later upload may bring it back.
+- A lot is shown by the plan's spelling of its label, in the order that it was first scheduled.
+- Every lot on a plan needs boundary marks, but they aren't checked, and are only in the original.
+- A form with a part that its route doesn't know is refused with 400.
+- A retry under the same `Idempotency-Key` gets 200 with the first try's id and upload number, and
+  the lodgement's disagreements as they are now. Keys don't expire, and a different upload under a
+  used key gets 409.
+- The merged schedule puts a `'` before a cell that a spreadsheet would run or change, such as `=1+1`
+  or `3-4`. Originals aren't altered, so they have no such protection.
+- Examiners, including the registrar, can't lodge or resubmit. A surveyor can fetch all that an
+  examiner can of their own lodgements, and gets 404 for anyone else's.
+- Two lodgements may name the same parcel.
+- No account, lodgement or upload can be deleted, so a surveyor's quota is for all time. Past it, an
+  upload gets 403 `over_quota`.
