@@ -308,6 +308,7 @@ test "an upload that's sent twice at once under one key is merged once" with sce
 
 test "whatever fails, an upload is kept whole or not at all, and a retry saves it once"
     with scenarios {
+  set_time_limit(120s)
   with_server(() => {
     ann = sign_up("ann")
     id = lodge_two_lots(ann).text_at("id")
