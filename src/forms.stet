@@ -8,7 +8,7 @@ import ./areas { Area }
 import ./lodgements { Original, Parcel, Refusal, Upload }
 import ./lots { Bundle }
 import ./plan_export
-import ./reading { Reading }
+import ./reading { Problem, Reading }
 import ./schedule_sheet
 
 const max_file_name_bytes = 255
@@ -52,15 +52,32 @@ pub data FormProblem is Json { field: Text?, line: Int?, message: Text }
 pub type Contents = readable(Bundle) | unreadable(List<FormProblem>)
 
 pub fn contents(form: Form) -> Contents {
-  var problems = List<FormProblem>()
-  plan = entries_in(form, "plan", plan_export.read, edit problems)
-  schedule = entries_in(form, "schedule", schedule_sheet.read, edit problems)
+  // The bundle has all that the readers found in the form's files, and nothing else. It's refused
+  // only if one of them has a problem.
+  claim if succeeds {
+    plan = reading_of(form, "plan", plan_export.read)
+    schedule = reading_of(form, "schedule", schedule_sheet.read)
+    if plan.problems.is_empty() and schedule.problems.is_empty() {
+      result is :readable(bundle)
+        and bundle == Bundle.of(plan.entries, schedule.entries, withdrawn(form))
+    } else {
+      result is :unreadable(listed) and listed.size == plan.problems.size + schedule.problems.size
+    }
+  }
+
+  plan = reading_of(form, "plan", plan_export.read)
+  schedule = reading_of(form, "schedule", schedule_sheet.read)
+  problems = in_field("plan", plan.problems) + in_field("schedule", schedule.problems)
   if not problems.is_empty() { return :unreadable(problems) }
-  :readable(Bundle.of(plan, schedule, withdrawn(form)))
+  :readable(Bundle.of(plan.entries, schedule.entries, withdrawn(form)))
 }
 
 // A browser sends an input that was left blank, which withdraws nothing.
 pub fn withdrawn(form: Form) -> List<Text> {
+  claim every label: Text {
+    result.has(label) == (form.fields.all.has(("withdraw", label)) and not label.is_blank())
+  }
+
   form.fields.get_all("withdraw").filter(label => not label.is_blank()).map(label => copy label)
 }
 
@@ -75,19 +92,14 @@ pub fn explain(refusal: Refusal) -> FormProblem {
   FormProblem { field, line: none, message }
 }
 
-fn entries_in<T: Copy + Owned>(
-  form: Form,
-  name: Str,
-  read: fn([u8]) -> Reading<T>,
-  edit problems: List<FormProblem>,
-) -> List<T> {
-  file = form.file(name) else return []
-  found = read(file.content)
-  for problem in found.problems {
-    problems.push(FormProblem { field: name, line: problem.line, message: problem.message })
-  }
+// A file that wasn't sent has no entries, and no problems.
+fn reading_of<T: Owned>(form: Form, name: Str, read: fn([u8]) -> Reading<T>) -> Reading<T> {
+  file = form.file(name) else return Reading<T> {}
+  read(file.content)
+}
 
-  found.entries
+fn in_field(name: Str, problems: [Problem]) -> List<FormProblem> {
+  problems.map(problem => FormProblem { field: name, line: problem.line, message: problem.message })
 }
 
 // `stored` has the form's files, in the form's order.

@@ -26,6 +26,20 @@ pub fn Bundle.of(plan: [PlanEntry], schedule: [ScheduleEntry], withdrawn: [Text]
     entries.size > 0 and entries == schedule.filter(entry => labels.key_of(entry.label) == key)
   }
 
+  // It withdraws the labels that it was asked to, and no others.
+  claim every key: LabelKey {
+    result.withdrawn.has(key) == withdrawn.any(label => labels.key_of(label) == key)
+  }
+
+  // So it can't touch a lot that the surveyor never mentioned.
+  claim every key: LabelKey {
+    if result.names(key) {
+      plan.any(entry => labels.key_of(entry.label) == key)
+        or schedule.any(entry => labels.key_of(entry.label) == key)
+        or withdrawn.any(label => labels.key_of(label) == key)
+    }
+  }
+
   Bundle {
     plan: plan.group_by(entry => labels.key_of(entry.label)),
     schedule: schedule.group_by(entry => labels.key_of(entry.label)),

@@ -33,3 +33,10 @@ test "a withdrawn lot leaves both the plan and the schedule" {
   lots.merge(Bundle.of([], [], ["LOT 1"]), 2)
   expect lots.plan.keys() == ["lot 2"] and lots.schedule.keys() == ["lot 2"]
 }
+
+test "withdrawing a lot leaves those whose labels only begin like its own" {
+  var lots = two_lots()
+  lots.merge(Bundle.of([drawn("Lot 11", 1), drawn("Lot 1 1", 1)], []), 2)
+  lots.merge(Bundle.of([], [], [" lot  1", "LOT 1"]), 3)
+  expect lots.plan.keys() == ["lot 2", "lot 11", "lot 1 1"]
+}
