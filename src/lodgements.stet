@@ -29,15 +29,23 @@ pub fn Lodgement.report(self) -> Report { reconcile.report(@lots, @parent_area) 
 pub type Refusal = sent_and_withdrawn(LabelKey) | no_such_lot(LabelKey) | too_many_lots
 
 // Returns the lodgement as it is after this upload. A bundle that only disagrees isn't refused.
-pub fn Lodgement.with_upload(self, bundle: Bundle) -> Lodgement {
+pub fn Lodgement.with_upload(self, bundle: Bundle) -> Lodgement fails Refusal {
   claim if succeeds {
     lots.is_merge(result.lots, @lots, bundle, result.last_upload)
   }
 
   claim if succeeds { result.last_upload == @last_upload + 1 }
   claim if succeeds {
-    result.parcel == @parcel and result.parent_area == @parent_area
+    result.parcel == @parcel
+      and result.parent_area == @parent_area
+      and result.surveyor_name == @surveyor_name
+      and result.lodged_at == @lodged_at
   }
+
+  claim if succeeds { can_withdraw(@lots, bundle) and fits_limit(result.lots) }
+
+  // A refusal's reason is always true, so any other upload is merged.
+  claim if fails refusal { is_deserved(refusal, self, bundle) }
 
   for key in bundle.withdrawn {
     if bundle.plan.has(key) or bundle.schedule.has(key) { fail Refusal.sent_and_withdrawn(key) }
@@ -54,7 +62,36 @@ pub fn Lodgement.with_upload(self, bundle: Bundle) -> Lodgement {
   next
 }
 
-fn entry_count<T>(side: Map<LabelKey, Supplied<T>>) -> Int {
+spec fn is_deserved(refusal: Refusal, lodgement: Lodgement, bundle: Bundle) -> Bool {
+  held = lodgement.lots
+  match refusal {
+    :sent_and_withdrawn(key) =>
+      bundle.withdrawn.has(key) and (bundle.plan.has(key) or bundle.schedule.has(key))
+    :no_such_lot(key) =>
+      bundle.withdrawn.has(key) and not held.plan.has(key) and not held.schedule.has(key)
+    :too_many_lots => any merged: Lots {
+      lots.is_merge(merged, held, bundle, lodgement.last_upload + 1) and not fits_limit(merged)
+    }
+  }
+}
+
+// Each label that's withdrawn is one of the lodgement's, and isn't also sent.
+spec fn can_withdraw(held: Lots, bundle: Bundle) -> Bool {
+  every key in bundle.withdrawn {
+    (held.plan.has(key) or held.schedule.has(key))
+      and not bundle.plan.has(key)
+      and not bundle.schedule.has(key)
+  }
+}
+
+spec fn fits_limit(held: Lots) -> Bool {
+  held.plan.values().sum(lot => lot.entries.size) <= 5_000
+    and held.schedule.values().sum(lot => lot.entries.size) <= 5_000
+}
+
+fn entry_count<T: Copy + Owned>(side: Map<LabelKey, Supplied<T>>) -> Int {
+  claim result == side.values().sum(lot => lot.entries.size)
+
   var count = 0
   for _, supplied in side { count += supplied.entries.size }
   count
