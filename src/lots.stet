@@ -99,7 +99,7 @@ pub spec fn is_merge(after: Lots, before: Lots, bundle: Bundle, upload: Int) -> 
 
 // A label that was sent has just what was sent, and is credited to this upload. Any other is gone
 // if it was withdrawn, and is otherwise as it was.
-spec fn is_side_merge<T: Equal>(
+pub spec fn is_side_merge<T: Equal>(
   after: Map<LabelKey, Supplied<T>>,
   before: Map<LabelKey, Supplied<T>>,
   sent: Map<LabelKey, List<T>>,

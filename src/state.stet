@@ -3,7 +3,7 @@ import server/private_rows { Private }
 import server/saved_state { Tx }
 import server/store
 import ./lodgements { Lodgement, Upload }
-import ./lots { Bundle }
+import ./merge_check
 
 pub data LodgementIndexes { surveyor: store.Index<Text> }
 
@@ -57,24 +57,28 @@ pub State is saved_state.Stored {
       tx.keeps_rule("an upload belongs to a lodgement of the surveyor who sent it", is_tied)
     proved require kept_is_tied
 
-    as_named = lodgements.all_changes(before.lodgements, (id, was, now) => {
-      reader = private_rows.read_as(tx.user_id)
-      earlier = was?.read(reader) else return true
+    reader = private_rows.read_as(tx.user_id)
+    is_merged = lodgements.all_changes(before.lodgements, (id, was, now) => {
       later = now?.read(reader) else return false
-      upload = uploads.get((id, earlier.last_upload + 1)) else return false
-      upload.read(reader) is some(sent) and changes_only_named_lots(earlier, later, sent.bundle)
+      stored = uploads.get((id, later.last_upload)) else return false
+      sent = stored.read(reader) else return false
+      if before.uploads.has((id, later.last_upload)) { return false }
+      kept = was else return merge_check.is_first_version(later, sent.bundle)
+      kept.read(reader) is some(earlier)
+        and merge_check.is_next_version(later, earlier, sent.bundle)
     })
 
-    tx.guard_rule("a lodgement changes only in the lots that its next upload names", as_named)
+    kept_is_merged =
+      tx.keeps_rule("a lodgement changes only by the merge of one new upload", is_merged)
+    proved require kept_is_merged
+
+    // With the rule above, this means that the upload is the one that was merged.
+    is_used = uploads.all_changes(before.uploads, ((id, number), _, _) => {
+      lodgements.read(id, stored => stored.read(reader)?.last_upload == number) == true
+        and before.lodgements.read(id, stored => stored.read(reader)?.last_upload == number) != true
+    })
+
+    kept_is_used = tx.keeps_rule("an upload is merged in the change that saves it", is_used)
+    proved require kept_is_used
   }
-}
-
-fn changes_only_named_lots(earlier: Lodgement, later: Lodgement, bundle: Bundle) -> Bool {
-  (was, now) = (earlier.lots, later.lots)
-  later == Lodgement { ..earlier, last_upload: earlier.last_upload + 1, lots: now }
-    and (was.keys() + now.keys()).all(key => {
-      bundle.names(key)
-        or (now.plan.get(key) == was.plan.get(key)
-          and now.schedule.get(key) == was.schedule.get(key))
-    })
 }

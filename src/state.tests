@@ -1,66 +1,152 @@
 // These tests break each rule in `State.rules` on purpose. The routes never do, so nothing else
-// would notice if a rule were weakened or removed.
+// would notice if a rule were weakened or removed. They name the rule that refuses each change,
+// since a later one would often refuse it too.
 
-import ./lots { PlanEntry }
+import ./lots { Bundle, Lots, PlanEntry, ScheduleEntry }
 
-const lodgement = Lodgement {
+const opened = Lodgement {
   surveyor_name: "ann",
   parcel: "CT 12/345",
   parent_area: 300,
   lodged_at: Moment.epoch(),
-  last_upload: 1,
+}
+
+fn bundle_of(labels: [Text], owner: Str) -> Bundle {
+  Bundle.of(
+    labels.map(label => PlanEntry { label, area: 100 }),
+    labels.map(label => ScheduleEntry { label, area: 100, owner }),
+  )
+}
+
+fn first_bundle() -> Bundle { bundle_of(["a", "b", "c"], "Iris") }
+
+// It corrects the lot a, leaves b alone, withdraws c and adds d.
+fn second_bundle() -> Bundle {
+  Bundle { ..bundle_of(["a", "d"], "Jon"), withdrawn: Set.of(["c"]) }
+}
+
+fn first_version() -> Lodgement {
+  opened.with_upload(first_bundle()) catch _ { panic("it fits") }
+}
+
+fn second_version() -> Lodgement {
+  first_version().with_upload(second_bundle()) catch _ { panic("it fits") }
 }
 
 fn upload_by(owner: Str, bundle: Bundle = Bundle {}) -> Private<Upload> {
   Private(owner, Upload { received_at: Moment.epoch(), plan: none, schedule: none, bundle })
 }
 
-// Returns whether the rules let `user_id` make this edit to a State in which Ann has lodged "a".
-fn is_allowed(user_id: Str, make_edit: fn(edit State)) -> Bool {
+fn save(edit state: State, owner: Str, id: Str, lodgement: Lodgement, bundle: Bundle) {
+  state.uploads.put((id, lodgement.last_upload), upload_by(owner, bundle))
+  state.lodgements.put(id, Private(owner, lodgement))
+}
+
+// Returns the first rule that `user_id` breaks by this edit to a State in which Ann has lodged "x".
+fn broken_rule(user_id: Str, make_edit: fn(edit State)) -> Text? {
   var before = State {}
-  before.lodgements.insert("a", Private("ann", lodgement))
-  before.uploads.insert(("a", 1), upload_by("ann"))
+  save(edit before, "ann", "x", first_version(), first_bundle())
   var after = copy before, tx = saved_state.fake_tx(user_id, Moment.epoch())
   make_edit(edit after)
   saved_state.run_rules(before, after, edit tx)
-  tx.broken_rule is none
+  tx.broken_rule.map(refusal => "{refusal.text()}")
+}
+
+fn lodge(edit state: State, owner: Str, id: Str) {
+  save(edit state, owner, id, first_version(), first_bundle())
+}
+
+fn resubmit(edit state: State, next: Lodgement) {
+  save(edit state, "ann", "x", next, second_bundle())
+}
+
+test "the rules allow a new lodgement, and a resubmission" {
+  expect broken_rule("bo", state => lodge(edit state, "bo", "y")) is none
+  expect broken_rule("ann", state => resubmit(edit state, second_version())) is none
 }
 
 test "only its surveyor changes a lodgement, and nobody removes one" {
-  expect is_allowed("bo", state => state.lodgements.insert("b", Private("bo", lodgement)))
-  expect not is_allowed("bo", state => state.lodgements.insert("b", Private("ann", lodgement)))
-  expect not is_allowed("bo", state => state.lodgements.put("a", Private("bo", lodgement)))
-  expect not is_allowed("ann", state => state.lodgements.remove("a"))
+  rule = "only its surveyor changes a lodgement, and nobody removes one"
+  expect broken_rule("bo", state => lodge(edit state, "ann", "y")) == rule
+  expect broken_rule("bo", state => lodge(edit state, "bo", "x")) == rule
+  expect broken_rule("ann", state => state.lodgements.remove("x")) == rule
 }
 
 test "an upload is never altered or removed" {
-  expect not is_allowed("ann", state => state.uploads.remove(("a", 1)))
-  expect not is_allowed(
-    "ann",
-    state => state.uploads.put(("a", 1), upload_by("ann", Bundle.of([], [], ["1"]))),
-  )
+  rule = "an upload is never altered or removed"
+  expect broken_rule("ann", state => state.uploads.remove(("x", 1))) == rule
+  expect broken_rule("ann", state => state.uploads.put(("x", 1), upload_by("ann"))) == rule
 }
 
 test "an upload belongs to a lodgement of the surveyor who sent it" {
-  expect is_allowed("ann", state => state.uploads.insert(("a", 2), upload_by("ann")))
-  expect not is_allowed("ann", state => state.uploads.insert(("a", 2), upload_by("bo")))
-  expect not is_allowed("ann", state => state.uploads.insert(("b", 1), upload_by("ann")))
-  expect not is_allowed("bo", state => state.uploads.insert(("a", 2), upload_by("bo")))
+  rule = "an upload belongs to a lodgement of the surveyor who sent it"
+  expect broken_rule("ann", state => state.uploads.insert(("x", 2), upload_by("bo"))) == rule
+  expect broken_rule("ann", state => state.uploads.insert(("y", 1), upload_by("ann"))) == rule
+  expect broken_rule("bo", state => state.uploads.insert(("x", 2), upload_by("bo"))) == rule
 }
 
-fn plan_of(label: Str) -> Bundle { Bundle.of([PlanEntry { label, area: 300 }], []) }
+const merge_rule = "a lodgement changes only by the merge of one new upload"
 
-test "a lodgement changes only in the lots that its next upload names" {
-  next = lodgement.with_upload(plan_of("Lot 1"))
-  expect is_allowed("ann", state => resubmit(edit state, plan_of("Lot 1"), next))
-  expect not is_allowed("ann", state => resubmit(edit state, plan_of("Lot 2"), next))
-  expect not is_allowed("ann", state => state.lodgements.put("a", Private("ann", next)))
-
-  resized = Lodgement { ..next, parent_area: 301 }
-  expect not is_allowed("ann", state => resubmit(edit state, plan_of("Lot 1"), resized))
+test "a lodgement isn't saved without a new upload" {
+  put = each(("y", first_version()), ("x", second_version()))
+  expect broken_rule("ann", state => state.lodgements.put(put.0, Private("ann", put.1)))
+    == merge_rule
 }
 
-fn resubmit(edit state: State, bundle: Bundle, next: Lodgement) {
-  state.uploads.insert(("a", 2), upload_by("ann", bundle))
-  state.lodgements.put("a", Private("ann", next))
+test "a new lodgement has just the lots of its first upload" {
+  var lodged = first_version()
+  match each(0..4) {
+    0 => lodged.lots = Lots {}
+    1 => lodged.lots.plan["z"] = lodged.lots.plan["a"]
+    2 => lodged.lots.schedule["a"].entries[0].owner = "Eve"
+    else => lodged.last_upload = 2
+  }
+
+  expect broken_rule("ann", state => save(edit state, "ann", "y", lodged, first_bundle()))
+    == merge_rule
+}
+
+test "a resubmission gives a lot that it names its own values and number, and alters no other" {
+  var next = second_version()
+  key = each("a", "b", "d")
+  match each(0..6) {
+    0 => next.lots.plan[key].entries[0].area = 101
+    1 => next.lots.schedule[key].entries[0].owner = "Eve"
+    2 => next.lots.plan[key].upload = 3 - next.lots.plan[key].upload
+    3 => next.lots.schedule[key].upload = 3 - next.lots.schedule[key].upload
+    4 => _ = next.lots.plan.swap_remove(key)
+    else => _ = next.lots.schedule.swap_remove(key)
+  }
+
+  expect broken_rule("ann", state => resubmit(edit state, next)) == merge_rule
+}
+
+test "a resubmission neither keeps a lot that it withdraws nor adds one that it doesn't name" {
+  var next = second_version()
+  next.lots.schedule[each("c", "z")] = first_version().lots.schedule["c"]
+  expect broken_rule("ann", state => resubmit(edit state, next)) == merge_rule
+}
+
+test "a resubmission changes nothing but the lots, and skips no number" {
+  next = second_version()
+  changed = each(
+    Lodgement { ..next, parent_area: 301 },
+    Lodgement { ..next, parcel: "CT 9" },
+    Lodgement { ..next, surveyor_name: "bo" },
+    Lodgement { ..next, lodged_at: Moment.epoch() + 1s },
+    Lodgement { ..first_version(), last_upload: 2 }.with_upload(second_bundle()),
+  )
+  expect broken_rule("ann", state => resubmit(edit state, changed)) == merge_rule
+}
+
+test "an upload is merged in the change that saves it" {
+  rule = "an upload is merged in the change that saves it"
+  expect broken_rule("ann", state => state.uploads.insert(("x", 2), upload_by("ann"))) == rule
+
+  broken = broken_rule("ann", state => {
+    resubmit(edit state, second_version())
+    state.uploads.insert(("x", 3), upload_by("ann"))
+  })
+
+  expect broken == rule
 }
