@@ -4,6 +4,7 @@ import server/saved_state { Tx }
 import server/store
 import ./lodgements { Lodgement, Upload }
 import ./merge_check
+import ./provenance
 
 pub data LodgementIndexes { surveyor: store.Index<Text> }
 
@@ -80,5 +81,11 @@ pub State is saved_state.Stored {
 
     kept_is_used = tx.keeps_rule("an upload is merged in the change that saves it", is_used)
     proved require kept_is_used
+
+    if not tx.skips_proof {
+      proof provenance.is_kept_by_merges(before, after)
+      prove provenance.only_merges(before, after)
+      proved require if provenance.holds(before) { provenance.holds(after) }
+    }
   }
 }
