@@ -74,6 +74,7 @@ pub fn Lots.on_schedule(self, key: LabelKey) -> [ScheduleEntry] {
 // Returns each lot's key once: the schedule's, and then those that are only on the plan.
 pub fn Lots.keys(self) -> List<LabelKey> {
   claim every key: LabelKey { result.has(key) == (@plan.has(key) or @schedule.has(key)) }
+  claim result.all_distinct(key => key)
 
   @schedule.keys() + @plan.keys().filter(key => not @schedule.has(key))
 }

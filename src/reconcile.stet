@@ -13,44 +13,74 @@ pub table Fault        | message: Str {
 
 pub data Disagreement { key: LabelKey, fault: Fault }
 
+pub type Document = plan | schedule
+
 pub data Report {
   by_lot: List<Disagreement>,
+  wrong_totals: List<Document>,  // those whose lots don't add up to the parent parcel
   plan_total: Int,
   schedule_total: Int,
   parent_area: Area,
 }
 
-pub fn Report.is_accepted(self) -> Bool {
-  @by_lot.is_empty() and @plan_total == @parent_area and @schedule_total == @parent_area
-}
+pub fn Report.is_accepted(self) -> Bool { @by_lot.is_empty() and @wrong_totals.is_empty() }
 
 pub fn report(lots: Lots, parent_area: Area) -> Report {
   // A lodgement is accepted if it meets the spec's rules, and only then.
   claim result.is_accepted() == agrees(lots, parent_area)
   claim lists_every_fault(result.by_lot, lots)
   claim result.plan_total == plan_total(lots) and result.schedule_total == schedule_total(lots)
+  claim result.parent_area == parent_area
+  claim result.wrong_totals.has(:plan) == (plan_total(lots) != parent_area)
+  claim result.wrong_totals.has(:schedule) == (schedule_total(lots) != parent_area)
 
+  // Nothing is listed twice.
+  claim result.by_lot.all_distinct(found => found)
+  claim result.wrong_totals.all_distinct(document => document)
+
+  drawn = lots.plan.values().sum(lot => lot.entries.sum(entry => entry.area))
+  scheduled = lots.schedule.values().sum(lot => lot.entries.sum(entry => entry.area))
+  var wrong_totals = List<Document>()
+  if drawn != parent_area { wrong_totals.push(:plan) }
+  if scheduled != parent_area { wrong_totals.push(:schedule) }
   Report {
     by_lot: disagreements(lots),
-    plan_total: lots.plan.values().sum(lot => lot.entries.sum(entry => entry.area)),
-    schedule_total: lots.schedule.values().sum(lot => lot.entries.sum(entry => entry.area)),
+    wrong_totals,
+    plan_total: drawn,
+    schedule_total: scheduled,
     parent_area,
   }
 }
 
 fn disagreements(lots: Lots) -> List<Disagreement> {
   claim lists_every_fault(result, lots)
+  claim result.all_distinct(found => found)
   claim result.is_empty()
     == every key: LabelKey { lot_agrees(lots.on_plan(key), lots.on_schedule(key)) }
 
-  lots.keys().flat_map(key => {
-    faults_of(lots.on_plan(key), lots.on_schedule(key)).map(fault => Disagreement { key, fault })
-  })
+  keys = lots.keys()
+  listed = keys.flat_map(key => disagreements_at(lots, key))
+  proof joined_once(keys, key => disagreements_at(lots, key))
+  listed
+}
+
+fn disagreements_at(lots: Lots, key: LabelKey) -> List<Disagreement> {
+  claim every found in result { found.key == key }
+  claim result.all_distinct(found => found)
+  claim every fault: Fault {
+    result.has(Disagreement { key, fault })
+      == is_at_fault(lots.on_plan(key), lots.on_schedule(key), fault)
+  }
+
+  claim result.is_empty() == lot_agrees(lots.on_plan(key), lots.on_schedule(key))
+
+  faults_of(lots.on_plan(key), lots.on_schedule(key)).map(fault => Disagreement { key, fault })
 }
 
 fn faults_of(plan: [PlanEntry], schedule: [ScheduleEntry]) -> List<Fault> {
   claim every fault: Fault { result.has(fault) == is_at_fault(plan, schedule, fault) }
   claim result.is_empty() == lot_agrees(plan, schedule)
+  claim result.all_distinct(fault => fault)
 
   Fault.all.filter(fault => has_fault(plan, schedule, fault))
 }
@@ -110,4 +140,22 @@ spec fn plan_total(lots: Lots) -> Int {
 
 spec fn schedule_total(lots: Lots) -> Int {
   lots.schedule.values().sum(lot => lot.entries.sum(entry => entry.area))
+}
+
+// Different lots' lists have nothing in common, so joining them repeats nothing.
+proof fn joined_once(keys: [LabelKey], of_lot: fn(LabelKey) -> List<Disagreement>) {
+  require keys.all_distinct(key => key)
+  require every key in keys { of_lot(key).all_distinct(found => found) }
+  require every key in keys {
+    every found in of_lot(key) { found.key == key }
+  }
+
+  claim keys.flat_map(of_lot).all_distinct(found => found)
+  claim every found in keys.flat_map(of_lot) { keys.has(found.key) }
+
+  if keys.size > 0 {
+    joined_once(keys[..keys.size - 1], of_lot)
+    prove keys.flat_map(of_lot)
+      == keys[..keys.size - 1].flat_map(of_lot) + of_lot(keys[keys.size - 1])
+  }
 }

@@ -32,6 +32,7 @@ test "every disagreement is reported at once, by lot" {
     "b: not_scheduled",
   ]
   expect found.plan_total == 60 and found.schedule_total == 63
+  expect found.wrong_totals == [:schedule]
 }
 
 test "swapped areas aren't accepted, though they add up" {
@@ -41,6 +42,7 @@ test "swapped areas aren't accepted, though they add up" {
 test "lots that miss the parent's area by one square decimetre aren't accepted" {
   found = report_on([("A", 100), ("B", 200)], [("A", 100), ("B", 200)], each(299, 301))
   expect found.by_lot.is_empty() and not found.is_accepted()
+  expect found.wrong_totals == [:plan, :schedule]
 }
 
 test "a lodgement with no lots isn't accepted" { expect not report_on([], [], 1).is_accepted() }

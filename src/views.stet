@@ -33,12 +33,12 @@ fn disagreements(merged: Lots, report: Report) -> List<DisagreementView> {
     schedule_areas_dm2: merged.on_schedule(found.key).map(entry => Int(entry.area)),
   })
 
-  for (document, total) in [("plan", report.plan_total), ("schedule", report.schedule_total)] {
-    if total == report.parent_area { continue }
+  for document in report.wrong_totals {
+    total = if document is :plan { report.plan_total } else { report.schedule_total }
     views.push(DisagreementView {
       lot: none,
-      kind: "{document}_total",
-      message: "The {document}'s lots add up to {total} dm², and the parent parcel is {report.parent_area} dm².",
+      kind: "{document.name}_total",
+      message: "The {document.name}'s lots add up to {total} dm², and the parent parcel is {report.parent_area} dm².",
       plan_areas_dm2: [report.plan_total],
       schedule_areas_dm2: [report.schedule_total],
     })
