@@ -1,11 +1,13 @@
 // What the routes send as JSON. These are apart from the stored types, so that a new stored field
 // isn't sent by accident.
+part view_specs
+
 import format
 import json { Json }
 import ./labels { LabelKey }
 import ./lodgements { Lodgement }
 import ./lots { Lots, PlanEntry, ScheduleEntry }
-import ./reconcile { Report }
+import ./reconcile { Disagreement, Document, Report }
 
 type Status = accepted | needs_correction
 
@@ -25,26 +27,35 @@ data DisagreementView {
 DisagreementView is Json { writes_null = true }
 
 fn disagreements(merged: Lots, report: Report) -> List<DisagreementView> {
-  var views = report.by_lot.map(found => DisagreementView {
+  claim shows_report(result, merged, report)
+
+  report.by_lot.map(found => lot_disagreement(merged, found))
+    + report.wrong_totals.map(document => total_disagreement(report, document))
+}
+
+fn lot_disagreement(merged: Lots, found: Disagreement) -> DisagreementView {
+  claim shows_fault(result, merged, found)
+
+  DisagreementView {
     lot: label_of(merged, found.key),
     kind: found.fault.name,
     message: found.fault.message,
     plan_areas_dm2: merged.on_plan(found.key).map(entry => Int(entry.area)),
     schedule_areas_dm2: merged.on_schedule(found.key).map(entry => Int(entry.area)),
-  })
-
-  for document in report.wrong_totals {
-    total = if document is :plan { report.plan_total } else { report.schedule_total }
-    views.push(DisagreementView {
-      lot: none,
-      kind: "{document.name}_total",
-      message: "The {document.name}'s lots add up to {total} dm², and the parent parcel is {report.parent_area} dm².",
-      plan_areas_dm2: [report.plan_total],
-      schedule_areas_dm2: [report.schedule_total],
-    })
   }
+}
 
-  views
+fn total_disagreement(report: Report, document: Document) -> DisagreementView {
+  claim shows_total(result, report, document)
+
+  total = if document is :plan { report.plan_total } else { report.schedule_total }
+  DisagreementView {
+    lot: none,
+    kind: "{document.name}_total",
+    message: "The {document.name}'s lots add up to {total} dm², and the parent parcel is {report.parent_area} dm².",
+    plan_areas_dm2: [report.plan_total],
+    schedule_areas_dm2: [report.schedule_total],
+  }
 }
 
 // A lot is shown by the plan's spelling of its label, if it's on the plan.
@@ -62,6 +73,9 @@ pub data Receipt is Json {
 }
 
 pub fn receipt(id: Str, upload: Int, stored: Lodgement) -> Receipt {
+  claim result.id == id and result.upload == upload
+  claim is_true_verdict(result.status, result.disagreements, stored)
+
   report = stored.report()
   Receipt {
     id,
@@ -82,6 +96,8 @@ pub data Summary is Json {
 }
 
 pub fn summary(id: Str, stored: Lodgement) -> Summary {
+  claim summarizes(result, id, stored)
+
   Summary {
     id,
     surveyor: stored.surveyor_name,
@@ -100,6 +116,8 @@ pub data ScheduleView is Json { label: Text, area_dm2: Int, owner: Text, upload:
 data LotView is Json { lot: Text, plan: List<PlanView>, schedule: List<ScheduleView> }
 
 fn lot(merged: Lots, key: LabelKey) -> LotView {
+  claim shows_lot(result, merged, key)
+
   LotView {
     lot: label_of(merged, key),
     plan: merged.plan.get(key).map(side => plan_views(side.entries, side.upload)) else [],
@@ -109,10 +127,14 @@ fn lot(merged: Lots, key: LabelKey) -> LotView {
 }
 
 pub fn plan_views(entries: [PlanEntry], upload: Int) -> List<PlanView> {
+  claim shows_plan(result, entries, upload)
+
   entries.map(entry => PlanView { label: entry.label, area_dm2: entry.area, upload })
 }
 
 pub fn schedule_views(entries: [ScheduleEntry], upload: Int) -> List<ScheduleView> {
+  claim shows_schedule(result, entries, upload)
+
   entries.map(entry => ScheduleView {
     label: entry.label,
     area_dm2: entry.area,
@@ -128,6 +150,10 @@ pub data LodgementView is Json {
 }
 
 pub fn lodgement(id: Str, stored: Lodgement) -> LodgementView {
+  claim summarizes(result.summary.value, id, stored)
+  claim is_true_verdict(result.summary.value.status, result.disagreements, stored)
+  claim shows_lots(result.lots, stored.lots)
+
   LodgementView {
     summary: format.Flat { value: summary(id, stored) },
     disagreements: disagreements(stored.lots, stored.report()),
