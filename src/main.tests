@@ -4,6 +4,7 @@ import tasks
 import server/access_test { Customer }
 import server/request_search
 import server/scenarios { anonymous, power_loss, start }
+import server/two_worlds
 import ./clients {
   disagreements, lodge, lodge_two_lots, log_in, new_examiner, plan_part, resubmit, schedule_part,
   send_form, sign_up,
@@ -410,4 +411,35 @@ test "each route keeps surveyors apart" with scenarios {
 
 test "no sequence of requests breaks a rule" (seed: request_search.Seed) with scenarios {
   request_search.run(with_server, seed, set_up_surveyor)
+}
+
+// Bo has lodgements on both sides of Ann's, so that hers would fall between two of his pages.
+test "Bo can't tell that Ann has lodged" with scenarios {
+  set_time_limit(5m)
+  two_worlds.run(with_server, worlds => {
+    (ann, bo) = (sign_up("ann"), sign_up("bo"))
+    own = lodge_two_lots(bo).text_at("id")
+    hidden = worlds
+      .secretly(
+        owner: ann,
+        outsiders: [bo, anonymous()],
+        () => lodge_two_lots(ann.with_header("idempotency-key", "1")),
+      )
+      .text_at("id")
+    _ = lodge_two_lots(bo.with_header("idempotency-key", "1"))
+    for id in [own, hidden] {
+      _ = resubmit(bo, id, schedule: ["Lot 1,100,Kai"])
+      _ = resubmit(bo, id, schedule: ["Lot 1,many,Kai"])
+      _ = resubmit(bo, id, withdraw: ["Lot 9"])
+      _ = resubmit(bo, id, withdraw: [" "])
+    }
+
+    for client in [bo, anonymous()] {
+      _ = client.put("/examiners/ann", "")
+      _ = client.delete("/examiners/ann")
+    }
+
+    next = bo.get("/lodgements?limit=1").text_at("next")
+    worlds.also_get(["/lodgements?limit=1&from={next}", "/lodgements?limit=2"])
+  })
 }
