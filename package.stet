@@ -8,3 +8,5 @@ limits src/main.stet
   may edit ($DATA or data) including $MORE_DATA
   // No change may opt out of the proofs of `State.rules`.
   nobody may use saved_state.Tx.skip_proof
+  // A route learns what's stored only from src/access, so it can't count or walk others' rows.
+  only src/access, src/state may use server/store except store.Iter.page, store.Table.insert, store.Table.put

@@ -1,10 +1,13 @@
-// Who may do what. Handlers look inside rows only through these functions.
+// Who may do what. Handlers find rows, and look inside them, only through these functions.
+// privacy.stet proves that what they give a surveyor doesn't depend on anyone else's rows.
 import error
 import server/http { SignedIn }
 import server/private_rows { Private }
 import server/saved_state { Tx }
+import server/store
 import ./lodgements { Lodgement, Upload }
-import ./state { State }
+import ./provenance
+import ./state { State, UsedKey }
 
 // A member's role. Anyone who joins is a surveyor. The registrar appoints examiners, and is one
 // too.
@@ -31,7 +34,8 @@ pub fn read<T>(caller: SignedIn<Text>, stored: Private<T>) -> read T? {
 
 // Returns the lodgement for the change's caller to add an upload to.
 pub fn own_lodgement(state: State, tx: Tx, id: Str) -> Lodgement {
-  claim if succeeds { state.lodgements.row(id)?.owner == tx.user_id }
+  claim succeeds == (state.lodgements.row(id)?.owner == tx.user_id)
+  claim if succeeds { identical(provenance.lodgement_at(state, id), some(result)) }
 
   stored = error.found(state.lodgements.get(id))
   error.found(stored.read(private_rows.read_as(tx.user_id)))
@@ -39,11 +43,85 @@ pub fn own_lodgement(state: State, tx: Tx, id: Str) -> Lodgement {
 
 // Another surveyor's lodgement gets 404, as if it didn't exist.
 pub fn lodgement(state: State, caller: SignedIn<Text>, id: Str) -> Lodgement {
+  claim succeeds == (state.lodgements.row(id) is some(row) and may_see(caller, row.owner))
+  claim if succeeds { identical(provenance.lodgement_at(state, id), some(result)) }
+
   stored = error.found(state.lodgements.get(id))
   error.found(read(caller, stored))
 }
 
 pub fn upload(state: State, caller: SignedIn<Text>, id: Str, number: Int) -> Upload {
+  claim succeeds == (state.uploads.row((id, number)) is some(row) and may_see(caller, row.owner))
+  claim if succeeds {
+    identical(provenance.upload_at(state, id, number), some(result))
+  }
+
   stored = error.found(state.uploads.get((id, number)))
   error.found(read(caller, stored))
+}
+
+spec fn may_see(caller: SignedIn<Text>, owner: Str) -> Bool {
+  owner == caller.id or caller.role > surveyor
+}
+
+// Newest first. Returns none for a surveyor.
+pub fn every_lodgement(
+  state: State,
+  caller: SignedIn<Text>,
+) -> store.Iter<Text, Private<Lodgement>>? {
+  from state
+  claim (result is not none) == (caller.role > surveyor)
+
+  if is_examiner(caller) { state.lodgements.all().reversed() } else { none }
+}
+
+// Newest first.
+pub fn own_lodgements(
+  state: State,
+  caller: SignedIn<Text>,
+) -> store.Iter<Text, Private<Lodgement>, store.InMemory, store.ByIndex<Text>> {
+  from state
+  claim result.plan.is_exact and result.plan.is_reversed and not result.plan.is_limited
+  claim every id: Text {
+    row = state.lodgements.row(id)
+    identical(result.plan.rows.get(id), if row?.owner == caller.id { row } else { none })
+  }
+
+  state.lodgements.all_with_key(it => it.surveyor, caller.id).reversed()
+}
+
+// Oldest first.
+pub fn uploads(
+  state: State,
+  caller: SignedIn<Text>,
+  id: Str,
+) -> store.Iter<(Text, Int), Private<Upload>> {
+  from state
+  claim succeeds == (state.lodgements.row(id) is some(row) and may_see(caller, row.owner))
+  claim if fails refusal { identical(refusal, error.not_found()) }
+  claim if succeeds {
+    result.plan.is_exact and not result.plan.is_reversed and not result.plan.is_limited
+  }
+
+  claim if succeeds {
+    every key: (Text, Int) {
+      identical(result.plan.rows.get(key), if key.0 == id { state.uploads.row(key) } else { none })
+    }
+  }
+
+  _ = lodgement(state, caller, id)
+  state.uploads.all().under(id)
+}
+
+pub fn used_key(state: State, caller: SignedIn<Text>, key_hash: Str) -> UsedKey? {
+  stored = try state.used_keys.get((caller.id, key_hash))
+  read(caller, stored) else panic("a key is stored under its owner")
+}
+
+pub fn new_lodgement_id(state: State, edit tx: Tx) -> Text {
+  claim state.lodgements.row(result) is none
+
+  id = tx.new_id()
+  if state.lodgements.has(id) { panic("a new id is in use") }
+  id
 }

@@ -35,8 +35,8 @@ UploadPage is Json { writes_null = true }
 
 fn list_uploads(caller: SignedIn<Text>, request: Request, id: Str, wanted: Wanted) -> UploadPage {
   database.read(request, state => {
-    _ = access.lodgement(state, caller, id)
-    page = state.uploads.all().under(id).page(wanted.from, wanted.limit, ((_, number), stored) => {
+    uploads = access.uploads(state, caller, id)
+    page = uploads.page(wanted.from, wanted.limit, ((_, number), stored) => {
       upload_view(number, try access.read(caller, stored))
     })
 
@@ -110,8 +110,8 @@ fn lot_history(
 ) -> MentionPage {
   key = labels.key_of(about.lot)
   database.read(request, state => {
-    _ = access.lodgement(state, caller, id)
-    page = state.uploads.all().under(id).page(wanted.from, wanted.limit, ((_, number), stored) => {
+    uploads = access.uploads(state, caller, id)
+    page = uploads.page(wanted.from, wanted.limit, ((_, number), stored) => {
       mention(key, number, try access.read(caller, stored))
     })
 

@@ -30,8 +30,7 @@ fn lodge(caller: SignedIn<Text>, request: Request, form: Form) -> Response {
   forms.require_file(form, "plan")
   forms.require_file(form, "schedule")
   receive(caller, request, form, (state, tx) => {
-    id = tx.new_id()
-    if state.lodgements.has(id) { panic("a new id is in use") }
+    id = access.new_lodgement_id(state, edit tx)
     surveyor = tx.members.get(tx.user_id) else panic("a caller is a member")
     (id, Lodgement { surveyor_name: surveyor.name, parcel, parent_area, lodged_at: tx.now })
   })

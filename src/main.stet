@@ -13,6 +13,7 @@ import ./access
 import ./accounts
 import ./history
 import ./lodging
+import ./privacy
 import ./state { database }
 import ./viewing
 

@@ -2,7 +2,7 @@
 // name it left it. `State.rules` proves that every change keeps this true. None of it runs.
 import server/private_rows
 import ./labels { LabelKey }
-import ./lodgements { Lodgement }
+import ./lodgements { Lodgement, Upload }
 import ./lots { Bundle, Lots, Supplied }
 import ./state { State }
 
@@ -65,14 +65,18 @@ spec fn is_side_traced<T: Copy + Owned + Equal>(
   is_credited and is_current and is_whole
 }
 
-spec fn lodgement_at(state: State, id: Text) -> Lodgement? {
+pub spec fn lodgement_at(state: State, id: Text) -> Lodgement? {
   stored = try state.lodgements.row(id)
   stored.read(private_rows.read_as(stored.owner))
 }
 
-spec fn bundle_at(state: State, id: Text, number: Int) -> Bundle? {
+pub spec fn upload_at(state: State, id: Text, number: Int) -> Upload? {
   stored = try state.uploads.row((id, number))
-  stored.read(private_rows.read_as(stored.owner))?.bundle
+  stored.read(private_rows.read_as(stored.owner))
+}
+
+spec fn bundle_at(state: State, id: Text, number: Int) -> Bundle? {
+  upload_at(state, id, number)?.bundle
 }
 
 // A change that keeps every upload, and that at most merges one more into each lodgement.

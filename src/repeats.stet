@@ -31,8 +31,7 @@ pub fn attempt(request: Request, form: Form, stored: [attachments.File]) -> Atte
 
 // Returns the upload that this attempt repeats, if there is one.
 pub fn Attempt.earlier(self, state: State, caller: SignedIn<Text>) -> UsedKey? {
-  stored = try state.used_keys.get((caller.id, @key_hash))
-  used = access.read(caller, stored) else panic("a key is stored under its owner")
+  used = try access.used_key(state, caller, @key_hash)
   if used.request_hash != @request_hash {
     fail error.conflict("that idempotency key was used for another request", code: "key_reused")
   }

@@ -25,12 +25,11 @@ LodgementPage is Json { writes_null = true }
 
 fn list(caller: SignedIn<Text>, request: Request, wanted: Wanted) -> LodgementPage {
   database.read(request, state => {
-    page = if access.is_examiner(caller) {
-      newest_first = state.lodgements.all().reversed()
-      newest_first.page(wanted.from, wanted.limit, (id, stored) => summary(caller, id, stored))
+    page = if access.every_lodgement(state, caller) is some(all) {
+      all.page(wanted.from, wanted.limit, (id, stored) => summary(caller, id, stored))
     } else {
-      newest_first = state.lodgements.all_with_key(it => it.surveyor, caller.id).reversed()
-      newest_first.page(wanted.from, wanted.limit, (id, stored) => summary(caller, id, stored))
+      own = access.own_lodgements(state, caller)
+      own.page(wanted.from, wanted.limit, (id, stored) => summary(caller, id, stored))
     }
 
     LodgementPage { lodgements: page.items, next: page.next }

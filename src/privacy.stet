@@ -1,0 +1,101 @@
+// Proves that what access.stet gives a surveyor, or refuses them, is the same whatever other
+// surveyors have lodged. package.stet leaves a route no other way to read the tables.
+import error
+import server/http { SignedIn }
+import server/saved_state { Tx }
+import server/store
+import ./access
+import ./state { State }
+
+// The two states have the same rows for this surveyor. The rest may differ in any way.
+spec fn differ_only_in_others(a: State, b: State, surveyor: Text) -> Bool {
+  has_rows_of(a, b, surveyor) and has_rows_of(b, a, surveyor)
+}
+
+spec fn has_rows_of(a: State, b: State, surveyor: Text) -> Bool {
+  every id: Text {
+    if a.lodgements.row(id)?.owner == surveyor {
+      identical(b.lodgements.row(id), a.lodgements.row(id))
+    }
+  }
+    and every key: (Text, Int) {
+      // `State.rules` gives an upload its lodgement's owner, so these two tests agree.
+      if a.uploads.row(key)?.owner == surveyor or a.lodgements.row(key.0)?.owner == surveyor {
+        identical(b.uploads.row(key), a.uploads.row(key))
+      }
+    }
+    and every hash: Text {
+      identical(b.used_keys.row((surveyor, hash)), a.used_keys.row((surveyor, hash)))
+    }
+}
+
+type Outcome<T> = given(T) | refused(error.Error)
+
+fn outcome<T>(ask: fn() -> T fails error.Error) -> Outcome<T> {
+  :given(ask() catch refusal { return :refused(refusal) })
+}
+
+pub proof fn a_row_or_its_refusal_is_the_same(
+  a: State,
+  b: State,
+  caller: SignedIn<Text>,
+  id: Text,
+  number: Int,
+  hash: Text,
+) {
+  require caller.role <= access.surveyor, differ_only_in_others(a, b, caller.id)
+  claim identical(
+    outcome(() => access.lodgement(a, caller, id)),
+    outcome(() => access.lodgement(b, caller, id)),
+  )
+  claim identical(
+    outcome(() => access.upload(a, caller, id, number)),
+    outcome(() => access.upload(b, caller, id, number)),
+  )
+  claim identical(access.used_key(a, caller, hash), access.used_key(b, caller, hash))
+}
+
+pub proof fn a_change_finds_the_same_lodgement(a: State, b: State, tx: Tx, id: Text) {
+  require differ_only_in_others(a, b, tx.user_id)
+  claim identical(
+    outcome(() => access.own_lodgement(a, tx, id)),
+    outcome(() => access.own_lodgement(b, tx, id)),
+  )
+}
+
+pub proof fn the_list_of_lodgements_is_the_same(a: State, b: State, caller: SignedIn<Text>) {
+  require caller.role <= access.surveyor, differ_only_in_others(a, b, caller.id)
+  claim access.every_lodgement(a, caller) is none
+  claim walk_alike(access.own_lodgements(a, caller).plan, access.own_lodgements(b, caller).plan)
+}
+
+pub proof fn a_list_of_uploads_or_its_refusal_is_the_same(
+  a: State,
+  b: State,
+  caller: SignedIn<Text>,
+  id: Text,
+) {
+  require caller.role <= access.surveyor, differ_only_in_others(a, b, caller.id)
+  claim match (
+    outcome(() => access.uploads(a, caller, id)),
+    outcome(() => access.uploads(b, caller, id)),
+  ) {
+    (:given(one), :given(other)) => walk_alike(one.plan, other.plan)
+    (:refused(one), :refused(other)) => identical(one, other)
+    else => false
+  }
+}
+
+// Two walks give the same rows in the same order. A page and its `next` are cut from a walk by the
+// store, whose claims don't say how, so that last step is only tested.
+spec fn walk_alike<K: store.SavedKey, V: Copy + Owned>(
+  one: store.WalkPlan<K, V>,
+  other: store.WalkPlan<K, V>,
+) -> Bool {
+  one.is_exact
+    and other.is_exact
+    and not one.is_limited
+    and not other.is_limited
+    and one.is_reversed == other.is_reversed
+    and every key: K { identical(one.rows.get(key), other.rows.get(key)) }
+}
