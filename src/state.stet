@@ -35,7 +35,7 @@ pub State is saved_state.Stored {
 
   fn rules(before: State, after: State, edit tx: Tx) {
     // A new table won't compile until it's listed here.
-    State { lodgements, uploads, used_keys: _ } = after
+    State { lodgements, uploads, used_keys } = after
 
     only_own = lodgements.all_changes(before.lodgements, (_, was, now) => {
       now?.owner == tx.user_id and (was is none or was?.owner == tx.user_id)
@@ -81,6 +81,19 @@ pub State is saved_state.Stored {
 
     kept_is_used = tx.keeps_rule("an upload is merged in the change that saves it", is_used)
     proved require kept_is_used
+
+    // Otherwise a retry could lodge twice, or one surveyor's key could refuse another's upload.
+    own_keys = used_keys.all_changes(before.used_keys, ((surveyor, _), was, now) => {
+      was is none
+        and surveyor == tx.user_id
+        and now?.read(reader) is some(used)
+        and uploads.has((used.lodgement, used.upload))
+        and not before.uploads.has((used.lodgement, used.upload))
+    })
+
+    kept_own_keys =
+      tx.keeps_rule("a key is its sender's for good, and names the upload it came with", own_keys)
+    proved require kept_own_keys
 
     if not tx.skips_proof {
       proof provenance.is_kept_by_merges(before, after)

@@ -37,6 +37,10 @@ fn upload_by(owner: Str, bundle: Bundle = Bundle {}) -> Private<Upload> {
   Private(owner, Upload { received_at: Moment.epoch(), plan: none, schedule: none, bundle })
 }
 
+fn key_for(owner: Str, upload: Int) -> Private<UsedKey> {
+  Private(owner, UsedKey { request_hash: "", lodgement: "x", upload })
+}
+
 fn save(edit state: State, owner: Str, id: Str, lodgement: Lodgement, bundle: Bundle) {
   state.uploads.put((id, lodgement.last_upload), upload_by(owner, bundle))
   state.lodgements.put(id, Private(owner, lodgement))
@@ -46,6 +50,7 @@ fn save(edit state: State, owner: Str, id: Str, lodgement: Lodgement, bundle: Bu
 fn broken_rule(user_id: Str, make_edit: fn(edit State)) -> Text? {
   var before = State {}
   save(edit before, "ann", "x", first_version(), first_bundle())
+  before.used_keys.insert(("ann", "old"), key_for("ann", 1))
   var after = copy before, tx = saved_state.fake_tx(user_id, Moment.epoch())
   make_edit(edit after)
   saved_state.run_rules(before, after, edit tx)
@@ -149,4 +154,21 @@ test "an upload is merged in the change that saves it" {
   })
 
   expect broken == rule
+}
+
+fn broken_by_key(surveyor: Str, hash: Str, used: Private<UsedKey>) -> Text? {
+  broken_rule("ann", state => {
+    resubmit(edit state, second_version())
+    state.used_keys.put((surveyor, hash), used)
+  })
+}
+
+test "a key is its sender's for good, and names the upload it came with" {
+  rule = "a key is its sender's for good, and names the upload it came with"
+  expect broken_by_key("ann", "new", key_for("ann", 2)) is none
+  expect broken_by_key("bo", "new", key_for("ann", 2)) == rule
+  expect broken_by_key("ann", "new", key_for("bo", 2)) == rule
+  expect broken_by_key("ann", "old", key_for("ann", 2)) == rule
+  expect broken_by_key("ann", "new", key_for("ann", each(1, 3))) == rule
+  expect broken_rule("ann", state => state.used_keys.remove(("ann", "old"))) == rule
 }
