@@ -60,7 +60,7 @@ pub fn upload(state: State, caller: SignedIn<Text>, id: Str, number: Int) -> Upl
   error.found(read(caller, stored))
 }
 
-spec fn may_see(caller: SignedIn<Text>, owner: Str) -> Bool {
+pub spec fn may_see(caller: SignedIn<Text>, owner: Str) -> Bool {
   owner == caller.id or caller.role > surveyor
 }
 
@@ -71,6 +71,9 @@ pub fn every_lodgement(
 ) -> store.Iter<Text, Private<Lodgement>>? {
   from state
   claim (result is not none) == (caller.role > surveyor)
+  claim if result is some(walk) {
+    every id: Text { identical(walk.plan.rows.get(id), state.lodgements.row(id)) }
+  }
 
   if is_examiner(caller) { state.lodgements.all().reversed() } else { none }
 }

@@ -104,6 +104,8 @@ fn in_field(name: Str, problems: [Problem]) -> List<FormProblem> {
 
 // `stored` has the form's files, in the form's order.
 pub fn upload(form: Form, stored: [attachments.File], bundle: Bundle, now: Moment) -> Upload {
+  claim identical(result.bundle, bundle)
+
   Upload {
     received_at: now,
     plan: original(form, stored, "plan"),

@@ -120,6 +120,18 @@ fn lot_history(
 }
 
 fn mention(key: LabelKey, number: Int, upload: Upload) -> Mention? {
+  // An upload is in a lot's history if it named the lot, with just what it said of it.
+  claim (result is not none)
+    == (upload.bundle.plan.has(key)
+      or upload.bundle.schedule.has(key)
+      or upload.bundle.withdrawn.has(key))
+  claim if result is some(said) {
+    said.upload == number
+      and views.shows_plan(said.plan, upload.bundle.plan.get(key) else [], number)
+      and views.shows_schedule(said.schedule, upload.bundle.schedule.get(key) else [], number)
+      and said.is_withdrawn == upload.bundle.withdrawn.has(key)
+  }
+
   bundle = upload.bundle
   if not bundle.names(key) { return none }
   Mention {

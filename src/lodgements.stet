@@ -62,7 +62,7 @@ pub fn Lodgement.with_upload(self, bundle: Bundle) -> Lodgement fails Refusal {
   next
 }
 
-spec fn is_deserved(refusal: Refusal, lodgement: Lodgement, bundle: Bundle) -> Bool {
+pub spec fn is_deserved(refusal: Refusal, lodgement: Lodgement, bundle: Bundle) -> Bool {
   held = lodgement.lots
   match refusal {
     :sent_and_withdrawn(key) =>

@@ -9,10 +9,11 @@ import server/saved_state { Tx }
 import server/verbs { Verbs }
 import ./access
 import ./forms { FormProblem }
-import ./lodgements { Lodgement }
+import ./lodgements { Lodgement, Upload }
+import ./provenance
 import ./repeats
 import ./state { database, State }
-import ./views
+import ./views { Receipt }
 
 const max_form_bytes = 8 << 20
 
@@ -57,6 +58,13 @@ fn receive(
   form: Form,
   choose: pure fn(State, edit Tx) -> (Text, Lodgement) fails error.Error,
 ) -> Response {
+  // The lots that are saved are the ones that were read from this form.
+  claim before save(_, _, _, _, upload) {
+    any forms.contents(sent) returned found {
+      identical(sent, form) and found is :readable(read) and identical(upload.bundle, read)
+    }
+  }
+
   bundle = match request.compute(() => forms.contents(form)) {
     :readable(bundle) => bundle
     :unreadable(problems) => return refuse(problems)
@@ -72,17 +80,46 @@ fn receive(
     }
 
     (id, chosen) = choose(state, edit tx)
-    lodgement = chosen.with_upload(bundle) catch refusal { return refuse([forms.explain(refusal)]) }
-    receipt = views.receipt(id, lodgement.last_upload, lodgement)
     upload = forms.upload(form, stored, bundle, tx.now)
-    state.uploads.insert((id, lodgement.last_upload), Private(tx.user_id, upload))
-    state.lodgements.put(id, Private(tx.user_id, lodgement))
-    if attempt is some(first) {
-      first.remember(edit state, tx.user_id, id, lodgement.last_upload)
+    receipt = save(edit state, tx.user_id, id, chosen, upload) catch refusal {
+      return refuse([forms.explain(refusal)])
     }
 
+    if attempt is some(first) { first.remember(edit state, tx.user_id, id, receipt.upload) }
     http.json_of(201, receipt)
   })
+}
+
+// Merges the upload into `chosen`, and stores both.
+fn save(
+  edit state: State,
+  surveyor: Str,
+  id: Str,
+  chosen: Lodgement,
+  take upload: Upload,
+) -> Receipt {
+  // The receipt is about what was stored, and gives the number that the upload can be fetched by.
+  claim if succeeds {
+    provenance.lodgement_at(state, id) is some(saved)
+      and views.is_true_verdict(result.status, result.disagreements, saved)
+      and result.id == id
+      and result.upload == saved.last_upload
+      and identical(provenance.upload_at(state, id, result.upload), some(old upload))
+  }
+
+  claim if succeeds {
+    identical(provenance.lodgement_at(state, id), some(chosen.with_upload((old upload).bundle)))
+  }
+
+  claim if fails refusal {
+    lodgements.is_deserved(refusal, chosen, (old upload).bundle) and identical(state, old state)
+  }
+
+  lodgement = chosen.with_upload(upload.bundle)
+  receipt = views.receipt(id, lodgement.last_upload, lodgement)
+  state.uploads.insert((id, lodgement.last_upload), Private(surveyor, upload))
+  state.lodgements.put(id, Private(surveyor, lodgement))
+  receipt
 }
 
 data Refused is Json { error: Text, message: Text, problems: List<FormProblem> }

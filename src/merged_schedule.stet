@@ -34,6 +34,10 @@ pub fn rows(lots: Lots, parent_area: Area) -> List<Row>? {
   claim if result is some(listed) { listed.sum(row => row.area) == parent_area }
 
   if not reconcile.report(lots, parent_area).is_accepted() { return none }
+
+  // This spares the prover a long search for the row of each lot on the plan.
+  prove every key, drawn in lots.plan { drawn.entries.is_empty() or lots.schedule.has(key) }
+
   lots.schedule.keys().map(key => row_for(lots, key))
 }
 

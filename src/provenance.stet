@@ -1,6 +1,6 @@
 // What's true of every lodgement after any number of uploads: each lot is as the last upload to
 // name it left it. `State.rules` proves that every change keeps this true. None of it runs.
-import server/private_rows
+import server/private_rows { Private }
 import ./labels { LabelKey }
 import ./lodgements { Lodgement, Upload }
 import ./lots { Bundle, Lots, Supplied }
@@ -66,12 +66,14 @@ spec fn is_side_traced<T: Copy + Owned + Equal>(
 }
 
 pub spec fn lodgement_at(state: State, id: Text) -> Lodgement? {
-  stored = try state.lodgements.row(id)
-  stored.read(private_rows.read_as(stored.owner))
+  opened(try state.lodgements.row(id))
 }
 
 pub spec fn upload_at(state: State, id: Text, number: Int) -> Upload? {
-  stored = try state.uploads.row((id, number))
+  opened(try state.uploads.row((id, number)))
+}
+
+pub spec fn opened<T: Copy + Owned>(stored: Private<T>) -> T? {
   stored.read(private_rows.read_as(stored.owner))
 }
 

@@ -3,7 +3,7 @@ part of views
 
 // The status is right, and each disagreement is sent once. The claims of `reconcile.report` say
 // which those are.
-spec fn is_true_verdict(status: Status, sent: [DisagreementView], stored: Lodgement) -> Bool {
+pub spec fn is_true_verdict(status: Status, sent: [DisagreementView], stored: Lodgement) -> Bool {
   (status is :accepted) == reconcile.agrees(stored.lots, stored.parent_area)
     // Nobody is sent back without a reason, or accepted with one.
     and (status is :accepted) == (sent.size == 0)
@@ -43,7 +43,13 @@ spec fn is_label_of(label: Text, merged: Lots, key: LabelKey) -> Bool {
   }
 }
 
-spec fn summarizes(sent: Summary, id: Str, stored: Lodgement) -> Bool {
+pub spec fn shows_lodgement(sent: LodgementView, id: Str, stored: Lodgement) -> Bool {
+  summarizes(sent.summary.value, id, stored)
+    and is_true_verdict(sent.summary.value.status, sent.disagreements, stored)
+    and shows_lots(sent.lots, stored.lots)
+}
+
+pub spec fn summarizes(sent: Summary, id: Str, stored: Lodgement) -> Bool {
   (sent.status is :accepted) == reconcile.agrees(stored.lots, stored.parent_area)
     and sent.id == id
     and sent.surveyor == stored.surveyor_name
@@ -69,13 +75,13 @@ spec fn shows_lot(sent: LotView, merged: Lots, key: LabelKey) -> Bool {
     )
 }
 
-spec fn shows_plan(sent: [PlanView], entries: [PlanEntry], upload: Int) -> Bool {
+pub spec fn shows_plan(sent: [PlanView], entries: [PlanEntry], upload: Int) -> Bool {
   sent.size == entries.size and every at, entry in entries {
     sent[at].label == entry.label and sent[at].area_dm2 == entry.area and sent[at].upload == upload
   }
 }
 
-spec fn shows_schedule(sent: [ScheduleView], entries: [ScheduleEntry], upload: Int) -> Bool {
+pub spec fn shows_schedule(sent: [ScheduleView], entries: [ScheduleEntry], upload: Int) -> Bool {
   sent.size == entries.size and every at, entry in entries {
     sent[at].label == entry.label
       and sent[at].area_dm2 == entry.area

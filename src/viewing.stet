@@ -7,8 +7,10 @@ import server/sheets
 import server/verbs { Verbs }
 import ./access
 import ./lodgements { Lodgement }
-import ./merged_schedule
-import ./state { database }
+import ./merged_schedule { Row }
+import ./provenance
+import ./reconcile
+import ./state { database, State }
 import ./views { LodgementView, Summary }
 
 pub fn add_routes(edit router: http.Router<Text>) {
@@ -37,18 +39,49 @@ fn list(caller: SignedIn<Text>, request: Request, wanted: Wanted) -> LodgementPa
 }
 
 fn summary(caller: SignedIn<Text>, id: Str, stored: Private<Lodgement>) -> Summary? {
+  claim (result is not none) == access.may_see(caller, stored.owner)
+  claim if result is some(listed) {
+    provenance.opened(stored) is some(lodgement) and views.summarizes(listed, id, lodgement)
+  }
+
   views.summary(id, try access.read(caller, stored))
 }
 
 fn show(caller: SignedIn<Text>, request: Request, id: Str) -> LodgementView {
-  database.read(request, state => views.lodgement(id, access.lodgement(state, caller, id)))
+  database.read(request, state => view_for(state, caller, id))
+}
+
+fn view_for(state: State, caller: SignedIn<Text>, id: Str) -> LodgementView {
+  claim succeeds == (state.lodgements.row(id) is some(row) and access.may_see(caller, row.owner))
+  claim if succeeds {
+    provenance.lodgement_at(state, id) is some(stored) and views.shows_lodgement(result, id, stored)
+  }
+
+  views.lodgement(id, access.lodgement(state, caller, id))
 }
 
 fn download_schedule(caller: SignedIn<Text>, request: Request, id: Str) -> Response {
   database.read(request, state => {
-    lodgement = access.lodgement(state, caller, id)
-    rows = merged_schedule.rows(lodgement.lots, lodgement.parent_area)
-      else fail error.conflict("the lodgement has disagreements", code: "needs_correction")
-    sheets.download("schedule-{id}-{lodgement.last_upload}.csv", merged_schedule.sheet(rows))
+    (last_upload, rows) = schedule_for(state, caller, id)
+    sheets.download("schedule-{id}-{last_upload}.csv", merged_schedule.sheet(rows))
   })
+}
+
+// Returns the number of the lodgement's last upload, and the rows of its merged schedule.
+fn schedule_for(state: State, caller: SignedIn<Text>, id: Str) -> (Int, List<Row>) {
+  claim succeeds
+    == (state.lodgements.row(id) is some(row)
+      and access.may_see(caller, row.owner)
+      and provenance.opened(row) is some(stored)
+      and reconcile.agrees(stored.lots, stored.parent_area))
+  claim if succeeds {
+    provenance.lodgement_at(state, id) is some(stored)
+      and result.0 == stored.last_upload
+      and merged_schedule.rows(stored.lots, stored.parent_area) == result.1
+  }
+
+  lodgement = access.lodgement(state, caller, id)
+  rows = merged_schedule.rows(lodgement.lots, lodgement.parent_area)
+    else fail error.conflict("the lodgement has disagreements", code: "needs_correction")
+  (lodgement.last_upload, rows)
 }

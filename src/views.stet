@@ -150,9 +150,7 @@ pub data LodgementView is Json {
 }
 
 pub fn lodgement(id: Str, stored: Lodgement) -> LodgementView {
-  claim summarizes(result.summary.value, id, stored)
-  claim is_true_verdict(result.summary.value.status, result.disagreements, stored)
-  claim shows_lots(result.lots, stored.lots)
+  claim shows_lodgement(result, id, stored)
 
   LodgementView {
     summary: format.Flat { value: summary(id, stored) },
