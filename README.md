@@ -45,7 +45,7 @@ Appoint an examiner, who downloads the merged schedule and the first upload's:
 Both are UTF-8, and areas are whole square decimetres, in digits alone.
 
 - **The plan** has a line `LOT | label | area | boundary marks` for each lot. Blank lines, and lines
-  that begin with `#`, are skipped.
+  that begin with `#`, are skipped. Lines end with LF or CR LF.
 - **The schedule** is comma-separated, with the headings `label`, `area_dm2` and `owner` in any
   order. Other columns are ignored.
 

@@ -15,12 +15,20 @@ fn read_lines(text: Str, edit found: Reading<PlanEntry>) {
   var number = 0
   for line in text.trim_prefix("\u{feff}").split('\n') {
     number += 1
-    if line.is_blank() or line.trim_start().starts_with("#") { continue }
+    if is_skipped(line) { continue }
     if not found.add_line(number, () => read_lot(line)) { return }
   }
 }
 
+fn is_skipped(line: Str) -> Bool {
+  line.is_blank() or (line.trim_start().starts_with("#") and not is_broken(line))
+}
+
+// An editor shows what follows a lone CR as a new line, so a comment could hide a lot behind one.
+fn is_broken(line: Str) -> Bool { line.trim().has('\r') }
+
 fn read_lot(line: Str) -> PlanEntry {
+  if is_broken(line) { fail BadLine { message: "Lines must end with LF or CR LF." } }
   if line.count("|") != 3 { fail not_a_lot() }
   [kind, written_label, written_area, marks] =
     line.split('|').list() else panic("it has three bars")

@@ -1,3 +1,4 @@
+import ./areas { Area }
 import ./reading { Problem }
 
 fn problem_lines(text: Str) -> List<Int?> { read(text).problems.map(problem => problem.line) }
@@ -23,6 +24,11 @@ test "every bad line is reported" {
   expect read(text).problems[2].message == "4 has no boundary marks."
 }
 
+test "a lot after a comment that ends with a lone CR isn't dropped in silence" {
+  expect read("LOT|1|100|M1\n# sheet 2\rLOT|2|200|M1\n").problems
+    == [Problem { line: 2, message: "Lines must end with LF or CR LF." }]
+}
+
 test "a file with no lots, or that isn't text, is refused" {
   expect read(each("", "# nothing\n")).problems
     == [Problem { line: none, message: "The file has no lots." }]
@@ -39,4 +45,74 @@ test "reading stops at the limit, whether the lines are good or bad" {
 test "no file is passed over in silence" (content: List<u8>) {
   found = read(content)
   expect found.entries.size + found.problems.size > 0
+}
+
+// The rest of this file draws whole plans, line by line, and knows what each line says.
+type Stem = Int where 0 <= it < 7
+const stems = ["Lot 1", "lot 1", "#2", "LOT", "3-4", "Îlot É", "Pt Lot 5, DP 12"]
+
+type Gap = Int where 0 <= it < 3
+const gaps = ["", " ", " \t "]
+
+data DrawnLot { stem: Stem, area: Area, gap: Gap, is_lower_case: Bool }
+type Line = lot(DrawnLot) | bad(DrawnLot) | comment(DrawnLot) | blank(Gap)
+type Ending = lf | cr_lf | cr
+
+fn DrawnLot.written(self, area: Str) -> Text {
+  gap = gaps[@gap]
+  kind = if @is_lower_case { "lot" } else { "LOT" }
+  "{gap}{kind}{gap}|{gap}{stems[@stem]}{gap}|{gap}{area}{gap}|M1 #M2{gap}"
+}
+
+fn Line.written(self) -> Text {
+  match self {
+    :lot(drawn) => drawn.written("{drawn.area}")
+    :bad(drawn) => drawn.written("{drawn.area}.5")
+    :comment(drawn) => "{gaps[drawn.gap]}#{drawn.written("{drawn.area}")}"
+    :blank(gap) => gaps[gap]
+  }
+}
+
+fn lots_among(lines: [Line]) -> List<PlanEntry> {
+  lines.filter_map(line => {
+    :lot(drawn) = line else return none
+    PlanEntry { label: stems[drawn.stem], area: drawn.area }
+  })
+}
+
+test "each lot that's written is read back in order, and each bad line is reported" (
+  lines: List<Line>,
+  is_cr_lf: Bool,
+  has_mark: Bool,
+  has_last_ending: Bool,
+) {
+  ending = if is_cr_lf { "\r\n" } else { "\n" }
+  var text = if has_mark { "\u{feff}" } else { "" }
+  text.add(lines.map(line => line.written()).join(ending))
+  if has_last_ending { text.add(ending) }
+
+  var bad_lines = List<Int?>()
+  for at, line in lines {
+    if line is :bad(_) { bad_lines.push(at + 1) }
+  }
+
+  if bad_lines.is_empty() and lots_among(lines).is_empty() { bad_lines.push(none) }
+  expect read(text).entries == lots_among(lines)
+  expect problem_lines(text) == bad_lines
+}
+
+test "whatever ends its lines, a plan is read whole or refused" (lines: List<(Line, Ending)>) {
+  var text = ""
+  for (line, ending) in lines {
+    text.add(line.written())
+    text.add(match ending {
+      :lf => "\n"
+      :cr_lf => "\r\n"
+      :cr => "\r"
+    })
+  }
+
+  found = read(text)
+  expect not found.problems.is_empty()
+    or found.entries == lots_among(lines.map(((line, _)) => line))
 }

@@ -44,6 +44,35 @@ test "what a CSV writer wrote is read back" (area: areas.Area, name: Text) {
     == Reading { entries: [ScheduleEntry { label: "Lot 1", area, owner }] }
 }
 
+type Stem = Int where 0 <= it < 6
+const stems = ["Lot 1", "lot 1", "#2", "label", `"3"`, "Pt Lot 5, DP 12"]
+
+type Turn = Int where 0 <= it < 4
+
+fn turned(cells: [Text], turn: Turn) -> List<Text> { copy cells[turn..] + cells[..turn] }
+
+// A none is a row of empty cells.
+test "each row that's written is read back in order, wherever its columns are" (
+  rows: List<(Stem, areas.Area, Text)?>,
+  turn: Turn,
+) {
+  var sheet = csv.Writer.for_programs(','), written = List<ScheduleEntry>()
+  sheet.write_row(turned(["note", "label", "area_dm2", "owner"], turn))
+  for row in rows {
+    (stem, area, name) = row else {
+      sheet.write_row(["", "", "", ""])
+      continue
+    }
+
+    owner = "<{name.first_bytes(900)}>"
+    sheet.write_row(turned([name, stems[stem], "{area}", owner], turn))
+    written.push(ScheduleEntry { label: stems[stem], area, owner })
+  }
+
+  found = read(sheet.take_text())
+  expect found.entries == written and found.problems.is_empty() == not written.is_empty()
+}
+
 test "no rows make the reader panic" (rows: Text) {
   found = read("label,area_dm2,owner\n{rows}")
   expect found.entries.size + found.problems.size > 0
