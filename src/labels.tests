@@ -18,3 +18,34 @@ test "a label keeps its capitals, and has to be short and printable" {
 test "tidying a label never makes it another lot's" (written: Text) {
   if read(written) is some(label) { expect key_of(label) == key_of(written) }
 }
+
+// The claims about lots all go by `key_of`, so they'd still hold if it were wrong.
+type Piece = letter | accent | one | zero | dash | space | long_word
+
+table spellings(piece: Piece) -> (Str, Str) {
+  :letter    => ("a", "A")
+  :accent    => ("é", "E\u{301}")
+  :one       => ("1", "1")
+  :zero      => ("0", "0")
+  :dash      => ("-", "-")
+  :space     => (" ", "\t\u{a0} ")
+  :long_word => ("deposited_plan_of_subdivision", "Deposited_Plan_Of_SUBDIVISION")
+}
+
+fn words_in(pieces: [Piece]) -> List<List<Piece>> {
+  pieces
+    .split_where(piece => piece is :space)
+    .filter(word => not word.is_empty())
+    .map(word => copy word)
+}
+
+test "two labels have one key just when they have the same words, however they're typed" (
+  start: List<Piece>,
+  end: List<Piece>,
+  other_end: List<Piece>,
+) {
+  (one, other) = (start + end, start + other_end)
+  plain = one.map(piece => spellings(piece).0).join("")
+  untidy = other.map(piece => spellings(piece).1).join("")
+  expect (key_of(plain) == key_of(untidy)) == (words_in(one) == words_in(other))
+}

@@ -1,9 +1,11 @@
 // These tests run the real server on a simulated network, disk and clock.
+import codec
 import multipart { Part }
+import sha256
 import tasks
 import server/access_test { Customer }
 import server/request_search
-import server/scenarios { anonymous, power_loss, start }
+import server/scenarios { TestClient, anonymous, power_loss, start }
 import server/two_worlds
 import ./clients {
   disagreements, lodge, lodge_two_lots, log_in, new_examiner, plan_part, resubmit, schedule_part,
@@ -59,12 +61,15 @@ test "a first form needs each of its parts once, and no others" with scenarios {
     (plan, schedule) = (plan_part("LOT|1|1|M"), schedule_part("label,area_dm2,owner\n1,1,Iris"))
     expect send_form(ann, "/lodgements", [schedule, plan, area, parcel]).status() == 201
 
+    long_name = "x".repeat(256)
     refused: List<(Str, List<Part>)> = [
       ("parcel", [area, plan, schedule]),
       ("parcel", [:field("parcel", " "), area, plan, schedule]),
+      ("parent_area_dm2", [parcel, plan, schedule]),
       ("parent_area_dm2", [parcel, :field("parent_area_dm2", "3.5"), plan, schedule]),
       ("plan", [parcel, area, schedule]),
       ("plan", [parcel, area, :field("plan", "LOT|1|1|M"), schedule]),
+      ("plan", [parcel, area, :file("plan", long_name, "", "LOT|1|1|M"), schedule]),
       ("schedule", [parcel, area, plan]),
       ("photo", [parcel, area, plan, schedule, :file("photo", "a.png", "", "x")]),
     ]
@@ -254,6 +259,7 @@ test "an examiner fetches any original as it was sent, even once it's superseded
     expect listed.int_at("uploads.size") == 3
       and listed.text_at("uploads.1.plan.name") == "plan.txt"
     expect listed.int_at("uploads.1.schedule.bytes") == schedule.size
+    expect listed.text_at("uploads.1.plan.sha256") == codec.hex(sha256.sha256(plan))
     expect listed.json_at("uploads.2.withdrawn") == `["lot 1","lot 2"]`
   })
 }
@@ -277,6 +283,32 @@ test "a lot's history has each upload that named it, and what that said" with sc
   })
 }
 
+test "a lodgement's uploads, and a lot's history, come in pages" with scenarios {
+  with_server(() => {
+    ann = sign_up("ann")
+    id = lodge_two_lots(ann).text_at("id")
+    _ = resubmit(ann, id, schedule: ["Lot 1,100,Kai"])
+    _ = resubmit(ann, id, schedule: ["Lot 2,200,Lee"])
+    _ = lodge_two_lots(ann)
+
+    expect paged_uploads(ann, "/lodgements/{id}/uploads?limit=1", "uploads") == [1, 2, 3]
+    expect paged_uploads(ann, "/lodgements/{id}/history?lot=Lot+2&limit=1", "history") == [1, 3]
+  })
+}
+
+// Follows `next` through pages of one item, and returns each item's upload number.
+fn paged_uploads(client: TestClient, path: Str, list: Str) -> List<Int> {
+  var page = client.get(path), numbers = List<Int>()
+  while numbers.size < 5 {
+    expect page.int_at("{list}.size") == 1
+    numbers.push(page.int_at("{list}.0.upload"))
+    if page.json_at("next") == "null" { break }
+    page = client.get("{path}&from={page.text_at("next")}")
+  }
+
+  numbers
+}
+
 test "a late retry neither lodges twice nor undoes a later correction" with scenarios {
   with_server(() => {
     ann = sign_up("ann")
@@ -295,6 +327,18 @@ test "a late retry neither lodges twice nor undoes a later correction" with scen
 
     // A key is only its sender's.
     expect lodge_two_lots(sign_up("bo").with_header("idempotency-key", "1")).status() == 201
+  })
+}
+
+test "a used key is refused for another lodgement, or with other fields" with scenarios {
+  with_server(() => {
+    ann = sign_up("ann")
+    (id, other_id) = (lodge_two_lots(ann).text_at("id"), lodge_two_lots(ann).text_at("id"))
+    keyed = ann.with_header("idempotency-key", "1")
+    expect resubmit(keyed, id, withdraw: ["Lot 1"]).status() == 201
+    expect resubmit(keyed, other_id, withdraw: ["Lot 1"]).text_at("error") == "key_reused"
+    expect resubmit(keyed, id, withdraw: ["Lot 2"]).text_at("error") == "key_reused"
+    expect resubmit(keyed, id, withdraw: ["Lot 1"]).status() == 200
   })
 }
 

@@ -35,6 +35,11 @@ test "a schedule with no rows, or with broken quoting, is refused" {
   expect problem_lines("label,area_dm2,owner\n1,100,Ann\n2,100,\"Bo") == [3]
 }
 
+test "reading stops at the limit, and says so" {
+  expect problem_lines("label,area_dm2,owner\n{"1,1,A\n".repeat(5_000)}") == []
+  expect problem_lines("label,area_dm2,owner\n{"1,1,A\n".repeat(6_000)}") == [5_002]
+}
+
 test "what a CSV writer wrote is read back" (area: areas.Area, name: Text) {
   owner = "<{name.first_bytes(900)}>"
   var sheet = csv.Writer.for_programs(',')
