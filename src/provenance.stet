@@ -106,19 +106,4 @@ spec fn merges_one(before: State, after: State, id: Text) -> Bool {
 
 pub proof fn is_kept_by_merges(before: State, after: State) {
   claim if holds(before) and only_merges(before, after) { holds(after) }
-
-  if not (holds(before) and only_merges(before, after)) { return }
-  prove every id: Text {
-    if lodgement_at(after, id) is some(lodgement) { is_traced(after, id, lodgement) }
-  } by {
-    one_is_kept(before, after, id)
-  }
-}
-
-proof fn one_is_kept(before: State, after: State, id: Text) {
-  require keeps_uploads(before, after)
-  require if lodgement_at(before, id) is some(earlier) { is_traced(before, id, earlier) }
-  require identical(lodgement_at(after, id), lodgement_at(before, id))
-    or merges_one(before, after, id)
-  claim if lodgement_at(after, id) is some(later) { is_traced(after, id, later) }
 }

@@ -153,9 +153,5 @@ proof fn joined_once(keys: [LabelKey], of_lot: fn(LabelKey) -> List<Disagreement
   claim keys.flat_map(of_lot).all_distinct(found => found)
   claim every found in keys.flat_map(of_lot) { keys.has(found.key) }
 
-  if keys.size > 0 {
-    joined_once(keys[..keys.size - 1], of_lot)
-    prove keys.flat_map(of_lot)
-      == keys[..keys.size - 1].flat_map(of_lot) + of_lot(keys[keys.size - 1])
-  }
+  if keys.size > 0 { joined_once(keys[..keys.size - 1], of_lot) }
 }

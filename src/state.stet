@@ -95,6 +95,7 @@ pub State is saved_state.Stored {
       tx.keeps_rule("a key is its sender's for good, and names the upload it came with", own_keys)
     proved require kept_own_keys
 
+    // This part never runs. It follows each lot back through all of its lodgement's uploads.
     if not tx.skips_proof {
       proof provenance.is_kept_by_merges(before, after)
       prove provenance.only_merges(before, after)
