@@ -21,9 +21,11 @@
    up to the parent parcel.
 3. I'm told of every disagreement, by lot, and of none that isn't there.
 4. My resubmission changes only the lots that it names. Every other lot keeps its values, and still
-   says which upload supplied them.
+   says which upload supplied them. A lot's values are always those of that upload.
 5. An upload that was acknowledged is never lost or altered, and can be fetched byte for byte.
-6. Only I can change my lodgement, and only I and the examiners can see it.
+6. Only I can change my lodgement, and only I and the examiners can see it. No list or refusal
+   tells another surveyor that it exists.
+7. A retry under my idempotency key is never saved twice, and nobody else can use up my keys.
 
 ## Other rules that a user would notice
 - A resubmitted plan names just the lots that it lists, even if it's a whole new export. A lot that
@@ -33,6 +35,7 @@
   or if the same upload also lists it. Its history stays, and a later upload may bring it back.
 - A lot is shown by the plan's spelling of its label, in the order that it was first scheduled.
 - Every lot on a plan needs boundary marks, but they aren't checked, and are only in the original.
+- A plan with a lone CR inside a line is refused, even in a comment, where it could hide a lot.
 - A form with a part that its route doesn't know is refused with 400.
 - A retry under the same `Idempotency-Key` gets 200 with the first try's id and upload number, and
   the lodgement's disagreements as they are now. Keys don't expire, and a different upload under a

@@ -77,23 +77,57 @@ document doesn't add up to the parent parcel.
 
 ## What's proved, and what's tested
 
-**Proved,** for the lots as they were read from the files, and trusting the library's store and
-sign-in:
+The proofs trust the library's store and sign-in, and say nothing of a request that panics, which
+saves nothing. Two labels count as one lot there if `labels.key_of` says so, and that's only tested.
 
-- A lodgement is accepted exactly when each label is once on the plan and once on the schedule, with
-  the same area, and the areas add up to the parent parcel's.
-- The check finds every missing label, repeated label and differing area, and none that isn't there.
-- There's a merged schedule only for an accepted lodgement. It has each lot once, with its stored
-  area, owner and uploads, and it adds up to the parent parcel.
-- A merge gives each lot that it names just what was sent, credited to that upload, or removes it if
-  it was withdrawn. Every other lot keeps its values and their source.
+**Proved, about reading an upload:**
+
+- A plan that isn't refused gives one lot for each line that isn't blank or a comment, in order,
+  from that line's label and area. Reading the label and the number themselves is only tested, and
+  so is all of reading the schedule, and that a well-formed file isn't refused.
+- An upload is saved with all the lots that were read from its form and no others, and it withdraws
+  just the labels that the form does.
+- A merge is refused only if it withdraws a label that the upload also lists or the lodgement
+  doesn't have, or would leave over 5,000 lots on a document. Refusals of the form itself, and for
+  a role, a quota or a reused key, are only tested.
+
+**Proved of every route, about what's stored.** The first three are also checked before each save.
+
+- A lodgement changes only by the merge of one new upload, including its first, and every upload
+  that's saved is merged. A lot that it names gets just what was sent, credited to that upload, or
+  is removed if it was withdrawn. Every other lot keeps its values and their source.
 - No route alters or removes an upload's record, removes a lodgement, or changes another surveyor's.
-- A stored lodgement or upload is opened only for its surveyor or an examiner.
+- No route alters or removes an idempotency key, or uses up another surveyor's.
+- After any number of uploads, each lot has the values of the upload that it's credited to, no later
+  correction or withdrawal has been undone, and a lot is gone only if it was withdrawn. That's proved
+  from an empty store, and nothing checks it of rows that an older release saved.
 
-**Checked at run time,** before each change is saved: a lodgement differs only in the lots that the
-upload saved with it names.
+**Proved, about what a user is sent.** These stop at the record that's handed to the JSON or CSV
+writer, and leave out the wording of each `message`.
 
-**Only tested:** reading the form and the files, normalizing a label's case and spacing, which
-uploads are refused, writing the JSON and the CSV, a lot's history, who may appoint examiners, the
-limits, retries, simultaneous uploads, and that originals come back byte for byte after a crash, a
-power loss or a full disk.
+- The `status` in a receipt, a list or a lodgement is `accepted` exactly when each label is once on
+  the plan and once on the schedule, with the same area, and the areas add up to the parent parcel's.
+- The `disagreements` have every missing label, repeated label, differing area and wrong total, each
+  once and with its areas, and nothing else. There are none exactly when it's accepted.
+- A new upload's receipt is about the lodgement as it was saved. A retry's is only tested to be.
+- A lodgement shows each of its stored lots once, with the upload that supplied it.
+- There's a merged schedule exactly when the lodgement is accepted. It has each lot once, with its
+  stored area, owner and uploads, and it adds up to the parent parcel.
+- An entry in a lot's history says just what that upload said of the lot. That the pages have every
+  such entry is only tested.
+
+**Proved, about privacy:**
+
+- A stored lodgement or upload is opened for its surveyor and the examiners, and for nobody else.
+- Each row that a route finds for a surveyor, each refusal to find one, and the rows and order of
+  each of their lists, are the same whatever other surveyors have lodged. The compiler checks that
+  routes read the tables in no other way.
+- The proof stops where the store cuts a list into pages. That a page, its `next` and the whole reply
+  are the same too is only tested, on every route, with and without another surveyor's lodgement.
+- Nothing hides how long a reply takes, that the store is full, or that an account's name is taken.
+  A new lodgement's id begins with the time, but counts up if the clock stands still or is set back,
+  and a gap can then show that somebody else joined or lodged.
+
+**Also only tested:** splitting the form into its parts, writing the JSON and the CSV, who may lodge
+or appoint examiners, the other limits, retries, simultaneous uploads, and that an original is the
+file that was sent, byte for byte, even after a crash, a power loss or a full disk.
