@@ -393,6 +393,19 @@ test "an upload past its surveyor's quota is refused whole" with scenarios {
   })
 }
 
+// These files come to 140 kB, and their lots take over 3 MB of memory.
+test "small files of many lots can't take more memory than the quota" with scenarios {
+  scenarios.run(main, settings: ["SURVEYOR_QUOTA_MIB=1"], () => {
+    ann = sign_up("ann")
+    plan = List.filled_by(5_000, lot => "{lot}|1")
+    schedule = List.filled_by(5_000, lot => "{lot},1,A")
+    refusal = lodge(ann, plan.map(it => it[..]), schedule.map(it => it[..]))
+    expect refusal.status() == 403 and refusal.text_at("error") == "over_quota"
+    expect ann.get("/lodgements").int_at("lodgements.size") == 0
+    expect lodge_two_lots(ann).status() == 201
+  })
+}
+
 test "after any resubmissions, the download is the model's" (steps: Steps) with scenarios {
   set_time_limit(120s)
   with_server(() => {
