@@ -14,6 +14,7 @@ import ./accounts
 import ./history
 import ./lodging
 import ./privacy
+import ./quota { Quota }
 import ./state { database }
 import ./viewing
 
@@ -42,13 +43,14 @@ fn main() {
     staff_role: access.registrar,
   }
 
-  // This bounds a surveyor's share of memory too, since the lots that a file lists are kept there.
+  // This limits a surveyor's files, and separately the memory that their lots take.
   quota_mib = settings.int("SURVEYOR_QUOTA_MIB", min: 1, max: 1_000_000) else 100
   files = attachments.Options { max_bytes_per_owner: quota_mib << 20 }
 
   // Check the settings first, since opening the data may upgrade it, and that can't be undone.
   http_config.validate(host)
-  with saved_state.Store = database.open(saved_state.Options { files }) {
+  with settings.Given = settings.give(Quota { bytes: quota_mib << 20 }),
+      saved_state.Store = database.open(saved_state.Options { files }) {
     members.add_admin_from_env(
       "REGISTRAR_NAME",
       "REGISTRAR_PASSWORD",

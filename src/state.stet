@@ -1,15 +1,25 @@
 // The stored data, and the rules that every change to it has to pass.
+import settings
 import server/private_rows { Private }
 import server/saved_state { Tx }
 import server/store
 import ./lodgements { Lodgement, Upload }
 import ./merge_check
 import ./provenance
+import ./quota { Quota }
 
 pub data LodgementIndexes { surveyor: store.Index<Text> }
 
 pub LodgementIndexes is store.Indexes<Text, Private<Lodgement>> {
   fn add_keys(edit self, _id: Text, stored: Private<Lodgement>) { @surveyor.add(stored.owner) }
+}
+
+pub data UploadIndexes { cost: store.Index<Text> }
+
+pub UploadIndexes is store.Indexes<(Text, Int), Private<Upload>> {
+  fn add_keys(edit self, _key: (Text, Int), stored: Private<Upload>) {
+    @cost.add_amount(stored.owner, quota.cost(stored.read_for_index(@cost).bundle))
+  }
 }
 
 // The upload that was made under an idempotency key.
@@ -20,7 +30,8 @@ pub type State {
   pub lodgements: store.Table<Text, Private<Lodgement>, store.InMemory, LodgementIndexes> =
     store.Table(),
   // by lodgement and number
-  pub uploads: store.Table<(Text, Int), Private<Upload>> = store.Table(),
+  pub uploads: store.Table<(Text, Int), Private<Upload>, store.InMemory, UploadIndexes> =
+    store.Table(),
   // by surveyor and the key's hash
   pub used_keys: store.Table<(Text, Text), Private<UsedKey>> = store.Table(),
 }
@@ -94,6 +105,14 @@ pub State is saved_state.Stored {
     kept_own_keys =
       tx.keeps_rule("a key is its sender's for good, and names the upload it came with", own_keys)
     proved require kept_own_keys
+
+    // Otherwise one surveyor could fill the server's memory, and nobody could lodge.
+    fits_quota = uploads.all_changes(before.uploads, (_, _, _) => {
+      uploads.sum_by(it => it.cost, tx.user_id) <= settings.Given<Quota>.get().bytes
+    })
+
+    kept_fits_quota = tx.keeps_rule("no upload takes its surveyor past the quota", fits_quota)
+    proved require kept_fits_quota
 
     // This part never runs. It follows each lot back through all of its lodgement's uploads.
     if not tx.skips_proof {

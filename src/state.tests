@@ -4,6 +4,10 @@
 
 import ./lots { Bundle, Lots, PlanEntry, ScheduleEntry }
 
+const quota_bytes = 100_000
+
+with settings.Given = settings.give(Quota { bytes: quota_bytes })
+
 const opened = Lodgement {
   surveyor_name: "ann",
   parcel: "CT 12/345",
@@ -171,4 +175,18 @@ test "a key is its sender's for good, and names the upload it came with" {
   expect broken_by_key("ann", "old", key_for("ann", 2)) == rule
   expect broken_by_key("ann", "new", key_for("ann", each(1, 3))) == rule
   expect broken_rule("ann", state => state.used_keys.remove(("ann", "old"))) == rule
+}
+
+// Lodges one lot, whose owner's name is `excess` bytes longer than fits in `room`.
+fn broken_by_cost(surveyor: Str, room: Int, excess: Int) -> Text? {
+  (bare, with_a_byte) = (quota.cost(bundle_of(["a"], "")), quota.cost(bundle_of(["a"], "x")))
+  bundle = bundle_of(["a"], "x".repeat((room - bare) / (with_a_byte - bare) + excess))
+  lodged = opened.with_upload(bundle) catch _ { panic("it fits") }
+  broken_rule(surveyor, state => save(edit state, surveyor, "y", lodged, bundle))
+}
+
+test "no upload takes its surveyor past the quota, and nobody else's uploads count" {
+  (surveyor, room) = each(("ann", quota_bytes - quota.cost(first_bundle())), ("bo", quota_bytes))
+  expect broken_by_cost(surveyor, room, excess: 0) is none
+  expect broken_by_cost(surveyor, room, excess: 1) == "no upload takes its surveyor past the quota"
 }
