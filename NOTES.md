@@ -26,6 +26,7 @@
 6. Only I can change my lodgement, and only I and the examiners can see it. No list or refusal
    tells another surveyor that it exists.
 7. A retry under my idempotency key is never saved twice, and nobody else can use up my keys.
+8. No one surveyor can take more of the server's memory than their quota allows.
 
 ## Other rules that a user would notice
 - A resubmitted plan names just the lots that it lists, even if it's a whole new export. A lot that
@@ -47,3 +48,5 @@
 - Two lodgements may name the same parcel.
 - No account, lodgement or upload can be deleted, so a surveyor's quota is for all time. Past it, an
   upload gets 403 `over_quota`.
+- Toward the quota of memory, an upload costs 4 KiB, and each lot that it lists or withdraws costs
+  400 bytes and three times its text, on each document. A superseded lot still counts.

@@ -11,8 +11,9 @@ NOTES.md the rules and the open questions.
     REGISTRAR_NAME=registrar REGISTRAR_PASSWORD='choose a password' tmp/main
 
 It listens on `HOST` and `PORT` (127.0.0.1:8080), and keeps its data in the folder `DATA` (data).
-`SURVEYOR_QUOTA_MIB` (100) limits each surveyor's files. Anyone who joins is a surveyor, and the
-registrar appoints the examiners.
+`SURVEYOR_QUOTA_MIB` (100) limits each surveyor's files, and separately the memory that their lots
+take. The default has room for about 2,000 bundles of 50 lots, or 4 of the largest. Anyone who joins
+is a surveyor, and the registrar appoints the examiners.
 
 Join, and lodge a bundle whose schedule has a slip in Lot 2's area:
 
@@ -91,13 +92,15 @@ saves nothing. Two labels count as one lot there if `labels.key_of` says so, and
   doesn't have, or would leave over 5,000 lots on a document. Refusals of the form itself, and for
   a role, a quota or a reused key, are only tested.
 
-**Proved of every route, about what's stored.** The first three are also checked before each save.
+**Proved of every route, about what's stored.** The first four are also checked before each save.
 
 - A lodgement changes only by the merge of one new upload, including its first, and every upload
   that's saved is merged. A lot that it names gets just what was sent, credited to that upload, or
   is removed if it was withdrawn. Every other lot keeps its values and their source.
 - No route alters or removes an upload's record, removes a lodgement, or changes another surveyor's.
 - No route alters or removes an idempotency key, or uses up another surveyor's.
+- No upload is saved that takes the cost of its surveyor's uploads past the quota. That the cost
+  covers the memory that they take is only tested.
 - After any number of uploads, each lot has the values of the upload that it's credited to, no later
   correction or withdrawal has been undone, and a lot is gone only if it was withdrawn. That's proved
   from an empty store, and nothing checks it of rows that an older release saved.
@@ -121,7 +124,8 @@ writer, and leave out the wording of each `message`.
 - A stored lodgement or upload is opened for its surveyor and the examiners, and for nobody else.
 - Each row that a route finds for a surveyor, each refusal to find one, and the rows and order of
   each of their lists, are the same whatever other surveyors have lodged. The compiler checks that
-  routes read the tables in no other way.
+  routes read the tables only through src/access.stet. Its one other read is of the surveyor's
+  quota, and that others' uploads don't count toward that is only tested.
 - The proof stops where the store cuts a list into pages. That a page, its `next` and the whole reply
   are the same too is only tested, on every route, with and without another surveyor's lodgement.
 - Nothing hides how long a reply takes, that the store is full, or that an account's name is taken.

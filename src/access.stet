@@ -1,12 +1,14 @@
 // Who may do what. Handlers find rows, and look inside them, only through these functions.
 // privacy.stet proves that what they give a surveyor doesn't depend on anyone else's rows.
 import error
+import settings
 import server/http { SignedIn }
 import server/private_rows { Private }
 import server/saved_state { Tx }
 import server/store
 import ./lodgements { Lodgement, Upload }
 import ./provenance
+import ./quota { Quota }
 import ./state { State, UsedKey }
 
 // A member's role. Anyone who joins is a surveyor. The registrar appoints examiners, and is one
@@ -119,6 +121,13 @@ pub fn uploads(
 pub fn used_key(state: State, caller: SignedIn<Text>, key_hash: Str) -> UsedKey? {
   stored = try state.used_keys.get((caller.id, key_hash))
   read(caller, stored) else panic("a key is stored under its owner")
+}
+
+// Call this once the change has stored its upload, which a refusal then undoes.
+pub fn check_quota(state: State, tx: Tx) {
+  if state.uploads.sum_by(it => it.cost, tx.user_id) > settings.Given<Quota>.get().bytes {
+    fail error.forbidden("these lots would take you past your quota", code: "over_quota")
+  }
 }
 
 pub fn new_lodgement_id(state: State, edit tx: Tx) -> Text {

@@ -85,6 +85,7 @@ fn receive(
       return refuse([forms.explain(refusal)])
     }
 
+    access.check_quota(state, tx)
     if attempt is some(first) { first.remember(edit state, tx.user_id, id, receipt.upload) }
     http.json_of(201, receipt)
   })

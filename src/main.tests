@@ -406,6 +406,49 @@ test "small files of many lots can't take more memory than the quota" with scena
   })
 }
 
+// Resubmits lots that cost over 400 kB until they're refused, and returns the last upload's number.
+fn use_up_quota(client: TestClient, id: Str) -> Int {
+  rows = List.filled(120, "Lot 1,100,{"x".repeat(1_000)}")
+  for upload in 2..10 {
+    keyed = client.with_header("idempotency-key", "{upload}")
+    reply = resubmit(keyed, id, schedule: rows.map(it => it[..]))
+    if reply.status() != 201 {
+      expect reply.status() == 403 and reply.text_at("error") == "over_quota"
+      return upload - 1
+    }
+
+    // A retry costs nothing, even when there's no room for another such upload.
+    expect resubmit(keyed, id, schedule: rows.map(it => it[..])).status() == 200
+  }
+
+  panic("the quota wasn't reached")
+}
+
+test "resubmitted lots add up toward the quota, which is each surveyor's own and outlasts a restart"
+    with scenarios {
+  scenarios.run(main, settings: ["SURVEYOR_QUOTA_MIB=1"], () => {
+    (ann, bo) = (sign_up("ann"), sign_up("bo"))
+    (id, other_id) = (lodge_two_lots(ann).text_at("id"), lodge_two_lots(bo).text_at("id"))
+    expect use_up_quota(ann, id) == 3 and use_up_quota(bo, other_id) == 3
+
+    power_loss()
+    start([])
+    rows = List.filled(120, "Lot 2,200,{"x".repeat(1_000)}")
+    expect resubmit(ann, id, schedule: rows.map(it => it[..])).text_at("error") == "over_quota"
+    expect ann.get("/lodgements/{id}").int_at("last_upload") == 3
+  })
+}
+
+test "two uploads at once can't share the last of a quota" with scenarios {
+  scenarios.run(main, settings: ["SURVEYOR_QUOTA_MIB=1"], () => {
+    ann = sign_up("ann")
+    rows = List.filled(200, "1,1,{"x".repeat(1_000)}")
+    replies =
+      simulate(only: [], () => tasks.map_index(2, _ => lodge(ann, ["1|1"], rows.map(it => it[..]))))
+    expect replies.map(reply => reply.status()).sorted() == [201, 403]
+  })
+}
+
 test "after any resubmissions, the download is the model's" (steps: Steps) with scenarios {
   set_time_limit(120s)
   with_server(() => {
