@@ -29,6 +29,12 @@ test "a lot after a comment that ends with a lone CR isn't dropped in silence" {
     == [Problem { line: 2, message: "Lines must end with LF or CR LF." }]
 }
 
+test "nor is one after a comment that ends with a page break, or another kind of line break" {
+  ending = each("\u{c}", "\u{b}", "\u{85}", "\u{2028}", "\u{2029}")
+  expect read("LOT|1|100|M1\n# sheet 2{ending}LOT|2|200|M1\n").problems
+    == [Problem { line: 2, message: "Lines must end with LF or CR LF." }]
+}
+
 test "a file with no lots, or that isn't text, is refused" {
   expect read(each("", "# nothing\n")).problems
     == [Problem { line: none, message: "The file has no lots." }]
