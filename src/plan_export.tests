@@ -62,7 +62,17 @@ const gaps = ["", " ", " \t "]
 
 data DrawnLot { stem: Stem, area: Area, gap: Gap, is_lower_case: Bool }
 type Line = lot(DrawnLot) | bad(DrawnLot) | comment(DrawnLot) | blank(Gap)
-type Ending = lf | cr_lf | cr
+
+table Ending          | written: Str {
+  lf                  | "\n"
+  cr_lf               | "\r\n"
+  cr                  | "\r"
+  vertical_tab        | "\u{b}"
+  form_feed           | "\u{c}"
+  next_line           | "\u{85}"
+  line_separator      | "\u{2028}"
+  paragraph_separator | "\u{2029}"
+}
 
 fn DrawnLot.written(self, area: Str) -> Text {
   gap = gaps[@gap]
@@ -107,18 +117,13 @@ test "each lot that's written is read back in order, and each bad line is report
   expect problem_lines(text) == bad_lines
 }
 
-test "whatever ends its lines, a plan is read whole or refused" (lines: List<(Line, Ending)>) {
-  var text = ""
-  for (line, ending) in lines {
-    text.add(line.written())
-    text.add(match ending {
-      :lf => "\n"
-      :cr_lf => "\r\n"
-      :cr => "\r"
-    })
-  }
-
-  found = read(text)
+test "whatever ends its lines, a plan is read whole or refused" (
+  first: DrawnLot,
+  rest: List<(Line, Ending)>,
+) {
+  // Without a lot that's sure to be read, a plan could be refused just for having none.
+  lines = [(Line.lot(first), Ending.lf)] + rest
+  found = read(lines.map(((line, ending)) => line.written() + ending.written).join(""))
   expect not found.problems.is_empty()
     or found.entries == lots_among(lines.map(((line, _)) => line))
 }
