@@ -36,7 +36,8 @@
   or if the same upload also lists it. Its history stays, and a later upload may bring it back.
 - A lot is shown by the plan's spelling of its label, in the order that it was first scheduled.
 - Every lot on a plan needs boundary marks, but they aren't checked, and are only in the original.
-- A plan with a lone CR inside a line is refused, even in a comment, where it could hide a lot.
+- A plan with a lone CR, a form feed or any other line break inside a line is refused, even in a
+  comment, where it could hide a lot. A form feed at either end of a line is ignored.
 - A form with a part that its route doesn't know is refused with 400.
 - A retry under the same `Idempotency-Key` gets 200 with the first try's id and upload number, and
   the lodgement's disagreements as they are now. Keys don't expire, and a different upload under a

@@ -42,8 +42,13 @@ fn is_skipped(line: Str) -> Bool {
   line.is_blank() or (line.trim_start().starts_with("#") and not is_broken(line))
 }
 
-// An editor shows what follows a lone CR as a new line, so a comment could hide a lot behind one.
-fn is_broken(line: Str) -> Bool { line.trim().has('\r') }
+// An editor may show what follows any of these as a new line, so a comment could hide a lot there.
+fn is_broken(line: Str) -> Bool {
+  claim result == not is_one_line(line.trim())
+
+  prove line.trim().chars.remaining() == line.trim().char_list()
+  line.trim().chars.any(c => c is '\n'..='\r' | '\u{85}' | '\u{2028}' | '\u{2029}')
+}
 
 fn read_lot(line: Str) -> PlanEntry {
   claim if succeeds { declares(line, result) }

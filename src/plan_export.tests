@@ -35,6 +35,11 @@ test "nor is one after a comment that ends with a page break, or another kind of
     == [Problem { line: 2, message: "Lines must end with LF or CR LF." }]
 }
 
+test "a page break between lines hides nothing, and is passed over" {
+  found = read("LOT|1|100|M1\n\u{c}# sheet 2\n\u{c}LOT|2|200|M1\n\u{c}")
+  expect found.problems == [] and found.entries.size == 2
+}
+
 test "a file with no lots, or that isn't text, is refused" {
   expect read(each("", "# nothing\n")).problems
     == [Problem { line: none, message: "The file has no lots." }]
