@@ -54,6 +54,17 @@ test "files that can't be read are refused, with each bad line of both" with sce
   })
 }
 
+test "an invisible character can't make a second Lot 1, or stand for an owner" with scenarios {
+  with_server(() => {
+    ann = sign_up("ann")
+    twins =
+      lodge(ann, ["Lot 1|100", "Lot 1\u{200b}|200"], ["Lot 1,100,Iris", "Lot 1\u{200b},200,Jon"])
+    expect twins.status() == 422 and twins.int_at("problems.size") == 2
+    expect twins.int_at("problems.0.line") == 2 and twins.int_at("problems.1.line") == 3
+    expect lodge(ann, ["Lot 1|300"], ["Lot 1,300,\u{200b}"]).status() == 422
+  })
+}
+
 test "a first form needs each of its parts once, and no others" with scenarios {
   with_server(() => {
     ann = sign_up("ann")
