@@ -1,3 +1,5 @@
+import server/account
+
 test "case and spacing don't tell labels apart" {
   expect key_of(each("LOT 1A", "lot 1a", "  Lot   1A ", "Lot\t1a", "Lot\u{a0}1A")) == "lot 1a"
   expect key_of("ÎLOT É") == key_of("i\u{302}lot e\u{301}")
@@ -13,6 +15,19 @@ test "a label keeps its capitals, and has to be short and printable" {
   expect read("x".repeat(100)) is not none
   expect read(each("", " \u{a0}", "Lot\u{0}1", "Lot \u{202e}21")) is none
   expect read("x".repeat(101)) is none
+}
+
+// The library's test of a member's name is the judge here, so this shares nothing with `read`.
+test "whatever character is added to a label, it shows, or the label is refused" {
+  for code in 0..=0x10ffff {
+    added = Char.of(u32(code)) else continue
+    label = read("Lot {added}1") else {
+      expect not (account.is_visible_name("Lot {added}1") and unicode.is_letter(added))
+      continue
+    }
+
+    expect account.is_visible_name(label)
+  }
 }
 
 test "tidying a label never makes it another lot's" (written: Text) {

@@ -65,6 +65,33 @@ test "an invisible character can't make a second Lot 1, or stand for an owner" w
   })
 }
 
+type Unseen = Int where 0 <= it < 8
+const unseen = [" ", "\u{200b}", "\u{feff}", "\u{ad}", "\u{200e}", "\u{3164}", "\u{2800}", "\u{1}"]
+
+test "no text that's required may show as nothing" (drawn: [Unseen; 3]) with scenarios {
+  with_server(() => {
+    ann = sign_up("ann")
+    nothing = drawn.map(at => unseen[at]).join("")
+    cases: List<(Text, Text, Text, Text, Int)> = [
+      ("CT 1", "1", "M", "Iris{nothing}", 201),
+      (nothing, "1", "M", "Iris", 400),
+      ("CT 1", nothing, "M", "Iris", 422),
+      ("CT 1", "1", nothing, "Iris", 422),
+      ("CT 1", "1", "M", nothing, 422),
+    ]
+
+    for (parcel, label, marks, owner, status) in cases {
+      reply = send_form(ann, "/lodgements", [
+        :field("parcel", parcel),
+        :field("parent_area_dm2", "1"),
+        plan_part("LOT|{label}|1|{marks}"),
+        schedule_part(clients.schedule_text(["{label},1,{owner}"])),
+      ])
+      expect reply.status() == status
+    }
+  })
+}
+
 test "a first form needs each of its parts once, and no others" with scenarios {
   with_server(() => {
     ann = sign_up("ann")
