@@ -10,6 +10,7 @@ import ./lots { Bundle }
 import ./plan_export
 import ./reading { Problem, Reading }
 import ./schedule_sheet
+import ./visible
 
 const max_file_name_bytes = 255
 
@@ -34,8 +35,11 @@ fn bad_part(name: Str, take reason: error.Sentence) -> error.Error {
 
 pub fn parcel(form: Form) -> Parcel {
   written = form.fields.get("parcel") else fail bad_part("parcel", "is needed")
-  Parcel.of(copy unicode.trim(written))
-    else fail bad_part("parcel", "must be 1 to 200 bytes of text")
+  if visible.shows_something(written) and Parcel.of(copy unicode.trim(written)) is some(name) {
+    return name
+  }
+
+  fail bad_part("parcel", "must be 1 to 200 bytes of visible text")
 }
 
 pub fn parent_area(form: Form) -> Area {

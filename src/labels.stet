@@ -1,5 +1,6 @@
 // A lot's label, and the key by which two labels are compared.
 import unicode
+import ./visible
 
 pub const max_bytes = 100
 
@@ -12,14 +13,15 @@ fn with_plain_spacing(written: Str) -> Text { unicode.words(written).join(" ") }
 
 pub fn key_of(label: Str) -> LabelKey { unicode.name_key(with_plain_spacing(label)) }
 
-// Returns the label as it's shown, which keeps the surveyor's capitals.
+// Returns the label as it's shown, which keeps the surveyor's capitals. An invisible character is
+// refused, since it would make two lots of labels that read the same.
 pub fn read(written: Str) -> Text? {
   label = with_plain_spacing(written)
-  if 1 <= label.size <= max_bytes and not label.chars.any(c => c.is_unsafe_to_print()) {
+  if 1 <= label.size <= max_bytes and label.chars.all(c => c == ' ' or visible.is_visible(c)) {
     label
   } else {
     none
   }
 }
 
-pub const requirement = "must be 1 to 100 bytes of printable text"
+pub const requirement = "must be 1 to 100 bytes of printable text, with no invisible characters"

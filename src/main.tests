@@ -68,7 +68,8 @@ test "an invisible character can't make a second Lot 1, or stand for an owner" w
 type Unseen = Int where 0 <= it < 8
 const unseen = [" ", "\u{200b}", "\u{feff}", "\u{ad}", "\u{200e}", "\u{3164}", "\u{2800}", "\u{1}"]
 
-test "no text that's required may show as nothing" (drawn: [Unseen; 3]) with scenarios {
+test "a parcel, a label, marks or an owner can't be just invisible text" (drawn: [Unseen; 3])
+    with scenarios {
   with_server(() => {
     ann = sign_up("ann")
     nothing = drawn.map(at => unseen[at]).join("")

@@ -8,6 +8,7 @@ import ./areas
 import ./labels
 import ./lots { PlanEntry }
 import ./reading { BadLine, Reading }
+import ./visible
 
 pub fn read(content: [u8]) -> Reading<PlanEntry> {
   // If the file isn't refused, no line was dropped, and no lot was made up.
@@ -61,7 +62,10 @@ fn read_lot(line: Str) -> PlanEntry {
 
   label = reading.label(written_label)
   area = reading.area(written_area, label)
-  if marks.is_blank() { fail BadLine { message: "{label} has no boundary marks." } }
+  if not visible.shows_something(marks) {
+    fail BadLine { message: "{label} has no boundary marks." }
+  }
+
   PlanEntry { label, area }
 }
 

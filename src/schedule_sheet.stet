@@ -3,6 +3,7 @@ import csv
 import unicode
 import ./lots { ScheduleEntry }
 import ./reading { BadLine, Problem, Reading }
+import ./visible
 
 const max_columns = 200
 const max_owner_bytes = 1_000
@@ -59,8 +60,10 @@ fn read_lot(row: [Text], columns: Columns) -> ScheduleEntry {
   label = reading.label(row[columns.label])
   area = reading.area(row[columns.area], label)
   owner = unicode.trim(row[columns.owner])
-  if not (1 <= owner.size <= max_owner_bytes) {
-    fail BadLine { message: "The owner of {label} must be 1 to {max_owner_bytes} bytes of text." }
+  if owner.size > max_owner_bytes or not visible.shows_something(owner) {
+    fail BadLine {
+      message: "The owner of {label} must be 1 to {max_owner_bytes} bytes of visible text.",
+    }
   }
 
   ScheduleEntry { label, area, owner }

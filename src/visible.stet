@@ -1,0 +1,14 @@
+// What a person can see of a text. Pasting from a PDF or a web page brings characters that they
+// can't.
+import unicode
+
+// Unicode counts this as a symbol, though it has no dots.
+const blank_braille = '\u{2800}'
+
+pub fn is_visible(c: Char) -> Bool {
+  unicode.is_printable(c)
+    and not (c.is_space() or unicode.is_default_ignorable(c) or c == blank_braille)
+}
+
+// `Str.is_blank` would pass a soft hyphen or a direction mark as text.
+pub fn shows_something(text: Str) -> Bool { text.chars.any(is_visible) }
