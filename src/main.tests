@@ -369,6 +369,18 @@ test "a late retry neither lodges twice nor undoes a later correction" with scen
   })
 }
 
+test "a retry that sends the schedule before the plan gets its receipt" with scenarios {
+  with_server(() => {
+    ann = sign_up("ann")
+    uploads = "/lodgements/{lodge_two_lots(ann).text_at("id")}/uploads"
+    keyed = ann.with_header("idempotency-key", "1")
+    plan = plan_part("LOT|Lot 1|100|M1")
+    schedule = schedule_part("label,area_dm2,owner\nLot 1,100,Kai")
+    expect send_form(keyed, uploads, [plan, schedule]).status() == 201
+    expect send_form(keyed, uploads, [schedule, plan]).status() == 200
+  })
+}
+
 test "a used key is refused for another lodgement, or with other fields" with scenarios {
   with_server(() => {
     ann = sign_up("ann")
