@@ -1,6 +1,7 @@
 // These tests run the real server on a simulated network, disk and clock.
 import codec
 import multipart { Part }
+import random
 import sha256
 import tasks
 import server/access_test { Customer }
@@ -378,6 +379,28 @@ test "a retry that sends the schedule before the plan gets its receipt" with sce
     schedule = schedule_part("label,area_dm2,owner\nLot 1,100,Kai")
     expect send_form(keyed, uploads, [plan, schedule]).status() == 201
     expect send_form(keyed, uploads, [schedule, plan]).status() == 200
+  })
+}
+
+test "a retry is known by what it sends, in any order" (seed: u64, is_first: Bool) with scenarios {
+  with_server(() => {
+    ann = sign_up("ann")
+    id = lodge_two_lots(ann).text_at("id")
+    path = if is_first { copy "/lodgements" } else { "/lodgements/{id}/uploads" }
+    var parts: List<Part> = if is_first {
+      [:field("parcel", "CT 1"), :field("parent_area_dm2", "300")]
+    } else {
+      [:field("withdraw", "Lot 1"), :field("withdraw", "Lot 2")]
+    }
+
+    parts += [plan_part("LOT|3|300|M1"), schedule_part("label,area_dm2,owner\n3,300,Kai")]
+    keyed = ann.with_header("idempotency-key", "1")
+    var rng = random.new(seed)
+    rng.shuffle(edit parts)
+    first = send_form(keyed, path, parts)
+    rng.shuffle(edit parts)
+    retry = send_form(keyed, path, parts)
+    expect first.status() == 201 and retry.status() == 200 and retry.body == first.body
   })
 }
 
