@@ -43,7 +43,7 @@
 - A form with a part that its route doesn't know is refused with 400.
 - A retry under the same `Idempotency-Key` gets 200 with the first try's id and upload number, and
   the lodgement's disagreements as they are now. Keys don't expire, and a different upload under a
-  used key gets 409.
+  used key gets 409. The order of the form's parts, and the files' names, don't make it different.
 - The merged schedule puts a `'` before a cell that a spreadsheet would run or change, such as `=1+1`
   or `3-4`. Originals aren't altered, so they have no such protection.
 - Examiners, including the registrar, can't lodge or resubmit. A surveyor can fetch all that an

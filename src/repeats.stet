@@ -14,7 +14,7 @@ import ./state { State, UsedKey }
 pub type Attempt { key_hash: Text, request_hash: Text }
 
 // What two requests have to share to be the same. Their bodies needn't, since each time that a
-// client encodes a form it chooses a new boundary.
+// client encodes a form it chooses a new boundary, and may put the parts in another order.
 data Compared is Json { path: Text, fields: List<(Text, Text)>, files: List<(Text, Text)> }
 
 // `stored` has the form's files, in the form's order.
@@ -25,7 +25,12 @@ pub fn attempt(request: Request, form: Form, stored: [attachments.File]) -> Atte
     stored.size,
     at => (copy form.files[at].header.field_name, copy stored[at].sha256),
   )
-  compared = Compared { path: request.path, fields: form.fields.all, files }
+  compared = Compared {
+    path: request.path,
+    fields: form.fields.all.sorted(),
+    files: files.sorted(),
+  }
+
   Attempt { key_hash: rules.hash_key(key), request_hash: rules.hash_key(json.encode(compared)) }
 }
 
