@@ -70,10 +70,10 @@ fn receive(
     :unreadable(problems) => return refuse(problems)
   }
 
+  attempt = repeats.attempt(request, form)
   contents = form.files.map(file => file.content[..])
   folder = database.upload_folder()
   attachments.create_many(caller, caller.id, folder, contents, database, (state, tx, stored) => {
-    attempt = repeats.attempt(request, form, stored)
     if attempt?.earlier(state, caller) is some(used) {
       current = access.own_lodgement(state, tx, used.lodgement)
       return http.json_of(200, views.receipt(used.lodgement, used.upload, current))

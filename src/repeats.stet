@@ -1,10 +1,11 @@
 // Recognizes an upload that's sent again under the same idempotency-key header, which
 // `attachments.create_many` doesn't do. Otherwise a retry after a lost reply would lodge twice, or
 // undo a correction that was made in between.
+import codec
 import error
 import json { Json }
 import multipart { Form }
-import server/attachments
+import sha256
 import server/http { Request, SignedIn }
 import server/private_rows { Private }
 import server/rules
@@ -17,14 +18,11 @@ pub type Attempt { key_hash: Text, request_hash: Text }
 // client encodes a form it chooses a new boundary, and may put the parts in another order.
 data Compared is Json { path: Text, fields: List<(Text, Text)>, files: List<(Text, Text)> }
 
-// `stored` has the form's files, in the form's order.
-pub fn attempt(request: Request, form: Form, stored: [attachments.File]) -> Attempt? {
+pub fn attempt(request: Request, form: Form) -> Attempt? {
   key = try request.header("idempotency-key")
   error.check(not key.is_blank(), "the idempotency-key header can't be blank")
-  files = List.filled_by(
-    stored.size,
-    at => (copy form.files[at].header.field_name, copy stored[at].sha256),
-  )
+  files =
+    form.files.map(file => (copy file.header.field_name, codec.hex(sha256.sha256(file.content))))
   compared = Compared {
     path: request.path,
     fields: form.fields.all.sorted(),
