@@ -13,6 +13,23 @@
   since "Lot 1 1" would then overwrite "Lot 11".
 - **Does the service carry requisitions?** No. They reach the surveyor some other way, and
   "accepted" means that the checks below pass, not that an examiner has approved the plan.
+- **Should anyone be able to join?** They can, and each account gets a quota, so a stranger with
+  enough accounts can still fill the server. The alternative is for the registrar to admit surveyors.
+- **Should resubmissions be limited in rate?** They aren't. Each rewrites its whole lodgement, so a
+  minute of one-lot corrections to the largest takes about 8 GB of disk until the store compacts it.
+- **Are labels that only look alike the same lot?** No. "Lot 1" with a Cyrillic "о" is another lot,
+  and both can be accepted. The alternative is to allow only the characters that the office uses.
+- **May a schedule's cell have several lines, or control characters?** Any but the label and area
+  may. So in a hand-typed file, two stray quotes or ditto marks join the rows between them into one
+  cell, as a spreadsheet would, and a resubmission's corrections in those rows go unnoticed. The
+  alternative is to refuse such cells, and with them an owner's address on a second line.
+- **Should the merged schedule mark every label that has a digit?** It doesn't, so a spreadsheet may
+  read a label such as `MAR12` as a date. The alternative shows `'Lot 1` for every ordinary label.
+- **May a lodgement's id give anything away?** If the server's clock is set back, ids count up until
+  it catches up, so a surveyor can count how many others joined or lodged meanwhile, though not who
+  or what. Random ids would hide that, and the lists would then need an order of their own.
+- **Should stored lodgements be checked again when a reader gets stricter?** They aren't. One that was
+  accepted with a lot hidden in a comment, or an invisible character in a label, stays accepted.
 
 ## Rules that must always hold
 1. Every lot on an accepted schedule matches exactly one label on the plan, whatever its case and
@@ -44,8 +61,9 @@
 - A retry under the same `Idempotency-Key` gets 200 with the first try's id and upload number, and
   the lodgement's disagreements as they are now. Keys don't expire, and a different upload under a
   used key gets 409. The order of the form's parts, and the files' names, don't make it different.
-- The merged schedule puts a `'` before a cell that a spreadsheet would run or change, such as `=1+1`
-  or `3-4`. Originals aren't altered, so they have no such protection.
+- The merged schedule puts a `'` before a cell that a spreadsheet would run or take for a number,
+  such as `=1+1` or `3-4`. If that file is resubmitted, the `'` is read as part of the cell.
+  Originals aren't altered, so they have no such protection.
 - Examiners, including the registrar, can't lodge or resubmit. A surveyor can fetch all that an
   examiner can of their own lodgements, and gets 404 for anyone else's.
 - Two lodgements may name the same parcel.

@@ -50,7 +50,7 @@ Both are UTF-8, and areas are whole square decimetres, in digits alone.
 - **The schedule** is comma-separated, with the headings `label`, `area_dm2` and `owner` in any
   order. Other columns are ignored.
 
-A form may have 8 MiB, a lodgement 5,000 lots, a label 100 bytes and an owner 1,000.
+A form may have 8 MiB and 1,000 parts, a lodgement 5,000 lots, a label 100 bytes and an owner 1,000.
 
 ## Routes
 
@@ -87,7 +87,8 @@ saves nothing. Two labels count as one lot there if `labels.key_of` says so, and
   from that line's label and area. Reading the label and the number themselves is only tested, and
   so is all of reading the schedule, and that a well-formed file isn't refused.
 - An upload is saved with all the lots that were read from its form and no others, and it withdraws
-  just the labels that the form does.
+  just the labels that the form does. That it goes to the lodgement in the request's path, and that
+  a new lodgement has the form's parcel and parent area, are only tested.
 - A merge is refused only if it withdraws a label that the upload also lists or the lodgement
   doesn't have, or would leave over 5,000 lots on a document. Refusals of the form itself, and for
   a role, a quota or a reused key, are only tested.
