@@ -6,7 +6,7 @@ import sha256
 import tasks
 import server/access_test { Customer }
 import server/request_search
-import server/scenarios { TestClient, anonymous, power_loss, start }
+import server/scenarios { Reply, TestClient, anonymous, power_loss, start }
 import server/two_worlds
 import ./clients {
   disagreements, lodge, lodge_two_lots, log_in, new_examiner, plan_part, resubmit, schedule_part,
@@ -90,6 +90,100 @@ test "a parcel, a label, marks or an owner can't be just invisible text" (drawn:
         schedule_part(clients.schedule_text(["{label},1,{owner}"])),
       ])
       expect reply.status() == status
+    }
+  })
+}
+
+const four_lots = "LOT|Lot 1|25|M1\nLOT|Lot 2|25|M1\nLOT|Lot 3|25|M1\nLOT|Lot 4|25|M1\n"
+
+fn lodge_four_lots(client: TestClient, parcel: Str, schedule: Str) -> Reply {
+  send_form(client, "/lodgements", [
+    :field("parcel", parcel),
+    :field("parent_area_dm2", "100"),
+    plan_part(four_lots),
+    schedule_part(schedule),
+  ])
+}
+
+// Lodges Lot 1 to Lot 4 for Old Owner, and returns the lodgement's path.
+fn lodge_for_old_owner(client: TestClient) -> Text {
+  rows = List.filled_by(4, at => "Lot {at + 1},25,Old Owner\n").join("")
+  receipt = lodge_four_lots(client, "CT 1/1", "label,area_dm2,owner\n{rows}")
+  expect receipt.text_at("status") == "accepted"
+  "/lodgements/{receipt.text_at("id")}"
+}
+
+// Sends the schedule as a resubmission and as a first lodgement. Both have to be refused for these
+// lines, and save nothing.
+fn expect_refused(schedule: Str, lines: [Int]) -> Reply {
+  ann = sign_up("ann")
+  path = lodge_for_old_owner(ann)
+  before = ann.get(path).body
+  refusal = send_form(ann, "{path}/uploads", [schedule_part(schedule)])
+  expect refusal.status() == 422 and refusal.int_at("problems.size") == lines.size
+  for at, line in lines {
+    expect refusal.text_at("problems.{at}.field") == "schedule"
+    expect refusal.int_at("problems.{at}.line") == line
+  }
+
+  first = lodge_four_lots(ann, "CT 1/1", schedule)
+  expect first.status() == 422 and first.body == refusal.body
+  expect ann.get(path).body == before and ann.get("{path}/uploads").int_at("uploads.size") == 1
+  expect ann.get("/lodgements").int_at("lodgements.size") == 1
+  refusal
+}
+
+test "ditto marks can't give a lot the next row for its owner" with scenarios {
+  rows = ["Lot 1,25,Iris Tan", `Lot 2,25,"`, `Lot 3,25,"`, "Lot 4,25,Jon Reyes"]
+  with_server(() => {
+    refusal = expect_refused(clients.schedule_text(rows), [3])
+    expect refusal.text_at("problems.0.message").contains("stray quote or ditto mark")
+  })
+}
+
+test "ditto marks in a column of notes can't lose a correction" with scenarios {
+  schedule = """
+    label,area_dm2,owner,note
+    Lot 1,25,Iris Tan,sold
+    Lot 2,25,Jon Reyes,"
+    Lot 3,25,Zoe Ng,"
+    """
+  with_server(() => { _ = expect_refused(schedule, [3]) })
+}
+
+test "nor can a stray quote in the headings" with scenarios {
+  schedule = """
+    label,area_dm2,owner,"note
+    Lot 1,25,Iris Tan,"
+    Lot 2,25,Jon Reyes,x
+    """
+  with_server(() => { _ = expect_refused(schedule, [1]) })
+}
+
+test "an address on a second line is refused, and so are the bad rows after it" with scenarios {
+  rows = [`Lot 1,25,"Iris Tan`, `4 High St"`, "Lot 2,x,Jon Reyes"]
+  with_server(() => { _ = expect_refused(clients.schedule_text(rows), [2, 4]) })
+}
+
+test "an owner may be quoted, in any script, or a number" with scenarios {
+  with_server(() => {
+    ann = sign_up("ann")
+    path = lodge_for_old_owner(ann)
+    rows = [
+      `Lot 1,25,"Reyes, Jon"`,
+      `Lot 2,25,"The ""Oaks"" Trust"`,
+      ",,",
+      "Lot 3,25,王伟",
+      "Lot 4,25,1234567",
+    ]
+    schedule = clients.schedule_text(rows).replace("\n", "\r\n")
+    receipt = send_form(ann, "{path}/uploads", [schedule_part(schedule)])
+    expect receipt.status() == 201 and receipt.text_at("status") == "accepted"
+
+    shown = ann.get(path)
+    for at, owner in ["Reyes, Jon", `The "Oaks" Trust`, "王伟", "1234567"] {
+      expect shown.text_at("lots.{at}.schedule.0.owner") == owner
+      expect shown.int_at("lots.{at}.schedule.0.upload") == 2
     }
   })
 }
