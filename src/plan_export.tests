@@ -1,4 +1,5 @@
 import ./areas { Area }
+import ./endings { Ending }
 import ./reading { Problem }
 
 fn problem_lines(text: Str) -> List<Int?> { read(text).problems.map(problem => problem.line) }
@@ -67,17 +68,6 @@ const gaps = ["", " ", " \t "]
 
 data DrawnLot { stem: Stem, area: Area, gap: Gap, is_lower_case: Bool }
 type Line = lot(DrawnLot) | bad(DrawnLot) | comment(DrawnLot) | blank(Gap)
-
-table Ending          | written: Str {
-  lf                  | "\n"
-  cr_lf               | "\r\n"
-  cr                  | "\r"
-  vertical_tab        | "\u{b}"
-  form_feed           | "\u{c}"
-  next_line           | "\u{85}"
-  line_separator      | "\u{2028}"
-  paragraph_separator | "\u{2029}"
-}
 
 fn DrawnLot.written(self, area: Str) -> Text {
   gap = gaps[@gap]

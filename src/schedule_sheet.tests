@@ -1,4 +1,5 @@
 import ./areas
+import ./endings { Ending }
 
 fn problem_lines(text: Str) -> List<Int?> { read(text).problems.map(problem => problem.line) }
 
@@ -81,4 +82,85 @@ test "each row that's written is read back in order, wherever its columns are" (
 test "no rows make the reader panic" (rows: Text) {
   found = read("label,area_dm2,owner\n{rows}")
   expect found.entries.size + found.problems.size > 0
+}
+
+test "a line break is refused in any cell, on the line where its row begins" {
+  (ending, row, column) = (each(Ending.all), each(0..3), each(0..4))
+  var rows: List<List<Text>> = [
+    ["label", "area_dm2", "owner", "note"],
+    ["1", "100", "Ann", ""],
+    ["", "", "", ""],
+  ]
+  cell = copy rows[row][column]
+  broken = each(ending.written + cell, cell + ending.written, "{cell}{ending.written}{cell}")
+
+  // Outside quotes, an LF just ends the row.
+  is_quoted = ending.written.has('\n') or each(true, false)
+  rows[row][column] = if is_quoted { "\"{broken}\"" } else { broken }
+  found = read(rows.map(cells => "{cells.join(",")}\r\n").join("") + "2,x,Bo,")
+  expect found.problems[0].message.contains("stray quote or ditto mark")
+
+  // Reading goes on unless it's in the headings, or is a CR outside quotes, which isn't CSV.
+  is_last = row == 0 or (ending is :cr and not is_quoted)
+  later: List<Int?> = if is_last { [] } else { [4 + broken.count("\n")] }
+  expect found.problems.map(problem => problem.line) == [some(row + 1)] + later
+}
+
+// The rest of this file types schedules by hand, line by line, and knows what each line says.
+table Typed | written: Str   | meant: Str   | has_stray_quote: Bool {
+  plain     | "Ann"          | "Ann"        | false
+  quoted    | `"Reyes, Jon"` | "Reyes, Jon" | false
+  ditto     | `"`            | `"`          | true
+  opened    | `"Ann`         | `"Ann`       | true
+  closed    | `Ann"`         | `Ann"`       | true
+}
+
+data TypedLot { stem: Stem, area: areas.Area, owner: Typed, note: Typed }
+type Line = lot(TypedLot) | empty | commas
+
+fn Line.written(self) -> Text {
+  match self {
+    :lot(lot) => "Lot {lot.stem},{lot.area},{lot.owner.written},{lot.note.written}"
+    :empty => ""
+    :commas => ",,,"
+  }
+}
+
+fn Line.has_stray_quote(self) -> Bool {
+  self is :lot(lot) and (lot.owner.has_stray_quote or lot.note.has_stray_quote)
+}
+
+fn lots_among(lines: [Line]) -> List<ScheduleEntry> {
+  lines.filter_map(line => {
+    :lot(lot) = line else return none
+    ScheduleEntry { label: "Lot {lot.stem}", area: lot.area, owner: lot.owner.meant }
+  })
+}
+
+test "however it's typed, a schedule gives each line's own lot or is refused" (
+  heading: Typed,
+  lines: List<(Line, Ending)>,
+) {
+  // Without a lot that's sure to be read, a schedule could be refused just for having none.
+  last = Line.lot(TypedLot { stem: 0, area: 1, owner: :plain, note: :plain })
+  body = lines.map(((line, ending)) => line.written() + ending.written).join("")
+  found = read("label,area_dm2,owner,{heading.written}\n{body}{last.written()}")
+  expect not found.problems.is_empty()
+    or found.entries == lots_among(lines.map(((line, _)) => line) + [last])
+}
+
+test "the first stray quote is reported on its own line, and without one every lot is read" (
+  first: TypedLot,
+  rest: List<Line>,
+  is_cr_lf: Bool,
+) {
+  lines = [Line.lot(first)] + rest
+  ending = if is_cr_lf { "\r\n" } else { "\n" }
+  found = read("label,area_dm2,owner,note{lines.map(line => ending + line.written()).join("")}")
+  if lines.find_where(line => line.has_stray_quote()) is some(at) {
+    expect found.problems.first()?.line == at + 2
+    expect found.problems[0].message.contains("stray quote or ditto mark")
+  } else {
+    expect found == Reading { entries: lots_among(lines) }
+  }
 }
