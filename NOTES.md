@@ -19,10 +19,6 @@
   minute of one-lot corrections to the largest takes about 8 GB of disk until the store compacts it.
 - **Are labels that only look alike the same lot?** No. "Lot 1" with a Cyrillic "о" is another lot,
   and both can be accepted. The alternative is to allow only the characters that the office uses.
-- **May a schedule's cell have several lines, or control characters?** Any but the label and area
-  may. So in a hand-typed file, two stray quotes or ditto marks join the rows between them into one
-  cell, as a spreadsheet would, and a resubmission's corrections in those rows go unnoticed. The
-  alternative is to refuse such cells, and with them an owner's address on a second line.
 - **Should the merged schedule mark every label that has a digit?** It doesn't, so a spreadsheet may
   read a label such as `MAR12` as a date. The alternative shows `'Lot 1` for every ordinary label.
 - **May a lodgement's id give anything away?** If the server's clock is set back, ids count up until
@@ -37,13 +33,16 @@
 2. On an accepted schedule, each lot has the plan's area to the square decimetre, and the lots add
    up to the parent parcel.
 3. I'm told of every disagreement, by lot, and of none that isn't there.
-4. My resubmission changes only the lots that it names. Every other lot keeps its values, and still
-   says which upload supplied them. A lot's values are always those of that upload.
+4. My resubmission changes only the lots that it names, and a refused one changes nothing. Every
+   other lot keeps its values, and still says which upload supplied them. A lot's values are always
+   those of that upload.
 5. An upload that was acknowledged is never lost or altered, and can be fetched byte for byte.
 6. Only I can change my lodgement, and only I and the examiners can see it. No list or refusal
    tells another surveyor that it exists.
 7. A retry under my idempotency key is never saved twice, and nobody else can use up my keys.
 8. No one surveyor can take more of the server's memory than their quota allows.
+9. If my schedule is saved, each of its lines, other than the headings and blank rows, gives exactly
+   one lot, with that line's label, area and owner.
 
 ## Other rules that a user would notice
 - A resubmitted plan names just the lots that it lists, even if it's a whole new export. A lot that
@@ -57,6 +56,9 @@
 - Every lot on a plan needs boundary marks, but they aren't checked, and are only in the original.
 - A plan with a lone CR, a form feed or any other line break inside a line is refused, even in a
   comment, where it could hide a lot. A form feed at either end of a line is ignored.
+- A schedule's problem has the line where its row begins, and a row has at most one. Later rows'
+  problems are listed too, unless the headings are at fault or the file isn't CSV, as it isn't with a
+  quote that's misplaced or never closed, or with a lone CR outside quotes.
 - A form with a part that its route doesn't know is refused with 400.
 - A retry under the same `Idempotency-Key` gets 200 with the first try's id and upload number, and
   the lodgement's disagreements as they are now. Keys don't expire, and a different upload under a

@@ -1,5 +1,5 @@
 // Each way to end a line, for the tests of both readers.
-pub table Ending          | written: Str {
+pub table Ending      | written: Str {
   lf                  | "\n"
   cr_lf               | "\r\n"
   cr                  | "\r"

@@ -43,12 +43,12 @@ fn is_skipped(line: Str) -> Bool {
   line.is_blank() or (line.trim_start().starts_with("#") and not is_broken(line))
 }
 
-// An editor may show what follows any of these as a new line, so a comment could hide a lot there.
+// A comment could hide a lot behind a line break.
 fn is_broken(line: Str) -> Bool {
   claim result == not is_one_line(line.trim())
 
   prove line.trim().chars.remaining() == line.trim().char_list()
-  line.trim().chars.any(c => c is '\n'..='\r' | '\u{85}' | '\u{2028}' | '\u{2029}')
+  line.trim().chars.any(visible.is_line_break)
 }
 
 fn read_lot(line: Str) -> PlanEntry {

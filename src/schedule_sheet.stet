@@ -8,32 +8,54 @@ import ./visible
 const max_columns = 200
 const max_owner_bytes = 1_000
 
+const one_line_advice =
+  "Put each row on one line, ending in LF or CR LF. A stray quote or ditto mark may be the cause."
+
 // Where each column is, and how many the heading row has.
 data Columns { label: Size, area: Size, owner: Size, count: Size }
 
 pub fn read(content: [u8]) -> Reading<ScheduleEntry> {
   reading.read_file<ScheduleEntry>(content, (text, found) => {
-    // Once the quoting is broken, there's no telling where later rows begin.
-    read_rows(text, edit found) catch e {
-      found.problems.push(Problem { line: e.line, message: "This isn't CSV: {e.kind.message()}." })
+    // `named_reader` would give up at the first row that has the wrong number of cells.
+    var rows = csv.reader(text, ',')
+    rows.max_cells = max_columns
+
+    // Once the quoting is broken, there's no telling where later rows begin. The failure's own line
+    // may be far below the quote that caused it, so this gives the row's.
+    read_rows(edit rows, edit found) catch e {
+      message = "This isn't CSV: {e.kind.message()}. {one_line_advice}"
+      found.problems.push(Problem { line: rows.line, message })
     }
   })
 }
 
-fn read_rows(text: Str, edit found: Reading<ScheduleEntry>) {
-  // `named_reader` would give up at the first row that has the wrong number of cells.
-  var rows = csv.reader(text, ',')
-  rows.max_cells = max_columns
+fn read_rows(edit rows: csv.Reader, edit found: Reading<ScheduleEntry>) {
   if not rows.next() { return }
-  columns = find_columns(rows.row) else {
-    message = "The first row must have the headings label, area_dm2 and owner, once each."
-    found.problems.push(Problem { line: rows.line, message })
+  columns = read_headings(rows.row) catch bad {
+    found.problems.push(Problem { line: rows.line, message: bad.message })
     return
   }
 
   while rows.next() {
-    if rows.row.all(cell => cell.is_blank()) { continue }  // Spreadsheets export these as ",,".
+    if is_skipped(rows.row) { continue }
     if not found.add_line(rows.line, () => read_lot(rows.row, columns)) { return }
+  }
+}
+
+// Spreadsheets export a blank row as ",,".
+fn is_skipped(row: [Text]) -> Bool { row.all(cell => cell.is_blank()) and not is_broken(row) }
+
+// CSV lets a cell have several lines, so two stray quotes would swallow the rows between them.
+fn is_broken(row: [Text]) -> Bool { row.any(cell => cell.chars.any(visible.is_line_break)) }
+
+fn broken_row() -> BadLine {
+  BadLine { message: "A cell has a line break. {one_line_advice}" }
+}
+
+fn read_headings(row: [Text]) -> Columns {
+  if is_broken(row) { fail broken_row() }
+  find_columns(row) else fail BadLine {
+    message: "The first row must have the headings label, area_dm2 and owner, once each.",
   }
 }
 
@@ -52,6 +74,8 @@ fn only_position(headings: [Text], name: Str) -> Size? {
 }
 
 fn read_lot(row: [Text], columns: Columns) -> ScheduleEntry {
+  if is_broken(row) { fail broken_row() }
+
   // An extra cell may be the second half of an owner such as Smith, J.
   if row.size != columns.count {
     fail BadLine { message: "The row must have {columns.count} cells, and has {row.size}." }

@@ -28,7 +28,7 @@ test "every bad row is reported, on the line where it starts" {
     7,100,{"x".repeat(1_001)}
     8,100,{"x".repeat(1_000)}
     """
-  expect problem_lines(text) == [4, 5, 6, 7, 8, 9]
+  expect problem_lines(text) == [2, 4, 5, 6, 7, 8, 9]
 }
 
 test "a schedule with no rows, or with broken quoting, is refused" {
@@ -36,18 +36,29 @@ test "a schedule with no rows, or with broken quoting, is refused" {
   expect problem_lines("label,area_dm2,owner\n1,100,Ann\n2,100,\"Bo") == [3]
 }
 
+test "a ditto mark is reported on its own line, and not where a later quote breaks the CSV" {
+  expect problem_lines("label,area_dm2,owner\n\n1,100,\"\n2,100,Bo\n3,100,\"Smith, J\"") == [3]
+}
+
 test "reading stops at the limit, and says so" {
+  expect problem_lines("label,area_dm2,owner\n{",,\u{c}\n".repeat(6_000)}").size == 5_001
   expect problem_lines("label,area_dm2,owner\n{"1,1,A\n".repeat(5_000)}") == []
   expect problem_lines("label,area_dm2,owner\n{"1,1,A\n".repeat(6_000)}") == [5_002]
 }
 
-test "what a CSV writer wrote is read back" (area: areas.Area, name: Text) {
+fn is_one_line(text: Str) -> Bool { not Ending.all.any(ending => text.contains(ending.written)) }
+
+test "what a CSV writer wrote is read back, if it's one line" (area: areas.Area, name: Text) {
   owner = "<{name.first_bytes(900)}>"
   var sheet = csv.Writer.for_programs(',')
   sheet.write_row(["label", "area_dm2", "owner"])
   sheet.write_row(["Lot 1", "{area}", owner])
-  expect read(sheet.take_text())
-    == Reading { entries: [ScheduleEntry { label: "Lot 1", area, owner }] }
+  text = sheet.take_text()
+  if is_one_line(owner) {
+    expect read(text) == Reading { entries: [ScheduleEntry { label: "Lot 1", area, owner }] }
+  } else {
+    expect problem_lines(text) == [2]
+  }
 }
 
 type Stem = Int where 0 <= it < 6
@@ -58,25 +69,32 @@ type Turn = Int where 0 <= it < 4
 fn turned(cells: [Text], turn: Turn) -> List<Text> { copy cells[turn..] + cells[..turn] }
 
 // A none is a row of empty cells.
-test "each row that's written is read back in order, wherever its columns are" (
+test "each row that's written is read back in order or reported, wherever its columns are" (
   rows: List<(Stem, areas.Area, Text)?>,
   turn: Turn,
 ) {
   var sheet = csv.Writer.for_programs(','), written = List<ScheduleEntry>()
   sheet.write_row(turned(["note", "label", "area_dm2", "owner"], turn))
+  var text = sheet.take_text(), bad_lines = List<Int?>()
   for row in rows {
     (stem, area, name) = row else {
       sheet.write_row(["", "", "", ""])
       continue
     }
 
+    text.add(sheet.take_text())
     owner = "<{name.first_bytes(900)}>"
     sheet.write_row(turned([name, stems[stem], "{area}", owner], turn))
-    written.push(ScheduleEntry { label: stems[stem], area, owner })
+    if is_one_line(name) {
+      written.push(ScheduleEntry { label: stems[stem], area, owner })
+    } else {
+      bad_lines.push(text.count("\n") + 1)
+    }
   }
 
-  found = read(sheet.take_text())
-  expect found.entries == written and found.problems.is_empty() == not written.is_empty()
+  text.add(sheet.take_text())
+  if bad_lines.is_empty() and written.is_empty() { bad_lines.push(none) }
+  expect read(text).entries == written and problem_lines(text) == bad_lines
 }
 
 test "no rows make the reader panic" (rows: Text) {
@@ -158,8 +176,11 @@ test "the first stray quote is reported on its own line, and without one every l
   ending = if is_cr_lf { "\r\n" } else { "\n" }
   found = read("label,area_dm2,owner,note{lines.map(line => ending + line.written()).join("")}")
   if lines.find_where(line => line.has_stray_quote()) is some(at) {
-    expect found.problems.first()?.line == at + 2
-    expect found.problems[0].message.contains("stray quote or ditto mark")
+    // Two on one line make one cell of two, with no line break in it.
+    is_closed =
+      lines[at] is :lot(lot) and lot.owner is :ditto | :opened and lot.note is :ditto | :closed
+    cause = if is_closed { "must have 4 cells" } else { "stray quote or ditto mark" }
+    expect found.problems.first()?.line == at + 2 and found.problems[0].message.contains(cause)
   } else {
     expect found == Reading { entries: lots_among(lines) }
   }
