@@ -165,6 +165,11 @@ test "an address on a second line is refused, and so are the bad rows after it" 
   with_server(() => { _ = expect_refused(clients.schedule_text(rows), [2, 4]) })
 }
 
+test "a ditto mark from a spreadsheet, or a dash, isn't an owner" with scenarios {
+  rows = ["Lot 1,25,Iris Tan", `Lot 2,25,""""`, "Lot 3,25,-"]
+  with_server(() => { _ = expect_refused(clients.schedule_text(rows), [3, 4]) })
+}
+
 test "an owner may be quoted, in any script, or a number" with scenarios {
   with_server(() => {
     ann = sign_up("ann")
