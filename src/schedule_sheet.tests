@@ -1,3 +1,4 @@
+import server/account
 import ./areas
 import ./endings { Ending }
 
@@ -122,6 +123,36 @@ test "a line break is refused in any cell, on the line where its row begins" {
   is_last = row == 0 or (ending is :cr and not is_quoted)
   later: List<Int?> = if is_last { [] } else { [4 + broken.count("\n")] }
   expect found.problems.map(problem => problem.line) == [some(row + 1)] + later
+}
+
+// Returns the owner that's read from a cell with this text, or none if its row is refused.
+fn owner_from(cell: Str) -> Text? {
+  found = read("label,area_dm2,owner\n1,1,\"{cell.replace(`"`, `""`)}\"")
+  expect found.entries.size + found.problems.size == 1
+  found.entries.first()?.owner
+}
+
+// Unicode's categories and the library's test of a member's name are the judges here.
+fn can_name(c: Char) -> Bool {
+  ["Lu", "Ll", "Lt", "Lm", "Lo", "Nd"].has(unicode.category(c).label)
+    and account.is_visible_name("{c}")
+}
+
+test "of all Unicode's characters, just the visible letters and digits make an owner" {
+  set_time_limit(120s)
+  for code in 0..=0x10ffff {
+    c = Char.of(u32(code)) else continue
+    expect owner_from("{c}") == if can_name(c) { some("{c}") } else { none }
+  }
+}
+
+type Mark = Int where 0 <= it < 9
+const marks = [`"`, "''", "\u{3003}", "”", "-", "^", ". .", "\u{301}", "\u{3164}"]
+
+test "no run of marks is an owner, until it has a word" (start: List<Mark>, end: List<Mark>) {
+  (before, after) = (start.map(at => marks[at]).join(""), end.map(at => marks[at]).join(""))
+  owner = "{before.first_bytes(400).trim()}ditto{after.first_bytes(400).trim()}"
+  expect owner_from(before + after) is none and owner_from(owner) == owner
 }
 
 // The rest of this file types schedules by hand, line by line, and knows what each line says.
