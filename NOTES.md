@@ -51,8 +51,9 @@
 - Withdrawing removes a label from both documents. It's refused if the lodgement has no such label,
   or if the same upload also lists it. Its history stays, and a later upload may bring it back.
 - A lot is shown by the plan's spelling of its label, in the order that it was first scheduled.
-- A label with an invisible character, such as a zero-width space, is refused. An owner, a parcel or
-  a lot's marks may have them, but needs something visible too.
+- A label with an invisible character, such as a zero-width space, is refused. A parcel or a lot's
+  marks may have them, but needs something visible too.
+- An owner's letters and digits are those that Unicode calls letters and decimal digits.
 - Every lot on a plan needs boundary marks, but they aren't checked, and are only in the original.
 - A plan with a lone CR, a form feed or any other line break inside a line is refused, even in a
   comment, where it could hide a lot. A form feed at either end of a line is ignored.

@@ -50,7 +50,9 @@ Both are UTF-8, and areas are whole square decimetres, in digits alone.
 - **The schedule** is comma-separated, with the headings `label`, `area_dm2` and `owner` in any
   order. Other columns are ignored. A row is one line, so a cell with a line break (LF, CR, VT, FF,
   NEL, U+2028 or U+2029) is refused, quoted or not, even in a heading, an ignored column or a blank
-  row. Write each owner out, on one line, and use no ditto marks.
+  row.
+- **An owner** needs a visible letter or digit, of any script. So a ditto mark or a dash is refused,
+  and a word such as "ditto" is taken as written.
 
 A form may have 8 MiB and 1,000 parts, a lodgement 5,000 lots, a label 100 bytes and an owner 1,000.
 

@@ -83,12 +83,22 @@ fn read_lot(row: [Text], columns: Columns) -> ScheduleEntry {
 
   label = reading.label(row[columns.label])
   area = reading.area(row[columns.area], label)
-  owner = unicode.trim(row[columns.owner])
-  if owner.size > max_owner_bytes or not visible.shows_something(owner) {
+  ScheduleEntry { label, area, owner: read_owner(row[columns.owner], label) }
+}
+
+fn read_owner(written: Str, lot: Str) -> Text {
+  owner = unicode.trim(written)
+  if owner.size > max_owner_bytes {
     fail BadLine {
-      message: "The owner of {label} must be 1 to {max_owner_bytes} bytes of visible text.",
+      message: "The owner of {lot} must be 1 to {max_owner_bytes} bytes of visible text.",
     }
   }
 
-  ScheduleEntry { label, area, owner }
+  if not visible.shows_letter_or_digit(owner) {
+    fail BadLine {
+      message: "The owner of {lot} needs a letter or a digit. Write the name out, not a ditto mark.",
+    }
+  }
+
+  owner
 }

@@ -49,13 +49,21 @@ test "reading stops at the limit, and says so" {
 
 fn is_one_line(text: Str) -> Bool { not Ending.all.any(ending => text.contains(ending.written)) }
 
-test "what a CSV writer wrote is read back, if it's one line" (area: areas.Area, name: Text) {
+// Unicode's categories and the library's test of a member's name are the judges here.
+fn can_name(c: Char) -> Bool {
+  ["Lu", "Ll", "Lt", "Lm", "Lo", "Nd"].has(unicode.category(c).label)
+    and account.is_visible_name("{c}")
+}
+
+fn is_owner(text: Str) -> Bool { is_one_line(text) and text.chars.any(can_name) }
+
+test "what a CSV writer wrote is read back, if it's an owner" (area: areas.Area, name: Text) {
   owner = "<{name.first_bytes(900)}>"
   var sheet = csv.Writer.for_programs(',')
   sheet.write_row(["label", "area_dm2", "owner"])
   sheet.write_row(["Lot 1", "{area}", owner])
   text = sheet.take_text()
-  if is_one_line(owner) {
+  if is_owner(owner) {
     expect read(text) == Reading { entries: [ScheduleEntry { label: "Lot 1", area, owner }] }
   } else {
     expect problem_lines(text) == [2]
@@ -86,7 +94,7 @@ test "each row that's written is read back in order or reported, wherever its co
     text.add(sheet.take_text())
     owner = "<{name.first_bytes(900)}>"
     sheet.write_row(turned([name, stems[stem], "{area}", owner], turn))
-    if is_one_line(name) {
+    if is_one_line(name) and is_owner(owner) {
       written.push(ScheduleEntry { label: stems[stem], area, owner })
     } else {
       bad_lines.push(text.count("\n") + 1)
@@ -130,12 +138,6 @@ fn owner_from(cell: Str) -> Text? {
   found = read("label,area_dm2,owner\n1,1,\"{cell.replace(`"`, `""`)}\"")
   expect found.entries.size + found.problems.size == 1
   found.entries.first()?.owner
-}
-
-// Unicode's categories and the library's test of a member's name are the judges here.
-fn can_name(c: Char) -> Bool {
-  ["Lu", "Ll", "Lt", "Lm", "Lo", "Nd"].has(unicode.category(c).label)
-    and account.is_visible_name("{c}")
 }
 
 test "of all Unicode's characters, just the visible letters and digits make an owner" {

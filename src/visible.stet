@@ -13,5 +13,10 @@ pub fn is_visible(c: Char) -> Bool {
 // `Str.is_blank` would pass a soft hyphen or a direction mark as text.
 pub fn shows_something(text: Str) -> Bool { text.chars.any(is_visible) }
 
+// The Hangul fillers are letters that show nothing.
+pub fn shows_letter_or_digit(text: Str) -> Bool {
+  text.chars.any(c => (unicode.is_letter(c) or unicode.is_digit(c)) and is_visible(c))
+}
+
 // An editor may show what follows any of these as a new line.
 pub fn is_line_break(c: Char) -> Bool { c is '\n'..='\r' | '\u{85}' | '\u{2028}' | '\u{2029}' }
