@@ -170,6 +170,30 @@ test "a ditto mark from a spreadsheet, or a dash, isn't an owner" with scenarios
   with_server(() => { _ = expect_refused(clients.schedule_text(rows), [3, 4]) })
 }
 
+test "an owner can't have a control character, a direction override or a line break"
+    with scenarios {
+  row = "Lot 1,25,Iris{each("\u{0}", "\u{202e}", "\u{2028}")} Tan"
+  with_server(() => { _ = expect_refused(clients.schedule_text([row]), [2]) })
+}
+
+test "an owner may have a joiner, which some names need" with scenarios {
+  with_server(() => {
+    ann = sign_up("ann")
+    path = lodge_for_old_owner(ann)
+    schedule = clients.schedule_text(["Lot 1,25,Iris\u{200c} Tan"])
+    expect send_form(ann, "{path}/uploads", [schedule_part(schedule)]).status() == 201
+    expect ann.get(path).text_at("lots.0.schedule.0.owner") == "Iris\u{200c} Tan"
+  })
+}
+
+test "a parcel can't have a control character" with scenarios {
+  with_server(() => {
+    schedule = clients.schedule_text(["Lot 1,25,Iris Tan"])
+    refusal = lodge_four_lots(sign_up("ann"), "CT\u{7} 1/1", schedule)
+    expect refusal.status() == 400 and refusal.text_at("field") == "parcel"
+  })
+}
+
 test "an owner may be quoted, in any script, or a number" with scenarios {
   with_server(() => {
     ann = sign_up("ann")
