@@ -34,6 +34,8 @@ fn bad_part(name: Str, take reason: error.Sentence) -> error.Error {
 }
 
 pub fn parcel(form: Form) -> Parcel {
+  claim if succeeds { visible.is_plain_line(result) }
+
   written = form.fields.get("parcel") else fail bad_part("parcel", "is needed")
   if visible.shows_something(written) and Parcel.of(copy unicode.trim(written)) is some(name) {
     return name

@@ -15,6 +15,8 @@ const one_line_advice =
 data Columns { label: Size, area: Size, owner: Size, count: Size }
 
 pub fn read(content: [u8]) -> Reading<ScheduleEntry> {
+  claim every entry in result.entries { visible.is_plain_line(entry.owner) }
+
   reading.read_file<ScheduleEntry>(content, (text, found) => {
     // `named_reader` would give up at the first row that has the wrong number of cells.
     var rows = csv.reader(text, ',')

@@ -1,5 +1,6 @@
 import server/account
 import ./areas
+import ./characters
 import ./endings { Ending }
 
 fn problem_lines(text: Str) -> List<Int?> { read(text).problems.map(problem => problem.line) }
@@ -145,6 +146,15 @@ test "of all Unicode's characters, just the visible letters and digits make an o
   for code in 0..=0x10ffff {
     c = Char.of(u32(code)) else continue
     expect owner_from("{c}") == if can_name(c) { some("{c}") } else { none }
+  }
+}
+
+test "any character may be inside an owner, but a line break, a control or an override" {
+  set_time_limit(120s)
+  for code in 0..=0x10ffff {
+    c = Char.of(u32(code)) else continue
+    owner = "Iris{c} Tan"
+    expect owner_from(owner) == if characters.is_barred(c) { none } else { some(owner) }
   }
 }
 

@@ -20,3 +20,11 @@ pub fn shows_letter_or_digit(text: Str) -> Bool {
 
 // An editor may show what follows any of these as a new line.
 pub fn is_line_break(c: Char) -> Bool { c is '\n'..='\r' | '\u{85}' | '\u{2028}' | '\u{2029}' }
+
+// It's one line, with no control character but a tab, and no direction override.
+pub spec fn is_plain_line(text: [u8]) -> Bool {
+  every n in utf8_chars(text) {
+    (n == 0x09 or 0x20 <= n <= 0x7e or n >= 0xa0)
+      and not (0x2028 <= n <= 0x2029 or 0x202d <= n <= 0x202e)
+  }
+}
