@@ -53,6 +53,9 @@ Both are UTF-8, and areas are whole square decimetres, in digits alone.
   row.
 - **An owner** needs a visible letter or digit, of any script. So a ditto mark or a dash is refused,
   and a word such as "ditto" is taken as written.
+- **An owner or a parcel,** once trimmed, can't have a line break, any other control character but a
+  tab, or a direction override (U+202D, U+202E). Other invisible characters are allowed, since some
+  names need them. A bad parcel gets 400.
 
 A form may have 8 MiB and 1,000 parts, a lodgement 5,000 lots, a label 100 bytes and an owner 1,000.
 

@@ -37,10 +37,12 @@ pub fn parcel(form: Form) -> Parcel {
   claim if succeeds { visible.is_plain_line(result) }
 
   written = form.fields.get("parcel") else fail bad_part("parcel", "is needed")
-  if visible.shows_something(written) and Parcel.of(copy unicode.trim(written)) is some(name) {
-    return name
+  trimmed = unicode.trim(written)
+  if not visible.is_plain(trimmed) {
+    fail bad_part("parcel", "can't have a line break, a control character or a direction override")
   }
 
+  if visible.shows_something(trimmed) and Parcel.of(copy trimmed) is some(name) { return name }
   fail bad_part("parcel", "must be 1 to 200 bytes of visible text")
 }
 

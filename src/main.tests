@@ -75,7 +75,7 @@ test "a parcel, a label, marks or an owner can't be just invisible text" (drawn:
     ann = sign_up("ann")
     nothing = drawn.map(at => unseen[at]).join("")
     cases: List<(Text, Text, Text, Text, Int)> = [
-      ("CT 1", "1", "M", "Iris{nothing}", 201),
+      ("CT 1", "1", "M", "Iris{nothing}", if nothing.contains("\u{1}") { 422 } else { 201 }),
       (nothing, "1", "M", "Iris", 400),
       ("CT 1", nothing, "M", "Iris", 422),
       ("CT 1", "1", nothing, "Iris", 422),

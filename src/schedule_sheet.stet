@@ -102,5 +102,11 @@ fn read_owner(written: Str, lot: Str) -> Text {
     }
   }
 
+  if not visible.is_plain(owner) {
+    fail BadLine {
+      message: "The owner of {lot} has a control character or a direction override. Type it afresh.",
+    }
+  }
+
   owner
 }

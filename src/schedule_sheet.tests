@@ -56,7 +56,9 @@ fn can_name(c: Char) -> Bool {
     and account.is_visible_name("{c}")
 }
 
-fn is_owner(text: Str) -> Bool { is_one_line(text) and text.chars.any(can_name) }
+fn is_owner(text: Str) -> Bool {
+  text.chars.any(can_name) and not text.chars.any(characters.is_barred)
+}
 
 test "what a CSV writer wrote is read back, if it's an owner" (area: areas.Area, name: Text) {
   owner = "<{name.first_bytes(900)}>"

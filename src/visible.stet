@@ -21,6 +21,17 @@ pub fn shows_letter_or_digit(text: Str) -> Bool {
 // An editor may show what follows any of these as a new line.
 pub fn is_line_break(c: Char) -> Bool { c is '\n'..='\r' | '\u{85}' | '\u{2028}' | '\u{2029}' }
 
+// A control character may cut a name short in another program, and an override shows it backwards.
+// Other invisible characters pass, since some names need them.
+pub fn is_plain(text: Str) -> Bool {
+  claim result == is_plain_line(text)
+
+  prove text.chars.remaining() == text.char_list()
+  not text.chars.any(c => is_line_break(c) or is_control(c) or c is '\u{202d}' | '\u{202e}')
+}
+
+fn is_control(c: Char) -> Bool { c is '\u{0}'..='\u{1f}' | '\u{7f}'..='\u{9f}' and c != '\t' }
+
 // It's one line, with no control character but a tab, and no direction override.
 pub spec fn is_plain_line(text: [u8]) -> Bool {
   every n in utf8_chars(text) {
