@@ -91,8 +91,14 @@ saves nothing. Two labels count as one lot there if `labels.key_of` says so, and
 **Proved, about reading an upload:**
 
 - A plan that isn't refused gives one lot for each line that isn't blank or a comment, in order,
-  from that line's label and area. Reading the label and the number themselves is only tested, and
-  so is all of reading the schedule, and that a well-formed file isn't refused.
+  from that line's label and area.
+- A schedule that isn't refused has no line break in any cell. It gives one lot for each row after
+  the headings that isn't blank, in order, from that row's label, area and owner. The rows are those
+  that the CSV library specifies, and that such a row is one line of the file is only tested.
+- No owner or parcel that's read has a line break, a control character other than a tab, or a
+  direction override.
+- Reading a label or a number itself is only tested. So is that an owner has a letter or digit, that a
+  well-formed file isn't refused, and the lines and messages of a refused one's problems.
 - An upload is saved with all the lots that were read from its form and no others, and it withdraws
   just the labels that the form does. That it goes to the lodgement in the request's path, and that
   a new lodgement has the form's parcel and parent area, are only tested.

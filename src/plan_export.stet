@@ -45,10 +45,9 @@ fn is_skipped(line: Str) -> Bool {
 
 // A comment could hide a lot behind a line break.
 fn is_broken(line: Str) -> Bool {
-  claim result == not is_one_line(line.trim())
+  claim result == not visible.is_one_line(line.trim())
 
-  prove line.trim().chars.remaining() == line.trim().char_list()
-  line.trim().chars.any(visible.is_line_break)
+  visible.has_line_break(line.trim())
 }
 
 fn read_lot(line: Str) -> PlanEntry {
@@ -88,14 +87,7 @@ spec fn is_read_from(entries: [PlanEntry], lines: [List<u8>]) -> Bool {
 spec fn says_nothing(line: [u8]) -> Bool {
   opaque
   every n in utf8_chars(line) { is_blank_char(n) }
-    or (line.trim_start().starts_with("#") and is_one_line(line.trim()))
-}
-
-// It has none of the characters that Unicode says always end a line (UAX #14).
-spec fn is_one_line(text: [u8]) -> Bool {
-  every n in utf8_chars(text) {
-    not (0x0a <= n <= 0x0d or n == 0x85 or 0x2028 <= n <= 0x2029)
-  }
+    or (line.trim_start().starts_with("#") and visible.is_one_line(line.trim()))
 }
 
 spec fn declares(line: [u8], entry: PlanEntry) -> Bool {

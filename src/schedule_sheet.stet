@@ -1,6 +1,8 @@
 // Reads a lot schedule, which is CSV with the columns label, area_dm2 and owner.
 import csv
 import unicode
+import ./areas
+import ./labels
 import ./lots { ScheduleEntry }
 import ./reading { BadLine, Problem, Reading }
 import ./visible
@@ -15,6 +17,12 @@ const one_line_advice =
 data Columns { label: Size, area: Size, owner: Size, count: Size }
 
 pub fn read(content: [u8]) -> Reading<ScheduleEntry> {
+  // If the file isn't refused, no row was dropped or joined to another, and no lot was made up.
+  claim if result.problems.is_empty() {
+    content.utf8() is some(text)
+      and is_sheet_of(result.entries, csv.table_of(csv.without_bom(text, true), ','))
+  }
+
   claim every entry in result.entries { visible.is_plain_line(entry.owner) }
 
   reading.read_file<ScheduleEntry>(content, (text, found) => {
@@ -32,29 +40,66 @@ pub fn read(content: [u8]) -> Reading<ScheduleEntry> {
 }
 
 fn read_rows(edit rows: csv.Reader, edit found: Reading<ScheduleEntry>) {
+  proved require rows.separator_byte() == ',' and not rows.is_exact()
+  claim if succeeds and (old found).entries.is_empty() and found.problems.is_empty() {
+    found.entries.is_empty()
+      or is_sheet_of(found.entries, csv.table_of((old rows).remaining(), ','))
+  }
+
+  claim if (old found).entries.is_empty() {
+    every entry in found.entries { visible.is_plain_line(entry.owner) }
+  }
+
+  spec sheet = csv.table_of(rows.remaining(), ',')
   if not rows.next() { return }
   columns = read_headings(rows.row) catch bad {
     found.problems.push(Problem { line: rows.line, message: bad.message })
     return
   }
 
+  spec var done = 1
   while rows.next() {
+    invariant rows.separator_byte() == ',' and not rows.is_exact()
+    invariant 1 <= done <= sheet.size and csv.table_of(rows.remaining(), ',') == sheet[done..]
+    invariant if (old found).entries.is_empty() and found.problems.is_empty() {
+      is_read_from(found.entries, columns, sheet[1..done])
+    }
+
+    invariant if (old found).entries.is_empty() {
+      every entry in found.entries { visible.is_plain_line(entry.owner) }
+    }
+
+    prove done < sheet.size and bytes_of(rows.row) == sheet[done]
+    prove sheet[1..done + 1][..done - 1] == sheet[1..done]
+    spec done += 1
     if is_skipped(rows.row) { continue }
     if not found.add_line(rows.line, () => read_lot(rows.row, columns)) { return }
   }
 }
 
 // Spreadsheets export a blank row as ",,".
-fn is_skipped(row: [Text]) -> Bool { row.all(cell => cell.is_blank()) and not is_broken(row) }
+fn is_skipped(row: [Text]) -> Bool {
+  claim result == (says_nothing(bytes_of(row)) and is_one_line(bytes_of(row)))
+
+  row.all(cell => cell.is_blank()) and not is_broken(row)
+}
 
 // CSV lets a cell have several lines, so two stray quotes would swallow the rows between them.
-fn is_broken(row: [Text]) -> Bool { row.any(cell => cell.chars.any(visible.is_line_break)) }
+fn is_broken(row: [Text]) -> Bool {
+  claim result == not is_one_line(bytes_of(row))
+
+  row.any(cell => visible.has_line_break(cell))
+}
 
 fn broken_row() -> BadLine {
   BadLine { message: "A cell has a line break. {one_line_advice}" }
 }
 
 fn read_headings(row: [Text]) -> Columns {
+  claim if succeeds {
+    is_one_line(bytes_of(row)) and are_columns_of(result, bytes_of(row))
+  }
+
   if is_broken(row) { fail broken_row() }
   find_columns(row) else fail BadLine {
     message: "The first row must have the headings label, area_dm2 and owner, once each.",
@@ -76,6 +121,12 @@ fn only_position(headings: [Text], name: Str) -> Size? {
 }
 
 fn read_lot(row: [Text], columns: Columns) -> ScheduleEntry {
+  claim if succeeds {
+    is_one_line(bytes_of(row)) and declares(columns, bytes_of(row), result)
+  }
+
+  claim if succeeds { visible.is_plain_line(result.owner) }
+
   if is_broken(row) { fail broken_row() }
 
   // An extra cell may be the second half of an owner such as Smith, J.
@@ -110,3 +161,61 @@ fn read_owner(written: Str, lot: Str) -> Text {
 
   owner
 }
+
+// The first row has the headings, and the entries are read from the rest by those.
+spec fn is_sheet_of(entries: [ScheduleEntry], sheet: [List<List<u8>>]) -> Bool {
+  sheet.size > 0 and is_one_line(sheet[0]) and any columns: Columns {
+    are_columns_of(columns, sheet[0]) and is_read_from(entries, columns, sheet[1..])
+  }
+}
+
+// No cell has a line break, and there's an entry for each row that isn't blank, in order, and no
+// others.
+spec fn is_read_from(entries: [ScheduleEntry], columns: Columns, rows: [List<List<u8>>]) -> Bool {
+  decreases rows.size
+
+  row = rows.last() else return entries.is_empty()
+  earlier = rows[..rows.size - 1]
+  if not is_one_line(row) { return false }
+  if says_nothing(row) { return is_read_from(entries, columns, earlier) }
+  entry = entries.last() else return false
+  declares(columns, row, entry) and is_read_from(entries[..entries.size - 1], columns, earlier)
+}
+
+spec fn is_one_line(row: [List<u8>]) -> Bool {
+  opaque
+  every cell in row { visible.is_one_line(cell) }
+}
+
+spec fn says_nothing(row: [List<u8>]) -> Bool {
+  opaque
+  every cell in row {
+    every n in utf8_chars(cell) { is_blank_char(n) }
+  }
+}
+
+spec fn are_columns_of(columns: Columns, headings: [List<u8>]) -> Bool {
+  opaque
+  columns.count == headings.size
+    and text_at(headings, columns.label)?.trim().lower_ascii() == "label"
+    and text_at(headings, columns.area)?.trim().lower_ascii() == "area_dm2"
+    and text_at(headings, columns.owner)?.trim().lower_ascii() == "owner"
+}
+
+spec fn declares(columns: Columns, row: [List<u8>], entry: ScheduleEntry) -> Bool {
+  opaque
+  row.size == columns.count
+    and text_at(row, columns.label) is some(label)
+    and labels.read(label) == entry.label
+    and text_at(row, columns.area) is some(area)
+    and areas.read(area) == entry.area
+    and text_at(row, columns.owner) is some(owner)
+    and unicode.trim(owner) == entry.owner
+}
+
+spec fn text_at(row: [List<u8>], at: Int) -> Str? {
+  cell = try row.get(at)
+  if cell.size <= Size.max_items() { cell.utf8() } else { none }
+}
+
+spec fn bytes_of(row: [Text]) -> List<List<u8>> { row.map(cell => cell.bytes) }

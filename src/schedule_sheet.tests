@@ -48,7 +48,7 @@ test "reading stops at the limit, and says so" {
   expect problem_lines("label,area_dm2,owner\n{"1,1,A\n".repeat(6_000)}") == [5_002]
 }
 
-fn is_one_line(text: Str) -> Bool { not Ending.all.any(ending => text.contains(ending.written)) }
+fn has_no_break(text: Str) -> Bool { not Ending.all.any(ending => text.contains(ending.written)) }
 
 // Unicode's categories and the library's test of a member's name are the judges here.
 fn can_name(c: Char) -> Bool {
@@ -97,7 +97,7 @@ test "each row that's written is read back in order or reported, wherever its co
     text.add(sheet.take_text())
     owner = "<{name.first_bytes(900)}>"
     sheet.write_row(turned([name, stems[stem], "{area}", owner], turn))
-    if is_one_line(name) and is_owner(owner) {
+    if has_no_break(name) and is_owner(owner) {
       written.push(ScheduleEntry { label: stems[stem], area, owner })
     } else {
       bad_lines.push(text.count("\n") + 1)
