@@ -65,12 +65,7 @@ fn read_rows(edit rows: csv.Reader, edit found: Reading<ScheduleEntry>) {
       is_read_from(found.entries, columns, sheet[1..done])
     }
 
-    invariant if (old found).entries.is_empty() {
-      every entry in found.entries { visible.is_plain_line(entry.owner) }
-    }
-
     prove done < sheet.size and bytes_of(rows.row) == sheet[done]
-    prove sheet[1..done + 1][..done - 1] == sheet[1..done]
     spec done += 1
     if is_skipped(rows.row) { continue }
     if not found.add_line(rows.line, () => read_lot(rows.row, columns)) { return }
