@@ -1,31 +1,9 @@
 # Notes
 
 ## Open questions about the spec
-- **What does the office's text layer export look like?** The spec doesn't say, so README.md defines
-  a format. Only src/plan_export.stet would change to read the real one.
-- **Where does the parent parcel's area come from?** There's no register to ask, so the surveyor
-  declares it on the first form, and an examiner has to compare it with the title. A resubmission
-  can't change it, so a lodgement with the wrong parcel or area has to be lodged afresh.
-- **Is a bundle that disagrees refused?** It's kept and merged, so that the surveyor can send just
-  the corrected lots. The lodgement isn't accepted until nothing disagrees, and a resubmission that
-  brings a new disagreement takes the acceptance away again.
-- **Are "Lot 1" and "Lot1" the same label?** No. A run of spaces counts as one, but isn't dropped,
-  since "Lot 1 1" would then overwrite "Lot 11".
-- **Does the service carry requisitions?** No. They reach the surveyor some other way, and
-  "accepted" means that the checks below pass, not that an examiner has approved the plan.
-- **Should anyone be able to join?** They can, and each account gets a quota, so a stranger with
-  enough accounts can still fill the server. The alternative is for the registrar to admit surveyors.
-- **Should resubmissions be limited in rate?** They aren't. Each rewrites its whole lodgement, so a
-  minute of one-lot corrections to the largest takes about 8 GB of disk until the store compacts it.
-- **Are labels that only look alike the same lot?** No. "Lot 1" with a Cyrillic "о" is another lot,
-  and both can be accepted. The alternative is to allow only the characters that the office uses.
-- **Should the merged schedule mark every label that has a digit?** It doesn't, so a spreadsheet may
-  read a label such as `MAR12` as a date. The alternative shows `'Lot 1` for every ordinary label.
-- **May a lodgement's id give anything away?** If the server's clock is set back, ids count up until
-  it catches up, so a surveyor can count how many others joined or lodged meanwhile, though not who
-  or what. Random ids would hide that, and the lists would then need an order of their own.
-- **Should stored lodgements be checked again when a reader gets stricter?** They aren't. One that was
-  accepted with a lot hidden in a comment, or an invisible character in a label, stays accepted.
+- **Should a letter that looks like a ditto mark count as an owner's letter?** It does. Unicode
+  calls ʺ (U+02BA) and ˮ (U+02EE) letters, so either is taken as written, as "ditto" is. The usual
+  marks, `"`, `”` and `〃`, are refused.
 
 ## Rules that must always hold
 1. Every lot on an accepted schedule matches exactly one label on the plan, whatever its case and
@@ -45,6 +23,20 @@
    one lot, with that line's label, area and owner.
 
 ## Other rules that a user would notice
+- The plan's format is the one in README.md.
+- The surveyor declares the parent area on the first form, and an examiner compares it with the
+  title. A resubmission can't change it or the parcel, so if either is wrong, they lodge afresh.
+- A bundle that disagrees is kept and merged. The lodgement isn't accepted until nothing disagrees,
+  and a resubmission that brings a new disagreement takes the acceptance away again.
+- Requisitions stay outside the service. "Accepted" means that its checks pass, not that an examiner
+  has approved the plan.
+- "Lot 1" and "Lot1" are different lots, since a run of spaces counts as one but isn't dropped. So
+  are labels that only look alike, such as "Lot 1" with a Cyrillic "о".
+- Anyone may join, each account has a quota, and resubmissions aren't limited in rate.
+- A lodgement's id begins with the time, and counts up while the clock is set back.
+- Stored lodgements aren't checked again when a reader gets stricter. They keep their values and
+  their status, and can be read, corrected and fetched. A form that's sent again is read by today's
+  rules, so even a retry of one that was saved may be refused.
 - A resubmitted plan names just the lots that it lists, even if it's a whole new export. A lot that
   it leaves out stays until it's withdrawn.
 - A resubmitted file replaces only that document's side of a lot, so a new owner needs no plan.
@@ -65,8 +57,9 @@
   the lodgement's disagreements as they are now. Keys don't expire, and a different upload under a
   used key gets 409. The order of the form's parts, and the files' names, don't make it different.
 - The merged schedule puts a `'` before a cell that a spreadsheet would run or take for a number,
-  such as `=1+1` or `3-4`. If that file is resubmitted, the `'` is read as part of the cell.
-  Originals aren't altered, so they have no such protection.
+  such as `=1+1` or `3-4`, and before no other, so a spreadsheet may read `MAR12` as a date. If that
+  file is resubmitted, the `'` is read as part of the cell. Originals aren't altered, so they have no
+  such protection.
 - Examiners, including the registrar, can't lodge or resubmit. A surveyor can fetch all that an
   examiner can of their own lodgements, and gets 404 for anyone else's.
 - Two lodgements may name the same parcel.

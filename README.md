@@ -15,6 +15,15 @@ It listens on `HOST` and `PORT` (127.0.0.1:8080), and keeps its data in the fold
 take. The default has room for about 2,000 bundles of 50 lots, or 4 of the largest. Anyone who joins
 is a surveyor, and the registrar appoints the examiners.
 
+**Many accounts can fill the service.** Anyone who can reach it may join, and each account gets its
+own quota. Once its memory or its disk is full, everyone's uploads get 507.
+
+**Keep 50 GB of disk free,** besides up to six times the quota for each account, and watch it. Each
+resubmission writes its whole lodgement again, and the store only frees that space later. One account
+that corrected the largest lodgement without a pause used up to 10 GB. Four at once used 30 GB in
+about three minutes, and that was still growing. Resubmissions aren't limited in rate, so the 50 GB
+covers a burst, and not someone who keeps it up.
+
 Join, and lodge a bundle whose schedule has a slip in Lot 2's area:
 
     URL=http://127.0.0.1:8080
