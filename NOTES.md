@@ -1,9 +1,8 @@
 # Notes
 
 ## Open questions about the spec
-- **Should a letter that looks like a ditto mark count as an owner's letter?** It does. Unicode
-  calls ʺ (U+02BA) and ˮ (U+02EE) letters, so either is taken as written, as "ditto" is. The usual
-  marks, `"`, `”` and `〃`, are refused.
+- **How is a mistaken approval put right?** It isn't. Approval is final, so one of the wrong plan, or
+  of a mistyped parcel, bars every other lodgement of that parcel for good.
 
 ## Rules that must always hold
 1. Every lot on an accepted schedule matches exactly one label on the plan, whatever its case and
@@ -15,12 +14,17 @@
    other lot keeps its values, and still says which upload supplied them. A lot's values are always
    those of that upload.
 5. An upload that was acknowledged is never lost or altered, and can be fetched byte for byte.
-6. Only I can change my lodgement, and only I and the examiners can see it. No list or refusal
-   tells another surveyor that it exists.
+6. Only I can change my lots and files, and only I and the examiners can see my lodgement. No list
+   or refusal tells another surveyor that it exists.
 7. A retry under my idempotency key is never saved twice, and nobody else can use up my keys.
 8. No one surveyor can take more of the server's memory than their quota allows.
 9. If my schedule is saved, each of its lines, other than the headings and blank rows, gives exactly
    one lot, with that line's label, area and owner.
+10. An approved lodgement is exactly what the examiner approved: accepted, at the upload that they
+    named, with every requisition cleared. It never changes again, even if an upload or a requisition
+    arrives at the same moment.
+11. No parcel has two approved lodgements.
+12. Only an examiner can raise, clear or approve, and never on a lodgement that they lodged.
 
 ## Other rules that a user would notice
 - The plan's format is the one in README.md.
@@ -28,8 +32,17 @@
   title. A resubmission can't change it or the parcel, so if either is wrong, they lodge afresh.
 - A bundle that disagrees is kept and merged. The lodgement isn't accepted until nothing disagrees,
   and a resubmission that brings a new disagreement takes the acceptance away again.
-- Requisitions stay outside the service. "Accepted" means that its checks pass, not that an examiner
-  has approved the plan.
+- "Accepted" means that a lodgement's checks pass, not that an examiner has approved it.
+- A requisition's text is trimmed and then held to an owner's rules. Its lot is matched as labels
+  are, so a blank one gets 400.
+- An upload answers a requisition by naming its lot, even with the same values or wrong ones. Only
+  an examiner's clearing settles it, and a requisition that was answered keeps its `answered_by`.
+- An examiner's write is refused for the caller's role first, then for a missing lodgement or their
+  own, and then for a body of the wrong shape.
+- Once a lodgement is approved, a resubmission or a requisition gets 409 `approved` even if its lots
+  or its text are bad too. Clearing a requisition again still gets 200.
+- Requisitions aren't limited in number, and count toward nobody's quota.
+- A blank `?stage=` is an unknown stage.
 - "Lot 1" and "Lot1" are different lots, since a run of spaces counts as one but isn't dropped. So
   are labels that only look alike, such as "Lot 1" with a Cyrillic "о".
 - Anyone may join, each account has a quota, and resubmissions aren't limited in rate.
@@ -45,7 +58,8 @@
 - A lot is shown by the plan's spelling of its label, in the order that it was first scheduled.
 - A label with an invisible character, such as a zero-width space, is refused. A parcel or a lot's
   marks may have them, but needs something visible too.
-- An owner's letters and digits are those that Unicode calls letters and decimal digits.
+- An owner's letters and digits are those that Unicode calls letters and decimal digits. That
+  includes ʺ (U+02BA) and ˮ (U+02EE), though they look like ditto marks.
 - Every lot on a plan needs boundary marks, but they aren't checked, and are only in the original.
 - A plan with a lone CR, a form feed or any other line break inside a line is refused, even in a
   comment, where it could hide a lot. A form feed at either end of a line is ignored.
@@ -54,16 +68,19 @@
   quote that's misplaced or never closed, or with a lone CR outside quotes.
 - A form with a part that its route doesn't know is refused with 400.
 - A retry under the same `Idempotency-Key` gets 200 with the first try's id and upload number, and
-  the lodgement's disagreements as they are now. Keys don't expire, and a different upload under a
-  used key gets 409. The order of the form's parts, and the files' names, don't make it different.
+  the lodgement's disagreements and stage as they are now. A requisition's retry gets it as it is now.
+  Keys don't expire, and a different upload or requisition under a used key gets 409 `key_reused`.
+  The order of the form's parts, and the files' names, don't make it different. Clearing and approving
+  ignore the header.
 - The merged schedule puts a `'` before a cell that a spreadsheet would run or take for a number,
   such as `=1+1` or `3-4`, and before no other, so a spreadsheet may read `MAR12` as a date. If that
   file is resubmitted, the `'` is read as part of the cell. Originals aren't altered, so they have no
   such protection.
 - Examiners, including the registrar, can't lodge or resubmit. A surveyor can fetch all that an
   examiner can of their own lodgements, and gets 404 for anyone else's.
-- Two lodgements may name the same parcel.
-- No account, lodgement or upload can be deleted, so a surveyor's quota is for all time. Past it, an
-  upload gets 403 `over_quota`.
+- Two lodgements may name the same parcel, and both may be accepted, but only one can be approved. The
+  characters that are ignored in comparing parcels are spaces and those that a label can't have.
+- No account, lodgement, upload or requisition can be deleted, so a surveyor's quota is for all
+  time. Past it, an upload gets 403 `over_quota`.
 - Toward the quota of memory, an upload costs 4 KiB, and each lot that it lists or withdraws costs
   400 bytes and three times its text, on each document. A superseded lot still counts.
