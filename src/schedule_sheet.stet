@@ -6,9 +6,9 @@ import ./labels
 import ./lots { ScheduleEntry }
 import ./reading { BadLine, Problem, Reading }
 import ./visible
+import ./wording
 
 const max_columns = 200
-const max_owner_bytes = 1_000
 
 const one_line_advice =
   "Put each row on one line, ending in LF or CR LF. A stray quote or ditto mark may be the cause."
@@ -135,26 +135,17 @@ fn read_lot(row: [Text], columns: Columns) -> ScheduleEntry {
 }
 
 fn read_owner(written: Str, lot: Str) -> Text {
-  owner = unicode.trim(written)
-  if owner.size > max_owner_bytes {
-    fail BadLine {
-      message: "The owner of {lot} must be 1 to {max_owner_bytes} bytes of visible text.",
+  wording.read(written) catch flaw {
+    message = match flaw {
+      :too_long => "The owner of {lot} must be 1 to {wording.max_bytes} bytes of visible text."
+      :no_letter_or_digit =>
+        "The owner of {lot} needs a letter or a digit. Write the name out, not a ditto mark."
+      :not_plain =>
+        "The owner of {lot} has a control character or a direction override. Type it afresh."
     }
-  }
 
-  if not visible.shows_letter_or_digit(owner) {
-    fail BadLine {
-      message: "The owner of {lot} needs a letter or a digit. Write the name out, not a ditto mark.",
-    }
+    fail BadLine { message }
   }
-
-  if not visible.is_plain(owner) {
-    fail BadLine {
-      message: "The owner of {lot} has a control character or a direction override. Type it afresh.",
-    }
-  }
-
-  owner
 }
 
 // The first row has the headings, and the entries are read from the rest by those.
