@@ -9,6 +9,7 @@ import server/store
 import ./lodgements { Lodgement, Upload }
 import ./provenance
 import ./quota { Quota }
+import ./requisitions { Requisition }
 import ./state { State, UsedKey }
 
 // A member's role. Anyone who joins is a surveyor. The registrar appoints examiners, and is one
@@ -51,6 +52,34 @@ pub fn lodgement(state: State, caller: SignedIn<Text>, id: Str) -> Lodgement {
   stored = error.found(state.lodgements.get(id))
   error.found(read(caller, stored))
 }
+
+// A lodgement that the change's caller may raise, clear or approve on. Only `lodgement_to_examine`
+// makes one, so a surveyor can't call the functions that take it.
+pub check Examined {
+  pub readonly id: Text,
+  pub readonly surveyor: Text,
+  pub readonly lodgement: Lodgement,
+}
+
+pub fn lodgement_to_examine(state: State, caller: SignedIn<Text>, tx: Tx, id: Str) -> Examined {
+  if not is_examiner(caller) or tx.role < examiner {
+    fail error.forbidden("only an examiner can do that", code: "not_an_examiner")
+  }
+
+  stored = error.found(state.lodgements.get(id))
+  if stored.owner == tx.user_id {
+    fail error.forbidden("an examiner can't examine what they lodged", code: "own_lodgement")
+  }
+
+  Examined { id, surveyor: stored.owner, lodgement: error.found(read(caller, stored)) }
+}
+
+pub fn next_requisition_number(state: State, examined: Examined) -> Int {
+  state.requisitions.count_under(examined.id) + 1
+}
+
+// Whether the change's caller may raise, clear or approve on a lodgement of this owner.
+pub fn may_examine(tx: Tx, owner: Str) -> Bool { tx.role >= examiner and tx.user_id != owner }
 
 pub fn upload(state: State, caller: SignedIn<Text>, id: Str, number: Int) -> Upload {
   claim succeeds == (state.uploads.row((id, number)) is some(row) and may_see(caller, row.owner))
@@ -116,6 +145,18 @@ pub fn uploads(
 
   _ = lodgement(state, caller, id)
   state.uploads.all().under(id)
+}
+
+// Oldest first.
+pub fn requisitions(
+  state: State,
+  caller: SignedIn<Text>,
+  id: Str,
+) -> store.Iter<(Text, Int), Private<Requisition>> {
+  from state
+
+  _ = lodgement(state, caller, id)
+  state.requisitions.all().under(id)
 }
 
 pub fn used_key(state: State, caller: SignedIn<Text>, key_hash: Str) -> UsedKey? {

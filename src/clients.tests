@@ -1,4 +1,5 @@
 // What the scenes share: people who are signed in, and the forms that they send.
+import json
 import multipart { Part }
 import server/scenarios { Reply, TestClient, anonymous, as_user }
 
@@ -69,4 +70,10 @@ pub fn disagreements(reply: Reply) -> List<Text> {
   List.filled_by(reply.int_at("disagreements.size"), at => {
     "{reply.json_at("disagreements.{at}.lot").replace(`"`, "")}: {reply.text_at("disagreements.{at}.kind")}"
   })
+}
+
+pub fn raise(client: TestClient, id: Str, lot: Str? = none, text: Str = "Explain.") -> Reply {
+  var body = json.object().put("text", text)
+  if lot is some(label) { body = body.put("lot", label) }
+  client.post("/lodgements/{id}/requisitions", body.finish())
 }

@@ -11,6 +11,7 @@ import server/private_rows
 import server/saved_state
 import ./access
 import ./accounts
+import ./examining
 import ./history
 import ./lodging
 import ./privacy
@@ -24,6 +25,7 @@ claim never uses private_rows.read_as except [access.read, access.own_lodgement,
 fn add_routes(edit router: http.Router<Text>) {
   accounts.add_routes(edit router)
   lodging.add_routes(edit router)
+  examining.add_routes(edit router)
   viewing.add_routes(edit router)
   history.add_routes(edit router)
   router.health("/healthz", () => true)

@@ -14,7 +14,7 @@ import ./clients {
 }
 import ./model { Line, Model, Steps, replace_lines }
 
-fn with_server(scene: fn()) {
+pub fn with_server(scene: fn()) {
   scenarios.run(main, settings: clients.registrar_settings, scene)
 }
 
@@ -693,10 +693,12 @@ fn set_up_surveyor(name: Str) -> Customer {
   }
 
   _ = new_examiner("examiner_{name}")
+  registrar = log_in("registrar")
+  expect clients.raise(registrar, id, "Lot 1", "Ask {name}.").status() == 201
   Customer {
     people: [surveyor],
-    staff: [log_in("registrar")],
-    staff_only: ["/examiners/*"],
+    staff: [registrar],
+    staff_only: ["/examiners/*", "POST /lodgements/:id/requisitions"],
     leavers: [(spare, spare.new_request("POST", "/logout", ""))],
   }
 }

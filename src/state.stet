@@ -3,10 +3,12 @@ import settings
 import server/private_rows { Private }
 import server/saved_state { Tx }
 import server/store
+import ./access
 import ./lodgements { Lodgement, Upload }
 import ./merge_check
 import ./provenance
 import ./quota { Quota }
+import ./requisitions { Requisition }
 
 pub data LodgementIndexes { surveyor: store.Index<Text> }
 
@@ -32,6 +34,8 @@ pub type State {
   // by lodgement and number
   pub uploads: store.Table<(Text, Int), Private<Upload>, store.InMemory, UploadIndexes> =
     store.Table(),
+  // by lodgement and number
+  pub requisitions: store.Table<(Text, Int), Private<Requisition>> = store.Table(),
   // by surveyor and the key's hash
   pub used_keys: store.Table<(Text, Text), Private<UsedKey>> = store.Table(),
 }
@@ -46,7 +50,7 @@ pub State is saved_state.Stored {
 
   fn rules(before: State, after: State, edit tx: Tx) {
     // A new table won't compile until it's listed here.
-    State { lodgements, uploads, used_keys } = after
+    State { lodgements, uploads, requisitions, used_keys } = after
 
     only_own = lodgements.all_changes(before.lodgements, (_, was, now) => {
       now?.owner == tx.user_id and (was is none or was?.owner == tx.user_id)
@@ -93,6 +97,27 @@ pub State is saved_state.Stored {
     kept_is_used = tx.keeps_rule("an upload is merged in the change that saves it", is_used)
     proved require kept_is_used
 
+    is_attached = requisitions.all_changes(before.requisitions, ((id, _), was, now) => {
+      now is some(row)
+        and lodgements.get(id)?.owner == row.owner
+        and (was is none or was?.owner == row.owner)
+    })
+
+    kept_is_attached =
+      tx.keeps_rule("a requisition stays with its lodgement's surveyor for good", is_attached)
+    proved require kept_is_attached
+
+    is_raised = requisitions.all_changes(before.requisitions, (_, was, now) => {
+      was is not none
+        or (now is some(row)
+          and access.may_examine(tx, row.owner)
+          and opened(row).progress() is :open)
+    })
+
+    kept_is_raised =
+      tx.keeps_rule("only an examiner raises a requisition, and it begins open", is_raised)
+    proved require kept_is_raised
+
     // Otherwise a retry could lodge twice, or one surveyor's key could refuse another's upload.
     own_keys = used_keys.all_changes(before.used_keys, ((surveyor, _), was, now) => {
       was is none
@@ -121,4 +146,11 @@ pub State is saved_state.Stored {
       proved require if provenance.holds(before) { provenance.holds(after) }
     }
   }
+}
+
+// Only the rules may call this, which the claim in main.stet sees to.
+fn opened<T>(stored: Private<T>) -> read T {
+  from stored
+
+  stored.read(private_rows.read_as(stored.owner)) else panic("its owner can read it")
 }

@@ -8,7 +8,7 @@ const quota_bytes = 100_000
 
 with settings.Given = settings.give(Quota { bytes: quota_bytes })
 
-const opened = Lodgement {
+const unmerged = Lodgement {
   surveyor_name: "ann",
   parcel: "CT 12/345",
   parent_area: 300,
@@ -30,7 +30,7 @@ fn second_bundle() -> Bundle {
 }
 
 fn first_version() -> Lodgement {
-  opened.with_upload(first_bundle()) catch _ { panic("it fits") }
+  unmerged.with_upload(first_bundle()) catch _ { panic("it fits") }
 }
 
 fn second_version() -> Lodgement {
@@ -50,12 +50,19 @@ fn save(edit state: State, owner: Str, id: Str, lodgement: Lodgement, bundle: Bu
   state.lodgements.put(id, Private(owner, lodgement))
 }
 
-// Returns the first rule that `user_id` breaks by this edit to a State in which Ann has lodged "x".
-fn broken_rule(user_id: Str, make_edit: fn(edit State)) -> Text? {
+const appointed_ann = "ann, now an examiner"
+
+fn tx_of(who: Str) -> Tx {
+  role = if who == "eve" or who == appointed_ann { access.examiner } else { access.surveyor }
+  saved_state.fake_tx(who.cut(',').0, Moment.epoch(), role)
+}
+
+// Returns the first rule that `who` breaks by this edit to a State in which Ann has lodged "x".
+fn broken_rule(who: Str, make_edit: fn(edit State)) -> Text? {
   var before = State {}
   save(edit before, "ann", "x", first_version(), first_bundle())
   before.used_keys.insert(("ann", "old"), key_for("ann", 1))
-  var after = copy before, tx = saved_state.fake_tx(user_id, Moment.epoch())
+  var after = copy before, tx = tx_of(who)
   make_edit(edit after)
   saved_state.run_rules(before, after, edit tx)
   tx.broken_rule.map(refusal => "{refusal.text()}")
@@ -181,7 +188,7 @@ test "a key is its sender's for good, and names the upload it came with" {
 fn broken_by_cost(surveyor: Str, room: Int, excess: Int) -> Text? {
   (bare, with_a_byte) = (quota.cost(bundle_of(["a"], "")), quota.cost(bundle_of(["a"], "x")))
   bundle = bundle_of(["a"], "x".repeat((room - bare) / (with_a_byte - bare) + excess))
-  lodged = opened.with_upload(bundle) catch _ { panic("it fits") }
+  lodged = unmerged.with_upload(bundle) catch _ { panic("it fits") }
   broken_rule(surveyor, state => save(edit state, surveyor, "y", lodged, bundle))
 }
 
@@ -189,4 +196,32 @@ test "no upload takes its surveyor past the quota, and nobody else's uploads cou
   (surveyor, room) = each(("ann", quota_bytes - quota.cost(first_bundle())), ("bo", quota_bytes))
   expect broken_by_cost(surveyor, room, excess: 0) is none
   expect broken_by_cost(surveyor, room, excess: 1) == "no upload takes its surveyor past the quota"
+}
+
+fn raised() -> Requisition {
+  Requisition { lot: "A", text: "Explain.", examiner: "eve", raised_at: Moment.epoch() }
+}
+
+fn put_requisition(edit state: State, number: Int, requisition: Requisition) {
+  state.requisitions.put(("x", number), Private("ann", requisition))
+}
+
+test "a requisition stays with its lodgement's surveyor for good" {
+  rule = "a requisition stays with its lodgement's surveyor for good"
+  (id, owner) = each(("x", "bo"), ("x", "eve"), ("y", "ann"))
+  expect broken_rule("eve", state => state.requisitions.put((id, 1), Private(owner, raised())))
+    == rule
+}
+
+test "only an examiner raises a requisition, and it begins open" {
+  rule = "only an examiner raises a requisition, and it begins open"
+  expect broken_rule("eve", state => put_requisition(edit state, 1, raised())) is none
+  expect broken_rule(
+    each("ann", "bo", appointed_ann),
+    state => put_requisition(edit state, 1, raised()),
+  ) == rule
+
+  settled =
+    each(Requisition { ..raised(), answered_by: 1 }, Requisition { ..raised(), cleared_by: "eve" })
+  expect broken_rule("eve", state => put_requisition(edit state, 1, settled)) == rule
 }

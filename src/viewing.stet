@@ -11,12 +11,13 @@ import ./merged_schedule { Row }
 import ./provenance
 import ./reconcile
 import ./state { database, State }
-import ./views { LodgementView, Summary }
+import ./views { LodgementView, RequisitionView, Summary }
 
 pub fn add_routes(edit router: http.Router<Text>) {
   router.read("GET /lodgements", list)
   router.read("GET /lodgements/:id", show)
   router.read("GET /lodgements/:id/schedule.csv", download_schedule)
+  router.read("GET /lodgements/:id/requisitions", list_requisitions)
 }
 
 pub type PageSize = Int where 1 <= it <= 50
@@ -84,4 +85,23 @@ fn schedule_for(state: State, caller: SignedIn<Text>, id: Str) -> (Int, List<Row
   rows = merged_schedule.rows(lodgement.lots, lodgement.parent_area)
     else fail error.conflict("the lodgement has disagreements", code: "needs_correction")
   (lodgement.last_upload, rows)
+}
+
+data RequisitionPage { requisitions: List<RequisitionView>, next: Text? }
+RequisitionPage is Json { writes_null = true }
+
+fn list_requisitions(
+  caller: SignedIn<Text>,
+  request: Request,
+  id: Str,
+  wanted: Wanted,
+) -> RequisitionPage {
+  database.read(request, state => {
+    raised = access.requisitions(state, caller, id)
+    page = raised.page(wanted.from, wanted.limit, ((_, number), stored) => {
+      views.requisition(number, try access.read(caller, stored))
+    })
+
+    RequisitionPage { requisitions: page.items, next: page.next }
+  })
 }

@@ -8,6 +8,7 @@ import ./labels { LabelKey }
 import ./lodgements { Lodgement }
 import ./lots { Lots, PlanEntry, ScheduleEntry }
 import ./reconcile { Disagreement, Document, Report }
+import ./requisitions { Progress, Requisition }
 
 type Status = accepted | needs_correction
 
@@ -59,7 +60,7 @@ fn total_disagreement(report: Report, document: Document) -> DisagreementView {
 }
 
 // A lot is shown by the plan's spelling of its label, if it's on the plan.
-fn label_of(merged: Lots, key: LabelKey) -> Text {
+pub fn label_of(merged: Lots, key: LabelKey) -> Text {
   if merged.on_plan(key).first() is some(entry) { return entry.label }
   merged.on_schedule(key).first()?.label else panic("a lot is on the plan or the schedule")
 }
@@ -156,5 +157,31 @@ pub fn lodgement(id: Str, stored: Lodgement) -> LodgementView {
     summary: format.Flat { value: summary(id, stored) },
     disagreements: disagreements(stored.lots, stored.report()),
     lots: stored.lots.keys().map(key => lot(stored.lots, key)),
+  }
+}
+
+pub data RequisitionView {
+  number: Int,
+  lot: Text?,
+  text: Text,
+  examiner: Text,
+  raised_at: Moment,
+  state: Progress,
+  answered_by: Int?,
+  cleared_by: Text?,
+}
+
+pub RequisitionView is Json { writes_null = true }
+
+pub fn requisition(number: Int, stored: Requisition) -> RequisitionView {
+  RequisitionView {
+    number,
+    lot: stored.lot,
+    text: stored.text,
+    examiner: stored.examiner,
+    raised_at: stored.raised_at,
+    state: stored.progress(),
+    answered_by: stored.answered_by,
+    cleared_by: stored.cleared_by,
   }
 }

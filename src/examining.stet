@@ -1,0 +1,64 @@
+// The routes by which an examiner raises requisitions. Each reads its inputs only once the caller
+// is admitted, so that a surveyor gets the same refusal whatever they send.
+import error
+import json { Json }
+import server/http { Later, Response, SignedIn }
+import server/private_rows { Private }
+import server/saved_state { Tx }
+import server/verbs { Verbs }
+import ./access
+import ./labels
+import ./lodgements { Lodgement }
+import ./requisitions { Requisition }
+import ./state { database }
+import ./views
+import ./wording
+
+pub fn add_routes(edit router: http.Router<Text>) {
+  router.write("POST /lodgements/:id/requisitions", raise_requisition)
+}
+
+data NewRequisition is Json { text: Text, lot: Text? }
+
+fn raise_requisition(caller: SignedIn<Text>, id: Str, body: Later<NewRequisition>) -> Response {
+  database.change(caller, (state, tx) => {
+    examined = access.lodgement_to_examine(state, caller, tx, id)
+    sent = body.read()
+    requisition = Requisition {
+      text: read_text(sent.text),
+      lot: sent.lot.map(written => read_lot(written, examined.lodgement)),
+      examiner: caller_name(tx),
+      raised_at: tx.now,
+    }
+
+    number = access.next_requisition_number(state, examined)
+    state.requisitions.insert((id, number), Private(examined.surveyor, requisition))
+    http.json_of(201, views.requisition(number, requisition))
+  })
+}
+
+fn read_text(written: Str) -> Text {
+  wording.read(written) catch flaw {
+    reason: error.Sentence = match flaw {
+      :too_long => "can't be over {wording.max_bytes} bytes"
+      :no_letter_or_digit => "needs a letter or a digit"
+      :not_plain => "can't have a line break, a control character or a direction override"
+    }
+
+    fail error.with_field(error.bad_request(reason), "text")
+  }
+}
+
+// Returns the label as the lodgement shows it.
+fn read_lot(written: Str, lodgement: Lodgement) -> Text {
+  key = labels.key_of(written)
+  if not lodgement.lots.has(key) {
+    fail error.with_field(error.bad_request("isn't on the plan or the schedule"), "lot")
+  }
+
+  views.label_of(lodgement.lots, key)
+}
+
+fn caller_name(tx: Tx) -> Text {
+  tx.members.get(tx.user_id)?.name else panic("a caller is a member")
+}

@@ -1,0 +1,137 @@
+// These tests run the real server, as those in main.tests do.
+import server/scenarios { Reply, TestClient }
+import ./clients {
+  log_in, new_examiner, plan_part, raise, resubmit, schedule_part, send_form, sign_up,
+}
+import ./main { with_server }
+
+// Lodges Lot 1 to Lot 4, each of 25, in a parcel of 100.
+fn lodge_four(client: TestClient, parcel: Str, last_area: Int = 25) -> Reply {
+  send_form(client, "/lodgements", [
+    :field("parcel", parcel),
+    :field("parent_area_dm2", "100"),
+    plan_part(clients.plan_text(["Lot 1|25", "Lot 2|25", "Lot 3|25", "Lot 4|25"])),
+    schedule_part(clients.schedule_text([
+      "Lot 1,25,Iris",
+      "lot 2,25,Jon",
+      "Lot 3,25,Kai",
+      "Lot 4,{last_area},Lee",
+    ])),
+  ])
+}
+
+// Ann has lodged the lodgement whose id the scene is given, and Eve is an examiner.
+fn with_lodgement(scene: fn(TestClient, TestClient, Text)) {
+  with_server(() => {
+    (ann, eve) = (sign_up("ann"), new_examiner("eve"))
+    scene(ann, eve, lodge_four(ann, "CT 12/345").text_at("id"))
+  })
+}
+
+fn requisitions_of(client: TestClient, id: Str) -> Reply {
+  client.get("/lodgements/{id}/requisitions")
+}
+
+// As in "409 stale".
+fn refusal(reply: Reply) -> Text { "{reply.status()} {reply.text_at("error")}" }
+
+test "a requisition begins open, with its lot as the lodgement shows it" with scenarios {
+  with_lodgement((ann, eve, id) => {
+    first = raise(eve, id, "LOT  2", " Give the owner's full name.\n")
+    expect first.status() == 201
+    expect first.int_at("number") == 1 and first.text_at("lot") == "Lot 2"
+    expect first.text_at("text") == "Give the owner's full name."
+    expect first.text_at("examiner") == "eve"
+      and first.text_at("raised_at").starts_with("2027-03-01T09:")
+    expect first.text_at("state") == "open"
+    expect first.json_at("answered_by") == "null" and first.json_at("cleared_by") == "null"
+
+    second = raise(log_in("registrar"), id)
+    expect second.int_at("number") == 2 and second.json_at("lot") == "null"
+    expect second.text_at("examiner") == "registrar"
+    expect raise(eve, lodge_four(ann, "CT 2").text_at("id")).int_at("number") == 1
+
+    _ = resubmit(ann, id, ["LOT 2|25"])
+    listed = requisitions_of(ann, id)
+    expect listed.int_at("requisitions.size") == 2
+    expect listed.text_at("requisitions.0.lot") == "Lot 2"
+  })
+}
+
+test "a requisition's lot may be on just one document" with scenarios {
+  with_lodgement((ann, eve, id) => {
+    _ = resubmit(ann, id, ["Lot 5|1"], ["LOT 6,1,Mo"])
+    expect raise(eve, id, "lot 5").text_at("lot") == "Lot 5"
+    expect raise(eve, id, "lot 6").text_at("lot") == "LOT 6"
+  })
+}
+
+test "a bad requisition gets 400 with its field, and isn't saved" with scenarios {
+  with_lodgement((_, eve, id) => {
+    for lot in ["Lot 9", "Lot2", "", " "] {
+      refused = raise(eve, id, lot)
+      expect refused.status() == 400 and refused.text_at("field") == "lot"
+    }
+
+    too_long = "é".repeat(500) + "x"
+    for text in ["", "-", "\u{3164}", "a\nb", "a\u{0}", "a\u{202e}b", too_long[..]] {
+      refused = raise(eve, id, text: text)
+      expect refused.status() == 400 and refused.text_at("field") == "text"
+    }
+
+    for (body, field) in [
+      ("\{}", "text"),
+      (`{"text":1}`, "text"),
+      (`{"text":"a","lot":1}`, "lot"),
+    ] {
+      refused = eve.post("/lodgements/{id}/requisitions", body)
+      expect refused.status() == 400 and refused.text_at("field") == field
+    }
+
+    expect requisitions_of(eve, id).int_at("requisitions.size") == 0
+  })
+}
+
+test "requisitions come in full pages, oldest first, even at their longest" with scenarios {
+  with_lodgement((ann, eve, id) => {
+    for _ in 0..51 { expect raise(eve, id, text: "é".repeat(500)).status() == 201 }
+    first = requisitions_of(ann, id)
+    expect first.int_at("requisitions.size") == 50
+    for at in 0..50 { expect first.int_at("requisitions.{at}.number") == at + 1 }
+
+    last = ann.get("/lodgements/{id}/requisitions?from={first.text_at("next")}")
+    expect last.int_at("requisitions.0.number") == 51 and last.json_at("next") == "null"
+  })
+}
+
+test "only an examiner examines, and never what they lodged" with scenarios {
+  with_lodgement((ann, eve, id) => {
+    (bob, registrar) = (sign_up("bob"), log_in("registrar"))
+    _ = raise(eve, id)
+    for surveyor in [ann, bob] {
+      for target in [id[..], "unknown"] {
+        expect_all_refused(surveyor, target, "403 not_an_examiner")
+      }
+    }
+
+    expect_all_refused(eve, "unknown", "404 not_found")
+    expect requisitions_of(ann, id).int_at("requisitions.size") == 1
+    expect requisitions_of(bob, id).status() == 404
+
+    expect registrar.put("/examiners/ann", "").status() == 204
+    expect_all_refused(ann, id, "403 own_lodgement")
+
+    expect registrar.delete("/examiners/eve").status() == 204
+    expect_all_refused(eve, id, "403 not_an_examiner")
+    listed = requisitions_of(ann, id)
+    expect listed.int_at("requisitions.size") == 1
+    expect listed.text_at("requisitions.0.state") == "open"
+    expect listed.text_at("requisitions.0.examiner") == "eve"
+  })
+}
+
+// Tries each of an examiner's writes, well-formed and not.
+fn expect_all_refused(client: TestClient, id: Str, expected: Str) {
+  expect refusal(raise(client, id)) == expected
+  expect refusal(client.post("/lodgements/{id}/requisitions", "[")) == expected
+}

@@ -1,0 +1,22 @@
+// An examiner's request that the surveyor correct or explain something.
+
+pub data Requisition {
+  lot: Text?,  // its label as the lodgement showed it then
+  text: Text,
+  examiner: Text,
+  raised_at: Moment,
+  answered_by: Int? = none,  // an upload's number
+  cleared_by: Text? = none,
+}
+
+pub type Progress = open | answered | cleared
+
+pub fn Requisition.progress(self) -> Progress {
+  if @cleared_by is not none {
+    :cleared
+  } else if @answered_by is not none {
+    :answered
+  } else {
+    :open
+  }
+}
