@@ -78,6 +78,16 @@ pub fn next_requisition_number(state: State, examined: Examined) -> Int {
   state.requisitions.count_under(examined.id) + 1
 }
 
+pub fn requisition(
+  state: State,
+  caller: SignedIn<Text>,
+  examined: Examined,
+  number: Int,
+) -> Requisition {
+  stored = error.found(state.requisitions.get((examined.id, number)))
+  error.found(read(caller, stored))
+}
+
 // Whether the change's caller may raise, clear or approve on a lodgement of this owner.
 pub fn may_examine(tx: Tx, owner: Str) -> Bool { tx.role >= examiner and tx.user_id != owner }
 

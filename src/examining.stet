@@ -2,13 +2,14 @@
 // is admitted, so that a surveyor gets the same refusal whatever they send.
 import error
 import json { Json }
-import server/http { Later, Response, SignedIn }
+import server/http { Later, Request, Response, SignedIn }
 import server/private_rows { Private }
 import server/saved_state { Tx }
 import server/verbs { Verbs }
 import ./access
 import ./labels
 import ./lodgements { Lodgement }
+import ./repeats
 import ./requisitions { Requisition }
 import ./state { database }
 import ./views
@@ -20,10 +21,21 @@ pub fn add_routes(edit router: http.Router<Text>) {
 
 data NewRequisition is Json { text: Text, lot: Text? }
 
-fn raise_requisition(caller: SignedIn<Text>, id: Str, body: Later<NewRequisition>) -> Response {
+fn raise_requisition(
+  caller: SignedIn<Text>,
+  request: Request,
+  id: Str,
+  body: Later<NewRequisition>,
+) -> Response {
   database.change(caller, (state, tx) => {
     examined = access.lodgement_to_examine(state, caller, tx, id)
     sent = body.read()
+    attempt = repeats.json_attempt(request, sent)
+    if attempt?.earlier(state, caller) is some(used) {
+      current = access.requisition(state, caller, examined, used.number)
+      return http.json_of(200, views.requisition(used.number, current))
+    }
+
     requisition = Requisition {
       text: read_text(sent.text),
       lot: sent.lot.map(written => read_lot(written, examined.lodgement)),
@@ -33,6 +45,7 @@ fn raise_requisition(caller: SignedIn<Text>, id: Str, body: Later<NewRequisition
 
     number = access.next_requisition_number(state, examined)
     state.requisitions.insert((id, number), Private(examined.surveyor, requisition))
+    if attempt is some(first) { first.remember(edit state, tx.user_id, id, number) }
     http.json_of(201, views.requisition(number, requisition))
   })
 }

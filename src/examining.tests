@@ -1,4 +1,5 @@
 // These tests run the real server, as those in main.tests do.
+import tasks
 import server/scenarios { Reply, TestClient }
 import ./clients {
   log_in, new_examiner, plan_part, raise, resubmit, schedule_part, send_form, sign_up,
@@ -134,4 +135,49 @@ test "only an examiner examines, and never what they lodged" with scenarios {
 fn expect_all_refused(client: TestClient, id: Str, expected: Str) {
   expect refusal(raise(client, id)) == expected
   expect refusal(client.post("/lodgements/{id}/requisitions", "[")) == expected
+}
+
+fn keyed(client: TestClient, key: Str) -> TestClient { client.with_header("idempotency-key", key) }
+
+test "a requisition's retry is known by what it sends, even days later and once its lot is gone"
+    with scenarios {
+  with_lodgement((ann, eve, id) => {
+    (sender, path) = (keyed(eve, "r1"), "/lodgements/{id}/requisitions")
+    expect raise(sender, id, "Lot 9").status() == 400
+    expect sender.post(path, `{"text":"Why?","lot":"Lot 4"}`).status() == 201
+    _ = raise(eve, id)
+    _ = resubmit(ann, id, withdraw: ["Lot 4"])
+    scenarios.move_clock(72h)
+
+    retry = sender.post(path, `{ "lot": "Lot 4", "text": "Why?" }`)
+    expect retry.status() == 200 and retry.int_at("number") == 1
+    expect requisitions_of(eve, id).int_at("requisitions.size") == 2
+  })
+}
+
+test "a used key is refused for any other request, and is only its sender's" with scenarios {
+  with_lodgement((ann, eve, id) => {
+    other_id = lodge_four(keyed(ann, "r1"), "CT 2").text_at("id")
+    sender = keyed(eve, "r1")
+    expect raise(sender, id, "Lot 1").status() == 201
+    expect refusal(raise(sender, id, "Lot 1", "Another.")) == "409 key_reused"
+    expect refusal(raise(sender, id)) == "409 key_reused"
+    expect refusal(raise(sender, other_id, "Lot 1")) == "409 key_reused"
+    expect raise(keyed(new_examiner("max"), "r1"), id, "Lot 1").status() == 201
+
+    // An examiner's keys outlast their appointment.
+    expect log_in("registrar").delete("/examiners/eve").status() == 204
+    expect refusal(raise(sender, id, "Lot 1")) == "403 not_an_examiner"
+    expect refusal(lodge_four(sender, "CT 3")) == "409 key_reused"
+  })
+}
+
+test "requisitions at once get a number each, and a key's twin gets none" with scenarios {
+  with_lodgement((_, eve, id) => {
+    senders = [keyed(eve, "r1"), keyed(eve, "r1"), keyed(eve, "r2")]
+    replies = simulate(only: [], () => tasks.map_index(3, at => raise(senders[at], id)))
+    expect replies.map(reply => reply.status()).sorted() == [200, 201, 201]
+    expect replies[0].body == replies[1].body
+    expect [replies[0].int_at("number"), replies[2].int_at("number")].sorted() == [1, 2]
+  })
 }

@@ -76,7 +76,7 @@ fn receive(
   attachments.create_many(caller, caller.id, folder, contents, database, (state, tx, stored) => {
     if attempt?.earlier(state, caller) is some(used) {
       current = access.own_lodgement(state, tx, used.lodgement)
-      return http.json_of(200, views.receipt(used.lodgement, used.upload, current))
+      return http.json_of(200, views.receipt(used.lodgement, used.number, current))
     }
 
     (id, chosen) = choose(state, edit tx)

@@ -1,6 +1,6 @@
-// Recognizes an upload that's sent again under the same idempotency-key header, which
-// `attachments.create_many` doesn't do. Otherwise a retry after a lost reply would lodge twice, or
-// undo a correction that was made in between.
+// Recognizes an upload or a requisition that's sent again under the same idempotency-key header.
+// Otherwise a retry after a lost reply would be saved twice, or undo a correction that was made in
+// between. The library's own keys won't do, since they expire and give the first reply unchanged.
 import codec
 import error
 import json { Json }
@@ -19,8 +19,7 @@ pub type Attempt { key_hash: Text, request_hash: Text }
 data Compared is Json { path: Text, fields: List<(Text, Text)>, files: List<(Text, Text)> }
 
 pub fn attempt(request: Request, form: Form) -> Attempt? {
-  key = try request.header("idempotency-key")
-  error.check(not key.is_blank(), "the idempotency-key header can't be blank")
+  key_hash = try key_hash_of(request)
   files =
     form.files.map(file => (copy file.header.field_name, codec.hex(sha256.sha256(file.content))))
   compared = Compared {
@@ -29,10 +28,23 @@ pub fn attempt(request: Request, form: Form) -> Attempt? {
     files: files.sorted(),
   }
 
-  Attempt { key_hash: rules.hash_key(key), request_hash: rules.hash_key(json.encode(compared)) }
+  Attempt { key_hash, request_hash: rules.hash_key(json.encode(compared)) }
 }
 
-// Returns the upload that this attempt repeats, if there is one.
+// The body is compared as it was read, so its spacing and the order of its fields don't count.
+pub fn json_attempt<T: Json>(request: Request, body: T) -> Attempt? {
+  key_hash = try key_hash_of(request)
+  compared = Compared { path: request.path, fields: [("body", json.encode(body))], files: [] }
+  Attempt { key_hash, request_hash: rules.hash_key(json.encode(compared)) }
+}
+
+fn key_hash_of(request: Request) -> Text? {
+  key = try request.header("idempotency-key")
+  error.check(not key.is_blank(), "the idempotency-key header can't be blank")
+  rules.hash_key(key)
+}
+
+// Returns what was saved by the request that this attempt repeats, if there is one.
 pub fn Attempt.earlier(self, state: State, caller: SignedIn<Text>) -> UsedKey? {
   used = try access.used_key(state, caller, @key_hash)
   if used.request_hash != @request_hash {
@@ -42,7 +54,7 @@ pub fn Attempt.earlier(self, state: State, caller: SignedIn<Text>) -> UsedKey? {
   used
 }
 
-pub fn Attempt.remember(self, edit state: State, surveyor: Str, id: Str, upload: Int) {
-  used = UsedKey { request_hash: @request_hash, lodgement: id, upload }
-  state.used_keys.insert((surveyor, @key_hash), Private(surveyor, used))
+pub fn Attempt.remember(self, edit state: State, sender: Str, id: Str, number: Int) {
+  used = UsedKey { request_hash: @request_hash, lodgement: id, number }
+  state.used_keys.insert((sender, @key_hash), Private(sender, used))
 }

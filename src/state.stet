@@ -24,10 +24,12 @@ pub UploadIndexes is store.Indexes<(Text, Int), Private<Upload>> {
   }
 }
 
-// The upload that was made under an idempotency key.
-pub data UsedKey { request_hash: Text, lodgement: Text, upload: Int }
+// The upload or the requisition that was made under an idempotency key. The hash covers the
+// request's path, so one is never taken for the other.
+pub data UsedKey { request_hash: Text, lodgement: Text, number: Int }
+pub UsedKey is store.Row { number as "upload" }
 
-// Each row's owner is the surveyor who lodged it.
+// A key's owner is its sender. Any other row's is the surveyor whose lodgement it belongs to.
 pub type State {
   pub lodgements: store.Table<Text, Private<Lodgement>, store.InMemory, LodgementIndexes> =
     store.Table(),
@@ -36,7 +38,7 @@ pub type State {
     store.Table(),
   // by lodgement and number
   pub requisitions: store.Table<(Text, Int), Private<Requisition>> = store.Table(),
-  // by surveyor and the key's hash
+  // by sender and the key's hash
   pub used_keys: store.Table<(Text, Text), Private<UsedKey>> = store.Table(),
 }
 
@@ -119,16 +121,16 @@ pub State is saved_state.Stored {
     proved require kept_is_raised
 
     // Otherwise a retry could lodge twice, or one surveyor's key could refuse another's upload.
-    own_keys = used_keys.all_changes(before.used_keys, ((surveyor, _), was, now) => {
-      was is none
-        and surveyor == tx.user_id
-        and now?.read(reader) is some(used)
-        and uploads.has((used.lodgement, used.upload))
-        and not before.uploads.has((used.lodgement, used.upload))
+    own_keys = used_keys.all_changes(before.used_keys, ((sender, _), was, now) => {
+      used = now?.read(reader) else return false
+      saved = (used.lodgement, used.number)
+      is_new_upload = uploads.has(saved) and not before.uploads.has(saved)
+      is_new_requisition = requisitions.has(saved) and not before.requisitions.has(saved)
+      was is none and sender == tx.user_id and (is_new_upload or is_new_requisition)
     })
 
     kept_own_keys =
-      tx.keeps_rule("a key is its sender's for good, and names the upload it came with", own_keys)
+      tx.keeps_rule("a key is its sender's for good, and names what it came with", own_keys)
     proved require kept_own_keys
 
     // Otherwise one surveyor could fill the server's memory, and nobody could lodge.

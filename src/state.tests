@@ -41,8 +41,8 @@ fn upload_by(owner: Str, bundle: Bundle = Bundle {}) -> Private<Upload> {
   Private(owner, Upload { received_at: Moment.epoch(), plan: none, schedule: none, bundle })
 }
 
-fn key_for(owner: Str, upload: Int) -> Private<UsedKey> {
-  Private(owner, UsedKey { request_hash: "", lodgement: "x", upload })
+fn key_for(owner: Str, number: Int) -> Private<UsedKey> {
+  Private(owner, UsedKey { request_hash: "", lodgement: "x", number })
 }
 
 fn save(edit state: State, owner: Str, id: Str, lodgement: Lodgement, bundle: Bundle) {
@@ -174,14 +174,22 @@ fn broken_by_key(surveyor: Str, hash: Str, used: Private<UsedKey>) -> Text? {
   })
 }
 
-test "a key is its sender's for good, and names the upload it came with" {
-  rule = "a key is its sender's for good, and names the upload it came with"
+test "a key is its sender's for good, and names what it came with" {
+  rule = "a key is its sender's for good, and names what it came with"
   expect broken_by_key("ann", "new", key_for("ann", 2)) is none
   expect broken_by_key("bo", "new", key_for("ann", 2)) == rule
   expect broken_by_key("ann", "new", key_for("bo", 2)) == rule
   expect broken_by_key("ann", "old", key_for("ann", 2)) == rule
   expect broken_by_key("ann", "new", key_for("ann", each(1, 3))) == rule
   expect broken_rule("ann", state => state.used_keys.remove(("ann", "old"))) == rule
+
+  number = each(1, 2)
+  broken = broken_rule("eve", state => {
+    put_requisition(edit state, 1, raised())
+    state.used_keys.put(("eve", "new"), key_for("eve", number))
+  })
+
+  expect broken == if number == 1 { none } else { some(rule) }
 }
 
 // Lodges one lot, whose owner's name is `excess` bytes longer than fits in `room`.
