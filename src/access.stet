@@ -35,13 +35,21 @@ pub fn read<T>(caller: SignedIn<Text>, stored: Private<T>) -> read T? {
   stored.read(private_rows.read_as(if is_examiner(caller) { stored.owner } else { caller.id }))
 }
 
+// Returns none unless this row is the change's caller's own.
+fn read_own<T>(tx: Tx, stored: Private<T>) -> read T? {
+  from stored
+  claim (result is not none) == (stored.owner == tx.user_id)
+
+  stored.read(private_rows.read_as(tx.user_id))
+}
+
 // Returns the lodgement for the change's caller to add an upload to.
 pub fn own_lodgement(state: State, tx: Tx, id: Str) -> Lodgement {
   claim succeeds == (state.lodgements.row(id)?.owner == tx.user_id)
   claim if succeeds { identical(provenance.lodgement_at(state, id), some(result)) }
 
   stored = error.found(state.lodgements.get(id))
-  error.found(stored.read(private_rows.read_as(tx.user_id)))
+  error.found(read_own(tx, stored))
 }
 
 // Another surveyor's lodgement gets 404, as if it didn't exist.
@@ -167,6 +175,13 @@ pub fn requisitions(
 
   _ = lodgement(state, caller, id)
   state.requisitions.all().under(id)
+}
+
+// The numbers and rows of a lodgement's open requisitions, for its surveyor's upload to answer.
+pub fn own_open_requisitions(state: State, tx: Tx, id: Str) -> List<(Int, Requisition)> {
+  state.requisitions.all_with_key(it => it.open, id).to_list().map((((_, number), stored)) => {
+    (number, read_own(tx, stored) else panic("a requisition is its lodgement's surveyor's"))
+  })
 }
 
 pub fn used_key(state: State, caller: SignedIn<Text>, key_hash: Str) -> UsedKey? {

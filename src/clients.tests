@@ -77,3 +77,7 @@ pub fn raise(client: TestClient, id: Str, lot: Str? = none, text: Str = "Explain
   if lot is some(label) { body = body.put("lot", label) }
   client.post("/lodgements/{id}/requisitions", body.finish())
 }
+
+pub fn clear(client: TestClient, id: Str, number: Int) -> Reply {
+  client.post("/lodgements/{id}/requisitions/{number}/clear", "")
+}

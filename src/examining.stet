@@ -1,5 +1,5 @@
-// The routes by which an examiner raises requisitions. Each reads its inputs only once the caller
-// is admitted, so that a surveyor gets the same refusal whatever they send.
+// The routes by which an examiner raises and clears requisitions. Each reads its inputs only once
+// the caller is admitted, so that a surveyor gets the same refusal whatever they send.
 import error
 import json { Json }
 import server/http { Later, Request, Response, SignedIn }
@@ -17,6 +17,7 @@ import ./wording
 
 pub fn add_routes(edit router: http.Router<Text>) {
   router.write("POST /lodgements/:id/requisitions", raise_requisition)
+  router.write("POST /lodgements/:id/requisitions/:number/clear", clear_requisition)
 }
 
 data NewRequisition is Json { text: Text, lot: Text? }
@@ -70,6 +71,20 @@ fn read_lot(written: Str, lodgement: Lodgement) -> Text {
   }
 
   views.label_of(lodgement.lots, key)
+}
+
+fn clear_requisition(caller: SignedIn<Text>, id: Str, number: Later<Int>) -> Response {
+  database.change(caller, (state, tx) => {
+    examined = access.lodgement_to_examine(state, caller, tx, id)
+    wanted = number.read()
+    var requisition = access.requisition(state, caller, examined, wanted)
+    if requisition.cleared_by is none {
+      requisition.cleared_by = caller_name(tx)
+      state.requisitions.put((id, wanted), Private(examined.surveyor, requisition))
+    }
+
+    http.json_of(200, views.requisition(wanted, requisition))
+  })
 }
 
 fn caller_name(tx: Tx) -> Text {

@@ -2,7 +2,7 @@
 import tasks
 import server/scenarios { Reply, TestClient }
 import ./clients {
-  log_in, new_examiner, plan_part, raise, resubmit, schedule_part, send_form, sign_up,
+  clear, log_in, new_examiner, plan_part, raise, resubmit, schedule_part, send_form, sign_up,
 }
 import ./main { with_server }
 
@@ -135,6 +135,8 @@ test "only an examiner examines, and never what they lodged" with scenarios {
 fn expect_all_refused(client: TestClient, id: Str, expected: Str) {
   expect refusal(raise(client, id)) == expected
   expect refusal(client.post("/lodgements/{id}/requisitions", "[")) == expected
+  expect refusal(clear(client, id, 1)) == expected
+  expect refusal(client.post("/lodgements/{id}/requisitions/first/clear", "")) == expected
 }
 
 fn keyed(client: TestClient, key: Str) -> TestClient { client.with_header("idempotency-key", key) }
@@ -179,5 +181,56 @@ test "requisitions at once get a number each, and a key's twin gets none" with s
     expect replies.map(reply => reply.status()).sorted() == [200, 201, 201]
     expect replies[0].body == replies[1].body
     expect [replies[0].int_at("number"), replies[2].int_at("number")].sorted() == [1, 2]
+  })
+}
+
+// Each requisition's state, `answered_by` and `cleared_by`, as in "cleared null eve".
+fn states(client: TestClient, id: Str) -> List<Text> {
+  listed = requisitions_of(client, id)
+  List.filled_by(listed.int_at("requisitions.size"), at => {
+    fields = ["state", "answered_by", "cleared_by"]
+    fields.map(field => listed.json_at("requisitions.{at}.{field}")).join(" ").replace(`"`, "")
+  })
+}
+
+fn send_lot(client: TestClient, id: Str, lot: Str, area: Int = 25) -> Reply {
+  resubmit(client, id, schedule: ["{lot},{area},Jon"])
+}
+
+test "the next saved upload answers the requisitions on what it names, and those with no lot"
+    with scenarios {
+  with_lodgement((ann, eve, id) => {
+    _ = (raise(eve, id), raise(eve, id, "Lot 4"), raise(eve, id, "Lot 1"))
+    cleared = clear(eve, id, 3)
+    expect cleared.status() == 200 and cleared.text_at("state") == "cleared"
+    again = clear(new_examiner("max"), id, 3)
+    expect again.status() == 200 and again.body == cleared.body
+
+    expect resubmit(ann, id, withdraw: ["Lot 9"]).status() == 422
+    expect states(ann, id) == ["open null null", "open null null", "cleared null eve"]
+
+    expect resubmit(ann, id, ["Lot 1|50"], ["Lot 1,50,Iris"], ["Lot 4"]).status() == 201
+    expect states(ann, id) == ["answered 2 null", "answered 2 null", "cleared null eve"]
+
+    (gone, dash) = (raise(eve, id, "Lot 4"), raise(eve, id, text: "-"))
+    expect gone.status() == 400 and gone.text_at("field") == "lot"
+    expect dash.status() == 400 and dash.text_at("field") == "text"
+  })
+}
+
+test "a plan alone answers, and neither a retry nor another lodgement's upload does"
+    with scenarios {
+  with_lodgement((ann, eve, id) => {
+    _ = send_lot(keyed(ann, "u1"), id, "Lot 2")
+    _ = raise(eve, id, "Lot 2")
+    expect send_lot(keyed(ann, "u1"), id, "Lot 2").status() == 200
+    _ = send_lot(ann, lodge_four(ann, "CT 2").text_at("id"), "Lot 2")
+    expect states(ann, id) == ["open null null"]
+
+    _ = resubmit(ann, id, ["LOT  2|25"])
+    expect clear(eve, id, each(0, 2)).status() == 404
+    expect states(ann, id) == ["answered 3 null"]
+    _ = clear(eve, id, 1)
+    expect states(ann, id) == ["cleared 3 eve"]
   })
 }

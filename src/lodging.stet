@@ -10,8 +10,10 @@ import server/verbs { Verbs }
 import ./access
 import ./forms { FormProblem }
 import ./lodgements { Lodgement, Upload }
+import ./lots { Bundle }
 import ./provenance
 import ./repeats
+import ./requisitions { Requisition }
 import ./state { database, State }
 import ./views { Receipt }
 
@@ -81,7 +83,7 @@ fn receive(
 
     (id, chosen) = choose(state, edit tx)
     upload = forms.upload(form, stored, bundle, tx.now)
-    receipt = save(edit state, tx.user_id, id, chosen, upload) catch refusal {
+    receipt = save(edit state, tx, id, chosen, upload) catch refusal {
       return refuse([forms.explain(refusal)])
     }
 
@@ -91,14 +93,8 @@ fn receive(
   })
 }
 
-// Merges the upload into `chosen`, and stores both.
-fn save(
-  edit state: State,
-  surveyor: Str,
-  id: Str,
-  chosen: Lodgement,
-  take upload: Upload,
-) -> Receipt {
+// Merges the upload into `chosen`, and stores both, with the requisitions that it answers.
+fn save(edit state: State, tx: Tx, id: Str, chosen: Lodgement, take upload: Upload) -> Receipt {
   // The receipt is about what was stored, and gives the number that the upload can be fetched by.
   claim if succeeds {
     provenance.lodgement_at(state, id) is some(saved)
@@ -117,10 +113,20 @@ fn save(
   }
 
   lodgement = chosen.with_upload(upload.bundle)
+  answer_requisitions(edit state, tx, id, lodgement.last_upload, upload.bundle)
   receipt = views.receipt(id, lodgement.last_upload, lodgement)
-  state.uploads.insert((id, lodgement.last_upload), Private(surveyor, upload))
-  state.lodgements.put(id, Private(surveyor, lodgement))
+  state.uploads.insert((id, lodgement.last_upload), Private(tx.user_id, upload))
+  state.lodgements.put(id, Private(tx.user_id, lodgement))
   receipt
+}
+
+fn answer_requisitions(edit state: State, tx: Tx, id: Str, upload: Int, bundle: Bundle) {
+  for (number, open) in access.own_open_requisitions(state, tx, id) {
+    if open.is_addressed_by(bundle) {
+      answered = Requisition { ..open, answered_by: upload }
+      state.requisitions.put((id, number), Private(tx.user_id, answered))
+    }
+  }
 }
 
 data Refused is Json { error: Text, message: Text, problems: List<FormProblem> }

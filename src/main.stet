@@ -20,7 +20,7 @@ import ./state { database }
 import ./viewing
 
 // No route can look inside a row except through access.stet, whose claims say who may.
-claim never uses private_rows.read_as except [access.read, access.own_lodgement, state.State.rules]
+claim never uses private_rows.read_as except [access.read, access.read_own, state.State.rules]
 
 fn add_routes(edit router: http.Router<Text>) {
   accounts.add_routes(edit router)

@@ -695,10 +695,11 @@ fn set_up_surveyor(name: Str) -> Customer {
   _ = new_examiner("examiner_{name}")
   registrar = log_in("registrar")
   expect clients.raise(registrar, id, "Lot 1", "Ask {name}.").status() == 201
+  expect clients.clear(registrar, id, 1).status() == 200
   Customer {
     people: [surveyor],
     staff: [registrar],
-    staff_only: ["/examiners/*", "POST /lodgements/:id/requisitions"],
+    staff_only: ["/examiners/*", "POST /lodgements/:id/requisitions/*"],
     leavers: [(spare, spare.new_request("POST", "/logout", ""))],
   }
 }
@@ -716,14 +717,14 @@ test "no sequence of requests breaks a rule" (seed: request_search.Seed) with sc
 test "Bo can't tell that Ann has lodged" with scenarios {
   set_time_limit(5m)
   two_worlds.run(with_server, worlds => {
-    (ann, bo) = (sign_up("ann"), sign_up("bo"))
+    (ann, bo, registrar) = (sign_up("ann"), sign_up("bo"), log_in("registrar"))
     own = lodge_two_lots(bo).text_at("id")
     hidden = worlds
-      .secretly(
-        owner: ann,
-        outsiders: [bo, anonymous()],
-        () => lodge_two_lots(ann.with_header("idempotency-key", "1")),
-      )
+      .secretly(owner: ann, outsiders: [bo, anonymous()], () => {
+        receipt = lodge_two_lots(ann.with_header("idempotency-key", "1"))
+        expect clients.raise(registrar, receipt.text_at("id"), "Lot 1").status() == 201
+        receipt
+      })
       .text_at("id")
     _ = lodge_two_lots(bo.with_header("idempotency-key", "1"))
     for id in [own, hidden] {
@@ -731,6 +732,10 @@ test "Bo can't tell that Ann has lodged" with scenarios {
       _ = resubmit(bo, id, schedule: ["Lot 1,many,Kai"])
       _ = resubmit(bo, id, withdraw: ["Lot 9"])
       _ = resubmit(bo, id, withdraw: [" "])
+      for client in [bo, anonymous()] {
+        _ = clients.raise(client, id, "Lot 1")
+        _ = clients.clear(client, id, 1)
+      }
     }
 
     for client in [bo, anonymous()] {

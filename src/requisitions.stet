@@ -1,4 +1,6 @@
 // An examiner's request that the surveyor correct or explain something.
+import ./labels
+import ./lots { Bundle }
 
 pub data Requisition {
   lot: Text?,  // its label as the lodgement showed it then
@@ -19,4 +21,10 @@ pub fn Requisition.progress(self) -> Progress {
   } else {
     :open
   }
+}
+
+// Whether this upload is one that answers it, if it's still open.
+pub fn Requisition.is_addressed_by(self, bundle: Bundle) -> Bool {
+  label = @lot else return true
+  bundle.names(labels.key_of(label))
 }

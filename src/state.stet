@@ -24,6 +24,15 @@ pub UploadIndexes is store.Indexes<(Text, Int), Private<Upload>> {
   }
 }
 
+// By lodgement.
+pub data RequisitionIndexes { open: store.Index<Text> }
+
+pub RequisitionIndexes is store.Indexes<(Text, Int), Private<Requisition>> {
+  fn add_keys(edit self, key: (Text, Int), stored: Private<Requisition>) {
+    if stored.read_for_index(@open).progress() is :open { @open.add(key.0) }
+  }
+}
+
 // The upload or the requisition that was made under an idempotency key. The hash covers the
 // request's path, so one is never taken for the other.
 pub data UsedKey { request_hash: Text, lodgement: Text, number: Int }
@@ -37,7 +46,10 @@ pub type State {
   pub uploads: store.Table<(Text, Int), Private<Upload>, store.InMemory, UploadIndexes> =
     store.Table(),
   // by lodgement and number
-  pub requisitions: store.Table<(Text, Int), Private<Requisition>> = store.Table(),
+  pub requisitions: store.Table<(
+    Text,
+    Int,
+  ), Private<Requisition>, store.InMemory, RequisitionIndexes> = store.Table(),
   // by sender and the key's hash
   pub used_keys: store.Table<(Text, Text), Private<UsedKey>> = store.Table(),
 }
@@ -119,6 +131,30 @@ pub State is saved_state.Stored {
     kept_is_raised =
       tx.keeps_rule("only an examiner raises a requisition, and it begins open", is_raised)
     proved require kept_is_raised
+
+    is_answered_or_cleared = requisitions.all_changes(before.requisitions, ((id, _), was, now) => {
+      earlier = opened(was else return true)
+      row = now else return false
+      later = opened(row)
+      if later.cleared_by is not none {
+        return access.may_examine(tx, row.owner)
+          and earlier.cleared_by is none
+          and later == Requisition { ..earlier, cleared_by: later.cleared_by }
+      }
+
+      number = later.answered_by else return false
+      earlier.progress() is :open
+        and later == Requisition { ..earlier, answered_by: number }
+        and not before.uploads.has((id, number))
+        and uploads.get((id, number)) is some(sent)
+        and earlier.is_addressed_by(opened(sent).bundle)
+    })
+
+    kept_is_answered_or_cleared = tx.keeps_rule(
+      "a requisition changes only as a new upload answers it, or an examiner clears it for good",
+      is_answered_or_cleared,
+    )
+    proved require kept_is_answered_or_cleared
 
     // Otherwise a retry could lodge twice, or one surveyor's key could refuse another's upload.
     own_keys = used_keys.all_changes(before.used_keys, ((sender, _), was, now) => {

@@ -59,9 +59,15 @@ fn tx_of(who: Str) -> Tx {
 
 // Returns the first rule that `who` breaks by this edit to a State in which Ann has lodged "x".
 fn broken_rule(who: Str, make_edit: fn(edit State)) -> Text? {
+  broken_after(_ => {}, who, make_edit)
+}
+
+// The same, for a State that `prepare` has added to.
+fn broken_after(prepare: fn(edit State), who: Str, make_edit: fn(edit State)) -> Text? {
   var before = State {}
   save(edit before, "ann", "x", first_version(), first_bundle())
   before.used_keys.insert(("ann", "old"), key_for("ann", 1))
+  prepare(edit before)
   var after = copy before, tx = tx_of(who)
   make_edit(edit after)
   saved_state.run_rules(before, after, edit tx)
@@ -219,6 +225,12 @@ test "a requisition stays with its lodgement's surveyor for good" {
   (id, owner) = each(("x", "bo"), ("x", "eve"), ("y", "ann"))
   expect broken_rule("eve", state => state.requisitions.put((id, 1), Private(owner, raised())))
     == rule
+  removed = broken_after(
+    state => put_requisition(edit state, 1, raised()),
+    "eve",
+    state => state.requisitions.remove(("x", 1)),
+  )
+  expect removed == rule
 }
 
 test "only an examiner raises a requisition, and it begins open" {
@@ -232,4 +244,50 @@ test "only an examiner raises a requisition, and it begins open" {
   settled =
     each(Requisition { ..raised(), answered_by: 1 }, Requisition { ..raised(), cleared_by: "eve" })
   expect broken_rule("eve", state => put_requisition(edit state, 1, settled)) == rule
+}
+
+const step_rule =
+  "a requisition changes only as a new upload answers it, or an examiner clears it for good"
+
+fn broken_by_step(
+  who: Str,
+  earlier: Requisition,
+  later: Requisition,
+  with_upload: Bool = false,
+) -> Text? {
+  broken_after(state => put_requisition(edit state, 1, earlier), who, state => {
+    if with_upload { resubmit(edit state, second_version()) }
+    put_requisition(edit state, 1, later)
+  })
+}
+
+test "only an examiner clears a requisition, for good, and nothing else in it changes" {
+  (open, cleared) = (raised(), Requisition { ..raised(), cleared_by: "eve" })
+  expect broken_by_step("eve", open, cleared) is none
+  expect broken_by_step(each("ann", "bo", appointed_ann), open, cleared) == step_rule
+
+  for (earlier, later) in [
+    (cleared, open),
+    (cleared, Requisition { ..cleared, cleared_by: "max" }),
+    (open, Requisition { ..cleared, text: "Never mind." }),
+    (open, Requisition { ..cleared, answered_by: 1 }),
+    (open, Requisition { ..open, lot: none }),
+  ] {
+    expect broken_by_step("eve", earlier, later) == step_rule
+  }
+}
+
+test "only a new upload of its lot answers a requisition, and only once" {
+  (open, answered) = (raised(), Requisition { ..raised(), answered_by: 2 })
+  expect broken_by_step("ann", open, answered, with_upload: true) is none
+  expect broken_by_step("ann", open, answered) == step_rule
+
+  for (earlier, later) in [
+    (open, Requisition { ..open, answered_by: 1 }),
+    (Requisition { ..open, answered_by: 1 }, answered),
+    (Requisition { ..open, lot: "b" }, Requisition { ..answered, lot: "b" }),
+    (open, Requisition { ..answered, text: "Never mind." }),
+  ] {
+    expect broken_by_step("ann", earlier, later, with_upload: true) == step_rule
+  }
 }
