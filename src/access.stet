@@ -86,6 +86,10 @@ pub fn next_requisition_number(state: State, examined: Examined) -> Int {
   state.requisitions.count_under(examined.id) + 1
 }
 
+pub fn has_open_requisition(state: State, examined: Examined) -> Bool {
+  state.requisitions.count_by(it => it.open, examined.id) > 0
+}
+
 pub fn requisition(
   state: State,
   caller: SignedIn<Text>,

@@ -6,12 +6,12 @@ import server/http { Later, Request, Response, SignedIn }
 import server/private_rows { Private }
 import server/saved_state { Tx }
 import server/verbs { Verbs }
-import ./access
+import ./access { Examined }
 import ./labels
 import ./lodgements { Lodgement }
 import ./repeats
 import ./requisitions { Requisition }
-import ./state { database }
+import ./state { database, State }
 import ./views
 import ./wording
 
@@ -46,6 +46,7 @@ fn raise_requisition(
 
     number = access.next_requisition_number(state, examined)
     state.requisitions.insert((id, number), Private(examined.surveyor, requisition))
+    update_stage(edit state, examined)
     if attempt is some(first) { first.remember(edit state, tx.user_id, id, number) }
     http.json_of(201, views.requisition(number, requisition))
   })
@@ -81,10 +82,21 @@ fn clear_requisition(caller: SignedIn<Text>, id: Str, number: Later<Int>) -> Res
     if requisition.cleared_by is none {
       requisition.cleared_by = caller_name(tx)
       state.requisitions.put((id, wanted), Private(examined.surveyor, requisition))
+      update_stage(edit state, examined)
     }
 
     http.json_of(200, views.requisition(wanted, requisition))
   })
+}
+
+// Call this after changing a requisition. It writes the lodgement, which may take megabytes, only
+// when its first requisition opens or its last stops being open.
+fn update_stage(edit state: State, examined: Examined) {
+  has_open_requisition = access.has_open_requisition(state, examined)
+  if has_open_requisition != examined.lodgement.has_open_requisition {
+    updated = Lodgement { ..examined.lodgement, has_open_requisition }
+    state.lodgements.put(examined.id, Private(examined.surveyor, updated))
+  }
 }
 
 fn caller_name(tx: Tx) -> Text {

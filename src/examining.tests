@@ -211,6 +211,7 @@ test "the next saved upload answers the requisitions on what it names, and those
 
     expect resubmit(ann, id, ["Lot 1|50"], ["Lot 1,50,Iris"], ["Lot 4"]).status() == 201
     expect states(ann, id) == ["answered 2 null", "answered 2 null", "cleared null eve"]
+    expect standing(ann.get("/lodgements/{id}")) == "accepted with_examiner"
 
     (gone, dash) = (raise(eve, id, "Lot 4"), raise(eve, id, text: "-"))
     expect gone.status() == 400 and gone.text_at("field") == "lot"
@@ -232,5 +233,25 @@ test "a plan alone answers, and neither a retry nor another lodgement's upload d
     expect states(ann, id) == ["answered 3 null"]
     _ = clear(eve, id, 1)
     expect states(ann, id) == ["cleared 3 eve"]
+  })
+}
+
+// A receipt's or a lodgement's status and stage.
+fn standing(reply: Reply) -> Text { "{reply.text_at("status")} {reply.text_at("stage")}" }
+
+test "a lodgement is with its surveyor while it disagrees or any requisition is open"
+    with scenarios {
+  with_lodgement((ann, eve, id) => {
+    path = "/lodgements/{id}"
+    expect standing(eve.get(path)) == "accepted with_examiner"
+    _ = (raise(eve, id, "Lot 1"), raise(eve, id, "Lot 2"), clear(eve, id, 1))
+    expect standing(eve.get(path)) == "accepted with_surveyor"
+    expect ann.get("/lodgements").text_at("lodgements.0.stage") == "with_surveyor"
+    expect eve.get("{path}/schedule.csv").status() == 200
+
+    _ = clear(eve, id, 2)
+    expect standing(eve.get(path)) == "accepted with_examiner"
+    expect standing(send_lot(ann, id, "Lot 1", 26)) == "needs_correction with_surveyor"
+    expect standing(send_lot(ann, id, "Lot 1")) == "accepted with_examiner"
   })
 }

@@ -17,6 +17,9 @@ pub data Lodgement {
   lodged_at: Moment,
   last_upload: Int = 0,  // Its uploads are numbered from 1.
   lots: Lots = Lots {},
+  // Its requisitions are rows of their own, since this one is large. `State.rules` keeps this in
+  // step with them.
+  has_open_requisition: Bool = false,
 }
 
 // A file exactly as it was sent.
@@ -25,6 +28,13 @@ pub data Original { name: Text, file: attachments.File }
 pub data Upload { received_at: Moment, plan: Original?, schedule: Original?, bundle: Bundle }
 
 pub fn Lodgement.report(self) -> Report { reconcile.report(@lots, @parent_area) }
+
+pub type Stage = with_surveyor | with_examiner
+
+// `report` is this lodgement's, which is slow to work out again.
+pub fn Lodgement.stage(self, report: Report) -> Stage {
+  if report.is_accepted() and not @has_open_requisition { :with_examiner } else { :with_surveyor }
+}
 
 pub type Refusal = sent_and_withdrawn(LabelKey) | no_such_lot(LabelKey) | too_many_lots
 

@@ -105,28 +105,38 @@ fn save(edit state: State, tx: Tx, id: Str, chosen: Lodgement, take upload: Uplo
   }
 
   claim if succeeds {
-    identical(provenance.lodgement_at(state, id), some(chosen.with_upload((old upload).bundle)))
+    provenance.lodgement_at(state, id) is some(saved) and identical(saved, Lodgement {
+      ..chosen.with_upload((old upload).bundle),
+      has_open_requisition: saved.has_open_requisition,
+    })
   }
 
   claim if fails refusal {
     lodgements.is_deserved(refusal, chosen, (old upload).bundle) and identical(state, old state)
   }
 
-  lodgement = chosen.with_upload(upload.bundle)
-  answer_requisitions(edit state, tx, id, lodgement.last_upload, upload.bundle)
+  var lodgement = chosen.with_upload(upload.bundle)
+  lodgement.has_open_requisition =
+    answer_requisitions(edit state, tx, id, lodgement.last_upload, upload.bundle)
   receipt = views.receipt(id, lodgement.last_upload, lodgement)
   state.uploads.insert((id, lodgement.last_upload), Private(tx.user_id, upload))
   state.lodgements.put(id, Private(tx.user_id, lodgement))
   receipt
 }
 
-fn answer_requisitions(edit state: State, tx: Tx, id: Str, upload: Int, bundle: Bundle) {
+// Returns whether any are still open.
+fn answer_requisitions(edit state: State, tx: Tx, id: Str, upload: Int, bundle: Bundle) -> Bool {
+  var is_any_left = false
   for (number, open) in access.own_open_requisitions(state, tx, id) {
     if open.is_addressed_by(bundle) {
       answered = Requisition { ..open, answered_by: upload }
       state.requisitions.put((id, number), Private(tx.user_id, answered))
+    } else {
+      is_any_left = true
     }
   }
+
+  is_any_left
 }
 
 data Refused is Json { error: Text, message: Text, problems: List<FormProblem> }

@@ -9,16 +9,31 @@ pub fn is_first_version(lodged: Lodgement, bundle: Bundle) -> Bool {
   lodged.last_upload == 1 and has_merged(lodged.lots, Lots {}, bundle, 1)
 }
 
-// Whether `later` is `earlier` with this bundle merged in, and with nothing else changed.
+// Whether `later` is `earlier` with this bundle merged in, and with nothing else of the surveyor's
+// changed.
 pub fn is_next_version(later: Lodgement, earlier: Lodgement, bundle: Bundle) -> Bool {
   // A new field won't compile until it's listed here.
-  Lodgement { surveyor_name, parcel, parent_area, lodged_at, last_upload, lots: held } = earlier
+  Lodgement {
+    surveyor_name,
+    parcel,
+    parent_area,
+    lodged_at,
+    last_upload,
+    lots: held,
+    has_open_requisition: _,
+  } = earlier
+
   later.surveyor_name == surveyor_name
     and later.parcel == parcel
     and later.parent_area == parent_area
     and later.lodged_at == lodged_at
     and later.last_upload == last_upload + 1
     and has_merged(later.lots, held, bundle, later.last_upload)
+}
+
+// Whether the two are the same in all that the surveyor supplied.
+pub fn is_same_version(later: Lodgement, earlier: Lodgement) -> Bool {
+  later == Lodgement { ..earlier, has_open_requisition: later.has_open_requisition }
 }
 
 fn has_merged(after: Lots, before: Lots, bundle: Bundle, upload: Int) -> Bool {

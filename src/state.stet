@@ -67,11 +67,12 @@ pub State is saved_state.Stored {
     State { lodgements, uploads, requisitions, used_keys } = after
 
     only_own = lodgements.all_changes(before.lodgements, (_, was, now) => {
-      now?.owner == tx.user_id and (was is none or was?.owner == tx.user_id)
+      (now?.owner == tx.user_id and (was is none or was?.owner == tx.user_id))
+        or is_examination(tx, was, now)
     })
 
     kept_only_own =
-      tx.keeps_rule("only its surveyor changes a lodgement, and nobody removes one", only_own)
+      tx.keeps_rule("only its surveyor changes what was lodged, and nobody removes it", only_own)
     proved require kept_only_own
 
     // A file is kept for as long as a row holds it, so this keeps the originals too.
@@ -89,6 +90,7 @@ pub State is saved_state.Stored {
 
     reader = private_rows.read_as(tx.user_id)
     is_merged = lodgements.all_changes(before.lodgements, (id, was, now) => {
+      if is_examination(tx, was, now) { return true }
       later = now?.read(reader) else return false
       stored = uploads.get((id, later.last_upload)) else return false
       sent = stored.read(reader) else return false
@@ -99,7 +101,7 @@ pub State is saved_state.Stored {
     })
 
     kept_is_merged =
-      tx.keeps_rule("a lodgement changes only by the merge of one new upload", is_merged)
+      tx.keeps_rule("what was lodged changes only by the merge of one new upload", is_merged)
     proved require kept_is_merged
 
     // With the rule above, this means that the upload is the one that was merged.
@@ -113,7 +115,7 @@ pub State is saved_state.Stored {
 
     is_attached = requisitions.all_changes(before.requisitions, ((id, _), was, now) => {
       now is some(row)
-        and lodgements.get(id)?.owner == row.owner
+        and lodgements.read(id, stored => stored.owner == row.owner) == true
         and (was is none or was?.owner == row.owner)
     })
 
@@ -146,8 +148,7 @@ pub State is saved_state.Stored {
       earlier.progress() is :open
         and later == Requisition { ..earlier, answered_by: number }
         and not before.uploads.has((id, number))
-        and uploads.get((id, number)) is some(sent)
-        and earlier.is_addressed_by(opened(sent).bundle)
+        and uploads.read((id, number), sent => earlier.is_addressed_by(opened(sent).bundle)) == true
     })
 
     kept_is_answered_or_cleared = tx.keeps_rule(
@@ -155,6 +156,13 @@ pub State is saved_state.Stored {
       is_answered_or_cleared,
     )
     proved require kept_is_answered_or_cleared
+
+    is_in_step = lodgements.all_changes(before.lodgements, (id, _, _) => knows_if_open(after, id))
+      and requisitions.all_changes(before.requisitions, ((id, _), _, _) => knows_if_open(after, id))
+
+    kept_is_in_step =
+      tx.keeps_rule("a lodgement says whether it has an open requisition", is_in_step)
+    proved require kept_is_in_step
 
     // Otherwise a retry could lodge twice, or one surveyor's key could refuse another's upload.
     own_keys = used_keys.all_changes(before.used_keys, ((sender, _), was, now) => {
@@ -184,6 +192,20 @@ pub State is saved_state.Stored {
       proved require if provenance.holds(before) { provenance.holds(after) }
     }
   }
+}
+
+// Whether it's another's lodgement, whose lots an examiner has left as they were.
+fn is_examination(tx: Tx, was: Private<Lodgement>?, now: Private<Lodgement>?) -> Bool {
+  was is some(earlier)
+    and now is some(later)
+    and later.owner == earlier.owner
+    and access.may_examine(tx, earlier.owner)
+    and merge_check.is_same_version(opened(later), opened(earlier))
+}
+
+fn knows_if_open(state: State, id: Text) -> Bool {
+  has_open = state.requisitions.count_by(it => it.open, id) > 0
+  state.lodgements.read(id, stored => opened(stored).has_open_requisition) == has_open
 }
 
 // Only the rules may call this, which the claim in main.stet sees to.

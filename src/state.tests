@@ -87,8 +87,8 @@ test "the rules allow a new lodgement, and a resubmission" {
   expect broken_rule("ann", state => resubmit(edit state, second_version())) is none
 }
 
-test "only its surveyor changes a lodgement, and nobody removes one" {
-  rule = "only its surveyor changes a lodgement, and nobody removes one"
+test "only its surveyor changes what was lodged, and nobody removes it" {
+  rule = "only its surveyor changes what was lodged, and nobody removes it"
   expect broken_rule("bo", state => lodge(edit state, "ann", "y")) == rule
   expect broken_rule("bo", state => lodge(edit state, "bo", "x")) == rule
   expect broken_rule("ann", state => state.lodgements.remove("x")) == rule
@@ -107,7 +107,7 @@ test "an upload belongs to a lodgement of the surveyor who sent it" {
   expect broken_rule("bo", state => state.uploads.insert(("x", 2), upload_by("bo"))) == rule
 }
 
-const merge_rule = "a lodgement changes only by the merge of one new upload"
+const merge_rule = "what was lodged changes only by the merge of one new upload"
 
 test "a lodgement isn't saved without a new upload" {
   put = each(("y", first_version()), ("x", second_version()))
@@ -218,6 +218,18 @@ fn raised() -> Requisition {
 
 fn put_requisition(edit state: State, number: Int, requisition: Requisition) {
   state.requisitions.put(("x", number), Private("ann", requisition))
+  edit_lodgement(
+    edit state,
+    "x",
+    lodgement => lodgement.has_open_requisition = requisition.progress() is :open,
+  )
+}
+
+fn edit_lodgement(edit state: State, id: Str, make_edit: fn(edit Lodgement)) {
+  stored = state.lodgements.get(id) else panic("it was lodged")
+  var lodgement = copy opened(stored)
+  make_edit(edit lodgement)
+  state.lodgements.put(id, Private(stored.owner, lodgement))
 }
 
 test "a requisition stays with its lodgement's surveyor for good" {
@@ -238,7 +250,7 @@ test "only an examiner raises a requisition, and it begins open" {
   expect broken_rule("eve", state => put_requisition(edit state, 1, raised())) is none
   expect broken_rule(
     each("ann", "bo", appointed_ann),
-    state => put_requisition(edit state, 1, raised()),
+    state => state.requisitions.put(("x", 1), Private("ann", raised())),
   ) == rule
 
   settled =
@@ -257,7 +269,13 @@ fn broken_by_step(
 ) -> Text? {
   broken_after(state => put_requisition(edit state, 1, earlier), who, state => {
     if with_upload { resubmit(edit state, second_version()) }
-    put_requisition(edit state, 1, later)
+
+    // An earlier rule would refuse anyone else's change to the lodgement.
+    if with_upload or who == "eve" {
+      put_requisition(edit state, 1, later)
+    } else {
+      state.requisitions.put(("x", 1), Private("ann", later))
+    }
   })
 }
 
@@ -290,4 +308,36 @@ test "only a new upload of its lot answers a requisition, and only once" {
   ] {
     expect broken_by_step("ann", earlier, later, with_upload: true) == step_rule
   }
+}
+
+test "an examiner can't change what was lodged, even by a merge" {
+  rule = "only its surveyor changes what was lodged, and nobody removes it"
+  first = first_version()
+  changed = each(
+    Lodgement { ..first, parent_area: 301 },
+    Lodgement { ..first, parcel: "CT 9" },
+    Lodgement { ..first, last_upload: 2 },
+    Lodgement { ..first, lots: second_version().lots },
+  )
+  expect broken_rule("eve", state => state.lodgements.put("x", Private("ann", changed))) == rule
+  expect broken_rule("eve", state => state.lodgements.put("x", Private("eve", first))) == rule
+  expect broken_rule("eve", state => resubmit(edit state, second_version())) == rule
+  expect broken_rule("eve", state => state.lodgements.remove("x")) == rule
+}
+
+test "a lodgement says whether it has an open requisition" {
+  rule = "a lodgement says whether it has an open requisition"
+  expect broken_rule("eve", state => state.requisitions.put(("x", 1), Private("ann", raised())))
+    == rule
+  expect broken_rule(
+    "eve",
+    state => edit_lodgement(edit state, "x", it => it.has_open_requisition = true),
+  ) == rule
+
+  hidden = broken_after(
+    state => put_requisition(edit state, 1, raised()),
+    "ann",
+    state => resubmit(edit state, second_version()),
+  )
+  expect hidden == rule
 }

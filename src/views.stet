@@ -5,7 +5,7 @@ part view_specs
 import format
 import json { Json }
 import ./labels { LabelKey }
-import ./lodgements { Lodgement }
+import ./lodgements { Lodgement, Stage }
 import ./lots { Lots, PlanEntry, ScheduleEntry }
 import ./reconcile { Disagreement, Document, Report }
 import ./requisitions { Progress, Requisition }
@@ -70,6 +70,7 @@ pub data Receipt is Json {
   id: Text,
   upload: Int,
   status: Status,
+  stage: Stage,
   disagreements: List<DisagreementView>,
 }
 
@@ -82,6 +83,7 @@ pub fn receipt(id: Str, upload: Int, stored: Lodgement) -> Receipt {
     id,
     upload,
     status: status_of(report),
+    stage: stored.stage(report),
     disagreements: disagreements(stored.lots, report),
   }
 }
@@ -94,11 +96,13 @@ pub data Summary is Json {
   lodged_at: Moment,
   last_upload: Int,
   status: Status,
+  stage: Stage,
 }
 
 pub fn summary(id: Str, stored: Lodgement) -> Summary {
   claim summarizes(result, id, stored)
 
+  report = stored.report()
   Summary {
     id,
     surveyor: stored.surveyor_name,
@@ -106,7 +110,8 @@ pub fn summary(id: Str, stored: Lodgement) -> Summary {
     parent_area_dm2: stored.parent_area,
     lodged_at: stored.lodged_at,
     last_upload: stored.last_upload,
-    status: status_of(stored.report()),
+    status: status_of(report),
+    stage: stored.stage(report),
   }
 }
 
