@@ -90,6 +90,10 @@ pub fn has_open_requisition(state: State, examined: Examined) -> Bool {
   state.requisitions.count_by(it => it.open, examined.id) > 0
 }
 
+pub fn has_uncleared_requisition(state: State, examined: Examined) -> Bool {
+  state.requisitions.count_by(it => it.uncleared, examined.id) > 0
+}
+
 pub fn requisition(
   state: State,
   caller: SignedIn<Text>,

@@ -81,3 +81,7 @@ pub fn raise(client: TestClient, id: Str, lot: Str? = none, text: Str = "Explain
 pub fn clear(client: TestClient, id: Str, number: Int) -> Reply {
   client.post("/lodgements/{id}/requisitions/{number}/clear", "")
 }
+
+pub fn approve(client: TestClient, id: Str, upload: Int) -> Reply {
+  client.post("/lodgements/{id}/approval", json.object().put("upload", upload).finish())
+}

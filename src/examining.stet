@@ -1,5 +1,6 @@
-// The routes by which an examiner raises and clears requisitions. Each reads its inputs only once
-// the caller is admitted, so that a surveyor gets the same refusal whatever they send.
+// The routes by which an examiner raises and clears requisitions, and approves a lodgement. Each
+// reads its inputs only once the caller is admitted, so that a surveyor gets the same refusal
+// whatever they send.
 import error
 import json { Json }
 import server/http { Later, Request, Response, SignedIn }
@@ -8,7 +9,7 @@ import server/saved_state { Tx }
 import server/verbs { Verbs }
 import ./access { Examined }
 import ./labels
-import ./lodgements { Lodgement }
+import ./lodgements { Approval, Lodgement }
 import ./repeats
 import ./requisitions { Requisition }
 import ./state { database, State }
@@ -18,6 +19,7 @@ import ./wording
 pub fn add_routes(edit router: http.Router<Text>) {
   router.write("POST /lodgements/:id/requisitions", raise_requisition)
   router.write("POST /lodgements/:id/requisitions/:number/clear", clear_requisition)
+  router.write("POST /lodgements/:id/approval", approve_lodgement)
 }
 
 data NewRequisition is Json { text: Text, lot: Text? }
@@ -37,6 +39,7 @@ fn raise_requisition(
       return http.json_of(200, views.requisition(used.number, current))
     }
 
+    examined.lodgement.refuse_if_approved()
     requisition = Requisition {
       text: read_text(sent.text),
       lot: sent.lot.map(written => read_lot(written, examined.lodgement)),
@@ -80,6 +83,7 @@ fn clear_requisition(caller: SignedIn<Text>, id: Str, number: Later<Int>) -> Res
     wanted = number.read()
     var requisition = access.requisition(state, caller, examined, wanted)
     if requisition.cleared_by is none {
+      examined.lodgement.refuse_if_approved()
       requisition.cleared_by = caller_name(tx)
       state.requisitions.put((id, wanted), Private(examined.surveyor, requisition))
       update_stage(edit state, examined)
@@ -97,6 +101,47 @@ fn update_stage(edit state: State, examined: Examined) {
     updated = Lodgement { ..examined.lodgement, has_open_requisition }
     state.lodgements.put(examined.id, Private(examined.surveyor, updated))
   }
+}
+
+data NewApproval is Json { upload: Int }
+
+fn approve_lodgement(caller: SignedIn<Text>, id: Str, body: Later<NewApproval>) -> Response {
+  database.change(caller, (state, tx) => {
+    examined = access.lodgement_to_examine(state, caller, tx, id)
+    upload = body.read().upload
+    if obstacle(state, examined, upload) is some(found) { return refuse(found) }
+
+    approval = Approval { examiner: caller_name(tx), upload, approved_at: tx.now }
+    approved = Lodgement { ..examined.lodgement, approval }
+    state.lodgements.put(id, Private(examined.surveyor, approved))
+    http.json_of(201, views.approval(approval))
+  })
+}
+
+// A case's name is its refusal's `error`.
+type Obstacle = approved | stale | needs_correction | uncleared
+
+// Returns the first reason why the lodgement can't be approved at this upload.
+fn obstacle(state: State, examined: Examined, upload: Int) -> Obstacle? {
+  lodgement = examined.lodgement
+  if lodgement.approval is not none { return :approved }
+  if upload != lodgement.last_upload { return :stale }
+  if not lodgement.report().is_accepted() { return :needs_correction }
+  if access.has_uncleared_requisition(state, examined) { return :uncleared }
+  none
+}
+
+data Refused is Json { error: Text, message: Text }
+
+fn refuse(found: Obstacle) -> Response {
+  message: Text = match found {
+    :approved => "the lodgement is approved already"
+    :stale => "that isn't the lodgement's last upload"
+    :needs_correction => "the lodgement has disagreements"
+    :uncleared => "a requisition isn't cleared"
+  }
+
+  http.json(409, json.encode(Refused { error: found.name, message }))
 }
 
 fn caller_name(tx: Tx) -> Text {

@@ -1,8 +1,9 @@
 // These tests run the real server, as those in main.tests do.
 import tasks
-import server/scenarios { Reply, TestClient }
+import server/scenarios { Reply, TestClient, kill, power_loss, start }
 import ./clients {
-  clear, log_in, new_examiner, plan_part, raise, resubmit, schedule_part, send_form, sign_up,
+  approve, clear, log_in, new_examiner, plan_part, raise, resubmit, schedule_part, send_form,
+  sign_up,
 }
 import ./main { with_server }
 
@@ -137,6 +138,8 @@ fn expect_all_refused(client: TestClient, id: Str, expected: Str) {
   expect refusal(client.post("/lodgements/{id}/requisitions", "[")) == expected
   expect refusal(clear(client, id, 1)) == expected
   expect refusal(client.post("/lodgements/{id}/requisitions/first/clear", "")) == expected
+  expect refusal(approve(client, id, 1)) == expected
+  expect refusal(client.post("/lodgements/{id}/approval", "[")) == expected
 }
 
 fn keyed(client: TestClient, key: Str) -> TestClient { client.with_header("idempotency-key", key) }
@@ -253,5 +256,127 @@ test "a lodgement is with its surveyor while it disagrees or any requisition is 
     expect standing(eve.get(path)) == "accepted with_examiner"
     expect standing(send_lot(ann, id, "Lot 1", 26)) == "needs_correction with_surveyor"
     expect standing(send_lot(ann, id, "Lot 1")) == "accepted with_examiner"
+  })
+}
+
+test "a requisition is answered, then cleared, and only then is the lodgement approved"
+    with scenarios {
+  with_lodgement((ann, eve, id) => {
+    path = "/lodgements/{id}"
+    expect raise(eve, id, "LOT  2", "Give the owner's full name.").status() == 201
+    expect standing(ann.get(path)) == "accepted with_surveyor"
+    expect send_lot(ann, id, "Lot 3").text_at("stage") == "with_surveyor"
+    expect send_lot(ann, id, "Lot 2").text_at("stage") == "with_examiner"
+    _ = send_lot(ann, id, "Lot 2")
+    expect states(ann, id) == ["answered 3 null"]
+    expect refusal(approve(eve, id, 4)) == "409 uncleared"
+    expect ann.get(path).json_at("approval") == "null"
+    expect ann.get("/lodgements").json_at("lodgements.0.approval") == "null"
+
+    expect clear(new_examiner("max"), id, 1).text_at("cleared_by") == "max"
+    approval = approve(eve, id, 4)
+    expect approval.status() == 201
+      and approval.text_at("approved_at").starts_with("2027-03-01T09:")
+    expect approval.text_at("examiner") == "eve" and approval.int_at("upload") == 4
+
+    // Dismissing her undoes nothing.
+    expect log_in("registrar").delete("/examiners/eve").status() == 204
+    expect standing(ann.get(path)) == "accepted approved"
+    expect ann.get(path).json_at("approval") == approval.body
+    expect ann.get("/lodgements").json_at("lodgements.0.approval") == approval.body
+  })
+}
+
+test "an approval is refused for the first reason that applies" with scenarios {
+  with_lodgement((ann, eve, id) => {
+    _ = raise(eve, id, "Lot 1")
+    expect refusal(approve(eve, id, 1)) == "409 uncleared"
+    expect send_lot(ann, id, "Lot 1", 26).text_at("stage") == "with_surveyor"
+    expect states(ann, id) == ["answered 2 null"]
+    expect refusal(approve(eve, id, 1)) == "409 stale"
+    expect refusal(approve(eve, id, 2)) == "409 needs_correction"
+
+    _ = send_lot(ann, id, "Lot 1")
+    for upload in [4, 0, -1] { expect refusal(approve(eve, id, upload)) == "409 stale" }
+    expect refusal(approve(eve, id, 3)) == "409 uncleared"
+    for body in ["\{}", `{"upload":"3"}`, `{"upload":null}`] {
+      refused = eve.post("/lodgements/{id}/approval", body)
+      expect refused.status() == 400 and refused.text_at("field") == "upload"
+    }
+  })
+}
+
+test "approval is final, even after a kill, but retries still get their replies" with scenarios {
+  with_lodgement((ann, eve, id) => {
+    (path, max) = ("/lodgements/{id}", new_examiner("max"))
+    _ = (raise(keyed(eve, "r1"), id), send_lot(keyed(ann, "u1"), id, "Lot 2"), clear(eve, id, 1))
+    expect approve(eve, id, 2).status() == 201
+    (shown, schedule) = (ann.get(path).body, eve.get("{path}/schedule.csv").body)
+    kill()
+    start([])
+
+    for late in [
+      send_lot(ann, id, "Lot 2"),
+      send_lot(keyed(ann, "u2"), id, "Lot 2"),
+      send_lot(ann, id, "Lot 2", area: 0),
+      resubmit(ann, id, withdraw: ["Lot 9"]),
+      raise(eve, id),
+      raise(eve, id, "Lot 9"),
+      approve(max, id, 1),
+      approve(eve, id, 2),
+    ] {
+      expect refusal(late) == "409 approved"
+    }
+
+    upload = send_lot(keyed(ann, "u1"), id, "Lot 2")
+    expect upload.status() == 200 and upload.int_at("upload") == 2
+    expect upload.text_at("stage") == "approved"
+    expect refusal(send_lot(keyed(ann, "u1"), id, "Lot 3")) == "409 key_reused"
+    requisition = raise(keyed(eve, "r1"), id)
+    expect requisition.status() == 200 and requisition.int_at("number") == 1
+    expect requisition.text_at("state") == "cleared"
+    expect clear(max, id, 1).status() == 200
+    expect send_lot(sign_up("bob"), id, "Lot 2").status() == 404
+
+    expect ann.get("{path}/uploads").int_at("uploads.size") == 2
+    expect states(ann, id) == ["cleared 2 eve"]
+    expect ann.get(path).body == shown and eve.get("{path}/schedule.csv").body == schedule
+  })
+}
+
+test "of an approval and an upload at once, just one is saved" with scenarios {
+  with_lodgement((ann, eve, id) => {
+    (approval, upload) = simulate(
+      only: [],
+      () => tasks.all(
+        () => approve(eve, id, 1),
+        () => resubmit(ann, id, schedule: ["Lot 2,25,Zoe"]),
+      ),
+    )
+    shown = ann.get("/lodgements/{id}")
+    outcome = (
+      shown.text_at("stage"),
+      shown.int_at("last_upload"),
+      shown.text_at("lots.1.schedule.0.owner"),
+    )
+    if approval.status() == 201 {
+      expect refusal(upload) == "409 approved" and outcome == ("approved", 1, "Jon")
+    } else {
+      expect refusal(approval) == "409 stale" and upload.status() == 201
+      expect outcome == ("with_examiner", 2, "Zoe")
+    }
+  })
+}
+
+test "of an approval and a requisition at once, just one is saved" with scenarios {
+  with_lodgement((ann, eve, id) => {
+    max = new_examiner("max")
+    (approval, raised) =
+      simulate(only: [], () => tasks.all(() => approve(eve, id, 1), () => raise(max, id)))
+    if approval.status() == 201 {
+      expect refusal(raised) == "409 approved" and states(ann, id) == []
+    } else {
+      expect refusal(approval) == "409 uncleared" and states(ann, id) == ["open null null"]
+    }
   })
 }

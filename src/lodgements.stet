@@ -1,4 +1,5 @@
 // A lodgement, and the uploads that it's made from.
+import error
 import server/attachments
 import ./areas { Area }
 import ./labels { LabelKey }
@@ -20,7 +21,10 @@ pub data Lodgement {
   // Its requisitions are rows of their own, since this one is large. `State.rules` keeps this in
   // step with them.
   has_open_requisition: Bool = false,
+  approval: Approval? = none,
 }
+
+pub data Approval { examiner: Text, upload: Int, approved_at: Moment }
 
 // A file exactly as it was sent.
 pub data Original { name: Text, file: attachments.File }
@@ -29,11 +33,20 @@ pub data Upload { received_at: Moment, plan: Original?, schedule: Original?, bun
 
 pub fn Lodgement.report(self) -> Report { reconcile.report(@lots, @parent_area) }
 
-pub type Stage = with_surveyor | with_examiner
+pub type Stage = with_surveyor | with_examiner | approved
 
 // `report` is this lodgement's, which is slow to work out again.
 pub fn Lodgement.stage(self, report: Report) -> Stage {
+  if @approval is not none { return :approved }
   if report.is_accepted() and not @has_open_requisition { :with_examiner } else { :with_surveyor }
+}
+
+pub fn Lodgement.refuse_if_approved(self) {
+  if @approval is not none { fail already_approved() }
+}
+
+pub fn already_approved() -> error.Error {
+  error.conflict("the lodgement is approved, and can't change", code: "approved")
 }
 
 pub type Refusal = sent_and_withdrawn(LabelKey) | no_such_lot(LabelKey) | too_many_lots

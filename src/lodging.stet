@@ -42,14 +42,24 @@ fn lodge(caller: SignedIn<Text>, request: Request, form: Form) -> Response {
 fn resubmit(caller: SignedIn<Text>, request: Request, id: Str, form: Form) -> Response {
   access.permit_lodging(caller)
 
-  // The change checks this again. Here it spares reading and storing a stranger's files.
-  _ = database.read(request, state => access.lodgement(state, caller, id).last_upload)
+  // The change checks these again. Here they spare reading and storing files that can't be saved,
+  // and nobody is told to mend a file when it's too late to send one.
+  if database.read(request, state => access.lodgement(state, caller, id).approval is not none) {
+    attempt = repeats.attempt(request, form)
+    is_retry = database.read(request, state => attempt?.earlier(state, caller) is not none)
+    if not is_retry { fail lodgements.already_approved() }
+  }
+
   forms.check_names(form, ["withdraw"])
   if form.files.is_empty() and forms.withdrawn(form).is_empty() {
     fail error.bad_request("a resubmission needs a plan, a schedule or a lot to withdraw")
   }
 
-  receive(caller, request, form, (state, tx) => (copy id, access.own_lodgement(state, tx, id)))
+  receive(caller, request, form, (state, tx) => {
+    lodgement = access.own_lodgement(state, tx, id)
+    lodgement.refuse_if_approved()
+    (copy id, lodgement)
+  })
 }
 
 // Reads the form's files, and then in one change keeps them and merges their lots into the

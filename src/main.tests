@@ -696,10 +696,15 @@ fn set_up_surveyor(name: Str) -> Customer {
   registrar = log_in("registrar")
   expect clients.raise(registrar, id, "Lot 1", "Ask {name}.").status() == 201
   expect clients.clear(registrar, id, 1).status() == 200
+  expect clients.approve(registrar, lodge_two_lots(surveyor).text_at("id"), 1).status() == 201
   Customer {
     people: [surveyor],
     staff: [registrar],
-    staff_only: ["/examiners/*", "POST /lodgements/:id/requisitions/*"],
+    staff_only: [
+      "/examiners/*",
+      "POST /lodgements/:id/requisitions/*",
+      "POST /lodgements/:id/approval",
+    ],
     leavers: [(spare, spare.new_request("POST", "/logout", ""))],
   }
 }
@@ -735,6 +740,7 @@ test "Bo can't tell that Ann has lodged" with scenarios {
       for client in [bo, anonymous()] {
         _ = clients.raise(client, id, "Lot 1")
         _ = clients.clear(client, id, 1)
+        _ = clients.approve(client, id, 1)
       }
     }
 

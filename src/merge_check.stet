@@ -21,6 +21,7 @@ pub fn is_next_version(later: Lodgement, earlier: Lodgement, bundle: Bundle) -> 
     last_upload,
     lots: held,
     has_open_requisition: _,
+    approval: _,
   } = earlier
 
   later.surveyor_name == surveyor_name
@@ -33,7 +34,11 @@ pub fn is_next_version(later: Lodgement, earlier: Lodgement, bundle: Bundle) -> 
 
 // Whether the two are the same in all that the surveyor supplied.
 pub fn is_same_version(later: Lodgement, earlier: Lodgement) -> Bool {
-  later == Lodgement { ..earlier, has_open_requisition: later.has_open_requisition }
+  later == Lodgement {
+    ..earlier,
+    has_open_requisition: later.has_open_requisition,
+    approval: later.approval,
+  }
 }
 
 fn has_merged(after: Lots, before: Lots, bundle: Bundle, upload: Int) -> Bool {

@@ -25,11 +25,13 @@ pub UploadIndexes is store.Indexes<(Text, Int), Private<Upload>> {
 }
 
 // By lodgement.
-pub data RequisitionIndexes { open: store.Index<Text> }
+pub data RequisitionIndexes { open: store.Index<Text>, uncleared: store.Index<Text> }
 
 pub RequisitionIndexes is store.Indexes<(Text, Int), Private<Requisition>> {
   fn add_keys(edit self, key: (Text, Int), stored: Private<Requisition>) {
-    if stored.read_for_index(@open).progress() is :open { @open.add(key.0) }
+    progress = stored.read_for_index(@open).progress()
+    if progress is :open { @open.add(key.0) }
+    if progress is not :cleared { @uncleared.add(key.0) }
   }
 }
 
@@ -65,6 +67,16 @@ pub State is saved_state.Stored {
   fn rules(before: State, after: State, edit tx: Tx) {
     // A new table won't compile until it's listed here.
     State { lodgements, uploads, requisitions, used_keys } = after
+
+    // A new upload would change its lodgement, so this rules that out too.
+    is_final = lodgements.all_old_rows(before.lodgements, stored => opened(stored).approval is none)
+      and requisitions.all_changes(before.requisitions, ((id, _), _, _) => {
+        before.lodgements.read(id, stored => opened(stored).approval is not none) != true
+      })
+
+    kept_is_final =
+      tx.keeps_rule("an approved lodgement and its requisitions never change", is_final)
+    proved require kept_is_final
 
     only_own = lodgements.all_changes(before.lodgements, (_, was, now) => {
       (now?.owner == tx.user_id and (was is none or was?.owner == tx.user_id))
@@ -163,6 +175,21 @@ pub State is saved_state.Stored {
     kept_is_in_step =
       tx.keeps_rule("a lodgement says whether it has an open requisition", is_in_step)
     proved require kept_is_in_step
+
+    is_approved_as_seen = lodgements.all_changes(before.lodgements, (id, was, now) => {
+      later = opened(now else return true)
+      approval = later.approval else return true
+      is_examination(tx, was, now)
+        and approval.upload == later.last_upload
+        and later.report().is_accepted()
+        and requisitions.count_by(it => it.uncleared, id) == 0
+    })
+
+    kept_is_approved_as_seen = tx.keeps_rule(
+      "only an examiner approves, and only an accepted last upload with every requisition cleared",
+      is_approved_as_seen,
+    )
+    proved require kept_is_approved_as_seen
 
     // Otherwise a retry could lodge twice, or one surveyor's key could refuse another's upload.
     own_keys = used_keys.all_changes(before.used_keys, ((sender, _), was, now) => {

@@ -2,6 +2,7 @@
 // would notice if a rule were weakened or removed. They name the rule that refuses each change,
 // since a later one would often refuse it too.
 
+import ./lodgements { Approval }
 import ./lots { Bundle, Lots, PlanEntry, ScheduleEntry }
 
 const quota_bytes = 100_000
@@ -340,4 +341,52 @@ test "a lodgement says whether it has an open requisition" {
     state => resubmit(edit state, second_version()),
   )
   expect hidden == rule
+}
+
+fn approve(edit state: State, id: Str, upload: Int) {
+  approval = Approval { examiner: "eve", upload, approved_at: Moment.epoch() }
+  edit_lodgement(edit state, id, lodgement => lodgement.approval = approval)
+}
+
+test "only an examiner approves, and only an accepted last upload with every requisition cleared" {
+  rule =
+    "only an examiner approves, and only an accepted last upload with every requisition cleared"
+  expect broken_rule("eve", state => approve(edit state, "x", 1)) is none
+  expect broken_rule("eve", state => approve(edit state, "x", each(0, 2))) == rule
+
+  by_herself = broken_rule(each("ann", appointed_ann), state => {
+    resubmit(edit state, second_version())
+    approve(edit state, "x", 2)
+  })
+
+  expect by_herself == rule
+
+  for spoiled in 0..3 {
+    broken = broken_after(
+      state => match spoiled {
+        0 => edit_lodgement(edit state, "x", lodgement => lodgement.parent_area = 301)
+        1 => put_requisition(edit state, 1, raised())
+        else => put_requisition(edit state, 1, Requisition { ..raised(), answered_by: 1 })
+      },
+      "eve",
+      state => approve(edit state, "x", 1),
+    )
+    expect broken == rule
+  }
+}
+
+test "an approved lodgement and its requisitions never change" {
+  change = each(0..4)
+  broken = broken_after(
+    state => approve(edit state, "x", 1),
+    if change == 0 { "ann" } else { "eve" },
+    state => match change {
+      0 => resubmit(edit state, second_version())
+      1 => edit_lodgement(edit state, "x", lodgement => lodgement.approval = none)
+      2 => approve(edit state, "x", 2)
+      else => state.requisitions.put(("x", 1), Private("ann", raised()))
+    },
+  )
+
+  expect broken == "an approved lodgement and its requisitions never change"
 }

@@ -5,7 +5,7 @@ part view_specs
 import format
 import json { Json }
 import ./labels { LabelKey }
-import ./lodgements { Lodgement, Stage }
+import ./lodgements { Approval, Lodgement, Stage }
 import ./lots { Lots, PlanEntry, ScheduleEntry }
 import ./reconcile { Disagreement, Document, Report }
 import ./requisitions { Progress, Requisition }
@@ -88,7 +88,13 @@ pub fn receipt(id: Str, upload: Int, stored: Lodgement) -> Receipt {
   }
 }
 
-pub data Summary is Json {
+pub data ApprovalView is Json { examiner: Text, upload: Int, approved_at: Moment }
+
+pub fn approval(stored: Approval) -> ApprovalView {
+  ApprovalView { examiner: stored.examiner, upload: stored.upload, approved_at: stored.approved_at }
+}
+
+pub data Summary {
   id: Text,
   surveyor: Text,
   parcel: Text,
@@ -97,7 +103,10 @@ pub data Summary is Json {
   last_upload: Int,
   status: Status,
   stage: Stage,
+  approval: ApprovalView?,
 }
+
+pub Summary is Json { writes_null = true }
 
 pub fn summary(id: Str, stored: Lodgement) -> Summary {
   claim summarizes(result, id, stored)
@@ -112,6 +121,7 @@ pub fn summary(id: Str, stored: Lodgement) -> Summary {
     last_upload: stored.last_upload,
     status: status_of(report),
     stage: stored.stage(report),
+    approval: stored.approval.map(given => approval(given)),
   }
 }
 
