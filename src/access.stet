@@ -7,6 +7,7 @@ import server/private_rows { Private }
 import server/saved_state { Tx }
 import server/store
 import ./lodgements { Lodgement, Upload }
+import ./parcels
 import ./provenance
 import ./quota { Quota }
 import ./requisitions { Requisition }
@@ -92,6 +93,12 @@ pub fn has_open_requisition(state: State, examined: Examined) -> Bool {
 
 pub fn has_uncleared_requisition(state: State, examined: Examined) -> Bool {
   state.requisitions.count_by(it => it.uncleared, examined.id) > 0
+}
+
+// Returns the id of the approved lodgement of this one's parcel, if there is one.
+pub fn approved_for_parcel(state: State, examined: Examined) -> Text? {
+  key = parcels.key_of(examined.lodgement.parcel)
+  state.lodgements.all_with_key(it => it.approved_parcel, key).keys().first()
 }
 
 pub fn requisition(

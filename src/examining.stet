@@ -118,8 +118,7 @@ fn approve_lodgement(caller: SignedIn<Text>, id: Str, body: Later<NewApproval>) 
   })
 }
 
-// A case's name is its refusal's `error`.
-type Obstacle = approved | stale | needs_correction | uncleared
+type Obstacle = approved | stale | needs_correction | uncleared | parcel_taken(Text)
 
 // Returns the first reason why the lodgement can't be approved at this upload.
 fn obstacle(state: State, examined: Examined, upload: Int) -> Obstacle? {
@@ -128,20 +127,22 @@ fn obstacle(state: State, examined: Examined, upload: Int) -> Obstacle? {
   if upload != lodgement.last_upload { return :stale }
   if not lodgement.report().is_accepted() { return :needs_correction }
   if access.has_uncleared_requisition(state, examined) { return :uncleared }
-  none
+  :parcel_taken(try access.approved_for_parcel(state, examined))
 }
 
+// An `error.Error` won't do, since its message can't have an id.
 data Refused is Json { error: Text, message: Text }
 
 fn refuse(found: Obstacle) -> Response {
-  message: Text = match found {
-    :approved => "the lodgement is approved already"
-    :stale => "that isn't the lodgement's last upload"
-    :needs_correction => "the lodgement has disagreements"
-    :uncleared => "a requisition isn't cleared"
+  (code, message): (Text, Text) = match found {
+    :approved => ("approved", "the lodgement is approved already")
+    :stale => ("stale", "that isn't the lodgement's last upload")
+    :needs_correction => ("needs_correction", "the lodgement has disagreements")
+    :uncleared => ("uncleared", "a requisition isn't cleared")
+    :parcel_taken(other) => ("parcel_taken", "lodgement {other} of this parcel is approved")
   }
 
-  http.json(409, json.encode(Refused { error: found.name, message }))
+  http.json(409, json.encode(Refused { error: code, message }))
 }
 
 fn caller_name(tx: Tx) -> Text {

@@ -380,3 +380,44 @@ test "of an approval and a requisition at once, just one is saved" with scenario
     }
   })
 }
+
+test "a parcel is approved once, however it's spaced, and nobody learns that by lodging"
+    with scenarios {
+  with_lodgement((_, eve, id) => {
+    expect approve(eve, id, 1).status() == 201
+    power_loss()
+    start([])
+
+    bob = sign_up("bob")
+    (twin, other) = (lodge_four(bob, "ct\u{200b}12/345"), lodge_four(bob, "CT 12/346"))
+    for receipt in [twin, other] {
+      expect receipt.status() == 201 and standing(receipt) == "accepted with_examiner"
+    }
+
+    twin_id = twin.text_at("id")
+    refused = approve(eve, twin_id, 1)
+    expect refusal(refused) == "409 parcel_taken" and refused.text_at("message").contains(id)
+    expect standing(bob.get("/lodgements/{twin_id}")) == "accepted with_examiner"
+    expect approve(eve, other.text_at("id"), 1).status() == 201
+
+    _ = raise(eve, twin_id)
+    expect refusal(approve(eve, twin_id, 1)) == "409 uncleared"
+  })
+}
+
+test "of two approvals of one parcel at once, just one is saved" with scenarios {
+  with_lodgement((_, eve, id) => {
+    examiners = [eve, new_examiner("max")]
+    ids = [id, lodge_four(sign_up("bob"), "ct 12/345").text_at("id")]
+    replies = simulate(only: [], () => tasks.map_index(2, at => approve(examiners[at], ids[at], 1)))
+    expect replies.map(reply => reply.status()).sorted() == [201, 409]
+    for at, reply in replies {
+      stage = eve.get("/lodgements/{ids[at]}").text_at("stage")
+      if reply.status() == 201 {
+        expect stage == "approved"
+      } else {
+        expect refusal(reply) == "409 parcel_taken" and stage == "with_examiner"
+      }
+    }
+  })
+}

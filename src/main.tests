@@ -696,7 +696,13 @@ fn set_up_surveyor(name: Str) -> Customer {
   registrar = log_in("registrar")
   expect clients.raise(registrar, id, "Lot 1", "Ask {name}.").status() == 201
   expect clients.clear(registrar, id, 1).status() == 200
-  expect clients.approve(registrar, lodge_two_lots(surveyor).text_at("id"), 1).status() == 201
+
+  // These leave a parcel that's taken, and one that can still be approved.
+  rows = clients.schedule_text(List.filled_by(4, at => "Lot {at + 1},25,{name}").map(it => it[..]))
+  ids = ["A", "A", "B"].map(
+    parcel => lodge_four_lots(surveyor, "{parcel} of {name}", rows).text_at("id")
+  )
+  expect clients.approve(registrar, ids[0], 1).status() == 201
   Customer {
     people: [surveyor],
     staff: [registrar],

@@ -6,14 +6,19 @@ import server/store
 import ./access
 import ./lodgements { Lodgement, Upload }
 import ./merge_check
+import ./parcels
 import ./provenance
 import ./quota { Quota }
 import ./requisitions { Requisition }
 
-pub data LodgementIndexes { surveyor: store.Index<Text> }
+pub data LodgementIndexes { surveyor: store.Index<Text>, approved_parcel: store.Index<Text> }
 
 pub LodgementIndexes is store.Indexes<Text, Private<Lodgement>> {
-  fn add_keys(edit self, _id: Text, stored: Private<Lodgement>) { @surveyor.add(stored.owner) }
+  fn add_keys(edit self, _id: Text, stored: Private<Lodgement>) {
+    lodgement = stored.read_for_index(@approved_parcel)
+    @surveyor.add(stored.owner)
+    if lodgement.approval is not none { @approved_parcel.add(parcels.key_of(lodgement.parcel)) }
+  }
 }
 
 pub data UploadIndexes { cost: store.Index<Text> }
@@ -190,6 +195,15 @@ pub State is saved_state.Stored {
       is_approved_as_seen,
     )
     proved require kept_is_approved_as_seen
+
+    is_approved_once = lodgements.all_changes(before.lodgements, (_, _, now) => {
+      later = opened(now else return true)
+      later.approval is none
+        or lodgements.count_by(it => it.approved_parcel, parcels.key_of(later.parcel)) == 1
+    })
+
+    kept_is_approved_once = tx.keeps_rule("no parcel has two approved lodgements", is_approved_once)
+    proved require kept_is_approved_once
 
     // Otherwise a retry could lodge twice, or one surveyor's key could refuse another's upload.
     own_keys = used_keys.all_changes(before.used_keys, ((sender, _), was, now) => {

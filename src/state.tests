@@ -2,7 +2,7 @@
 // would notice if a rule were weakened or removed. They name the rule that refuses each change,
 // since a later one would often refuse it too.
 
-import ./lodgements { Approval }
+import ./lodgements { Approval, Parcel }
 import ./lots { Bundle, Lots, PlanEntry, ScheduleEntry }
 
 const quota_bytes = 100_000
@@ -389,4 +389,18 @@ test "an approved lodgement and its requisitions never change" {
   )
 
   expect broken == "an approved lodgement and its requisitions never change"
+}
+
+test "no parcel has two approved lodgements" {
+  (parcel, rule): (Parcel, Text?) =
+    each(("ct12/345", some("no parcel has two approved lodgements")), ("CT 12/346", none))
+  broken = broken_after(
+    state => {
+      approve(edit state, "x", 1)
+      save(edit state, "bo", "y", Lodgement { ..first_version(), parcel }, first_bundle())
+    },
+    "eve",
+    state => approve(edit state, "y", 1),
+  )
+  expect broken == rule
 }
