@@ -6,7 +6,7 @@ import server/http { SignedIn }
 import server/private_rows { Private }
 import server/saved_state { Tx }
 import server/store
-import ./lodgements { Lodgement, Upload }
+import ./lodgements { Lodgement, Stage, Upload }
 import ./parcels
 import ./provenance
 import ./quota { Quota }
@@ -155,6 +155,21 @@ pub fn own_lodgements(
   }
 
   state.lodgements.all_with_key(it => it.surveyor, caller.id).reversed()
+}
+
+// Those at this stage that the caller may see, newest first.
+pub fn lodgements_at(
+  state: State,
+  caller: SignedIn<Text>,
+  stage: Stage,
+) -> store.Iter<Text, Private<Lodgement>, store.InMemory, store.ByIndex<Text>> {
+  from state
+
+  if is_examiner(caller) {
+    state.lodgements.all_with_key(it => it.stage, stage.name).reversed()
+  } else {
+    state.lodgements.all_with_key(it => it.surveyor_and_stage, (caller.id, stage.name)).reversed()
+  }
 }
 
 // Oldest first.

@@ -757,5 +757,8 @@ test "Bo can't tell that Ann has lodged" with scenarios {
 
     next = bo.get("/lodgements?limit=1").text_at("next")
     worlds.also_get(["/lodgements?limit=1&from={next}", "/lodgements?limit=2"])
+    for stage in ["with_surveyor", "with_examiner", "approved"] {
+      worlds.also_get(["/lodgements?stage={stage}", "/lodgements?stage={stage}&limit=1"])
+    }
   })
 }

@@ -11,12 +11,20 @@ import ./provenance
 import ./quota { Quota }
 import ./requisitions { Requisition }
 
-pub data LodgementIndexes { surveyor: store.Index<Text>, approved_parcel: store.Index<Text> }
+pub data LodgementIndexes {
+  surveyor: store.Index<Text>,
+  stage: store.Index<Text>,
+  surveyor_and_stage: store.Index<(Text, Text)>,
+  approved_parcel: store.Index<Text>,
+}
 
 pub LodgementIndexes is store.Indexes<Text, Private<Lodgement>> {
   fn add_keys(edit self, _id: Text, stored: Private<Lodgement>) {
-    lodgement = stored.read_for_index(@approved_parcel)
+    lodgement = stored.read_for_index(@stage)
+    stage = lodgement.stage(lodgement.report())
     @surveyor.add(stored.owner)
+    @stage.add(stage.name)
+    @surveyor_and_stage.add((stored.owner, stage.name))
     if lodgement.approval is not none { @approved_parcel.add(parcels.key_of(lodgement.parcel)) }
   }
 }

@@ -6,7 +6,7 @@ import server/private_rows { Private }
 import server/sheets
 import server/verbs { Verbs }
 import ./access
-import ./lodgements { Lodgement }
+import ./lodgements { Lodgement, Stage }
 import ./merged_schedule { Row }
 import ./provenance
 import ./reconcile
@@ -23,12 +23,23 @@ pub fn add_routes(edit router: http.Router<Text>) {
 pub type PageSize = Int where 1 <= it <= 50
 pub data Wanted is http.Query { from: Text = "", limit: PageSize = 50 }
 
+data WantedStage { stage: Stage? }
+WantedStage is http.Query { null_is_none = false }
+
 data LodgementPage { lodgements: List<Summary>, next: Text? }
 LodgementPage is Json { writes_null = true }
 
-fn list(caller: SignedIn<Text>, request: Request, wanted: Wanted) -> LodgementPage {
+fn list(
+  caller: SignedIn<Text>,
+  request: Request,
+  only: WantedStage,
+  wanted: Wanted,
+) -> LodgementPage {
   database.read(request, state => {
-    page = if access.every_lodgement(state, caller) is some(all) {
+    page = if only.stage is some(stage) {
+      queue = access.lodgements_at(state, caller, stage)
+      queue.page(wanted.from, wanted.limit, (id, stored) => summary(caller, id, stored))
+    } else if access.every_lodgement(state, caller) is some(all) {
       all.page(wanted.from, wanted.limit, (id, stored) => summary(caller, id, stored))
     } else {
       own = access.own_lodgements(state, caller)
