@@ -5,6 +5,7 @@ import ./clients {
   approve, clear, log_in, new_examiner, plan_part, raise, resubmit, schedule_part, send_form,
   sign_up,
 }
+import ./examination_model { Action, Case }
 import ./main { with_server }
 
 // Lodges Lot 1 to Lot 4, each of 25, in a parcel of 100.
@@ -460,5 +461,63 @@ test "working through a page of the queue skips nothing on the next" with scenar
     next = eve.get(path).text_at("next")
     expect approve(eve, newer, 1).status() == 201
     expect eve.get("{path}&from={next}").text_at("lodgements.0.id") == older
+  })
+}
+
+type Which = Int where 0 <= it <= 1
+type Actions = List<(Which, Action)> where it.size <= 12
+
+test "after any actions on two lodgements of a parcel, the server agrees with the model" (
+  actions: Actions,
+) with scenarios {
+  set_time_limit(120s)
+  with_lodgement((ann, eve, id) => {
+    surveyors = [ann, sign_up("bob")]
+    ids = [id, lodge_four(surveyors[1], "ct12/345").text_at("id")]
+    var cases = [Case {}, Case {}]
+    for (at, action) in actions {
+      reply = match action {
+        :raise(none) => raise(eve, ids[at])
+        :raise(some(lot)) => raise(eve, ids[at], "LOT {lot}")
+        :send(lot) => send_lot(surveyors[at], ids[at], "lot {lot}")
+        :send_wrong(lot) => send_lot(surveyors[at], ids[at], "lot {lot}", 26)
+        :clear(number) => clear(eve, ids[at], number)
+        :approve => approve(eve, ids[at], cases[at].uploads)
+        :approve_first => approve(eve, ids[at], 1)
+      }
+
+      is_parcel_taken = cases[1 - at].is_approved
+      expected = cases[at].act(action, is_parcel_taken)
+      expect expected == if reply.status() < 400 { "{reply.status()}" } else { refusal(reply) }
+      expect states(eve, ids[at]) == cases[at].states()
+      expect eve.get("/lodgements/{ids[at]}").text_at("stage") == cases[at].stage()
+      expect queue(surveyors[at], cases[at].stage()) == [[ids[at]]]
+    }
+
+    // The indexes are built afresh at a start.
+    power_loss()
+    start([])
+    for stage in ["with_surveyor", "with_examiner", "approved"] {
+      expect queue(eve, stage)
+        == [[1, 0].filter(at => cases[at].stage() == stage).map(at => ids[at])]
+    }
+  })
+}
+
+test "whatever fails, a requisition is saved once, and an acknowledged approval stays"
+    with scenarios {
+  set_time_limit(120s)
+  with_lodgement((ann, eve, id) => {
+    other_id = lodge_four(ann, "CT 2").text_at("id")
+    (raised, approval) = simulate(() => (raise(keyed(eve, "r1"), id), approve(eve, other_id, 1)))
+    power_loss()
+    start([])
+
+    saved = states(ann, id).size
+    if raised.end is :status(201) { expect saved == 1 }
+    expect queue(eve, "with_surveyor") == if saved == 1 { [[id]] } else { [[]] }
+    if approval.end is :status(201) { expect queue(eve, "approved") == [[other_id]] }
+    expect raise(keyed(eve, "r1"), id).status() == if saved == 1 { 200 } else { 201 }
+    expect states(ann, id) == ["open null null"]
   })
 }

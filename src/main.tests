@@ -636,6 +636,26 @@ test "resubmitted lots add up toward the quota, which is each surveyor's own and
   })
 }
 
+// The surveyor has room left for one small upload, and for less than these requisitions' text.
+test "requisitions cost a surveyor no quota, and an upload that's past it answers none"
+    with scenarios {
+  scenarios.run(main, settings: clients.registrar_settings + ["SURVEYOR_QUOTA_MIB=1"], () => {
+    (ann, eve) = (sign_up("ann"), new_examiner("eve"))
+    id = lodge_two_lots(ann).text_at("id")
+    rows = List.filled(301, "Lot 1,100,{"x".repeat(1_000)}")
+    expect resubmit(ann, id, schedule: rows.map(it => it[..])).status() == 201
+    for _ in 0..12 {
+      expect clients.raise(eve, id, text: "x".repeat(1_000)).status() == 201
+    }
+
+    first_state = "requisitions.0.state"
+    expect resubmit(ann, id, schedule: rows[..2].map(it => it[..])).text_at("error") == "over_quota"
+    expect ann.get("/lodgements/{id}/requisitions").text_at(first_state) == "open"
+    expect resubmit(ann, id, schedule: ["Lot 1,100,Iris"]).status() == 201
+    expect ann.get("/lodgements/{id}/requisitions").text_at(first_state) == "answered"
+  })
+}
+
 test "two uploads at once can't share the last of a quota" with scenarios {
   scenarios.run(main, settings: ["SURVEYOR_QUOTA_MIB=1"], () => {
     ann = sign_up("ann")
