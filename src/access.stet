@@ -71,6 +71,17 @@ pub check Examined {
 }
 
 pub fn lodgement_to_examine(state: State, caller: SignedIn<Text>, tx: Tx, id: Str) -> Examined {
+  claim succeeds
+    == (caller.role > surveyor
+      and tx.role > surveyor
+      and state.lodgements.row(id) is some(row)
+      and row.owner != tx.user_id)
+  claim if succeeds {
+    result.id == id
+      and state.lodgements.row(id)?.owner == result.surveyor
+      and identical(provenance.lodgement_at(state, id), some(result.lodgement))
+  }
+
   if not is_examiner(caller) or tx.role < examiner {
     fail error.forbidden("only an examiner can do that", code: "not_an_examiner")
   }
@@ -88,17 +99,42 @@ pub fn next_requisition_number(state: State, examined: Examined) -> Int {
 }
 
 pub fn has_open_requisition(state: State, examined: Examined) -> Bool {
+  claim result == any number: Int {
+    provenance.requisition_at(state, examined.id, number)?.progress() == :open
+  }
+
   state.requisitions.count_by(it => it.open, examined.id) > 0
 }
 
 pub fn has_uncleared_requisition(state: State, examined: Examined) -> Bool {
+  claim result == any number: Int {
+    provenance.requisition_at(state, examined.id, number) is some(raised)
+      and raised.cleared_by is none
+  }
+
   state.requisitions.count_by(it => it.uncleared, examined.id) > 0
 }
 
 // Returns the id of the approved lodgement of this one's parcel, if there is one.
 pub fn approved_for_parcel(state: State, examined: Examined) -> Text? {
+  claim (result is none)
+    == (state.lodgements.count_by(
+      it => it.approved_parcel,
+      parcels.key_of(examined.lodgement.parcel),
+    ) == 0)
+  claim if result is some(id) { is_approved_for(state, id, examined.lodgement.parcel) }
+  claim if result is none {
+    every id: Text { not is_approved_for(state, id, examined.lodgement.parcel) }
+  }
+
   key = parcels.key_of(examined.lodgement.parcel)
   state.lodgements.all_with_key(it => it.approved_parcel, key).keys().first()
+}
+
+pub spec fn is_approved_for(state: State, id: Text, parcel: Str) -> Bool {
+  provenance.lodgement_at(state, id) is some(other)
+    and other.approval is not none
+    and parcels.key_of(other.parcel) == parcels.key_of(parcel)
 }
 
 pub fn requisition(
@@ -107,7 +143,13 @@ pub fn requisition(
   examined: Examined,
   number: Int,
 ) -> Requisition {
+  claim if succeeds {
+    state.requisitions.row((examined.id, number))?.owner == examined.surveyor
+      and identical(provenance.requisition_at(state, examined.id, number), some(result))
+  }
+
   stored = error.found(state.requisitions.get((examined.id, number)))
+  if stored.owner != examined.surveyor { panic("a requisition is its lodgement's surveyor's") }
   error.found(read(caller, stored))
 }
 
@@ -164,6 +206,15 @@ pub fn lodgements_at(
   stage: Stage,
 ) -> store.Iter<Text, Private<Lodgement>, store.InMemory, store.ByIndex<Text>> {
   from state
+  claim result.plan.is_exact and result.plan.is_reversed and not result.plan.is_limited
+  claim every id: Text {
+    row = state.lodgements.row(id)
+    is_listed = row is some(stored)
+      and may_see(caller, stored.owner)
+      and provenance.opened(stored) is some(lodgement)
+      and lodgements.is_at(lodgement, stage)
+    identical(result.plan.rows.get(id), if is_listed { row } else { none })
+  }
 
   if is_examiner(caller) {
     state.lodgements.all_with_key(it => it.stage, stage.name).reversed()
@@ -202,6 +253,20 @@ pub fn requisitions(
   id: Str,
 ) -> store.Iter<(Text, Int), Private<Requisition>> {
   from state
+  claim succeeds == (state.lodgements.row(id) is some(row) and may_see(caller, row.owner))
+  claim if fails refusal { identical(refusal, error.not_found()) }
+  claim if succeeds {
+    result.plan.is_exact and not result.plan.is_reversed and not result.plan.is_limited
+  }
+
+  claim if succeeds {
+    every key: (Text, Int) {
+      identical(
+        result.plan.rows.get(key),
+        if key.0 == id { state.requisitions.row(key) } else { none },
+      )
+    }
+  }
 
   _ = lodgement(state, caller, id)
   state.requisitions.all().under(id)
@@ -209,6 +274,18 @@ pub fn requisitions(
 
 // The numbers and rows of a lodgement's open requisitions, for its surveyor's upload to answer.
 pub fn own_open_requisitions(state: State, tx: Tx, id: Str) -> List<(Int, Requisition)> {
+  claim every (number, open) in result {
+    state.requisitions.row((id, number))?.owner == tx.user_id
+      and identical(provenance.requisition_at(state, id, number), some(open))
+      and open.progress() is :open
+  }
+
+  claim every number: Int {
+    if provenance.requisition_at(state, id, number)?.progress() == :open {
+      result.any(found => found.0 == number)
+    }
+  }
+
   state.requisitions.all_with_key(it => it.open, id).to_list().map((((_, number), stored)) => {
     (number, read_own(tx, stored) else panic("a requisition is its lodgement's surveyor's"))
   })
@@ -219,9 +296,11 @@ pub fn used_key(state: State, caller: SignedIn<Text>, key_hash: Str) -> UsedKey?
   read(caller, stored) else panic("a key is stored under its owner")
 }
 
+pub fn own_cost(state: State, tx: Tx) -> Size { state.uploads.sum_by(it => it.cost, tx.user_id) }
+
 // Call this once the change has stored its upload, which a refusal then undoes.
 pub fn check_quota(state: State, tx: Tx) {
-  if state.uploads.sum_by(it => it.cost, tx.user_id) > settings.Given<Quota>.get().bytes {
+  if own_cost(state, tx) > settings.Given<Quota>.get().bytes {
     fail error.forbidden("these lots would take you past your quota", code: "over_quota")
   }
 }

@@ -15,6 +15,9 @@ import ./requisitions { Requisition }
 import ./state { database, State }
 import ./views
 import ./wording
+import ./provenance
+import ./parcels
+import ./reconcile
 
 pub fn add_routes(edit router: http.Router<Text>) {
   router.write("POST /lodgements/:id/requisitions", raise_requisition)
@@ -96,10 +99,19 @@ fn clear_requisition(caller: SignedIn<Text>, id: Str, number: Later<Int>) -> Res
 // Call this after changing a requisition. It writes the lodgement, which may take megabytes, only
 // when its first requisition opens or its last stops being open.
 fn update_stage(edit state: State, examined: Examined) {
+  claim if (state.requisitions.count_by(it => it.open, examined.id) > 0)
+      == examined.lodgement.has_open_requisition {
+    identical(state, old state)
+  } else {
+    is_rewritten(state, old state, examined, Lodgement {
+      ..examined.lodgement,
+      has_open_requisition: not examined.lodgement.has_open_requisition,
+    })
+  }
+
   has_open_requisition = access.has_open_requisition(state, examined)
   if has_open_requisition != examined.lodgement.has_open_requisition {
-    updated = Lodgement { ..examined.lodgement, has_open_requisition }
-    state.lodgements.put(examined.id, Private(examined.surveyor, updated))
+    rewrite(edit state, examined, Lodgement { ..examined.lodgement, has_open_requisition })
   }
 }
 
@@ -108,26 +120,96 @@ data NewApproval is Json { upload: Int }
 fn approve_lodgement(caller: SignedIn<Text>, id: Str, body: Later<NewApproval>) -> Response {
   database.change(caller, (state, tx) => {
     examined = access.lodgement_to_examine(state, caller, tx, id)
-    upload = body.read().upload
-    if obstacle(state, examined, upload) is some(found) { return refuse(found) }
+    approval = Approval {
+      examiner: caller_name(tx),
+      upload: body.read().upload,
+      approved_at: tx.now,
+    }
 
-    approval = Approval { examiner: caller_name(tx), upload, approved_at: tx.now }
-    approved = Lodgement { ..examined.lodgement, approval }
-    state.lodgements.put(id, Private(examined.surveyor, approved))
+    save_approval(edit state, examined, approval) catch obstacle { return refuse(obstacle) }
     http.json_of(201, views.approval(approval))
   })
 }
 
 type Obstacle = approved | stale | needs_correction | uncleared | parcel_taken(Text)
 
-// Returns the first reason why the lodgement can't be approved at this upload.
-fn obstacle(state: State, examined: Examined, upload: Int) -> Obstacle? {
+fn save_approval(edit state: State, examined: Examined, approval: Approval) fails Obstacle {
+  claim if fails obstacle {
+    identical(state, old state) and is_first_obstacle(obstacle, state, examined, approval.upload)
+  }
+
+  claim if succeeds {
+    is_rewritten(state, old state, examined, Lodgement { ..examined.lodgement, approval })
+  }
+
+  claim if succeeds {
+    examined.lodgement.approval is none
+      and approval.upload == examined.lodgement.last_upload
+      and examined.lodgement.report().is_accepted()
+      and state.requisitions.count_by(it => it.uncleared, examined.id) == 0
+      and state.lodgements.count_by(
+        it => it.approved_parcel,
+        parcels.key_of(examined.lodgement.parcel),
+      ) <= 1
+  }
+
   lodgement = examined.lodgement
-  if lodgement.approval is not none { return :approved }
-  if upload != lodgement.last_upload { return :stale }
-  if not lodgement.report().is_accepted() { return :needs_correction }
-  if access.has_uncleared_requisition(state, examined) { return :uncleared }
-  :parcel_taken(try access.approved_for_parcel(state, examined))
+  if lodgement.approval is not none { fail Obstacle.approved }
+  if approval.upload != lodgement.last_upload { fail Obstacle.stale }
+  if not lodgement.report().is_accepted() { fail Obstacle.needs_correction }
+  if access.has_uncleared_requisition(state, examined) { fail Obstacle.uncleared }
+  if access.approved_for_parcel(state, examined) is some(id) { fail Obstacle.parcel_taken(id) }
+  prove state.lodgements.count_by(it => it.approved_parcel, parcels.key_of(lodgement.parcel)) == 0
+  rewrite(edit state, examined, Lodgement { ..lodgement, approval })
+}
+
+// The obstacle is really there, and none that comes before it is.
+spec fn is_first_obstacle(
+  obstacle: Obstacle,
+  state: State,
+  examined: Examined,
+  upload: Int,
+) -> Bool {
+  lodgement = examined.lodgement
+  is_unapproved = lodgement.approval is none
+  is_current = is_unapproved and upload == lodgement.last_upload
+  is_accepted = is_current and reconcile.agrees(lodgement.lots, lodgement.parent_area)
+  has_uncleared = any number: Int {
+    provenance.requisition_at(state, examined.id, number) is some(raised)
+      and raised.cleared_by is none
+  }
+
+  match obstacle {
+    :approved => not is_unapproved
+    :stale => is_unapproved and not is_current
+    :needs_correction => is_current and not is_accepted
+    :uncleared => is_accepted and has_uncleared
+    :parcel_taken(id) =>
+      is_accepted and not has_uncleared and access.is_approved_for(state, id, lodgement.parcel)
+  }
+}
+
+fn rewrite(edit state: State, examined: Examined, take lodgement: Lodgement) {
+  claim is_rewritten(state, old state, examined, old lodgement)
+  claim every key: Text {
+    state.lodgements.count_by(it => it.approved_parcel, key)
+      <= (old state).lodgements.count_by(it => it.approved_parcel, key) + 1
+  }
+
+  state.lodgements.put(examined.id, Private(examined.surveyor, lodgement))
+}
+
+// The examined lodgement is now `lodgement`, and no other row has changed.
+spec fn is_rewritten(
+  after: State,
+  before: State,
+  examined: Examined,
+  lodgement: Lodgement,
+) -> Bool {
+  identical(after, State { ..before, lodgements: after.lodgements })
+    and after.lodgements.differs_only_at(before.lodgements, examined.id)
+    and after.lodgements.row(examined.id)?.owner == examined.surveyor
+    and identical(provenance.lodgement_at(after, examined.id), some(lodgement))
 }
 
 // An `error.Error` won't do, since its message can't have an id.

@@ -37,8 +37,21 @@ pub type Stage = with_surveyor | with_examiner | approved
 
 // `report` is this lodgement's, which is slow to work out again.
 pub fn Lodgement.stage(self, report: Report) -> Stage {
+  proved require report.is_accepted() == reconcile.agrees(@lots, @parent_area)
+  claim is_at(self, result)
+
   if @approval is not none { return :approved }
   if report.is_accepted() and not @has_open_requisition { :with_examiner } else { :with_surveyor }
+}
+
+pub spec fn is_at(lodgement: Lodgement, stage: Stage) -> Bool {
+  is_sent_back =
+    lodgement.has_open_requisition or not reconcile.agrees(lodgement.lots, lodgement.parent_area)
+  match stage {
+    :approved => lodgement.approval is not none
+    :with_surveyor => lodgement.approval is none and is_sent_back
+    :with_examiner => lodgement.approval is none and not is_sent_back
+  }
 }
 
 pub fn Lodgement.refuse_if_approved(self) {
@@ -63,6 +76,7 @@ pub fn Lodgement.with_upload(self, bundle: Bundle) -> Lodgement fails Refusal {
       and result.parent_area == @parent_area
       and result.surveyor_name == @surveyor_name
       and result.lodged_at == @lodged_at
+      and result.approval == @approval
   }
 
   claim if succeeds { can_withdraw(@lots, bundle) and fits_limit(result.lots) }

@@ -109,6 +109,7 @@ fn save(edit state: State, tx: Tx, id: Str, chosen: Lodgement, take upload: Uplo
   claim if succeeds {
     provenance.lodgement_at(state, id) is some(saved)
       and views.is_true_verdict(result.status, result.disagreements, saved)
+      and lodgements.is_at(saved, result.stage)
       and result.id == id
       and result.upload == saved.last_upload
       and identical(provenance.upload_at(state, id, result.upload), some(old upload))
@@ -119,6 +120,15 @@ fn save(edit state: State, tx: Tx, id: Str, chosen: Lodgement, take upload: Uplo
       ..chosen.with_upload((old upload).bundle),
       has_open_requisition: saved.has_open_requisition,
     })
+  }
+
+  // The lodgement says whether any of its requisitions is still open, and no other's are touched.
+  claim if succeeds {
+    provenance.lodgement_at(state, id)?.has_open_requisition
+        == (state.requisitions.count_by(it => it.open, id) > 0)
+      and every key: (Text, Int) {
+        key.0 == id or identical(state.requisitions.row(key), (old state).requisitions.row(key))
+      }
   }
 
   claim if fails refusal {
@@ -136,17 +146,61 @@ fn save(edit state: State, tx: Tx, id: Str, chosen: Lodgement, take upload: Uplo
 
 // Returns whether any are still open.
 fn answer_requisitions(edit state: State, tx: Tx, id: Str, upload: Int, bundle: Bundle) -> Bool {
-  var is_any_left = false
-  for (number, open) in access.own_open_requisitions(state, tx, id) {
-    if open.is_addressed_by(bundle) {
-      answered = Requisition { ..open, answered_by: upload }
-      state.requisitions.put((id, number), Private(tx.user_id, answered))
+  claim identical(state, State { ..old state, requisitions: state.requisitions })
+
+  // It answers each open one that the upload addresses, and changes no other.
+  claim every key: (Text, Int) {
+    if key.0 == id
+        and provenance.requisition_at(old state, id, key.1) is some(earlier)
+        and earlier.progress() is :open
+        and earlier.is_addressed_by(bundle) {
+      is_answered(state, old state, key, tx.user_id, upload)
     } else {
-      is_any_left = true
+      identical(state.requisitions.row(key), (old state).requisitions.row(key))
     }
   }
 
-  is_any_left
+  claim result == any number: Int {
+    provenance.requisition_at(state, id, number)?.progress() == :open
+  }
+
+  claim result == (state.requisitions.count_by(it => it.open, id) > 0)
+
+  open = access.own_open_requisitions(state, tx, id)
+  for done, (number, requisition) in open {
+    invariant every key: (Text, Int) {
+      if key.0 == id
+          and any at in 0..done { open[at].0 == key.1 and open[at].1.is_addressed_by(bundle) } {
+        is_answered(state, old state, key, tx.user_id, upload)
+      } else {
+        identical(state.requisitions.row(key), (old state).requisitions.row(key))
+      }
+    }
+
+    if requisition.is_addressed_by(bundle) {
+      answered = Requisition { ..requisition, answered_by: upload }
+      state.requisitions.put((id, number), Private(tx.user_id, answered))
+      prove is_answered(state, old state, (id, number), tx.user_id, upload)
+    }
+  }
+
+  proof provenance.open_ones_are_counted(state, id)
+  open.any(((_, requisition)) => not requisition.is_addressed_by(bundle))
+}
+
+spec fn is_answered(
+  after: State,
+  before: State,
+  key: (Text, Int),
+  surveyor: Text,
+  upload: Int,
+) -> Bool {
+  before.requisitions.row(key) is some(was)
+    and after.requisitions.row(key) is some(now)
+    and was.owner == surveyor
+    and now.owner == surveyor
+    and provenance.opened(was) is some(earlier)
+    and identical(provenance.opened(now), some(Requisition { ..earlier, answered_by: upload }))
 }
 
 data Refused is Json { error: Text, message: Text, problems: List<FormProblem> }

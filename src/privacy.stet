@@ -6,6 +6,7 @@ import server/http { SignedIn }
 import server/saved_state { Tx }
 import server/store
 import ./access
+import ./lodgements { Stage }
 import ./state { State }
 
 // The two states have the same rows for this surveyor. The rest may differ in any way.
@@ -23,6 +24,12 @@ spec fn has_rows_of(a: State, b: State, surveyor: Text) -> Bool {
       // `State.rules` gives an upload its lodgement's owner, so these two tests agree.
       if a.uploads.row(key)?.owner == surveyor or a.lodgements.row(key.0)?.owner == surveyor {
         identical(b.uploads.row(key), a.uploads.row(key))
+      }
+    }
+    and every key: (Text, Int) {
+      // The same goes for a requisition.
+      if a.requisitions.row(key)?.owner == surveyor or a.lodgements.row(key.0)?.owner == surveyor {
+        identical(b.requisitions.row(key), a.requisitions.row(key))
       }
     }
     and every hash: Text {
@@ -82,6 +89,64 @@ pub proof fn a_list_of_uploads_or_its_refusal_is_the_same(
     outcome(() => access.uploads(b, caller, id)),
   ) {
     (:given(one), :given(other)) => walk_alike(one.plan, other.plan)
+    (:refused(one), :refused(other)) => identical(one, other)
+    else => false
+  }
+}
+
+pub proof fn a_list_of_requisitions_or_its_refusal_is_the_same(
+  a: State,
+  b: State,
+  caller: SignedIn<Text>,
+  id: Text,
+) {
+  require caller.role <= access.surveyor, differ_only_in_others(a, b, caller.id)
+  claim match (
+    outcome(() => access.requisitions(a, caller, id)),
+    outcome(() => access.requisitions(b, caller, id)),
+  ) {
+    (:given(one), :given(other)) => walk_alike(one.plan, other.plan)
+    (:refused(one), :refused(other)) => identical(one, other)
+    else => false
+  }
+}
+
+pub proof fn the_list_at_a_stage_is_the_same(
+  a: State,
+  b: State,
+  caller: SignedIn<Text>,
+  stage: Stage,
+) {
+  require caller.role <= access.surveyor, differ_only_in_others(a, b, caller.id)
+  claim walk_alike(
+    access.lodgements_at(a, caller, stage).plan,
+    access.lodgements_at(b, caller, stage).plan,
+  )
+}
+
+// An upload only asks about a lodgement of its own surveyor.
+pub proof fn an_upload_finds_the_same_requisitions(a: State, b: State, tx: Tx, id: Text) {
+  require differ_only_in_others(a, b, tx.user_id), a.lodgements.row(id)?.owner == tx.user_id
+  claim if access.own_open_requisitions(a, tx, id) returns one
+      and access.own_open_requisitions(b, tx, id) returns other {
+    every found in one { other.has(found) }
+  }
+}
+
+// So a surveyor never gets the `Examined` that an examiner's other reads need.
+pub proof fn a_surveyor_is_refused_any_examination_alike(
+  a: State,
+  b: State,
+  caller: SignedIn<Text>,
+  tx: Tx,
+  id: Text,
+  other_id: Text,
+) {
+  require caller.role <= access.surveyor
+  claim match (
+    outcome(() => access.lodgement_to_examine(a, caller, tx, id).id),
+    outcome(() => access.lodgement_to_examine(b, caller, tx, other_id).id),
+  ) {
     (:refused(one), :refused(other)) => identical(one, other)
     else => false
   }

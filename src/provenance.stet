@@ -4,6 +4,7 @@ import server/private_rows { Private }
 import ./labels { LabelKey }
 import ./lodgements { Lodgement, Upload }
 import ./lots { Bundle, Lots, Supplied }
+import ./requisitions { Requisition }
 import ./state { State }
 
 pub spec fn holds(state: State) -> Bool {
@@ -73,6 +74,10 @@ pub spec fn upload_at(state: State, id: Text, number: Int) -> Upload? {
   opened(try state.uploads.row((id, number)))
 }
 
+pub spec fn requisition_at(state: State, id: Text, number: Int) -> Requisition? {
+  opened(try state.requisitions.row((id, number)))
+}
+
 pub spec fn opened<T: Copy + Owned>(stored: Private<T>) -> T? {
   stored.read(private_rows.read_as(stored.owner))
 }
@@ -84,8 +89,13 @@ spec fn bundle_at(state: State, id: Text, number: Int) -> Bundle? {
 // A change that keeps every upload, and that at most merges one more into each lodgement.
 pub spec fn only_merges(before: State, after: State) -> Bool {
   keeps_uploads(before, after) and every id: Text {
-    identical(lodgement_at(after, id), lodgement_at(before, id)) or merges_one(before, after, id)
+    keeps_lots(before, after, id) or merges_one(before, after, id)
   }
+}
+
+spec fn keeps_lots(before: State, after: State, id: Text) -> Bool {
+  (earlier, later) = (lodgement_at(before, id), lodgement_at(after, id))
+  identical(later?.lots, earlier?.lots) and later?.last_upload == earlier?.last_upload
 }
 
 spec fn keeps_uploads(before: State, after: State) -> Bool {
@@ -106,4 +116,9 @@ spec fn merges_one(before: State, after: State, id: Text) -> Bool {
 
 pub proof fn is_kept_by_merges(before: State, after: State) {
   claim if holds(before) and only_merges(before, after) { holds(after) }
+}
+
+pub proof fn open_ones_are_counted(state: State, id: Text) {
+  claim (state.requisitions.count_by(it => it.open, id) > 0)
+    == any number: Int { requisition_at(state, id, number)?.progress() == :open }
 }

@@ -14,6 +14,9 @@ pub data Requisition {
 pub type Progress = open | answered | cleared
 
 pub fn Requisition.progress(self) -> Progress {
+  claim (result is :cleared) == (@cleared_by is not none)
+  claim (result is :open) == (@cleared_by is none and @answered_by is none)
+
   if @cleared_by is not none {
     :cleared
   } else if @answered_by is not none {
@@ -25,6 +28,12 @@ pub fn Requisition.progress(self) -> Progress {
 
 // Whether this upload is one that answers it, if it's still open.
 pub fn Requisition.is_addressed_by(self, bundle: Bundle) -> Bool {
+  claim if @lot is none { result }
+  claim if @lot is some(label) {
+    key = labels.key_of(label)
+    result == (bundle.plan.has(key) or bundle.schedule.has(key) or bundle.withdrawn.has(key))
+  }
+
   label = @lot else return true
   bundle.names(labels.key_of(label))
 }

@@ -81,16 +81,6 @@ pub State is saved_state.Stored {
     // A new table won't compile until it's listed here.
     State { lodgements, uploads, requisitions, used_keys } = after
 
-    // A new upload would change its lodgement, so this rules that out too.
-    is_final = lodgements.all_old_rows(before.lodgements, stored => opened(stored).approval is none)
-      and requisitions.all_changes(before.requisitions, ((id, _), _, _) => {
-        before.lodgements.read(id, stored => opened(stored).approval is not none) != true
-      })
-
-    kept_is_final =
-      tx.keeps_rule("an approved lodgement and its requisitions never change", is_final)
-    proved require kept_is_final
-
     only_own = lodgements.all_changes(before.lodgements, (_, was, now) => {
       (now?.owner == tx.user_id and (was is none or was?.owner == tx.user_id))
         or is_examination(tx, was, now)
@@ -138,6 +128,37 @@ pub State is saved_state.Stored {
     kept_is_used = tx.keeps_rule("an upload is merged in the change that saves it", is_used)
     proved require kept_is_used
 
+    // Otherwise a retry could lodge twice, or one surveyor's key could refuse another's upload.
+    own_keys = used_keys.all_changes(before.used_keys, ((sender, _), was, now) => {
+      used = now?.read(reader) else return false
+      saved = (used.lodgement, used.number)
+      is_new_upload = uploads.has(saved) and not before.uploads.has(saved)
+      is_new_requisition = requisitions.has(saved) and not before.requisitions.has(saved)
+      was is none and sender == tx.user_id and (is_new_upload or is_new_requisition)
+    })
+
+    kept_own_keys =
+      tx.keeps_rule("a key is its sender's for good, and names what it came with", own_keys)
+    proved require kept_own_keys
+
+    // Otherwise one surveyor could fill the server's memory, and nobody could lodge.
+    fits_quota = uploads.all_changes(before.uploads, (_, _, _) => {
+      access.own_cost(after, tx) <= settings.Given<Quota>.get().bytes
+    })
+
+    kept_fits_quota = tx.keeps_rule("no upload takes its surveyor past the quota", fits_quota)
+    proved require kept_fits_quota
+
+    // A new upload would change its lodgement, so this rules that out too.
+    is_final = lodgements.all_old_rows(before.lodgements, stored => opened(stored).approval is none)
+      and requisitions.all_changes(before.requisitions, ((id, _), _, _) => {
+        before.lodgements.read(id, stored => opened(stored).approval is not none) != true
+      })
+
+    kept_is_final =
+      tx.keeps_rule("an approved lodgement and its requisitions never change", is_final)
+    proved require kept_is_final
+
     is_attached = requisitions.all_changes(before.requisitions, ((id, _), was, now) => {
       now is some(row)
         and lodgements.read(id, stored => stored.owner == row.owner) == true
@@ -182,7 +203,11 @@ pub State is saved_state.Stored {
     )
     proved require kept_is_answered_or_cleared
 
-    is_in_step = lodgements.all_changes(before.lodgements, (id, _, _) => knows_if_open(after, id))
+    is_in_step = lodgements.all_changes(before.lodgements, (id, was, now) => {
+      says_open = now.map(stored => opened(stored).has_open_requisition)
+      says_open == was.map(stored => opened(stored).has_open_requisition)
+        or knows_if_open(after, id)
+    })
       and requisitions.all_changes(before.requisitions, ((id, _), _, _) => knows_if_open(after, id))
 
     kept_is_in_step =
@@ -207,32 +232,11 @@ pub State is saved_state.Stored {
     is_approved_once = lodgements.all_changes(before.lodgements, (_, _, now) => {
       later = opened(now else return true)
       later.approval is none
-        or lodgements.count_by(it => it.approved_parcel, parcels.key_of(later.parcel)) == 1
+        or lodgements.count_by(it => it.approved_parcel, parcels.key_of(later.parcel)) <= 1
     })
 
     kept_is_approved_once = tx.keeps_rule("no parcel has two approved lodgements", is_approved_once)
     proved require kept_is_approved_once
-
-    // Otherwise a retry could lodge twice, or one surveyor's key could refuse another's upload.
-    own_keys = used_keys.all_changes(before.used_keys, ((sender, _), was, now) => {
-      used = now?.read(reader) else return false
-      saved = (used.lodgement, used.number)
-      is_new_upload = uploads.has(saved) and not before.uploads.has(saved)
-      is_new_requisition = requisitions.has(saved) and not before.requisitions.has(saved)
-      was is none and sender == tx.user_id and (is_new_upload or is_new_requisition)
-    })
-
-    kept_own_keys =
-      tx.keeps_rule("a key is its sender's for good, and names what it came with", own_keys)
-    proved require kept_own_keys
-
-    // Otherwise one surveyor could fill the server's memory, and nobody could lodge.
-    fits_quota = uploads.all_changes(before.uploads, (_, _, _) => {
-      uploads.sum_by(it => it.cost, tx.user_id) <= settings.Given<Quota>.get().bytes
-    })
-
-    kept_fits_quota = tx.keeps_rule("no upload takes its surveyor past the quota", fits_quota)
-    proved require kept_fits_quota
 
     // This part never runs. It follows each lot back through all of its lodgement's uploads.
     if not tx.skips_proof {

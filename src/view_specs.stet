@@ -57,6 +57,10 @@ pub spec fn summarizes(sent: Summary, id: Str, stored: Lodgement) -> Bool {
     and sent.parent_area_dm2 == stored.parent_area
     and sent.lodged_at == stored.lodged_at
     and sent.last_upload == stored.last_upload
+    and lodgements.is_at(stored, sent.stage)
+    and sent.approval?.examiner == stored.approval?.examiner
+    and sent.approval?.upload == stored.approval?.upload
+    and sent.approval?.approved_at == stored.approval?.approved_at
 }
 
 // Each lot is sent once, since `Lots.keys` has each key once.

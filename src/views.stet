@@ -77,6 +77,7 @@ pub data Receipt is Json {
 pub fn receipt(id: Str, upload: Int, stored: Lodgement) -> Receipt {
   claim result.id == id and result.upload == upload
   claim is_true_verdict(result.status, result.disagreements, stored)
+  claim lodgements.is_at(stored, result.stage)
 
   report = stored.report()
   Receipt {
