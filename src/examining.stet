@@ -153,6 +153,13 @@ fn save_approval(edit state: State, examined: Examined, approval: Approval) fail
       ) <= 1
   }
 
+  // No other plan of this land was approved first.
+  claim if succeeds {
+    every id: Text {
+      not access.is_approved_for(old state, id, examined.lodgement.parcel)
+    }
+  }
+
   lodgement = examined.lodgement
   if lodgement.approval is not none { fail Obstacle.approved }
   if approval.upload != lodgement.last_upload { fail Obstacle.stale }

@@ -4,6 +4,7 @@ import server/private_rows { Private }
 import server/saved_state { Tx }
 import server/store
 import ./access
+import ./approvals
 import ./lodgements { Lodgement, Upload }
 import ./merge_check
 import ./parcels
@@ -243,6 +244,9 @@ pub State is saved_state.Stored {
       proof provenance.is_kept_by_merges(before, after)
       prove provenance.only_merges(before, after)
       proved require if provenance.holds(before) { provenance.holds(after) }
+
+      // And it shows that the rules above add up to what titles rely on.
+      proved require if approvals.are_sound(before) { approvals.are_sound(after) }
     }
   }
 }

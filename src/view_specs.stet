@@ -93,3 +93,14 @@ pub spec fn shows_schedule(sent: [ScheduleView], entries: [ScheduleEntry], uploa
       and sent[at].upload == upload
   }
 }
+
+spec fn shows_requisition(sent: RequisitionView, number: Int, stored: Requisition) -> Bool {
+  sent.number == number
+    and sent.lot == stored.lot
+    and sent.text == stored.text
+    and sent.examiner == stored.examiner
+    and sent.raised_at == stored.raised_at
+    and sent.state == stored.progress()
+    and sent.answered_by == stored.answered_by
+    and sent.cleared_by == stored.cleared_by
+}

@@ -190,6 +190,8 @@ pub data RequisitionView {
 pub RequisitionView is Json { writes_null = true }
 
 pub fn requisition(number: Int, stored: Requisition) -> RequisitionView {
+  claim shows_requisition(result, number, stored)
+
   RequisitionView {
     number,
     lot: stored.lot,
