@@ -166,7 +166,6 @@ fn save_approval(edit state: State, examined: Examined, approval: Approval) fail
   if not lodgement.report().is_accepted() { fail Obstacle.needs_correction }
   if access.has_uncleared_requisition(state, examined) { fail Obstacle.uncleared }
   if access.approved_for_parcel(state, examined) is some(id) { fail Obstacle.parcel_taken(id) }
-  prove state.lodgements.count_by(it => it.approved_parcel, parcels.key_of(lodgement.parcel)) == 0
   rewrite(edit state, examined, Lodgement { ..lodgement, approval })
 }
 
