@@ -1,5 +1,6 @@
-// Sends the built server the largest bundle that it allows, corrects one lot, kills the server, and
-// checks what's left. PROGRAM, PORT and URL come from the test runner.
+// Sends the built server the largest bundle that it allows, has one lot queried, corrected and
+// approved, kills the server, and checks what's left. PROGRAM, PORT and URL come from the test
+// runner.
 import exec
 import json
 import multipart { Part }
@@ -10,7 +11,16 @@ const lot_count = 5_000
 
 fn start() -> exec.Child {
   program = settings.program("PROGRAM") else panic("PROGRAM isn't set")
-  options = exec.Start { output: :pipe, error: :inherit, overrides: exec.any_environment() }
+  options = exec.Start {
+    output: :pipe,
+    error: :inherit,
+    overrides: exec.any_environment(),
+    settings: [
+      exec.EnvVar { name: "REGISTRAR_NAME", value: "registrar" },
+      exec.EnvVar { name: "REGISTRAR_PASSWORD", value: "registrar password" },
+    ],
+  }
+
   :started(server) = exec.start(program, options) else panic("the server didn't start")
   if Exec.stream(server, :output)?.next() is none { panic("the server didn't start") }
   server
@@ -48,13 +58,28 @@ fn main() {
   if receipt.at("status").text() != "accepted" { panic("the bundle wasn't accepted") }
 
   id = receipt.at("id").text()
+  var examiner = web.Client { site: web.site(url) }
+  entered =
+    examiner.post_json<json.Tree>("/login", `{"name":"registrar","password":"registrar password"}`)
+  examiner.auth = web.bearer_from_secret(copy entered.at("token").text(), url)
+  query = json.object().put("lot", label(7)).put("text", owner(7)).finish()
+  _ = examiner.post_json<json.Tree>("/lodgements/{id}/requisitions", query)
+
   correction = "label,area_dm2,owner\n{label(7)},100,Kai\n"
   _ = post_form(api, "/lodgements/{id}/uploads", [
     :file("schedule", "fix.csv", "text/csv", correction),
   ])
 
+  cleared = examiner.post_json<json.Tree>("/lodgements/{id}/requisitions/1/clear", "\{}")
+  if cleared.at("answered_by").int() != 2 { panic("the requisition wasn't answered") }
+  _ = examiner.post_json<json.Tree>("/lodgements/{id}/approval", `{"upload":2}`)
+
   _ = exec.stop(server, :kill, 0s)
   server = start()
+
+  if api.get("/lodgements?stage=approved").json().at("lodgements").items().count() != 1 {
+    panic("the approval was lost")
+  }
 
   var merged = "\u{feff}label,area_dm2,owner,plan_upload,schedule_upload\r\n"
   for number in 0..lot_count {
