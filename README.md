@@ -2,8 +2,8 @@
 
 An HTTP service for a land registry's intake. A surveyor uploads a subdivision plan with its lot
 schedule, is told of every disagreement by lot, and resubmits just the lots that need correcting.
-Examiners download the merged schedule and fetch any original upload. SPEC.md has the brief, and
-NOTES.md the rules and the open questions.
+Examiners download the merged schedule, fetch any original upload, raise requisitions and approve the
+lodgement. SPEC.md has the brief, and NOTES.md the rules and the open questions.
 
 ## Running it
 
@@ -22,7 +22,11 @@ own quota. Once its memory or its disk is full, everyone's uploads get 507.
 resubmission writes its whole lodgement again, and the store only frees that space later. One account
 that corrected the largest lodgement without a pause used up to 10 GB. Four at once used 30 GB in
 about three minutes, and that was still growing. Resubmissions aren't limited in rate, so the 50 GB
-covers a burst, and not someone who keeps it up.
+covers a burst, and not someone who keeps it up. An examiner's request also writes the whole lodgement
+if it approves it, opens its only open requisition or clears its last.
+
+**Back up the data before upgrading** from a release without requisitions. This one opens that data as
+it is, but the older one refuses it once a requisition or an approval has been saved.
 
 Join, and lodge a bundle whose schedule has a slip in Lot 2's area:
 
@@ -50,6 +54,15 @@ Appoint an examiner, who downloads the merged schedule and the first upload's:
     curl -s $URL/lodgements/$ID/schedule.csv -H "$EVE"
     curl -s $URL/lodgements/$ID/uploads/1/schedule -H "$EVE"
 
+She finds it in her queue and raises a requisition. Ann answers it, and Eve clears it and approves:
+
+    curl -s "$URL/lodgements?stage=with_examiner" -H "$EVE"
+    curl -s $URL/lodgements/$ID/requisitions -H "$EVE" --json '{"lot":"Lot 2","text":"Full name?"}'
+    printf 'label,area_dm2,owner\nLot 2,55000,Jonathan Reyes\n' > fix.csv
+    curl -s $URL/lodgements/$ID/uploads -H "$ANN" -F schedule=@fix.csv
+    curl -s -X POST $URL/lodgements/$ID/requisitions/1/clear -H "$EVE"
+    curl -s $URL/lodgements/$ID/approval -H "$EVE" --json '{"upload":3}'
+
 ## The files
 
 Both are UTF-8, and areas are whole square decimetres, in digits alone.
@@ -76,26 +89,52 @@ A form may have 8 MiB and 1,000 parts, a lodgement 5,000 lots, a label 100 bytes
 | `PUT`, `DELETE /examiners/:name` | The registrar appoints or dismisses an examiner |
 | `POST /lodgements` | Lodges the fields `parcel` and `parent_area_dm2`, and the files `plan` and `schedule` |
 | `POST /lodgements/:id/uploads` | Resubmits any of `plan`, `schedule`, and a field `withdraw` for each label to remove |
-| `GET /lodgements` | A surveyor's own lodgements, or all of them for an examiner, newest first |
-| `GET /lodgements/:id` | Its status, disagreements and lots, with the upload that supplied each |
+| `GET /lodgements` | A surveyor's own lodgements, or all of them for an examiner, newest first. `?stage=` keeps one stage |
+| `GET /lodgements/:id` | Its status, stage, approval, disagreements and lots, with the upload that supplied each |
 | `GET /lodgements/:id/schedule.csv` | The merged schedule, or 409 while the lodgement needs correction |
 | `GET /lodgements/:id/uploads` | Its uploads, oldest first |
 | `GET /lodgements/:id/uploads/:number/plan`, `…/schedule` | An original file |
 | `GET /lodgements/:id/history?lot=LABEL` | Each upload that named this lot, and what it said |
+| `POST /lodgements/:id/requisitions` | An examiner raises one, from JSON with `text` and an optional `lot` |
+| `GET /lodgements/:id/requisitions` | Its requisitions, oldest first |
+| `POST /lodgements/:id/requisitions/:number/clear` | An examiner clears one, for good |
+| `POST /lodgements/:id/approval` | An examiner approves, from JSON with `upload`, the last one that they saw |
 | `GET /healthz` | Whether the server is up |
 
 A list comes in pages of up to 50 (`?limit=`), so pass its `next` as `?from=`. An upload that can't
 be read or merged gets 422 with its `problems`, and nothing is saved. Send an `Idempotency-Key`
-header with an upload to make it safe to retry.
+header with an upload or a requisition to make it safe to retry.
 
 A disagreement's `kind` is `not_on_plan`, `not_scheduled`, `repeated_on_plan`,
 `repeated_on_schedule` or `areas_differ`. It's `plan_total` or `schedule_total`, with no lot, if that
 document doesn't add up to the parent parcel.
 
+## Examination
+
+Any examiner, including the registrar, may raise, clear and approve, except on what they lodged
+themselves (403 `own_lodgement`). A surveyor gets 403 `not_an_examiner`. Dismissing an examiner undoes
+nothing.
+
+- **A requisition's** `text` follows an owner's rules, and its `lot` has to be on the plan or the
+  schedule. Its `state` is `open` until the next upload that lists or withdraws that lot makes it
+  `answered`, or any upload if it has no lot. An examiner makes it `cleared`, from either state.
+- **An approval** gets 409 with the first `error` that applies: `approved` if it's approved already,
+  `stale` if that isn't the last upload, `needs_correction`, `uncleared` if a requisition isn't
+  cleared, and `parcel_taken` if another lodgement of the parcel is approved, whose id is in the message.
+- **Approval is final.** A resubmission or a new requisition then gets 409 `approved`. A retry of one
+  that was saved earlier still gets 200.
+- **A lodgement's `stage`** is `approved` once it is. Before that, it's `with_surveyor` if it needs
+  correction or has an open requisition, and otherwise `with_examiner`.
+
+**Other spellings of one title aren't caught.** Parcels are compared ignoring only case, spaces and
+invisible characters. So `CT 12/345`, `CT 12-345` and `CT 012/345` are three parcels, and each can be
+approved.
+
 ## What's proved, and what's tested
 
 The proofs trust the library's store and sign-in, and say nothing of a request that panics, which
-saves nothing. Two labels count as one lot there if `labels.key_of` says so, and that's only tested.
+saves nothing. Two labels count as one lot there if `labels.key_of` says so, and two parcels
+as one if `parcels.key_of` does. Those two are only tested.
 
 **Proved, about reading an upload:**
 
@@ -113,20 +152,39 @@ saves nothing. Two labels count as one lot there if `labels.key_of` says so, and
   a new lodgement has the form's parcel and parent area, are only tested.
 - A merge is refused only if it withdraws a label that the upload also lists or the lodgement
   doesn't have, or would leave over 5,000 lots on a document. Refusals of the form itself, and for
-  a role, a quota or a reused key, are only tested.
+  a role, a quota, a reused key or an approved lodgement, are only tested.
 
 **Proved of every route, about what's stored.** The first four are also checked before each save.
 
-- A lodgement changes only by the merge of one new upload, including its first, and every upload
-  that's saved is merged. A lot that it names gets just what was sent, credited to that upload, or
-  is removed if it was withdrawn. Every other lot keeps its values and their source.
-- No route alters or removes an upload's record, removes a lodgement, or changes another surveyor's.
-- No route alters or removes an idempotency key, or uses up another surveyor's.
+- A lodgement's lots change only by the merge of one new upload, including its first, and every
+  upload that's saved is merged. A lot that it names gets just what was sent, credited to that upload,
+  or is removed if it was withdrawn. Every other lot keeps its values and their source.
+- No route alters or removes an upload's record, or removes a lodgement. Nobody but its surveyor
+  changes anything in a lodgement other than its requisitions and its approval.
+- No route alters or removes an idempotency key, or uses up anyone else's.
 - No upload is saved that takes the cost of its surveyor's uploads past the quota. That the cost
   covers the memory that they take is only tested.
 - After any number of uploads, each lot has the values of the upload that it's credited to, no later
   correction or withdrawal has been undone, and a lot is gone only if it was withdrawn. That's proved
   from an empty store, and nothing checks it of rows that an older release saved.
+
+**Proved, about examination.** The first five are proved of every route, and also checked before each
+save.
+
+- Only an examiner raises, clears or approves, and never on a lodgement of their own.
+- A lodgement is approved only at its last upload, while it's accepted, with every requisition
+  cleared. After that, neither it nor its requisitions change.
+- No parcel gets a second approved lodgement.
+- A requisition begins open and is never removed. It changes only when a new upload that addresses it
+  answers it while it's open, or when it's cleared, which is for good.
+- Each change to a lodgement's requisitions keeps its record of whether one is open true.
+- After any number of requests, every approved lodgement is accepted, at its approval's upload, with
+  every requisition cleared.
+- An upload answers every open requisition of its lodgement that it addresses, and no other.
+- An examiner's well-formed approval is refused only for one of the five reasons, and for the first
+  that applies. That the upload which is checked and saved is the one in the request is only tested.
+- Also only tested: a requisition's number, checking its `text` and `lot`, that the right one is
+  cleared, the names and times that are recorded, and each refusal's status and `error`.
 
 **Proved, about what a user is sent.** These stop at the record that's handed to the JSON or CSV
 writer, and leave out the wording of each `message`.
@@ -135,6 +193,10 @@ writer, and leave out the wording of each `message`.
   the plan and once on the schedule, with the same area, and the areas add up to the parent parcel's.
 - The `disagreements` have every missing label, repeated label, differing area and wrong total, each
   once and with its areas, and nothing else. There are none exactly when it's accepted.
+- Their `stage` follows the rule above, and a list or a lodgement shows its stored `approval`. A
+  requisition is shown as it's stored.
+- The list for a stage has just the lodgements at that stage that the caller may see, in the usual
+  order. That only its last page is short is only tested.
 - A new upload's receipt is about the lodgement as it was saved. A retry's is only tested to be.
 - A lodgement shows each of its stored lots once, with the upload that supplied it.
 - There's a merged schedule exactly when the lodgement is accepted. It has each lot once, with its
@@ -144,11 +206,12 @@ writer, and leave out the wording of each `message`.
 
 **Proved, about privacy:**
 
-- A stored lodgement or upload is opened for its surveyor and the examiners, and for nobody else.
+- A stored lodgement, upload or requisition is opened for its surveyor and the examiners, and for nobody else.
 - Each row that a route finds for a surveyor, each refusal to find one, and the rows and order of
   each of their lists, are the same whatever other surveyors have lodged. The compiler checks that
   routes read the tables only through src/access.stet. Its one other read is of the surveyor's
   quota, and that others' uploads don't count toward that is only tested.
+- A surveyor who tries to raise, clear or approve gets the same refusal whatever the id.
 - The proof stops where the store cuts a list into pages. That a page, its `next` and the whole reply
   are the same too is only tested, on every route, with and without another surveyor's lodgement.
 - Nothing hides how long a reply takes, that the store is full, or that an account's name is taken.
@@ -156,5 +219,5 @@ writer, and leave out the wording of each `message`.
   and a gap can then show that somebody else joined or lodged.
 
 **Also only tested:** splitting the form into its parts, writing the JSON and the CSV, who may lodge
-or appoint examiners, the other limits, retries, simultaneous uploads, and that an original is the
+or appoint examiners, the other limits, retries, simultaneous requests, and that an original is the
 file that was sent, byte for byte, even after a crash, a power loss or a full disk.
