@@ -10,14 +10,14 @@ import server/verbs { Verbs }
 import ./access { Examined }
 import ./labels
 import ./lodgements { Approval, Lodgement }
+import ./parcels
+import ./provenance
+import ./reconcile
 import ./repeats
 import ./requisitions { Requisition }
 import ./state { database, State }
 import ./views
 import ./wording
-import ./provenance
-import ./parcels
-import ./reconcile
 
 pub fn add_routes(edit router: http.Router<Text>) {
   router.write("POST /lodgements/:id/requisitions", raise_requisition)

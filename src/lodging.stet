@@ -131,6 +131,15 @@ fn save(edit state: State, tx: Tx, id: Str, chosen: Lodgement, take upload: Uplo
       }
   }
 
+  // No requisition that this upload addresses is left open.
+  claim if succeeds {
+    every number: Int {
+      if provenance.requisition_at(state, id, number) is some(left) and left.progress() is :open {
+        not left.is_addressed_by((old upload).bundle)
+      }
+    }
+  }
+
   claim if fails refusal {
     lodgements.is_deserved(refusal, chosen, (old upload).bundle) and identical(state, old state)
   }
