@@ -345,12 +345,18 @@ test "approval is final, even after a kill, but retries still get their replies"
   })
 }
 
+// An upload stores its file before its change, so the approval would always win unless it's held
+// back.
 test "of an approval and an upload at once, just one is saved" with scenarios {
+  head_start = each(0ms, 1ms, 5ms, 50ms)
   with_lodgement((ann, eve, id) => {
     (approval, upload) = simulate(
       only: [],
       () => tasks.all(
-        () => approve(eve, id, 1),
+        () => {
+          scenarios.wait(head_start)
+          approve(eve, id, 1)
+        },
         () => resubmit(ann, id, schedule: ["Lot 2,25,Zoe"]),
       ),
     )
