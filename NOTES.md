@@ -1,8 +1,10 @@
 # Notes
 
 ## Open questions about the spec
-- **How is a mistaken approval put right?** It isn't. Approval is final, so one of the wrong plan, or
-  of a mistyped parcel, bars every other lodgement of that parcel for good.
+- **Should a surveyor be told that someone else has lodged their parcel?** They aren't. The ticket for
+  `same_parcel` asks for all the other lodgements, but then anyone could join, lodge a parcel and learn
+  who else had, which rule 6 forbids. So a surveyor's `same_parcel` and `same_parcel_count` cover only
+  their own lodgements, even if another's is approved. An examiner's cover everyone's.
 
 ## Rules that must always hold
 1. Every lot on an accepted schedule matches exactly one label on the plan, whatever its case and
@@ -14,8 +16,8 @@
    other lot keeps its values, and still says which upload supplied them. A lot's values are always
    those of that upload.
 5. An upload that was acknowledged is never lost or altered, and can be fetched byte for byte.
-6. Only I can change my lots and files, and only I and the examiners can see my lodgement. No list
-   or refusal tells another surveyor that it exists.
+6. Only I can change my lots and files, and only I and the examiners can see my lodgement. No list,
+   count or refusal tells another surveyor that it exists.
 7. A retry under my idempotency key is never saved twice, and nobody else can use up my keys.
 8. No one surveyor can take more of the server's memory than their quota allows.
 9. If my schedule is saved, each of its lines, other than the headings and blank rows, gives exactly
@@ -25,6 +27,9 @@
     arrives at the same moment.
 11. No parcel has two approved lodgements.
 12. Only an examiner can raise, clear or approve, and never on a lodgement that they lodged.
+13. If my approval would get `parcel_taken`, the lodgement that's in the way is the first that I'm shown
+    in `same_parcel`.
+14. A lodgement never lists or counts itself, or one of another parcel.
 
 ## Other rules that a user would notice
 - The plan's format is the one in README.md.
@@ -68,10 +73,10 @@
   quote that's misplaced or never closed, or with a lone CR outside quotes.
 - A form with a part that its route doesn't know is refused with 400.
 - A retry under the same `Idempotency-Key` gets 200 with the first try's id and upload number, and
-  the lodgement's disagreements and stage as they are now. A requisition's retry gets it as it is now.
-  Keys don't expire, and a different upload or requisition under a used key gets 409 `key_reused`.
-  The order of the form's parts, and the files' names, don't make it different. Clearing and approving
-  ignore the header.
+  the lodgement's disagreements, stage and `same_parcel_count` as they are now. A requisition's retry
+  gets it as it is now. Keys don't expire, and a different upload or requisition under a used key gets
+  409 `key_reused`. The order of the form's parts, and the files' names, don't make it different.
+  Clearing and approving ignore the header.
 - The merged schedule puts a `'` before a cell that a spreadsheet would run or take for a number,
   such as `=1+1` or `3-4`, and before no other, so a spreadsheet may read `MAR12` as a date. If that
   file is resubmitted, the `'` is read as part of the cell. Originals aren't altered, so they have no
@@ -80,6 +85,8 @@
   examiner can of their own lodgements, and gets 404 for anyone else's.
 - Two lodgements may name the same parcel, and both may be accepted, but only one can be approved. The
   characters that are ignored in comparing parcels are spaces and those that a label can't have.
+- In `same_parcel`, as in a list, "newest" goes by when a lodgement was first lodged, so a resubmission
+  doesn't move it.
 - No account, lodgement, upload or requisition can be deleted, so a surveyor's quota is for all
   time. Past it, an upload gets 403 `over_quota`.
 - Toward the quota of memory, an upload costs 4 KiB, and each lot that it lists or withdraws costs

@@ -123,6 +123,8 @@ nothing.
   cleared, and `parcel_taken` if another lodgement of the parcel is approved, whose id is in the message.
 - **Approval is final.** A resubmission or a new requisition then gets 409 `approved`. A retry of one
   that was saved earlier still gets 200.
+- **A mistaken approval isn't put right in this service.** An approval of the wrong plan, or of a
+  mistyped parcel, bars that parcel for good: no other lodgement of it can ever be approved.
 - **A lodgement's `stage`** is `approved` once it is. Before that, it's `with_surveyor` if it needs
   correction or has an open requisition, and otherwise `with_examiner`.
 
