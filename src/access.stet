@@ -223,6 +223,29 @@ pub fn lodgements_at(
   }
 }
 
+// Those of this parcel that the caller may see, newest first.
+fn lodgements_of(
+  state: State,
+  caller: SignedIn<Text>,
+  parcel: Str,
+) -> store.Iter<Text, Private<Lodgement>, store.InMemory, store.ByIndex<Text>> {
+  from state
+
+  key = parcels.key_of(parcel)
+  if is_examiner(caller) {
+    state.lodgements.all_with_key(it => it.parcel, key).reversed()
+  } else {
+    state.lodgements.all_with_key(it => it.surveyor_and_parcel, (caller.id, key)).reversed()
+  }
+}
+
+// How many lodgements of this parcel the caller may see, other than `id`, which needn't be saved
+// yet. It visits none of them.
+pub fn same_parcel_count(state: State, caller: SignedIn<Text>, id: Str, parcel: Str) -> Int {
+  itself = lodgements_of(state, caller, parcel).from(id).through(id)
+  lodgements_of(state, caller, parcel).count() - itself.count()
+}
+
 // Oldest first.
 pub fn uploads(
   state: State,

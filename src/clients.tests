@@ -50,6 +50,21 @@ pub fn lodge_two_lots(client: TestClient) -> Reply {
   lodge(client, ["Lot 1|100", "Lot 2|200"], ["lot 1,100,Iris", "LOT  2,200,Jon"])
 }
 
+// Lodges Lot 1 to Lot 4, each of 25, in a parcel of 100.
+pub fn lodge_four(client: TestClient, parcel: Str, last_area: Int = 25) -> Reply {
+  send_form(client, "/lodgements", [
+    :field("parcel", parcel),
+    :field("parent_area_dm2", "100"),
+    plan_part(plan_text(["Lot 1|25", "Lot 2|25", "Lot 3|25", "Lot 4|25"])),
+    schedule_part(schedule_text([
+      "Lot 1,25,Iris",
+      "lot 2,25,Jon",
+      "Lot 3,25,Kai",
+      "Lot 4,{last_area},Lee",
+    ])),
+  ])
+}
+
 // Leaves out a file that would have no lots.
 pub fn resubmit(
   client: TestClient,

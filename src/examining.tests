@@ -1,27 +1,9 @@
 // These tests run the real server, as those in main.tests do.
 import tasks
 import server/scenarios { Reply, TestClient, kill, power_loss, start }
-import ./clients {
-  approve, clear, log_in, new_examiner, plan_part, raise, resubmit, schedule_part, send_form,
-  sign_up,
-}
+import ./clients { approve, clear, lodge_four, log_in, new_examiner, raise, resubmit, sign_up }
 import ./examination_model { Action, Case }
 import ./main { with_server }
-
-// Lodges Lot 1 to Lot 4, each of 25, in a parcel of 100.
-fn lodge_four(client: TestClient, parcel: Str, last_area: Int = 25) -> Reply {
-  send_form(client, "/lodgements", [
-    :field("parcel", parcel),
-    :field("parent_area_dm2", "100"),
-    plan_part(clients.plan_text(["Lot 1|25", "Lot 2|25", "Lot 3|25", "Lot 4|25"])),
-    schedule_part(clients.schedule_text([
-      "Lot 1,25,Iris",
-      "lot 2,25,Jon",
-      "Lot 3,25,Kai",
-      "Lot 4,{last_area},Lee",
-    ])),
-  ])
-}
 
 // Ann has lodged the lodgement whose id the scene is given, and Eve is an examiner.
 fn with_lodgement(scene: fn(TestClient, TestClient, Text)) {

@@ -71,7 +71,7 @@ fn receive(
   choose: pure fn(State, edit Tx) -> (Text, Lodgement) fails error.Error,
 ) -> Response {
   // The lots that are saved are the ones that were read from this form.
-  claim before save(_, _, _, _, upload) {
+  claim before save(_, _, _, _, _, upload) {
     any forms.contents(sent) returned found {
       identical(sent, form) and found is :readable(read) and identical(upload.bundle, read)
     }
@@ -88,12 +88,13 @@ fn receive(
   attachments.create_many(caller, caller.id, folder, contents, database, (state, tx, stored) => {
     if attempt?.earlier(state, caller) is some(used) {
       current = access.own_lodgement(state, tx, used.lodgement)
-      return http.json_of(200, views.receipt(used.lodgement, used.number, current))
+      others = access.same_parcel_count(state, caller, used.lodgement, current.parcel)
+      return http.json_of(200, views.receipt(used.lodgement, used.number, current, others))
     }
 
     (id, chosen) = choose(state, edit tx)
     upload = forms.upload(form, stored, bundle, tx.now)
-    receipt = save(edit state, tx, id, chosen, upload) catch refusal {
+    receipt = save(edit state, caller, tx, id, chosen, upload) catch refusal {
       return refuse([forms.explain(refusal)])
     }
 
@@ -104,7 +105,14 @@ fn receive(
 }
 
 // Merges the upload into `chosen`, and stores both, with the requisitions that it answers.
-fn save(edit state: State, tx: Tx, id: Str, chosen: Lodgement, take upload: Upload) -> Receipt {
+fn save(
+  edit state: State,
+  caller: SignedIn<Text>,
+  tx: Tx,
+  id: Str,
+  chosen: Lodgement,
+  take upload: Upload,
+) -> Receipt {
   // The receipt is about what was stored, and gives the number that the upload can be fetched by.
   claim if succeeds {
     provenance.lodgement_at(state, id) is some(saved)
@@ -147,7 +155,8 @@ fn save(edit state: State, tx: Tx, id: Str, chosen: Lodgement, take upload: Uplo
   var lodgement = chosen.with_upload(upload.bundle)
   lodgement.has_open_requisition =
     answer_requisitions(edit state, tx, id, lodgement.last_upload, upload.bundle)
-  receipt = views.receipt(id, lodgement.last_upload, lodgement)
+  others = access.same_parcel_count(state, caller, id, lodgement.parcel)
+  receipt = views.receipt(id, lodgement.last_upload, lodgement, others)
   state.uploads.insert((id, lodgement.last_upload), Private(tx.user_id, upload))
   state.lodgements.put(id, Private(tx.user_id, lodgement))
   receipt

@@ -16,6 +16,8 @@ pub data LodgementIndexes {
   surveyor: store.Index<Text>,
   stage: store.Index<Text>,
   surveyor_and_stage: store.Index<(Text, Text)>,
+  parcel: store.Index<Text>,
+  surveyor_and_parcel: store.Index<(Text, Text)>,
   approved_parcel: store.Index<Text>,
 }
 
@@ -23,10 +25,13 @@ pub LodgementIndexes is store.Indexes<Text, Private<Lodgement>> {
   fn add_keys(edit self, _id: Text, stored: Private<Lodgement>) {
     lodgement = stored.read_for_index(@stage)
     stage = lodgement.stage(lodgement.report())
+    parcel = parcels.key_of(lodgement.parcel)
     @surveyor.add(stored.owner)
     @stage.add(stage.name)
     @surveyor_and_stage.add((stored.owner, stage.name))
-    if lodgement.approval is not none { @approved_parcel.add(parcels.key_of(lodgement.parcel)) }
+    @parcel.add(parcel)
+    @surveyor_and_parcel.add((stored.owner, parcel))
+    if lodgement.approval is not none { @approved_parcel.add(parcel) }
   }
 }
 

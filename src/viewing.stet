@@ -38,25 +38,26 @@ fn list(
   database.read(request, state => {
     page = if only.stage is some(stage) {
       queue = access.lodgements_at(state, caller, stage)
-      queue.page(wanted.from, wanted.limit, (id, stored) => summary(caller, id, stored))
+      queue.page(wanted.from, wanted.limit, (id, stored) => summary(state, caller, id, stored))
     } else if access.every_lodgement(state, caller) is some(all) {
-      all.page(wanted.from, wanted.limit, (id, stored) => summary(caller, id, stored))
+      all.page(wanted.from, wanted.limit, (id, stored) => summary(state, caller, id, stored))
     } else {
       own = access.own_lodgements(state, caller)
-      own.page(wanted.from, wanted.limit, (id, stored) => summary(caller, id, stored))
+      own.page(wanted.from, wanted.limit, (id, stored) => summary(state, caller, id, stored))
     }
 
     LodgementPage { lodgements: page.items, next: page.next }
   })
 }
 
-fn summary(caller: SignedIn<Text>, id: Str, stored: Private<Lodgement>) -> Summary? {
+fn summary(state: State, caller: SignedIn<Text>, id: Str, stored: Private<Lodgement>) -> Summary? {
   claim (result is not none) == access.may_see(caller, stored.owner)
   claim if result is some(listed) {
     provenance.opened(stored) is some(lodgement) and views.summarizes(listed, id, lodgement)
   }
 
-  views.summary(id, try access.read(caller, stored))
+  lodgement = try access.read(caller, stored)
+  views.summary(id, lodgement, access.same_parcel_count(state, caller, id, lodgement.parcel))
 }
 
 fn show(caller: SignedIn<Text>, request: Request, id: Str) -> LodgementView {
@@ -69,7 +70,8 @@ fn view_for(state: State, caller: SignedIn<Text>, id: Str) -> LodgementView {
     provenance.lodgement_at(state, id) is some(stored) and views.shows_lodgement(result, id, stored)
   }
 
-  views.lodgement(id, access.lodgement(state, caller, id))
+  lodgement = access.lodgement(state, caller, id)
+  views.lodgement(id, lodgement, access.same_parcel_count(state, caller, id, lodgement.parcel))
 }
 
 fn download_schedule(caller: SignedIn<Text>, request: Request, id: Str) -> Response {

@@ -71,10 +71,11 @@ pub data Receipt is Json {
   upload: Int,
   status: Status,
   stage: Stage,
+  same_parcel_count: Int,
   disagreements: List<DisagreementView>,
 }
 
-pub fn receipt(id: Str, upload: Int, stored: Lodgement) -> Receipt {
+pub fn receipt(id: Str, upload: Int, stored: Lodgement, same_parcel_count: Int) -> Receipt {
   claim result.id == id and result.upload == upload
   claim is_true_verdict(result.status, result.disagreements, stored)
   claim lodgements.is_at(stored, result.stage)
@@ -85,6 +86,7 @@ pub fn receipt(id: Str, upload: Int, stored: Lodgement) -> Receipt {
     upload,
     status: status_of(report),
     stage: stored.stage(report),
+    same_parcel_count,
     disagreements: disagreements(stored.lots, report),
   }
 }
@@ -105,11 +107,12 @@ pub data Summary {
   status: Status,
   stage: Stage,
   approval: ApprovalView?,
+  same_parcel_count: Int,
 }
 
 pub Summary is Json { writes_null = true }
 
-pub fn summary(id: Str, stored: Lodgement) -> Summary {
+pub fn summary(id: Str, stored: Lodgement, same_parcel_count: Int) -> Summary {
   claim summarizes(result, id, stored)
 
   report = stored.report()
@@ -123,6 +126,7 @@ pub fn summary(id: Str, stored: Lodgement) -> Summary {
     status: status_of(report),
     stage: stored.stage(report),
     approval: stored.approval.map(given => approval(given)),
+    same_parcel_count,
   }
 }
 
@@ -166,11 +170,11 @@ pub data LodgementView is Json {
   lots: List<LotView>,
 }
 
-pub fn lodgement(id: Str, stored: Lodgement) -> LodgementView {
+pub fn lodgement(id: Str, stored: Lodgement, same_parcel_count: Int) -> LodgementView {
   claim shows_lodgement(result, id, stored)
 
   LodgementView {
-    summary: format.Flat { value: summary(id, stored) },
+    summary: format.Flat { value: summary(id, stored, same_parcel_count) },
     disagreements: disagreements(stored.lots, stored.report()),
     lots: stored.lots.keys().map(key => lot(stored.lots, key)),
   }

@@ -1,0 +1,105 @@
+// These tests run the real server, as those in main.tests do.
+import tasks
+import server/scenarios { Reply, TestClient, kill, start }
+import server/two_worlds
+import ./clients { approve, lodge_four, log_in, new_examiner, resubmit, sign_up }
+import ./main { with_server }
+
+fn lodge(client: TestClient, parcel: Str = "CT 12/345") -> Text {
+  lodge_four(client, parcel).text_at("id")
+}
+
+fn count_in(reply: Reply) -> Int { reply.int_at("same_parcel_count") }
+
+// Each entry's id and count.
+fn counts_in_list(client: TestClient, query: Str = "") -> List<(Text, Int)> {
+  page = client.get("/lodgements{query}")
+  List.filled_by(page.int_at("lodgements.size"), at => {
+    (page.text_at("lodgements.{at}.id"), page.int_at("lodgements.{at}.same_parcel_count"))
+  })
+}
+
+test "two spellings of a parcel point to each other" with scenarios {
+  with_server(() => {
+    ann = sign_up("ann")
+    first = lodge_four(ann, "CT 12/345")
+    a = first.text_at("id")
+    expect count_in(first) == 0 and count_in(ann.get("/lodgements/{a}")) == 0
+
+    second = lodge_four(ann, "ct12/345")
+    b = second.text_at("id")
+    expect second.status() == 201 and count_in(second) == 1
+    expect count_in(ann.get("/lodgements/{a}")) == 1 and count_in(ann.get("/lodgements/{b}")) == 1
+    expect counts_in_list(ann) == [(b, 1), (a, 1)]
+  })
+}
+
+test "an examiner is shown another surveyor's lodgement of the parcel, at any stage"
+    with scenarios {
+  with_server(() => {
+    (ann, bob, eve) = (sign_up("ann"), sign_up("bob"), new_examiner("eve"))
+    a = lodge(ann)
+    b = lodge_four(bob, "CT\u{200b} 12/345", last_area: 26).text_at("id")
+    c = lodge(bob, "CT 12-345")
+    expect counts_in_list(eve, "?stage=with_examiner") == [(c, 0), (a, 1)]
+    expect counts_in_list(eve) == [(c, 0), (b, 1), (a, 1)]
+  })
+}
+
+test "a retry's receipt has the count as it is now, even after a kill" with scenarios {
+  with_server(() => {
+    ann = sign_up("ann")
+    keyed = ann.with_header("idempotency-key", "k1")
+    (a, _) = (lodge(keyed), lodge(ann))
+    kill()
+    start([])
+
+    retry = lodge_four(keyed, "CT 12/345")
+    expect retry.status() == 200 and retry.int_at("upload") == 1 and count_in(retry) == 1
+    receipt = resubmit(ann, a, schedule: ["Lot 1,25,Kai"])
+    expect receipt.status() == 201 and count_in(receipt) == 1
+  })
+}
+
+test "lodgements of one parcel at once each count those that were saved first" with scenarios {
+  with_server(() => {
+    ann = sign_up("ann")
+    receipts = simulate(only: [], () => tasks.map_index(3, _ => lodge_four(ann, "CT 12/345")))
+    expect receipts.map(receipt => count_in(receipt)).sorted() == [0, 1, 2]
+    expect counts_in_list(ann).map(((_, count)) => count) == [2, 2, 2]
+  })
+}
+
+test "a surveyor is shown only their own, unless they're made an examiner" with scenarios {
+  with_server(() => {
+    (ann, bob, registrar) = (sign_up("ann"), sign_up("bob"), log_in("registrar"))
+    a = lodge(ann)
+    expect approve(registrar, a, 1).status() == 201
+    (first, second) = (lodge_four(bob, "CT 12/345"), lodge_four(bob, "CT 12/345"))
+    (b, c) = (first.text_at("id"), second.text_at("id"))
+    expect count_in(first) == 0 and count_in(second) == 1
+    expect counts_in_list(ann) == [(a, 0)] and counts_in_list(bob) == [(c, 1), (b, 1)]
+
+    expect registrar.put("/examiners/bob", "").status() == 204
+    expect counts_in_list(bob) == [(c, 2), (b, 2), (a, 2)]
+    expect registrar.delete("/examiners/bob").status() == 204
+    expect counts_in_list(bob) == [(c, 1), (b, 1)]
+  })
+}
+
+test "Bob can't tell that Ann has lodged his parcel, or had it approved" with scenarios {
+  set_time_limit(5m)
+  two_worlds.run(with_server, worlds => {
+    (ann, bob, registrar) = (sign_up("ann"), sign_up("bob"), log_in("registrar"))
+    keyed = bob.with_header("idempotency-key", "k1")
+    own = lodge(keyed)
+    _ = worlds.secretly(owner: ann, outsiders: [bob], () => {
+      expect approve(registrar, lodge(ann), 1).status() == 201
+      lodge_four(ann, "CT 12/345")
+    })
+
+    _ = (lodge(bob), lodge(keyed), resubmit(bob, own, schedule: ["Lot 1,25,Kai"]))
+    _ = (bob.put("/examiners/ann", ""), bob.delete("/examiners/ann"))
+    worlds.also_get(["/lodgements?stage=with_examiner"])
+  })
+}
