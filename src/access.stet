@@ -62,6 +62,17 @@ pub fn lodgement(state: State, caller: SignedIn<Text>, id: Str) -> Lodgement {
   error.found(read(caller, stored))
 }
 
+// Looks at a lodgement without copying it, since it may take megabytes. Returns none if the caller
+// may not see it.
+pub fn read_lodgement<R: Owned>(
+  state: State,
+  caller: SignedIn<Text>,
+  id: Str,
+  look: fn(Lodgement) -> R,
+) -> R? {
+  try state.lodgements.read(id, stored => read(caller, stored).map(look))
+}
+
 // A lodgement that the change's caller may raise, clear or approve on. Only `lodgement_to_examine`
 // makes one, so a surveyor can't call the functions that take it.
 pub check Examined {
@@ -244,6 +255,22 @@ fn lodgements_of(
 pub fn same_parcel_count(state: State, caller: SignedIn<Text>, id: Str, parcel: Str) -> Int {
   itself = lodgements_of(state, caller, parcel).from(id).through(id)
   lodgements_of(state, caller, parcel).count() - itself.count()
+}
+
+const max_same_parcel = 20
+
+// The ids of the first of those: an approved one, and then the rest from the newest.
+pub fn same_parcel(state: State, caller: SignedIn<Text>, id: Str, parcel: Str) -> List<Text> {
+  key = parcels.key_of(parcel)
+  approved = state.lodgements
+    .all_with_key(it => it.approved_parcel, key)
+    .keys()
+    .filter(other => { read_lodgement(state, caller, other, _ => true) is not none })
+
+  // One of these may be `id` itself.
+  newest = lodgements_of(state, caller, parcel).limit(max_same_parcel + 1).keys()
+  in_order = approved + newest.filter(other => not approved.has(other))
+  copy in_order.filter(other => other != id).first_items(max_same_parcel)
 }
 
 // Oldest first.

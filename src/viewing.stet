@@ -11,7 +11,7 @@ import ./merged_schedule { Row }
 import ./provenance
 import ./reconcile
 import ./state { database, State }
-import ./views { LodgementView, RequisitionView, Summary }
+import ./views { LodgementView, OtherView, RequisitionView, Summary }
 
 pub fn add_routes(edit router: http.Router<Text>) {
   router.read("GET /lodgements", list)
@@ -71,7 +71,14 @@ fn view_for(state: State, caller: SignedIn<Text>, id: Str) -> LodgementView {
   }
 
   lodgement = access.lodgement(state, caller, id)
-  views.lodgement(id, lodgement, access.same_parcel_count(state, caller, id, lodgement.parcel))
+  count = access.same_parcel_count(state, caller, id, lodgement.parcel)
+  others = access.same_parcel(state, caller, id, lodgement.parcel)
+  views.lodgement(id, lodgement, count, others.map(other => other_view(state, caller, other)))
+}
+
+fn other_view(state: State, caller: SignedIn<Text>, id: Str) -> OtherView {
+  access.read_lodgement(state, caller, id, stored => views.other(id, stored))
+    else panic("only those that the caller may see are listed")
 }
 
 fn download_schedule(caller: SignedIn<Text>, request: Request, id: Str) -> Response {

@@ -1,4 +1,5 @@
 // These tests run the real server, as those in main.tests do.
+import json
 import tasks
 import server/scenarios { Reply, TestClient, kill, start }
 import server/two_worlds
@@ -10,6 +11,19 @@ fn lodge(client: TestClient, parcel: Str = "CT 12/345") -> Text {
 }
 
 fn count_in(reply: Reply) -> Int { reply.int_at("same_parcel_count") }
+
+// A lodgement's count, and the ids that it lists.
+fn others(client: TestClient, id: Str) -> (Int, List<Text>) {
+  shown = client.get("/lodgements/{id}")
+  ids = List.filled_by(shown.int_at("same_parcel.size"), at => shown.text_at("same_parcel.{at}.id"))
+  (count_in(shown), ids)
+}
+
+// The surveyor, parcel and stage of the first that it lists.
+fn first_other(client: TestClient, id: Str) -> List<Text> {
+  shown = client.get("/lodgements/{id}")
+  ["surveyor", "parcel", "stage"].map(field => shown.text_at("same_parcel.0.{field}"))
+}
 
 // Each entry's id and count.
 fn counts_in_list(client: TestClient, query: Str = "") -> List<(Text, Int)> {
@@ -24,13 +38,22 @@ test "two spellings of a parcel point to each other" with scenarios {
     ann = sign_up("ann")
     first = lodge_four(ann, "CT 12/345")
     a = first.text_at("id")
-    expect count_in(first) == 0 and count_in(ann.get("/lodgements/{a}")) == 0
+    expect count_in(first) == 0 and others(ann, a) == (0, [])
 
+    scenarios.wait(1m)
     second = lodge_four(ann, "ct12/345")
     b = second.text_at("id")
     expect second.status() == 201 and count_in(second) == 1
-    expect count_in(ann.get("/lodgements/{a}")) == 1 and count_in(ann.get("/lodgements/{b}")) == 1
+    expect others(ann, a) == (1, [b]) and others(ann, b) == (1, [a])
     expect counts_in_list(ann) == [(b, 1), (a, 1)]
+    expect ann.get("/lodgements/{a}").json_at("same_parcel.0")
+      == json.object()
+        .put("id", b)
+        .put("surveyor", "ann")
+        .put("parcel", "ct12/345")
+        .put("lodged_at", ann.get("/lodgements/{b}").text_at("lodged_at"))
+        .put("stage", "with_examiner")
+        .finish()
   })
 }
 
@@ -43,6 +66,67 @@ test "an examiner is shown another surveyor's lodgement of the parcel, at any st
     c = lodge(bob, "CT 12-345")
     expect counts_in_list(eve, "?stage=with_examiner") == [(c, 0), (a, 1)]
     expect counts_in_list(eve) == [(c, 0), (b, 1), (a, 1)]
+    expect others(eve, a) == (1, [b])
+    expect first_other(eve, a) == ["bob", "CT\u{200b} 12/345", "with_surveyor"]
+
+    expect resubmit(bob, b, schedule: ["Lot 4,25,Lee"]).text_at("status") == "accepted"
+    expect first_other(eve, a) == ["bob", "CT\u{200b} 12/345", "with_examiner"]
+  })
+}
+
+test "the approved one comes first, and is the one that stops an approval" with scenarios {
+  with_server(() => {
+    (ann, eve) = (sign_up("ann"), new_examiner("eve"))
+    (a, b, c, d) = (lodge(ann), lodge(ann), lodge(ann), lodge(ann))
+    expect approve(eve, b, 1).status() == 201
+    expect others(eve, d) == (3, [b, c, a]) and others(eve, b) == (3, [d, c, a])
+    expect first_other(eve, d) == ["ann", "CT 12/345", "approved"]
+
+    refused = approve(eve, d, 1)
+    expect refused.status() == 409 and refused.text_at("error") == "parcel_taken"
+    expect refused.text_at("message").contains(b)
+
+    // An approved lodgement shows one that came after its approval.
+    e = lodge(ann)
+    expect others(ann, b) == (4, [e, d, c, a])
+  })
+}
+
+test "only 20 are listed, with the approved one however old, and the count goes on" with scenarios {
+  with_server(() => {
+    (ann, eve) = (sign_up("ann"), new_examiner("eve"))
+    ids = List.filled_by(23, _ => lodge(ann))
+    expect approve(eve, ids[0], 1).status() == 201
+    for client in [eve, ann] {
+      expect others(client, ids[22]) == (22, [ids[0]] + ids[3..22].reversed())
+      expect others(client, ids[1]) == (22, [ids[0]] + ids[4..].reversed())
+      expect others(client, ids[0]) == (22, ids[3..].reversed())
+    }
+  })
+}
+
+test "the list is full when the lodgement itself and the approved one are among the newest"
+    with scenarios {
+  with_server(() => {
+    (ann, eve) = (sign_up("ann"), new_examiner("eve"))
+    ids = List.filled_by(22, _ => lodge(ann))
+    expect others(eve, ids[21]) == (21, ids[1..21].reversed())
+    expect approve(eve, ids[19], 1).status() == 201
+    expect others(eve, ids[21]) == (21, [ids[19], ids[20]] + ids[1..19].reversed())
+  })
+}
+
+// The rows are saved just as they were before there was a `same_parcel`, and a start builds the
+// indexes from them, so this is also what an upgrade does.
+test "lodgements that are already stored show each other" with scenarios {
+  with_server(() => {
+    ann = sign_up("ann")
+    (a, b) = (lodge(ann), lodge(ann))
+    kill()
+    start([])
+    for client in [ann, log_in("registrar")] {
+      expect others(client, a) == (1, [b]) and others(client, b) == (1, [a])
+    }
   })
 }
 
@@ -79,11 +163,12 @@ test "a surveyor is shown only their own, unless they're made an examiner" with 
     (b, c) = (first.text_at("id"), second.text_at("id"))
     expect count_in(first) == 0 and count_in(second) == 1
     expect counts_in_list(ann) == [(a, 0)] and counts_in_list(bob) == [(c, 1), (b, 1)]
+    expect others(ann, a) == (0, []) and others(bob, c) == (1, [b])
 
     expect registrar.put("/examiners/bob", "").status() == 204
-    expect counts_in_list(bob) == [(c, 2), (b, 2), (a, 2)]
+    expect counts_in_list(bob) == [(c, 2), (b, 2), (a, 2)] and others(bob, c) == (2, [a, b])
     expect registrar.delete("/examiners/bob").status() == 204
-    expect counts_in_list(bob) == [(c, 1), (b, 1)]
+    expect counts_in_list(bob) == [(c, 1), (b, 1)] and others(bob, c) == (1, [b])
   })
 }
 

@@ -164,17 +164,43 @@ pub fn schedule_views(entries: [ScheduleEntry], upload: Int) -> List<ScheduleVie
   })
 }
 
+// Another lodgement of the same parcel.
+pub data OtherView is Json {
+  id: Text,
+  surveyor: Text,
+  parcel: Text,
+  lodged_at: Moment,
+  stage: Stage,
+}
+
+pub fn other(id: Str, stored: Lodgement) -> OtherView {
+  OtherView {
+    id,
+    surveyor: stored.surveyor_name,
+    parcel: stored.parcel,
+    lodged_at: stored.lodged_at,
+    stage: stored.stage(stored.report()),
+  }
+}
+
 pub data LodgementView is Json {
   summary: format.Flat<Summary>,
+  same_parcel: List<OtherView>,
   disagreements: List<DisagreementView>,
   lots: List<LotView>,
 }
 
-pub fn lodgement(id: Str, stored: Lodgement, same_parcel_count: Int) -> LodgementView {
+pub fn lodgement(
+  id: Str,
+  stored: Lodgement,
+  same_parcel_count: Int,
+  same_parcel: [OtherView],
+) -> LodgementView {
   claim shows_lodgement(result, id, stored)
 
   LodgementView {
     summary: format.Flat { value: summary(id, stored, same_parcel_count) },
+    same_parcel,
     disagreements: disagreements(stored.lots, stored.report()),
     lots: stored.lots.keys().map(key => lot(stored.lots, key)),
   }
