@@ -16,6 +16,19 @@ test "anything else does" {
   expect Set.of(different.map(parcel => key_of(parcel))).size == different.size
 }
 
+test "long parcels are compared in the same way, to their last character" {
+  start = "A".repeat(each(62, 63, 64, 65, 198))
+  expect key_of("{start} 1") == key_of("{start.lower_ascii()}1")
+  expect key_of("{start}1") != key_of("{start}2")
+  expect key_of(key_of("{start}123")) != key_of("{start}123")
+}
+
+// Each U+1D160 is normalized to three characters. Keys of 800 bytes would take a surveyor's
+// smallest lodgements past the quota.
+test "a key is short, however its parcel grows when it's normalized" {
+  expect key_of("\u{1d160}".repeat(each(1..=50))).size <= 71
+}
+
 // Unicode's own categories are the judge here.
 test "every space, control and format character is ignored, and no digit or punctuation is" {
   for code in 0..=0x10ffff {
