@@ -3,8 +3,9 @@ import json
 import tasks
 import server/scenarios { Reply, TestClient, kill, start }
 import server/two_worlds
-import ./clients { approve, lodge_four, log_in, new_examiner, resubmit, sign_up }
+import ./clients { approve, lodge_four, log_in, new_examiner, raise, resubmit, sign_up }
 import ./main { with_server }
+import ./parcel_model { Lodged, others_of, spellings }
 
 fn lodge(client: TestClient, parcel: Str = "CT 12/345") -> Text {
   lodge_four(client, parcel).text_at("id")
@@ -187,4 +188,70 @@ test "Bob can't tell that Ann has lodged his parcel, or had it approved" with sc
     _ = (bob.put("/examiners/ann", ""), bob.delete("/examiners/ann"))
     worlds.also_get(["/lodgements?stage=with_examiner"])
   })
+}
+
+type Spelling = Int where 0 <= it < 3
+type Fate = left | sent_back | queried | approved
+
+// A step lodges once, and then picks any lodgement so far for its fate.
+data Step { is_ann: Bool, spelling: Spelling, picked: u8, fate: Fate }
+type Steps = List<Step> where it.size <= 8
+
+test "after any lodgements and approvals, everyone is shown what the model says" (steps: Steps)
+    with scenarios {
+  set_time_limit(120s)
+  with_server(() => {
+    (ann, bob, eve) = (sign_up("ann"), sign_up("bob"), new_examiner("eve"))
+    var lodged = List<Lodged>()
+    for step in steps {
+      (surveyor, (parcel, land)) = (if step.is_ann { ann } else { bob }, spellings[step.spelling])
+      receipt = lodge_four(surveyor, parcel)
+      new = Lodged {
+        id: receipt.text_at("id"),
+        surveyor: surveyor.name,
+        land,
+        stage: "with_examiner",
+      }
+
+      expect count_in(receipt) == others_of(lodged, new, surveyor.name).size
+      lodged.push(new)
+
+      at = step.picked % lodged.size
+      one = lodged[at]
+      if one.stage != "with_examiner" { continue }
+      match step.fate {
+        :left => continue
+        :sent_back => {
+          _ = resubmit(if one.surveyor == "ann" { ann } else { bob }, one.id, withdraw: ["Lot 1"])
+        }
+        :queried => { _ = raise(eve, one.id) }
+        :approved => {
+          reply = approve(eve, one.id, 1)
+          if reply.status() != 201 {
+            expect reply.text_at("error") == "parcel_taken"
+            expect reply.text_at("message").contains(others(eve, one.id).1[0])
+            continue
+          }
+        }
+      }
+
+      lodged[at].stage = if step.fate is :approved { "approved" } else { "with_surveyor" }
+    }
+
+    for viewer in [ann, bob, eve] { expect_as_modeled(viewer, lodged) }
+  })
+}
+
+fn expect_as_modeled(viewer: TestClient, lodged: [Lodged]) {
+  seen = lodged.filter(one => viewer.name == "eve" or one.surveyor == viewer.name).reversed()
+  expect counts_in_list(viewer)
+    == seen.map(one => (one.id, others_of(lodged, one, viewer.name).size))
+  for one in seen {
+    (shown, expected) = (viewer.get("/lodgements/{one.id}"), others_of(lodged, one, viewer.name))
+    expect count_in(shown) == expected.size and shown.int_at("same_parcel.size") == expected.size
+    for at, other in expected {
+      expect ["id", "surveyor", "stage"].map(field => shown.text_at("same_parcel.{at}.{field}"))
+        == [other.id, other.surveyor, other.stage]
+    }
+  }
 }
