@@ -7,6 +7,7 @@ import server/private_rows { Private }
 import server/saved_state { Tx }
 import server/store
 import ./lodgements { Lodgement, Stage, Upload }
+import ./parcel_specs
 import ./parcels
 import ./provenance
 import ./quota { Quota }
@@ -133,19 +134,37 @@ pub fn approved_for_parcel(state: State, examined: Examined) -> Text? {
       it => it.approved_parcel,
       parcels.key_of(examined.lodgement.parcel),
     ) == 0)
-  claim if result is some(id) { is_approved_for(state, id, examined.lodgement.parcel) }
+  claim if result is some(id) { is_in_the_way(state, id, examined.lodgement.parcel) }
   claim if result is none {
     every id: Text { not is_approved_for(state, id, examined.lodgement.parcel) }
   }
 
-  key = parcels.key_of(examined.lodgement.parcel)
-  state.lodgements.all_with_key(it => it.approved_parcel, key).keys().first()
+  approved_ids(state, examined.lodgement.parcel).first()
+}
+
+// The rules allow at most one. It may be anybody's.
+fn approved_ids(state: State, parcel: Str) -> List<Text> {
+  claim every id in result { is_approved_for(state, id, parcel) }
+  claim every id: Text {
+    if is_approved_for(state, id, parcel) { result.has(id) }
+  }
+
+  claim result.strictly_sorted((a, b) => a < b)
+
+  state.lodgements.all_with_key(it => it.approved_parcel, parcels.key_of(parcel)).keys()
 }
 
 pub spec fn is_approved_for(state: State, id: Text, parcel: Str) -> Bool {
   provenance.lodgement_at(state, id) is some(other)
     and other.approval is not none
     and parcels.key_of(other.parcel) == parcels.key_of(parcel)
+}
+
+// It's the parcel's approved lodgement, or would be the oldest if the rules allowed several.
+pub spec fn is_in_the_way(state: State, id: Text, parcel: Str) -> Bool {
+  is_approved_for(state, id, parcel) and every other: Text {
+    if is_approved_for(state, other, parcel) { id <= other }
+  }
 }
 
 pub fn requisition(
@@ -241,6 +260,10 @@ fn lodgements_of(
   parcel: Str,
 ) -> store.Iter<Text, Private<Lodgement>, store.InMemory, store.ByIndex<Text>> {
   from state
+  claim result.plan.is_exact and result.plan.is_reversed and not result.plan.is_limited
+  claim every id: Text {
+    result.plan.rows.has(id) == parcel_specs.is_of(state, caller, id, parcel)
+  }
 
   key = parcels.key_of(parcel)
   if is_examiner(caller) {
@@ -253,24 +276,55 @@ fn lodgements_of(
 // How many lodgements of this parcel the caller may see, other than `id`, which needn't be saved
 // yet. It visits none of them.
 pub fn same_parcel_count(state: State, caller: SignedIn<Text>, id: Str, parcel: Str) -> Int {
-  itself = lodgements_of(state, caller, parcel).from(id).through(id)
-  lodgements_of(state, caller, parcel).count() - itself.count()
+  claim result == parcel_specs.count_of_others(state, caller, id, parcel)
+
+  all = lodgements_of(state, caller, parcel)
+  proof parcel_specs.has_size_of(all.plan.rows, state, caller, parcel)
+  stored_key = read_lodgement(state, caller, id, stored => parcels.key_of(stored.parcel))
+  if stored_key == parcels.key_of(parcel) { all.count() - 1 } else { all.count() }
 }
 
 const max_same_parcel = 20
 
 // The ids of the first of those: an approved one, and then the rest from the newest.
 pub fn same_parcel(state: State, caller: SignedIn<Text>, id: Str, parcel: Str) -> List<Text> {
-  key = parcels.key_of(parcel)
-  approved = state.lodgements
-    .all_with_key(it => it.approved_parcel, key)
-    .keys()
-    .filter(other => { read_lodgement(state, caller, other, _ => true) is not none })
+  claim parcel_specs.lists_others(result, state, caller, id, parcel)
 
-  // One of these may be `id` itself.
-  newest = lodgements_of(state, caller, parcel).limit(max_same_parcel + 1).keys()
-  in_order = approved + newest.filter(other => not approved.has(other))
-  copy in_order.filter(other => other != id).first_items(max_same_parcel)
+  approved = approved_ids(state, parcel).filter(other => {
+    other != id and read_lodgement(state, caller, other, _ => true) is not none
+  })
+
+  prove approved.strictly_sorted((a, b) => a < b)
+  newest = newest_of(state, caller, parcel)
+  others = approved + newest.filter(other => other != id and not approved.has(other))
+  prove every other in others {
+    other != id and parcel_specs.is_of(state, caller, other, parcel)
+  }
+
+  prove others.strictly_sorted((a, b) => parcel_specs.comes_before(state, a, b))
+  prove every other in newest { other == id or others.has(other) }
+  proof pigeonhole(newest, other => other, others + [id])
+  prove every other: Text {
+    if other != id and parcel_specs.is_of(state, caller, other, parcel) and not others.has(other) {
+      others.size >= 20 and every shown in others { parcel_specs.comes_before(state, shown, other) }
+    }
+  }
+
+  proof parcel_specs.first_20(others, state, caller, id, parcel)
+  copy others.first_items(max_same_parcel)
+}
+
+// One more than are listed, since the lodgement that lists them may be among them.
+fn newest_of(state: State, caller: SignedIn<Text>, parcel: Str) -> List<Text> {
+  claim every id in result { parcel_specs.is_of(state, caller, id, parcel) }
+  claim result.strictly_sorted((a, b) => a > b)
+  claim every id: Text {
+    if parcel_specs.is_of(state, caller, id, parcel) and not result.has(id) {
+      result.size == 21 and every newer in result { newer > id }
+    }
+  }
+
+  lodgements_of(state, caller, parcel).limit(max_same_parcel + 1).keys()
 }
 
 // Oldest first.

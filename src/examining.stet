@@ -191,7 +191,7 @@ spec fn is_first_obstacle(
     :needs_correction => is_current and not is_accepted
     :uncleared => is_accepted and has_uncleared
     :parcel_taken(id) =>
-      is_accepted and not has_uncleared and access.is_approved_for(state, id, lodgement.parcel)
+      is_accepted and not has_uncleared and access.is_in_the_way(state, id, lodgement.parcel)
   }
 }
 

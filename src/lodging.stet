@@ -11,6 +11,7 @@ import ./access
 import ./forms { FormProblem }
 import ./lodgements { Lodgement, Upload }
 import ./lots { Bundle }
+import ./parcel_specs
 import ./provenance
 import ./repeats
 import ./requisitions { Requisition }
@@ -92,6 +93,7 @@ fn receive(
       return http.json_of(200, views.receipt(used.lodgement, used.number, current, others))
     }
 
+    spec before = state
     (id, chosen) = choose(state, edit tx)
     upload = forms.upload(form, stored, bundle, tx.now)
     receipt = save(edit state, caller, tx, id, chosen, upload) catch refusal {
@@ -100,6 +102,15 @@ fn receive(
 
     access.check_quota(state, tx)
     if attempt is some(first) { first.remember(edit state, tx.user_id, id, receipt.upload) }
+    prove state.uploads.has((id, receipt.upload)) and not before.uploads.has((id, receipt.upload))
+    prove every key: (Text, Text) {
+      identical(state.used_keys.row(key), before.used_keys.row(key))
+        or (state.used_keys.row(key) is some(row)
+          and provenance.opened(row) is some(used)
+          and used.lodgement == id
+          and used.number == receipt.upload)
+    }
+
     http.json_of(201, receipt)
   })
 }
@@ -120,6 +131,7 @@ fn save(
       and lodgements.is_at(saved, result.stage)
       and result.id == id
       and result.upload == saved.last_upload
+      and (old state).uploads.row((id, result.upload)) is none
       and identical(provenance.upload_at(state, id, result.upload), some(old upload))
   }
 
@@ -128,6 +140,11 @@ fn save(
       ..chosen.with_upload((old upload).bundle),
       has_open_requisition: saved.has_open_requisition,
     })
+  }
+
+  // The count is of the parcel's other lodgements, none of which this upload changes.
+  claim if succeeds {
+    result.same_parcel_count == parcel_specs.count_of_others(old state, caller, id, chosen.parcel)
   }
 
   // The lodgement says whether any of its requisitions is still open, and no other's are touched.
@@ -148,14 +165,15 @@ fn save(
     }
   }
 
+  claim identical(state.used_keys, (old state).used_keys)
   claim if fails refusal {
     lodgements.is_deserved(refusal, chosen, (old upload).bundle) and identical(state, old state)
   }
 
+  others = access.same_parcel_count(state, caller, id, chosen.parcel)
   var lodgement = chosen.with_upload(upload.bundle)
   lodgement.has_open_requisition =
     answer_requisitions(edit state, tx, id, lodgement.last_upload, upload.bundle)
-  others = access.same_parcel_count(state, caller, id, lodgement.parcel)
   receipt = views.receipt(id, lodgement.last_upload, lodgement, others)
   state.uploads.insert((id, lodgement.last_upload), Private(tx.user_id, upload))
   state.lodgements.put(id, Private(tx.user_id, lodgement))

@@ -7,6 +7,7 @@ import server/saved_state { Tx }
 import server/store
 import ./access
 import ./lodgements { Stage }
+import ./parcel_specs
 import ./state { State }
 
 // The two states have the same rows for this surveyor. The rest may differ in any way.
@@ -122,6 +123,31 @@ pub proof fn the_list_at_a_stage_is_the_same(
     access.lodgements_at(a, caller, stage).plan,
     access.lodgements_at(b, caller, stage).plan,
   )
+}
+
+pub proof fn a_parcels_other_lodgements_are_the_same(
+  a: State,
+  b: State,
+  caller: SignedIn<Text>,
+  id: Text,
+  parcel: Str,
+) {
+  require caller.role <= access.surveyor, differ_only_in_others(a, b, caller.id)
+  claim access.same_parcel_count(a, caller, id, parcel)
+    == access.same_parcel_count(b, caller, id, parcel)
+  claim access.same_parcel(a, caller, id, parcel) == access.same_parcel(b, caller, id, parcel)
+
+  prove every other: Text {
+    parcel_specs.is_of(a, caller, other, parcel) == parcel_specs.is_of(b, caller, other, parcel)
+  }
+
+  (in_a, in_b) = (parcel_specs.ids_of(a, caller, parcel), parcel_specs.ids_of(b, caller, parcel))
+  pigeonhole(in_a, other => other, in_b)
+  pigeonhole(in_b, other => other, in_a)
+  (one, two) =
+    (access.same_parcel(a, caller, id, parcel), access.same_parcel(b, caller, id, parcel))
+  parcel_specs.lists_alike(two, b, a, caller, id, parcel)
+  parcel_specs.only_one_list(one, two, a, caller, id, parcel)
 }
 
 // An upload only asks about a lodgement of its own surveyor.

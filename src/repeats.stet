@@ -10,6 +10,7 @@ import server/http { Request, SignedIn }
 import server/private_rows { Private }
 import server/rules
 import ./access
+import ./provenance
 import ./state { State, UsedKey }
 
 pub type Attempt { key_hash: Text, request_hash: Text }
@@ -55,6 +56,15 @@ pub fn Attempt.earlier(self, state: State, caller: SignedIn<Text>) -> UsedKey? {
 }
 
 pub fn Attempt.remember(self, edit state: State, sender: Str, id: Str, number: Int) {
+  // A key that changes names this upload or requisition.
+  claim every key: (Text, Text) {
+    identical(state.used_keys.row(key), (old state).used_keys.row(key))
+      or (state.used_keys.row(key) is some(row)
+        and provenance.opened(row) is some(saved)
+        and saved.lodgement == id
+        and saved.number == number)
+  }
+
   used = UsedKey { request_hash: @request_hash, lodgement: id, number }
   state.used_keys.insert((sender, @key_hash), Private(sender, used))
 }

@@ -63,6 +63,14 @@ pub spec fn summarizes(sent: Summary, id: Str, stored: Lodgement) -> Bool {
     and sent.approval?.approved_at == stored.approval?.approved_at
 }
 
+pub spec fn shows_other(sent: OtherView, id: Str, stored: Lodgement) -> Bool {
+  sent.id == id
+    and sent.surveyor == stored.surveyor_name
+    and sent.parcel == stored.parcel
+    and sent.lodged_at == stored.lodged_at
+    and lodgements.is_at(stored, sent.stage)
+}
+
 // Each lot is sent once, since `Lots.keys` has each key once.
 spec fn shows_lots(sent: [LotView], merged: Lots) -> Bool {
   sent.size == merged.keys().size

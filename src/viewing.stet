@@ -8,6 +8,7 @@ import server/verbs { Verbs }
 import ./access
 import ./lodgements { Lodgement, Stage }
 import ./merged_schedule { Row }
+import ./parcel_specs
 import ./provenance
 import ./reconcile
 import ./state { database, State }
@@ -53,7 +54,10 @@ fn list(
 fn summary(state: State, caller: SignedIn<Text>, id: Str, stored: Private<Lodgement>) -> Summary? {
   claim (result is not none) == access.may_see(caller, stored.owner)
   claim if result is some(listed) {
-    provenance.opened(stored) is some(lodgement) and views.summarizes(listed, id, lodgement)
+    provenance.opened(stored) is some(lodgement)
+      and views.summarizes(listed, id, lodgement)
+      and listed.same_parcel_count
+        == parcel_specs.count_of_others(state, caller, id, lodgement.parcel)
   }
 
   lodgement = try access.read(caller, stored)
@@ -70,6 +74,26 @@ fn view_for(state: State, caller: SignedIn<Text>, id: Str) -> LodgementView {
     provenance.lodgement_at(state, id) is some(stored) and views.shows_lodgement(result, id, stored)
   }
 
+  claim if succeeds {
+    provenance.lodgement_at(state, id) is some(stored)
+      and result.summary.value.same_parcel_count
+        == parcel_specs.count_of_others(state, caller, id, stored.parcel)
+      and parcel_specs.lists_others(
+        result.same_parcel.map(sent => sent.id),
+        state,
+        caller,
+        id,
+        stored.parcel,
+      )
+  }
+
+  claim if succeeds {
+    every sent in result.same_parcel {
+      provenance.lodgement_at(state, sent.id) is some(stored)
+        and views.shows_other(sent, sent.id, stored)
+    }
+  }
+
   lodgement = access.lodgement(state, caller, id)
   count = access.same_parcel_count(state, caller, id, lodgement.parcel)
   others = access.same_parcel(state, caller, id, lodgement.parcel)
@@ -77,6 +101,8 @@ fn view_for(state: State, caller: SignedIn<Text>, id: Str) -> LodgementView {
 }
 
 fn other_view(state: State, caller: SignedIn<Text>, id: Str) -> OtherView {
+  claim provenance.lodgement_at(state, id) is some(stored) and views.shows_other(result, id, stored)
+
   access.read_lodgement(state, caller, id, stored => views.other(id, stored))
     else panic("only those that the caller may see are listed")
 }

@@ -76,7 +76,9 @@ pub data Receipt is Json {
 }
 
 pub fn receipt(id: Str, upload: Int, stored: Lodgement, same_parcel_count: Int) -> Receipt {
-  claim result.id == id and result.upload == upload
+  claim result.id == id
+    and result.upload == upload
+    and result.same_parcel_count == same_parcel_count
   claim is_true_verdict(result.status, result.disagreements, stored)
   claim lodgements.is_at(stored, result.stage)
 
@@ -113,7 +115,7 @@ pub data Summary {
 pub Summary is Json { writes_null = true }
 
 pub fn summary(id: Str, stored: Lodgement, same_parcel_count: Int) -> Summary {
-  claim summarizes(result, id, stored)
+  claim summarizes(result, id, stored) and result.same_parcel_count == same_parcel_count
 
   report = stored.report()
   Summary {
@@ -174,6 +176,8 @@ pub data OtherView is Json {
 }
 
 pub fn other(id: Str, stored: Lodgement) -> OtherView {
+  claim shows_other(result, id, stored)
+
   OtherView {
     id,
     surveyor: stored.surveyor_name,
@@ -197,6 +201,8 @@ pub fn lodgement(
   same_parcel: [OtherView],
 ) -> LodgementView {
   claim shows_lodgement(result, id, stored)
+  claim result.summary.value.same_parcel_count == same_parcel_count
+  claim identical(result.same_parcel[..], same_parcel)
 
   LodgementView {
     summary: format.Flat { value: summary(id, stored, same_parcel_count) },
