@@ -102,6 +102,8 @@ fn receive(
 
     access.check_quota(state, tx)
     if attempt is some(first) { first.remember(edit state, tx.user_id, id, receipt.upload) }
+
+    // For the rule that a key names what it came with.
     prove state.uploads.has((id, receipt.upload)) and not before.uploads.has((id, receipt.upload))
     prove every key: (Text, Text) {
       identical(state.used_keys.row(key), before.used_keys.row(key))

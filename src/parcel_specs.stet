@@ -151,9 +151,6 @@ proof fn misses_none(
   claim every other in one { two.has(other) }
 
   prove every other in one { two.has(other) } by {
-    if not two.has(other) {
-      prove every earlier in two { one.has(earlier) }
-      pigeonhole(two, it => it, one)
-    }
+    if not two.has(other) { pigeonhole(two, it => it, one) }
   }
 }
