@@ -1,6 +1,6 @@
 // Sends the built server the largest bundle that it allows, has one lot queried, corrected and
-// approved, kills the server, and checks what's left. PROGRAM, PORT and URL come from the test
-// runner.
+// approved, kills the server, and checks what's left. Then it fills `same_parcel` with more of that
+// size. PROGRAM, PORT and URL come from the test runner.
 import exec
 import json
 import multipart { Part }
@@ -9,7 +9,7 @@ import web
 
 const lot_count = 5_000
 
-fn start() -> exec.Child {
+fn start(quota_mib: Literal = "100") -> exec.Child {
   program = settings.program("PROGRAM") else panic("PROGRAM isn't set")
   options = exec.Start {
     output: :pipe,
@@ -18,6 +18,7 @@ fn start() -> exec.Child {
     settings: [
       exec.EnvVar { name: "REGISTRAR_NAME", value: "registrar" },
       exec.EnvVar { name: "REGISTRAR_PASSWORD", value: "registrar password" },
+      exec.EnvVar { name: "SURVEYOR_QUOTA_MIB", value: "{quota_mib}" },
     ],
   }
 
@@ -49,12 +50,13 @@ fn main() {
     schedule.add("{label(number).upper_ascii()},100,{owner(number)}\n")
   }
 
-  receipt = post_form(api, "/lodgements", [
+  bundle: List<Part> = [
     :field("parcel", "CT 12/345"),
     :field("parent_area_dm2", "{lot_count * 100}"),
     :file("plan", "plan.txt", "text/plain", plan),
     :file("schedule", "lots.csv", "text/csv", schedule),
-  ])
+  ]
+  receipt = post_form(api, "/lodgements", bundle)
   if receipt.at("status").text() != "accepted" { panic("the bundle wasn't accepted") }
 
   id = receipt.at("id").text()
@@ -75,7 +77,7 @@ fn main() {
   _ = examiner.post_json<json.Tree>("/lodgements/{id}/approval", `{"upload":2}`)
 
   _ = exec.stop(server, :kill, 0s)
-  server = start()
+  server = start(quota_mib: "1000")
 
   if api.get("/lodgements?stage=approved").json().at("lodgements").items().count() != 1 {
     panic("the approval was lost")
@@ -99,6 +101,18 @@ fn main() {
   if api.get("/lodgements/{id}").json().at("lots").items().count() != lot_count {
     panic("a lot is missing")
   }
+
+  var newest = ""
+  for _ in 0..21 {
+    newest = copy post_form(api, "/lodgements", bundle).at("id").text()
+  }
+
+  shown = examiner.get("/lodgements/{newest}").json()
+  if shown.at("same_parcel_count").int() != 21 or shown.at("same_parcel").items().count() != 20 {
+    panic("the parcel's other lodgements are wrong")
+  }
+
+  if shown.at("same_parcel").item(0).at("id").text() != id { panic("the approved one isn't first") }
 
   if exec.stop(server, :term, 10s) is not :exited(0) { panic("the server didn't stop cleanly") }
 }
