@@ -61,6 +61,10 @@ pub proof fn a_row_or_its_refusal_is_the_same(
     outcome(() => access.upload(a, caller, id, number)),
     outcome(() => access.upload(b, caller, id, number)),
   )
+  claim identical(
+    access.read_lodgement(a, caller, id, stored => copy stored),
+    access.read_lodgement(b, caller, id, stored => copy stored),
+  )
   claim identical(access.used_key(a, caller, hash), access.used_key(b, caller, hash))
 }
 
