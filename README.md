@@ -90,7 +90,7 @@ A form may have 8 MiB and 1,000 parts, a lodgement 5,000 lots, a label 100 bytes
 | `POST /lodgements` | Lodges the fields `parcel` and `parent_area_dm2`, and the files `plan` and `schedule` |
 | `POST /lodgements/:id/uploads` | Resubmits any of `plan`, `schedule`, and a field `withdraw` for each label to remove |
 | `GET /lodgements` | A surveyor's own lodgements, or all of them for an examiner, newest first. `?stage=` keeps one stage |
-| `GET /lodgements/:id` | Its status, stage, approval, disagreements and lots, with the upload that supplied each |
+| `GET /lodgements/:id` | Its status, stage, approval, disagreements and lots, with the upload that supplied each, and the parcel's other lodgements |
 | `GET /lodgements/:id/schedule.csv` | The merged schedule, or 409 while the lodgement needs correction |
 | `GET /lodgements/:id/uploads` | Its uploads, oldest first |
 | `GET /lodgements/:id/uploads/:number/plan`, `…/schedule` | An original file |
@@ -128,15 +128,27 @@ nothing.
 - **A lodgement's `stage`** is `approved` once it is. Before that, it's `with_surveyor` if it needs
   correction or has an open requisition, and otherwise `with_examiner`.
 
+## Other lodgements of a parcel
+
+A receipt, a lodgement and a list's entry have `same_parcel_count`, the number of other lodgements of
+that parcel, at any stage. `GET /lodgements/:id` also has `same_parcel`, which lists the first 20 of
+them, each with its `id`, `surveyor`, `parcel`, `lodged_at` and `stage`. An approved one comes first,
+and the rest follow newest first. Both tell how things stand now, also on an approved lodgement and in
+a retry's receipt, and neither changes a status, a stage or a refusal.
+
+**An examiner is shown everyone's, and a surveyor only their own.** So a surveyor's count of 0 doesn't
+mean that nobody else has lodged the parcel, or had it approved.
+
 **Other spellings of one title aren't caught.** Parcels are compared ignoring only case, spaces and
-invisible characters. So `CT 12/345`, `CT 12-345` and `CT 012/345` are three parcels, and each can be
-approved.
+invisible characters. So `CT 12/345`, `CT 12-345` and `CT 012/345` are three parcels. Each can be
+approved, and none lists the others.
 
 ## What's proved, and what's tested
 
 The proofs trust the library's store and sign-in, and say nothing of a request that panics, which
 saves nothing. Two labels count as one lot there if `labels.key_of` says so, and two parcels
-as one if `parcels.key_of` does. Those two are only tested.
+as one if `parcels.key_of` does. Those two are only tested, and the second compares a long parcel by its
+SHA-256 hash.
 
 **Proved, about reading an upload:**
 
@@ -200,6 +212,11 @@ writer, and leave out the wording of each `message`.
 - The list for a stage has just the lodgements at that stage that the caller may see, in the usual
   order. That only its last page is short is only tested.
 - A new upload's receipt is about the lodgement as it was saved. A retry's is only tested to be.
+- `same_parcel_count` is the number of lodgements of that parcel that the caller may see, other than
+  this one. A retry's is only tested to be.
+- `same_parcel` has the first 20 of those, or all if there are fewer, each once and as it's stored. An
+  approved one is first, and the rest go down by id. That a newer one has a greater id is only tested.
+- For an examiner, the first in `same_parcel` is the lodgement that a `parcel_taken` would name.
 - A lodgement shows each of its stored lots once, with the upload that supplied it.
 - There's a merged schedule exactly when the lodgement is accepted. It has each lot once, with its
   stored area, owner and uploads, and it adds up to the parent parcel.
@@ -209,10 +226,10 @@ writer, and leave out the wording of each `message`.
 **Proved, about privacy:**
 
 - A stored lodgement, upload or requisition is opened for its surveyor and the examiners, and for nobody else.
-- Each row that a route finds for a surveyor, each refusal to find one, and the rows and order of
-  each of their lists, are the same whatever other surveyors have lodged. The compiler checks that
-  routes read the tables only through src/access.stet. Its one other read is of the surveyor's
-  quota, and that others' uploads don't count toward that is only tested.
+- Each row that a route finds for a surveyor, each refusal to find one, the rows and order of each of
+  their lists, and their `same_parcel` and its count, are the same whatever other surveyors have
+  lodged. The compiler checks that routes read the tables only through src/access.stet. Its one other
+  read is of the surveyor's quota, and that others' uploads don't count toward that is only tested.
 - A surveyor who tries to raise, clear or approve gets the same refusal whatever the id.
 - The proof stops where the store cuts a list into pages. That a page, its `next` and the whole reply
   are the same too is only tested, on every route, with and without another surveyor's lodgement.
