@@ -146,27 +146,32 @@ approved, and none lists the others.
 ## What's proved, and what's tested
 
 The proofs trust the library's store and sign-in, and say nothing of a request that panics, which
-saves nothing. Two labels count as one lot there if `labels.key_of` says so, and two parcels
-as one if `parcels.key_of` does. Those two are only tested, and the second compares a long parcel by its
-SHA-256 hash.
+saves nothing. These parts are only tested, and many of the rules below rely on them:
+
+- Whether two labels are the same lot, and whether two parcels are the same. A long parcel is compared
+  by its SHA-256 hash.
+- That a route acts on what the request named (the lodgement, upload, stage or lot), and sends the answer
+  that was worked out for it.
+- That a list's pages together have every entry, once and in order, and that only the last is short.
+- That a newer lodgement has a greater id. "Newest first" goes by id.
 
 **Proved, about reading an upload:**
 
 - A plan that isn't refused gives one lot for each line that isn't blank or a comment, in order,
   from that line's label and area.
 - A schedule that isn't refused has no line break in any cell. It gives one lot for each row after
-  the headings that isn't blank, in order, from that row's label, area and owner. The rows are those
-  that the CSV library specifies, and that such a row is one line of the file is only tested.
+  the headings that isn't blank, in order, from that row's label, area and owner. That each row is
+  one line of the file is only tested.
 - No owner or parcel that's read has a line break, a control character other than a tab, or a
   direction override.
 - Reading a label or a number itself is only tested. So is that an owner has a letter or digit, that a
   well-formed file isn't refused, and the lines and messages of a refused one's problems.
 - An upload is saved with all the lots that were read from its form and no others, and it withdraws
-  just the labels that the form does. That it goes to the lodgement in the request's path, and that
-  a new lodgement has the form's parcel and parent area, are only tested.
-- A merge is refused only if it withdraws a label that the upload also lists or the lodgement
-  doesn't have, or would leave over 5,000 lots on a document. Refusals of the form itself, and for
-  a role, a quota, a reused key or an approved lodgement, are only tested.
+  just the labels that the form does. That each of the form's files is found and read, and that a new
+  lodgement has the form's parcel and parent area, are only tested.
+- Lots that were read are refused only if the upload withdraws a label that it also lists or that the
+  lodgement doesn't have, or would leave over 5,000 lots on the plan or the schedule. Refusals of the
+  form itself, and for a role, a quota, a reused key or an approved lodgement, are only tested.
 
 **Proved of every route, about what's stored.** The first four are also checked before each save.
 
@@ -176,63 +181,63 @@ SHA-256 hash.
 - No route alters or removes an upload's record, or removes a lodgement. Nobody but its surveyor
   changes anything in a lodgement other than its requisitions and its approval.
 - No route alters or removes an idempotency key, or uses up anyone else's.
-- No upload is saved that takes the cost of its surveyor's uploads past the quota. That the cost
-  covers the memory that they take is only tested.
+- No upload is saved if the memory that's charged to its surveyor would then be over the quota. Adding
+  up that charge, that it covers the memory that their lots take, and the quota on files are only tested.
 - After any number of uploads, each lot has the values of the upload that it's credited to, no later
   correction or withdrawal has been undone, and a lot is gone only if it was withdrawn. That's proved
   from an empty store, and nothing checks it of rows that an older release saved.
 
 **Proved, about examination.** The first five are proved of every route, and also checked before each
-save.
+save. An upload *addresses* the requisitions on the lots that it lists or withdraws, and those with no lot.
 
 - Only an examiner raises, clears or approves, and never on a lodgement of their own.
 - A lodgement is approved only at its last upload, while it's accepted, with every requisition
   cleared. After that, neither it nor its requisitions change.
 - No parcel gets a second approved lodgement.
-- A requisition begins open and is never removed. It changes only when a new upload that addresses it
-  answers it while it's open, or when it's cleared, which is for good.
-- Each change to a lodgement's requisitions keeps its record of whether one is open true.
+- A requisition begins open and is never removed. Only two things change it: a new upload that addresses
+  it answers it if it's open, and an examiner clears it for good.
+- A lodgement is marked as having an open requisition exactly when it has one. Its stage uses that mark.
 - After any number of requests, every approved lodgement is accepted, at its approval's upload, with
   every requisition cleared.
 - An upload answers every open requisition of its lodgement that it addresses, and no other.
-- An examiner's well-formed approval is refused only for one of the five reasons, and for the first
-  that applies. That the upload which is checked and saved is the one in the request is only tested.
-- Also only tested: a requisition's number, checking its `text` and `lot`, that the right one is
-  cleared, the names and times that are recorded, and each refusal's status and `error`.
+- An examiner's well-formed approval of someone else's lodgement is refused only for one of the five
+  reasons under "Examination", and for the first that applies.
+- Only tested: a requisition's number, checking its `text` and `lot`, that the right one is cleared,
+  the names and times that are recorded, and each refusal's status and `error`.
 
-**Proved, about what a user is sent.** These stop at the record that's handed to the JSON or CSV
-writer, and leave out the wording of each `message`.
+**Proved, about what a user is sent.** These are about the values before they're written as JSON or CSV,
+and leave out the wording of each `message`.
 
 - The `status` in a receipt, a list or a lodgement is `accepted` exactly when each label is once on
   the plan and once on the schedule, with the same area, and the areas add up to the parent parcel's.
 - The `disagreements` have every missing label, repeated label, differing area and wrong total, each
   once and with its areas, and nothing else. There are none exactly when it's accepted.
-- Their `stage` follows the rule above, and a list or a lodgement shows its stored `approval`. A
-  requisition is shown as it's stored.
-- The list for a stage has just the lodgements at that stage that the caller may see, in the usual
-  order. That only its last page is short is only tested.
-- A new upload's receipt is about the lodgement as it was saved. A retry's is only tested to be.
+- Each `stage` follows the rule under "Examination". An approval and a requisition are shown as they're
+  stored.
+- The list for a stage has just the lodgements at that stage that the caller may see, newest first.
+- A new upload's receipt is about the lodgement as it was saved. A retry's receipt, including its count,
+  is only tested.
 - `same_parcel_count` is the number of lodgements of that parcel that the caller may see, other than
-  this one. A retry's is only tested to be.
+  this one.
 - `same_parcel` has the first 20 of those, or all if there are fewer, each once and as it's stored. An
-  approved one is first, and the rest go down by id. That a newer one has a greater id is only tested.
+  approved one is first, and the rest follow newest first.
 - For an examiner, the first in `same_parcel` is the lodgement that a `parcel_taken` would name.
 - A lodgement shows each of its stored lots once, with the upload that supplied it.
 - There's a merged schedule exactly when the lodgement is accepted. It has each lot once, with its
-  stored area, owner and uploads, and it adds up to the parent parcel.
-- An entry in a lot's history says just what that upload said of the lot. That the pages have every
-  such entry is only tested.
+  stored area, owner and uploads, and it adds up to the parent parcel. Putting those in the file's rows
+  and columns is only tested, and **the file may add a `'` to a label or an owner** so that a spreadsheet
+  won't run or convert it, as in `'3-4`, `'True` and `Tan,'-Jones`.
+- An entry in a lot's history says just what that upload said of the lot.
 
 **Proved, about privacy:**
 
 - A stored lodgement, upload or requisition is opened for its surveyor and the examiners, and for nobody else.
-- Each row that a route finds for a surveyor, each refusal to find one, the rows and order of each of
-  their lists, and their `same_parcel` and its count, are the same whatever other surveyors have
-  lodged. The compiler checks that routes read the tables only through src/access.stet. Its one other
-  read is of the surveyor's quota, and that others' uploads don't count toward that is only tested.
+- What's looked up for a surveyor is the same whatever other surveyors have lodged. That covers each
+  record, each "not found", what's in their lists and in what order, and `same_parcel` and its count.
+  That others' uploads don't count toward their quota is only tested.
 - A surveyor who tries to raise, clear or approve gets the same refusal whatever the id.
-- The proof stops where the store cuts a list into pages. That a page, its `next` and the whole reply
-  are the same too is only tested, on every route, with and without another surveyor's lodgement.
+- That a surveyor's whole reply is the same, including a page's `next`, is only tested. The test tries
+  every route, with and without another surveyor's lodgement.
 - Nothing hides how long a reply takes, that the store is full, or that an account's name is taken.
   A new lodgement's id begins with the time, but counts up if the clock stands still or is set back,
   and a gap can then show that somebody else joined or lodged.
