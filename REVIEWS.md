@@ -42,3 +42,67 @@ README.md or NOTES.md names each of these gaps, and each could hurt a user. The 
 7. **A surveyor isn't told that another has lodged their parcel, though the ticket asks for that.** Bob
    lodged a parcel that was already approved for Ann, and got `accepted` with a count of 0. This is the
    open question in NOTES.md.
+
+## 2027-01-07, of 528afe9
+
+This looked where the review above didn't. **It found two bugs,** of which the second is minor.
+
+### Bugs
+
+1. **Someone who joins with an email address can never be made an examiner.**
+   - **Input:** `POST /join` with `{"name":"eve@example.org","password":"a long password"}`, which gets 200.
+     Then the registrar sends `PUT /examiners/eve@example.org`.
+   - **Right answer:** 204, and Eve is an examiner. README.md says that anyone who joins is a surveyor and
+     that the registrar appoints examiners by name, and it rules out no name. A work address is an ordinary
+     one to choose. If it isn't allowed, the join should be refused.
+   - **What it did:** 404 `not_found`, as if there were no such account, though she can log in and lodge.
+     She then gets 404 for a surveyor's lodgement, and 403 `not_an_examiner` for its approval. Sending
+     `%40` or her id, or restarting, doesn't help, and `DELETE` gets 404 too. No route renames an account,
+     so she has to join again. `eve@home` and `Eve.Ng@Registry.gov` also got 404, while `eve.ng`, `@eve`,
+     `Eve Ng` and `李明` were appointed.
+2. **A page of a lot's history can be short though it isn't the last.**
+   - **Input:** lodge `Lot 1`. Resubmit four times a schedule whose 5,000 rows are all `Lot 1,100,Iris Tan`,
+     as if the label had been filled down, and then once with just `Lot 1,100,Jon Reyes`. Ask for
+     `GET /lodgements/:id/history?lot=Lot+1`.
+   - **Right answer:** all six uploads, since a page holds 50 and README.md says that "only the last is
+     short".
+   - **What it did:** it gave uploads 1 to 4, and a `next`. Following that gives 5 and 6, so only a client
+     that stops at a short page misses the correction. With 400 such rows of 1,000-byte owners in each
+     upload, a page had three entries.
+
+### What else was tried
+
+All of this gave the right answers, on the built server unless it says otherwise.
+
+- **Older data:** from builds of 7c00ace, 9097ce4 and a8940de, opened after a kill. The first's lots and
+  originals were unchanged, the counts were right, and an earlier approval of a 200-byte parcel still
+  barred another. 9097ce4 refused data that had an approval, and left it whole.
+- **No room:** with a limit on file size standing in for a full disk, uploads got 507, and once it was
+  lifted their retries were saved once. Near `STET_MEMORY`, the largest uploads got 503, where README.md
+  says 507. Reads, examination and a restart still worked. Retries and refusals used up no file quota.
+- **The clock,** in a simulated scene: set back four days around a power loss, and then forward 400.
+  "Newest first", a key and the originals all held.
+- **Size:** one upload answered 5,000 requisitions on the largest lodgement in 0.4 s, and another answered
+  30,000 in 1.2 s. The largest bundles of Hangul, combining marks or tabs took under 0.4 s. 24 callers
+  sent the largest at once, and none was refused.
+- **Input:** 8,000 generated schedules against their known lots and problem lines; 3,675 characters in
+  another case or decomposed, of which only the Turkish `ı` and `I` didn't match; a form cut short at each
+  byte; one file as both plan and schedule; odd file names, encodings, keys, queries and JSON; a resumed
+  download; and a copy of the data, reached through a link.
+
+### For the owner to decide
+
+These are besides the seven above, and the worst is first.
+
+1. **A registrar's password can't be changed, and a registrar can't be removed.** After a restart with a new
+   `REGISTRAR_PASSWORD`, the old one still logged in and the new one got 401. A new `REGISTRAR_NAME` added a
+   second registrar, who got 403 `outranked` for dismissing the first. The first's token still approved a
+   lodgement and appointed an examiner. So a leaked password, or a registrar who leaves, keeps the power to
+   approve for good. Nor can anyone else change a password. README.md and NOTES.md say none of this.
+2. **What an older release let in can be approved, with no warning.** 7c00ace accepted `Lot 1` beside the
+   same label with a soft hyphen, whose owner was `-`. Today that form gets 422, but the stored lodgement was
+   still `accepted`, and was approved. NOTES.md says that stored lodgements aren't checked again.
+3. **A retry across an upgrade can be told that it's another request.** A keyed resubmission that 7c00ace
+   saved, with its schedule before its plan, got 409 `key_reused` when the same bytes were sent again. A
+   client that then takes a new key saves it twice. 4d7173e's message owns to this, but NOTES.md says that
+   keys don't expire and that the order of parts doesn't count.
