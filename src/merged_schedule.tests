@@ -1,7 +1,12 @@
-// These tests send the merged schedule back to the server that wrote it.
+// These tests send the merged schedule back to the reader, and to the server that wrote it.
 import server/scenarios { Reply, TestClient }
 import ./clients { plan_part, plan_text, schedule_part, schedule_text, send_form, sign_up }
+import ./labels
+import ./lots { ScheduleEntry }
 import ./main { with_server }
+import ./reading { Reading }
+import ./schedule_sheet
+import ./wording
 
 const zeros = "0".repeat(100)
 
@@ -69,4 +74,68 @@ test "an edited download loses its marks, and any other schedule keeps them" wit
     expect_accepted(ann, path, ann.get("{path}/schedule.csv").bytes())
     expect owners(ann.get(path))[2] == "Lot 3: 'True"
   })
+}
+
+// What a spreadsheet would run or convert, what may stand before that, and the mark itself.
+type Piece = Int where 0 <= it < 14
+const pieces = ["'", "=", "+", "-", "@", ",", ";", "\t", " ", `"`, "0", "7", "True", "é"]
+
+fn joined(drawn: [Piece]) -> Text { drawn.map(at => pieces[at]).join("") }
+
+fn expect_read_back(lots: [(Text, Text)], area: Area) {
+  listed = lots.map(((label, owner)) => {
+    Row { key: labels.key_of(label), label, area, owner, plan_upload: 1, schedule_upload: 2 }
+  })
+
+  var download = sheet(listed)
+  entries = lots.map(((label, owner)) => ScheduleEntry { label, area, owner })
+  expect schedule_sheet.read(download.take_text()) == Reading { entries }
+}
+
+test "whatever lots are stored, their download is read as those lots" (
+  drawn: List<(List<Piece>, List<Piece>, Text)>,
+  area: Area,
+) {
+  lots = drawn.filter_map(((label, start, end)) => {
+    owner = wording.read(joined(start) + end) catch _ { return none }
+    (try labels.read(joined(label)), owner)
+  })
+
+  // These are as long as they may be, before they're marked.
+  expect_read_back(lots + [("@".repeat(100), "=A{",=".repeat(499)}")], area)
+}
+
+test "every label and owner of up to four pieces is read back from its download" {
+  for code in 0..15.pow(4) {
+    text = joined([0, 1, 2, 3].filter_map(place => Piece.of(code / 15.pow(place) % 15)))
+    label = labels.read(text) else continue
+    expect_read_back([(label, wording.read(text) catch _ { copy "Iris" })], 1)
+  }
+}
+
+// Returns the label and the owner that are read from this cell, beside these other headings.
+fn read_beside(headings: Str, cell: Str) -> (Text, Text) {
+  var out = csv.Writer.for_programs(',')
+  others = headings.split(',').map(heading => copy heading)
+  out.write_row(others + ["label", "area_dm2", "owner"])
+  out.write_row(others.map(_ => copy "") + [cell, "1", cell])
+  [entry] = schedule_sheet.read(out.take_text()).entries else panic("the row was refused")
+  (entry.label, entry.owner)
+}
+
+test "without both of a download's headings, a schedule is read as written" (drawn: List<Piece>) {
+  cell = "{joined(drawn).first_bytes(90).trim()}1"
+  headings = each("note", "plan_upload", "schedule_upload", "plan_upload,plan_upload")
+  expect read_beside(headings, cell) == (labels.read(cell) else "", cell)
+}
+
+test "a download's headings are matched as the others are" {
+  headings = each("Schedule_Upload,note, PLAN_UPLOAD ", "plan_upload,schedule_upload,plan_upload")
+  expect read_beside(headings, "'007") == ("007", "007")
+}
+
+test "a ' that's typed into a download stays, where a download wouldn't have added one" {
+  cell = each("'t Hart", "O'Neil", "'90s Trust", "'12", "'Lot 3", "Tan, '-Jones")
+  expect read_beside("plan_upload,schedule_upload", cell) == (cell, cell)
+  expect read_beside("plan_upload,schedule_upload", "'90s Trust,'-Jones").1 == "'90s Trust,-Jones"
 }
