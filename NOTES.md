@@ -30,6 +30,7 @@
 13. If my approval would get `parcel_taken`, the lodgement that's in the way is the first that I'm shown
     in `same_parcel`.
 14. A lodgement never lists or counts itself, or one of another parcel.
+15. Sending back my merged schedule unchanged adds no lot, and changes no area or owner.
 
 ## Other rules that a user would notice
 - The plan's format is the one in README.md.
@@ -77,10 +78,12 @@
   gets it as it is now. Keys don't expire, and a different upload or requisition under a used key gets
   409 `key_reused`. The order of the form's parts, and the files' names, don't make it different.
   Clearing and approving ignore the header.
-- The merged schedule puts a `'` before a cell that a spreadsheet would run or take for a number,
-  such as `=1+1` or `3-4`, and before no other, so a spreadsheet may read `MAR12` as a date. If that
-  file is resubmitted, the `'` is read as part of the cell. Originals aren't altered, so they have no
-  such protection.
+- The merged schedule marks what a spreadsheet would run, or take for a number or for true or false.
+  It doesn't mark `MAR12`, which may be read as a date. A `'` of the text's own that could pass for a
+  mark gets a second, as in `''True`. Originals aren't altered, so they have no such protection.
+- In a download that's sent back, a `'` stays if a download wouldn't have added it, as in `'t Hart` or
+  `'90s Trust`. Its two extra headings are matched as the others are, and their cells are ignored. A
+  first lodgement's schedule can be a download too.
 - Examiners, including the registrar, can't lodge or resubmit. A surveyor can fetch all that an
   examiner can of their own lodgements, and gets 404 for anyone else's.
 - Two lodgements may name the same parcel, and both may be accepted, but only one can be approved. The

@@ -73,6 +73,11 @@ Both are UTF-8, and areas are whole square decimetres, in digits alone.
   order. Other columns are ignored. A row is one line, so a cell with a line break (LF, CR, VT, FF,
   NEL, U+2028 or U+2029) is refused, quoted or not, even in a heading, an ignored column or a blank
   row.
+- **A downloaded schedule can be sent back.** The download puts a `'` in a label or an owner that a
+  spreadsheet would run or convert, as in `'007`, `'True` and `Tan,'-Jones`. A schedule with both of its
+  extra headings, `plan_upload` and `schedule_upload`, counts as a download, even if it's been edited.
+  Those marks come off its labels and owners before any other rule or limit applies. Every other
+  schedule is read as written, so **the marks stay if either column is removed.**
 - **An owner** needs a visible letter or digit, of any script. So a ditto mark or a dash is refused,
   and a word such as "ditto" is taken as written.
 - **An owner or a parcel,** once trimmed, can't have a line break, any other control character but a
@@ -162,6 +167,9 @@ saves nothing. These parts are only tested, and many of the rules below rely on 
 - A schedule that isn't refused has no line break in any cell. It gives one lot for each row after
   the headings that isn't blank, in order, from that row's label, area and owner. That each row is
   one line of the file is only tested.
+- A download's marks are taken off a schedule's labels and owners exactly when it has both extra
+  headings. Which `'` is such a mark, and so that a download is read back as the lots that it was
+  written from, is only tested.
 - No owner or parcel that's read has a line break, a control character other than a tab, or a
   direction override.
 - Reading a label or a number itself is only tested. So is that an owner has a letter or digit, that a
@@ -225,8 +233,8 @@ and leave out the wording of each `message`.
 - A lodgement shows each of its stored lots once, with the upload that supplied it.
 - There's a merged schedule exactly when the lodgement is accepted. It has each lot once, with its
   stored area, owner and uploads, and it adds up to the parent parcel. Putting those in the file's rows
-  and columns is only tested, and **the file may add a `'` to a label or an owner** so that a spreadsheet
-  won't run or convert it, as in `'3-4`, `'True` and `Tan,'-Jones`.
+  and columns is only tested, and **the file may add a `'` to a label or an owner,** as "The files"
+  says.
 - An entry in a lot's history says just what that upload said of the lot.
 
 **Proved, about privacy:**

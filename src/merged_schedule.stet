@@ -67,9 +67,11 @@ spec fn is_faithful(row: Row, lots: Lots) -> Bool {
     and scheduled.upload == row.schedule_upload
 }
 
+// `:words` stops a spreadsheet from turning a label such as 3-4 into a date.
+fn writer() -> csv.Writer { csv.Writer.for_people(',', [:words, :general, :words]) }
+
 pub fn sheet(listed: [Row]) -> csv.Writer {
-  // `:words` stops a spreadsheet from turning a label such as 3-4 into a date.
-  var out = csv.Writer.for_people(',', [:words, :general, :words])
+  var out = writer()
   out.write_row(["label", "area_dm2", "owner", "plan_upload", "schedule_upload"])
   for row in listed {
     out.write_row([
@@ -82,4 +84,18 @@ pub fn sheet(listed: [Row]) -> csv.Writer {
   }
 
   out
+}
+
+// Takes the ' marks that `sheet` adds off a label or an owner.
+pub fn unmarked(cell: Str) -> Text {
+  plain = csv.unescape_formula(cell)
+
+  // The library takes a ' off any text with a digit, even one that was typed, as in '90s Trust.
+  if cell.starts_with("'") and not is_written_with_mark(plain) { "'{plain}" } else { plain }
+}
+
+fn is_written_with_mark(label_or_owner: Str) -> Bool {
+  var out = writer()
+  out.write_cell(label_or_owner)
+  out.take_text().trim_prefix(`"`).starts_with("'")
 }

@@ -4,6 +4,7 @@ import unicode
 import ./areas
 import ./labels
 import ./lots { ScheduleEntry }
+import ./merged_schedule
 import ./reading { BadLine, Problem, Reading }
 import ./visible
 import ./wording
@@ -13,8 +14,13 @@ const max_columns = 200
 const one_line_advice =
   "Put each row on one line, ending in LF or CR LF. A stray quote or ditto mark may be the cause."
 
-// Where each column is, and how many the heading row has.
-data Columns { label: Size, area: Size, owner: Size, count: Size }
+// Where each column is, how many the heading row has, and whether it's a merged schedule's.
+data Columns { label: Size, area: Size, owner: Size, count: Size, is_download: Bool }
+
+// Returns the label or the owner that a cell stands for.
+fn Columns.meant(self, cell: Str) -> Text {
+  if @is_download { merged_schedule.unmarked(cell) } else { cell }
+}
 
 pub fn read(content: [u8]) -> Reading<ScheduleEntry> {
   // If the file isn't refused, no row was dropped or joined to another, and no lot was made up.
@@ -108,7 +114,15 @@ fn find_columns(row: [Text]) -> Columns? {
     area: try only_position(headings, "area_dm2"),
     owner: try only_position(headings, "owner"),
     count: row.size,
+    is_download: has_column(row, "plan_upload") and has_column(row, "schedule_upload"),
   }
+}
+
+fn has_column(row: [Text], name: Str) -> Bool {
+  claim result == has_heading(bytes_of(row), name)
+
+  prove every at in 0..row.size { text_at(bytes_of(row), at) == row[at] }
+  row.any(cell => cell.trim().lower_ascii() == name)
 }
 
 fn only_position(headings: [Text], name: Str) -> Size? {
@@ -129,9 +143,9 @@ fn read_lot(row: [Text], columns: Columns) -> ScheduleEntry {
     fail BadLine { message: "The row must have {columns.count} cells, and has {row.size}." }
   }
 
-  label = reading.label(row[columns.label])
+  label = reading.label(columns.meant(row[columns.label]))
   area = reading.area(row[columns.area], label)
-  ScheduleEntry { label, area, owner: read_owner(row[columns.owner], label) }
+  ScheduleEntry { label, area, owner: read_owner(columns.meant(row[columns.owner]), label) }
 }
 
 fn read_owner(written: Str, lot: Str) -> Text {
@@ -186,17 +200,24 @@ spec fn are_columns_of(columns: Columns, headings: [List<u8>]) -> Bool {
     and text_at(headings, columns.label)?.trim().lower_ascii() == "label"
     and text_at(headings, columns.area)?.trim().lower_ascii() == "area_dm2"
     and text_at(headings, columns.owner)?.trim().lower_ascii() == "owner"
+    and columns.is_download
+      == (has_heading(headings, "plan_upload") and has_heading(headings, "schedule_upload"))
+}
+
+spec fn has_heading(headings: [List<u8>], name: Str) -> Bool {
+  opaque
+  any at in 0..headings.size { text_at(headings, at)?.trim().lower_ascii() == name }
 }
 
 spec fn declares(columns: Columns, row: [List<u8>], entry: ScheduleEntry) -> Bool {
   opaque
   row.size == columns.count
     and text_at(row, columns.label) is some(label)
-    and labels.read(label) == entry.label
+    and labels.read(columns.meant(label)) == entry.label
     and text_at(row, columns.area) is some(area)
     and areas.read(area) == entry.area
     and text_at(row, columns.owner) is some(owner)
-    and unicode.trim(owner) == entry.owner
+    and unicode.trim(columns.meant(owner)) == entry.owner
 }
 
 spec fn text_at(row: [List<u8>], at: Int) -> Str? {
