@@ -217,6 +217,23 @@ test "an owner may be quoted, in any script, or a number" with scenarios {
   })
 }
 
+test "blank rows above the headings are skipped, and still count as lines" with scenarios {
+  with_server(() => {
+    ann = sign_up("ann")
+    uploads = "/lodgements/{lodge(ann, ["Lot 1|300"], ["Lot 1,300,Jon"]).text_at("id")}/uploads"
+    schedule = ",,\n , ,\nlabel,area_dm2,owner\nLot 1,300,Iris Tan\n"
+    receipt = send_form(ann, uploads, [schedule_part(schedule)])
+    expect receipt.status() == 201 and receipt.text_at("status") == "accepted"
+
+    refusal = send_form(ann, uploads, [schedule_part(schedule.replace("300", "x"))])
+    expect refusal.status() == 422 and refusal.int_at("problems.size") == 1
+    expect refusal.int_at("problems.0.line") == 4
+
+    empty = send_form(ann, uploads, [schedule_part(",,")])
+    expect empty.status() == 422 and empty.text_at("problems.0.message") == "The file has no lots."
+  })
+}
+
 test "a first form needs each of its parts once, and no others" with scenarios {
   with_server(() => {
     ann = sign_up("ann")
