@@ -230,3 +230,40 @@ test "the first stray quote is reported on its own line, and without one every l
     expect found == Reading { entries: lots_among(lines) }
   }
 }
+
+type Blank = Int where 0 <= it < 6
+const blank_rows = ["", " ", ",,", " ,\t,", `"",""`, ",,,,,,"]
+
+// The lines are a download's, with any of them spoiled or left out, and `at` may be before them
+// all.
+test "blank rows change nothing but the line numbers below them, wherever they're put" (
+  blanks: List<Blank>,
+  kept: [Bool?; 3],
+  at: Turn,
+  has_bom: Bool,
+) {
+  var lines = List<Text>()
+  for number, line in [
+    "label,area_dm2,owner,plan_upload,schedule_upload", "'007,1,A,,", "2,2,B,,",
+  ] {
+    if kept[number] is some(is_whole) {
+      lines.push(if is_whole { line } else { "x" })
+    }
+  }
+
+  above = lines.first_items(at).size
+  padded = copy lines[..above] + blanks.map(blank => copy blank_rows[blank]) + lines[above..]
+  var expected = read(lines.join("\r\n"))
+  for edit problem in expected.problems {
+    problem.line = problem.line.map(line => if line > above { line + blanks.size } else { line })
+  }
+
+  expect read("{if has_bom { "\u{feff}" } else { "" }}{padded.join("\r\n")}") == expected
+}
+
+test "a line break is refused in a blank row above the headings too" {
+  ending = each(Ending.all)
+  found = read(",,\n,\"{ending.written}\",\nlabel,area_dm2,owner\n1,1,A")
+  expect found.problems.map(problem => problem.line) == [2]
+  expect found.problems[0].message.starts_with("A cell has a line break.")
+}
