@@ -70,9 +70,10 @@ Both are UTF-8, and areas are whole square decimetres, in digits alone.
 - **The plan** has a line `LOT | label | area | boundary marks` for each lot. Blank lines, and lines
   that begin with `#`, are skipped. Lines end with LF or CR LF.
 - **The schedule** is comma-separated, with the headings `label`, `area_dm2` and `owner` in any
-  order. Other columns are ignored. A row is one line, so a cell with a line break (LF, CR, VT, FF,
-  NEL, U+2028 or U+2029) is refused, quoted or not, even in a heading, an ignored column or a blank
-  row.
+  order. Other columns are ignored. Blank rows, such as `,,`, are skipped, also above the headings, and
+  a problem's `line` counts from the top of the file. A row is one line, so a cell with a line break
+  (LF, CR, VT, FF, NEL, U+2028 or U+2029) is refused, quoted or not, even in a heading, an ignored
+  column or a blank row.
 - **A downloaded schedule can be sent back.** The download puts a `'` in a label or an owner that a
   spreadsheet would run or convert, as in `'007`, `'True` and `Tan,'-Jones`. A schedule with both of its
   extra headings, `plan_upload` and `schedule_upload`, counts as a download, even if it's been edited.
@@ -164,9 +165,9 @@ saves nothing. These parts are only tested, and many of the rules below rely on 
 
 - A plan that isn't refused gives one lot for each line that isn't blank or a comment, in order,
   from that line's label and area.
-- A schedule that isn't refused has no line break in any cell. It gives one lot for each row after
-  the headings that isn't blank, in order, from that row's label, area and owner. That each row is
-  one line of the file is only tested.
+- A schedule that isn't refused has no line break in any cell, and only blank rows above its headings.
+  It gives one lot for each row after them that isn't blank, in order, from that row's label, area and
+  owner. That each row is one line of the file is only tested.
 - A download's marks are taken off a schedule's labels and owners exactly when it has both extra
   headings. Which `'` is such a mark, and so that a download is read back as the lots that it was
   written from, is only tested.

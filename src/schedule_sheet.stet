@@ -57,18 +57,29 @@ fn read_rows(edit rows: csv.Reader, edit found: Reading<ScheduleEntry>) {
   }
 
   spec sheet = csv.table_of(rows.remaining(), ',')
-  if not rows.next() { return }
+  spec var top = 0
+  loop {
+    invariant rows.separator_byte() == ',' and not rows.is_exact()
+    invariant 0 <= top <= sheet.size and csv.table_of(rows.remaining(), ',') == sheet[top..]
+    invariant are_blank_above(sheet, top)
+
+    if not rows.next() { return }
+    prove top < sheet.size and bytes_of(rows.row) == sheet[top]
+    if not is_skipped(rows.row) { break }
+    spec top += 1
+  }
+
   columns = read_headings(rows.row) catch bad {
     found.problems.push(Problem { line: rows.line, message: bad.message })
     return
   }
 
-  spec var done = 1
+  spec var done = top + 1
   while rows.next() {
     invariant rows.separator_byte() == ',' and not rows.is_exact()
-    invariant 1 <= done <= sheet.size and csv.table_of(rows.remaining(), ',') == sheet[done..]
+    invariant top < done <= sheet.size and csv.table_of(rows.remaining(), ',') == sheet[done..]
     invariant if (old found).entries.is_empty() and found.problems.is_empty() {
-      is_read_from(found.entries, columns, sheet[1..done])
+      is_read_from(found.entries, columns, sheet[top + 1..done])
     }
 
     prove done < sheet.size and bytes_of(rows.row) == sheet[done]
@@ -162,11 +173,17 @@ fn read_owner(written: Str, lot: Str) -> Text {
   }
 }
 
-// The first row has the headings, and the entries are read from the rest by those.
+// Only blank rows are above the headings, and the entries are read from the rest by those.
 spec fn is_sheet_of(entries: [ScheduleEntry], sheet: [List<List<u8>>]) -> Bool {
-  sheet.size > 0 and is_one_line(sheet[0]) and any columns: Columns {
-    are_columns_of(columns, sheet[0]) and is_read_from(entries, columns, sheet[1..])
+  any top in 0..sheet.size {
+    are_blank_above(sheet, top) and is_one_line(sheet[top]) and any columns: Columns {
+      are_columns_of(columns, sheet[top]) and is_read_from(entries, columns, sheet[top + 1..])
+    }
   }
+}
+
+spec fn are_blank_above(sheet: [List<List<u8>>], top: Int) -> Bool {
+  every at in 0..min(top, sheet.size) { says_nothing(sheet[at]) and is_one_line(sheet[at]) }
 }
 
 // No cell has a line break, and there's an entry for each row that isn't blank, in order, and no
