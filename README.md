@@ -15,6 +15,10 @@ It listens on `HOST` and `PORT` (127.0.0.1:8080), and keeps its data in the fold
 take. The default has room for about 2,000 bundles of 50 lots, or 4 of the largest. Anyone who joins
 is a surveyor, and the registrar appoints the examiners.
 
+**Nobody checks who owns an email address.** Anyone may join under any name that's free, even someone
+else's address. So before appointing an examiner, the registrar should first ask the person which name
+they joined under.
+
 **Many accounts can fill the service.** Anyone who can reach it may join, and each account gets its
 own quota. Once its memory or its disk is full, everyone's uploads get 507.
 
@@ -92,7 +96,7 @@ A form may have 8 MiB and 1,000 parts, a lodgement 5,000 lots, a label 100 bytes
 | Route | What it does |
 |-|-|
 | `POST /join`, `/login`, `/logout` | Accounts. The first two take a `name` and a `password`, and give a bearer `token` |
-| `PUT`, `DELETE /examiners/:name` | The registrar appoints or dismisses an examiner |
+| `PUT`, `DELETE /examiners/:name` | The registrar appoints or dismisses an examiner, by the name that they joined under, percent-encoded |
 | `POST /lodgements` | Lodges the fields `parcel` and `parent_area_dm2`, and the files `plan` and `schedule` |
 | `POST /lodgements/:id/uploads` | Resubmits any of `plan`, `schedule`, and a field `withdraw` for each label to remove |
 | `GET /lodgements` | A surveyor's own lodgements, or all of them for an examiner, newest first. `?stage=` keeps one stage |

@@ -42,7 +42,8 @@ fn dismiss_examiner(registrar: Staff<Text>, request: Request, name: Str) -> Resp
 
 fn set_role(registrar: Staff<Text>, request: Request, name: Str, role: Int) -> Response {
   database.write(request, registrar, (_, tx) => {
-    id = error.found(tx.members.by_name(name)).id
+    // No address is ever confirmed here, so it's the registrar who checks whose it is.
+    id = error.found(tx.members.any_by_name(name)).id
     members.set_role(edit tx, id, role, members.as_staff(registrar), database)
     http.empty(204)
   })
