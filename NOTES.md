@@ -72,6 +72,7 @@
 - A schedule's problem has the line where its row begins, and a row has at most one. Later rows'
   problems are listed too, unless the headings or a row above them are at fault, or the file isn't CSV,
   as it isn't with a quote that's misplaced or never closed, or with a lone CR outside quotes.
+- Any request other than an upload may have 65,536 bytes.
 - A form with a part that its route doesn't know is refused with 400.
 - A retry under the same `Idempotency-Key` gets 200 with the first try's id and upload number, and
   the lodgement's disagreements, stage and `same_parcel_count` as they are now. A requisition's retry

@@ -89,7 +89,10 @@ Both are UTF-8, and areas are whole square decimetres, in digits alone.
   tab, or a direction override (U+202D, U+202E). Other invisible characters are allowed, since some
   names need them. A bad parcel gets 400.
 
-A form may have 8 MiB and 1,000 parts, a lodgement 5,000 lots, a label 100 bytes and an owner 1,000.
+A form may have 8 MiB and 1,000 parts, and each `withdraw` is a part. A part's headers may have 8,192
+bytes, and so may any text before the first part. Past those, it gets 413 `too_large`. A file's name
+may have 255 bytes, a schedule's row 200 cells, a lodgement 5,000 lots, a label 100 bytes and an owner
+1,000. A refusal's message gives the limit that was passed.
 
 ## Routes
 

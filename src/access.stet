@@ -404,8 +404,12 @@ pub fn own_cost(state: State, tx: Tx) -> Size { state.uploads.sum_by(it => it.co
 
 // Call this once the change has stored its upload, which a refusal then undoes.
 pub fn check_quota(state: State, tx: Tx) {
-  if own_cost(state, tx) > settings.Given<Quota>.get().bytes {
-    fail error.forbidden("these lots would take you past your quota", code: "over_quota")
+  allowed = settings.Given<Quota>.get()
+  if own_cost(state, tx) > allowed.bytes {
+    fail error.forbidden(
+      "these lots would take you past your quota of {allowed.mib()} MiB",
+      code: "over_quota",
+    )
   }
 }
 

@@ -24,7 +24,7 @@ pub fn check_names(form: Form, fields: [Str]) {
     name = file.header.field_name
     if name != "plan" and name != "schedule" { fail bad_part(name, "isn't a file of this form") }
     if file.header.client_file_name.size > max_file_name_bytes {
-      fail bad_part(name, "has too long a file name")
+      fail bad_part(name, "can't have a file name of more than {max_file_name_bytes} bytes")
     }
   }
 }

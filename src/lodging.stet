@@ -8,6 +8,7 @@ import server/private_rows { Private }
 import server/saved_state { Tx }
 import server/verbs { Verbs }
 import ./access
+import ./form_limits
 import ./forms { FormProblem }
 import ./lodgements { Lodgement, Upload }
 import ./lots { Bundle }
@@ -18,10 +19,8 @@ import ./requisitions { Requisition }
 import ./state { database, State }
 import ./views { Receipt }
 
-const max_form_bytes = 8 << 20
-
 pub fn add_routes(edit router: http.Router<Text>) {
-  router.with(http.Options { max_body: max_form_bytes, cpu: 2s }, group => {
+  router.with(http.Options { max_body: form_limits.max_upload_bytes, cpu: 2s }, group => {
     group.write("POST /lodgements", lodge)
     group.write("POST /lodgements/:id/uploads", resubmit)
   })

@@ -12,6 +12,7 @@ import server/saved_state
 import ./access
 import ./accounts
 import ./examining
+import ./form_limits
 import ./history
 import ./lodging
 import ./privacy
@@ -40,7 +41,7 @@ fn main() {
   host = settings.host("HOST") else "127.0.0.1"
   port = settings.port("PORT") else 8080
   http_config = http.Config {
-    max_body: 65_536,
+    max_body: form_limits.max_other_bytes,
     logged_params: ["id"],
     staff_role: access.registrar,
   }
@@ -65,7 +66,7 @@ fn main() {
         port,
         http_config,
         sign_in,
-        http.coded_errors,
+        form_limits.respond,
         add_routes,
         store: database.upkeep(),
       )

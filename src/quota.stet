@@ -5,6 +5,8 @@ import ./lots { Bundle }
 // The most that a surveyor's uploads may cost in all. `main` gives this to the routes.
 pub data Quota { bytes: Size }
 
+pub fn Quota.mib(self) -> Int { @bytes >> 20 }
+
 // An upload's own record, with its files' records, its idempotency key, and its lodgement's heading
 // and index entries.
 const bytes_per_upload = 4_096

@@ -39,7 +39,13 @@ pub fn read(content: [u8]) -> Reading<ScheduleEntry> {
     // Once the quoting is broken, there's no telling where later rows begin. The failure's own line
     // may be far below the quote that caused it, so this gives the row's.
     read_rows(edit rows, edit found) catch e {
-      message = "This isn't CSV: {e.kind.message()}. {one_line_advice}"
+      fault = if e.kind is :too_many_cells {
+        "A row can't have more than {max_columns} cells"
+      } else {
+        "This isn't CSV: {e.kind.message()}"
+      }
+
+      message = "{fault}. {one_line_advice}"
       found.problems.push(Problem { line: rows.line, message })
     }
   })
