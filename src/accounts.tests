@@ -1,9 +1,15 @@
 // These tests run the real server, as those in main.tests do.
 import json
-import server/scenarios { TestClient, anonymous }
+import settings
+import shlex
+import server/saved_state
+import server/scenarios {
+  Reply, TestClient, anonymous, as_user, kill, run_command, start, start_command,
+}
 import ./access
 import ./clients { approve, lodge_four, sign_up }
 import ./main { with_server }
+import ./quota { Quota }
 
 test "someone who joined with an email address is appointed and dismissed" with scenarios {
   with_server(() => {
@@ -62,5 +68,98 @@ test "every name that can join can be appointed and dismissed" (drawn: [[Piece; 
     for name in drawn.map(parts => parts.map(at => pieces[at]).join("")) + [other] {
       expect_appointed_if_it_joins(registrar, name)
     }
+  })
+}
+
+fn try_login(name: Str, password: Str) -> Reply {
+  anonymous().post("/login", json.object().put("name", name).put("password", password).finish())
+}
+
+fn settings_for(name: Str, password: Str) -> List<Text> {
+  ["REGISTRAR_NAME={name}", "REGISTRAR_PASSWORD={password}"]
+}
+
+// Runs the server, which has to give up, and returns what it said.
+fn refused_start(name: Str, password: Str) -> Text {
+  kill()
+  attempt = start_command(shlex.join(settings_for(name, password)))
+  expect attempt.wait_for_exit(10s) == 2 and attempt.stdout() == ""
+  attempt.stderr()
+}
+
+// An earlier release added a registrar for each new name, and left the others as they were.
+fn earlier_release(_program: Str) -> u8 {
+  {
+    with settings.Given = settings.give(Quota { bytes: 0 }), saved_state.Store = database.open() {
+      members.add_admin_from_env("NAME", "PASSWORD", database, role: access.registrar)
+      database.close()
+    }
+  } catch e {
+    panic("the earlier release failed: {e}")
+  }
+
+  0
+}
+
+fn with_either_release(scene: fn()) {
+  scenarios.run(
+    main.main,
+    settings: clients.registrar_settings,
+    other_programs: earlier_release,
+    scene,
+  )
+}
+
+fn add_as_earlier_release(name: Str, password: Str) {
+  kill()
+  variables = shlex.join(["NAME={name}", "PASSWORD={password}"])
+  expect run_command(variables, program: "earlier").exit_code == 0
+}
+
+test "a new password replaces the registrar's old one, and ends its tokens" with scenarios {
+  with_server(() => {
+    (earlier, _) = (clients.log_in("registrar"), sign_up("eve"))
+    start(["REGISTRAR_PASSWORD=a second password"])
+    for _ in 0..2 {
+      expect earlier.put("/examiners/eve", "").status() == 401
+      expect try_login("registrar", "registrar password").status() == 401
+      current = as_user("registrar").with_login(try_login("registrar", "a second password"))
+      expect current.put("/examiners/eve", "").status() == 204
+      kill()
+      start([])
+    }
+  })
+}
+
+test "a new name makes the earlier registrar a surveyor, and what they did stands" with scenarios {
+  was_rita_added = each(false, true)
+  with_either_release(() => {
+    (ann, eve, earlier) = (sign_up("ann"), clients.new_examiner("eve"), clients.log_in("registrar"))
+    (a, b) = (lodge_four(ann, "CT 1/1").text_at("id"), lodge_four(ann, "CT 2/2").text_at("id"))
+    expect approve(earlier, a, 1).status() == 201 and clients.raise(earlier, b).status() == 201
+    if was_rita_added { add_as_earlier_release("rita", "rita password") }
+
+    start(settings_for("rita", "rita password"))
+    _ = sign_up("kai")
+    expect clients.log_in("rita").put("/examiners/kai", "").status() == 204
+    for former in [earlier, clients.log_in("registrar")] {
+      expect former.get("/lodgements/{a}").status() == 404
+      refusal = approve(former, b, 1)
+      expect refusal.status() == 403 and refusal.text_at("error") == "not_an_examiner"
+      expect former.put("/examiners/ann", "").status() == 403
+    }
+
+    expect eve.get("/lodgements/{a}").text_at("approval.examiner") == "registrar"
+    expect eve.get("/lodgements/{b}/requisitions").text_at("requisitions.0.examiner") == "registrar"
+  })
+}
+
+test "the server won't start with a surveyor's name for its registrar" with scenarios {
+  with_server(() => {
+    _ = sign_up("ann")
+    expect refused_start("ann", "a second password").contains("taken")
+    start([])
+    expect try_login("registrar", "registrar password").int_at("role") == access.registrar
+    expect try_login("ann", "ann password").int_at("role") == access.surveyor
   })
 }
