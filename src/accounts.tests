@@ -4,7 +4,7 @@ import settings
 import shlex
 import server/saved_state
 import server/scenarios {
-  Reply, TestClient, anonymous, as_user, kill, run_command, start, start_command,
+  Reply, TestClient, anonymous, as_user, kill, power_loss, run_command, start, start_command,
 }
 import ./access
 import ./clients { approve, lodge_four, sign_up }
@@ -161,5 +161,112 @@ test "the server won't start with a surveyor's name for its registrar" with scen
     start([])
     expect try_login("registrar", "registrar password").int_at("role") == access.registrar
     expect try_login("ann", "ann password").int_at("role") == access.surveyor
+  })
+}
+
+// The first three can be a registrar's, and "RITA" is the same name as "rita".
+type Name = Int where 0 <= it < 8
+const names = ["registrar", "rita", "r@x.org", "RITA", "ann@x.org", "eve", "a/b", ""]
+
+// Only the first two are valid.
+type Password = Int where 0 <= it < 3
+const passwords = ["registrar password", "a second password", "short"]
+
+data Start { name: Name, password: Password, is_earlier_release: Bool }
+data Account { password: Text, role: Int }
+
+// Does to the accounts what a start should, and returns false if it should be refused.
+fn apply(edit accounts: Map<Text, Account>, name: Str, password: Str) -> Bool {
+  if name == "" { return true }
+  if name == "a/b" or password == "short" { return false }
+  if accounts.get(name) is some(taken) and taken.role != access.registrar { return false }
+  for _, edit account in accounts {
+    if account.role == access.registrar { account.role = access.surveyor }
+  }
+
+  accounts[name] = Account { password, role: access.registrar }
+  true
+}
+
+test "after any starts, only the last valid name and password give a registrar's powers" (
+  starts: [Start; 4],
+) with scenarios {
+  set_time_limit(120s)
+  with_either_release(() => {
+    _ = (sign_up("ann@x.org"), clients.new_examiner("eve"))
+    var accounts = Map.of_pairs<Text, Account>([
+      ("registrar", Account { password: "registrar password", role: access.registrar }),
+      ("ann@x.org", Account { password: "ann@x.org password", role: access.surveyor }),
+      ("eve", Account { password: "eve password", role: access.examiner }),
+    ])
+
+    // Each token that has been given, with the name and the password that it was given for.
+    var tokens = [(copy "registrar", copy passwords[0], clients.log_in("registrar"))].list()
+    for next in starts {
+      (name, password) = (names[next.name], passwords[next.password])
+      key = name.lower_ascii()
+      if next.is_earlier_release and next.name < 3 and not accounts.has(key) {
+        add_as_earlier_release(name, passwords[0])
+        accounts[key] = Account { password: passwords[0], role: access.registrar }
+        start(["REGISTRAR_NAME="])
+      } else if apply(edit accounts, key, password) {
+        start(settings_for(name, password))
+      } else {
+        expect refused_start(name, password).contains("REGISTRAR_")
+        start(["REGISTRAR_NAME="])
+      }
+
+      for (holder, given_for, client) in tokens {
+        status = client.put("/examiners/eve", "").status()
+        if accounts[holder].password != given_for { expect status == 401 }
+        if accounts[holder].role != access.registrar { expect status == 401 or status == 403 }
+      }
+
+      for holder in names[..6].map(written => written.lower_ascii()) {
+        for tried in [passwords[0], passwords[1], "{holder} password"] {
+          login = try_login(holder, tried)
+          if accounts.get(holder)?.password == tried {
+            expect login.int_at("role") == accounts[holder].role
+            tokens.push((holder, tried, as_user(holder).with_login(login)))
+          } else {
+            expect login.status() == 401
+          }
+        }
+      }
+    }
+  })
+}
+
+test "a start with a bad name or password says which, and changes no account" with scenarios {
+  (name, password, fault) = each(
+    ("a/b", "a second password", "REGISTRAR_NAME"),
+    (" rita", "a second password", "REGISTRAR_NAME"),
+    ("EVE", "a second password", "REGISTRAR_NAME"),
+    ("rita", "", "REGISTRAR_PASSWORD"),
+    ("registrar", "short", "REGISTRAR_PASSWORD"),
+    ("registrar", "password", "REGISTRAR_PASSWORD"),
+    ("registrar", "         ", "REGISTRAR_PASSWORD"),
+    ("registrar", "a second password\n", "REGISTRAR_PASSWORD"),
+  )
+
+  with_server(() => {
+    (registrar, _) = (clients.log_in("registrar"), clients.new_examiner("eve"))
+    said = refused_start(name, password)
+    expect said.contains(fault) and not said.contains("a second password")
+    start(["REGISTRAR_NAME="])
+    expect try_login("eve", "eve password").int_at("role") == access.examiner
+    expect registrar.delete("/examiners/eve").status() == 204
+    expect sign_up("rita").put("/examiners/eve", "").status() == 403
+  })
+}
+
+test "whatever fails as it starts, the server is left with one registrar" with scenarios {
+  set_time_limit(120s)
+  with_server(() => {
+    simulate(() => start(settings_for("rita", "rita password")))
+    power_loss()
+    start(["REGISTRAR_NAME="])
+    expect try_login("rita", "rita password").int_at("role") == access.registrar
+    expect try_login("registrar", "registrar password").int_at("role") == access.surveyor
   })
 }
