@@ -31,6 +31,8 @@
     in `same_parcel`.
 14. A lodgement never lists or counts itself, or one of another parcel.
 15. Sending back my merged schedule unchanged adds no lot, and changes no area or owner.
+16. Once the server has started with a registrar's name and password, no other name or password gives a
+    registrar's powers.
 
 ## Other rules that a user would notice
 - The plan's format is the one in README.md.
@@ -51,6 +53,10 @@
 - A blank `?stage=` is an unknown stage.
 - "Lot 1" and "Lot1" are different lots, since a run of spaces counts as one but isn't dropped. So
   are labels that only look alike, such as "Lot 1" with a Cyrillic "о".
+- An empty `REGISTRAR_NAME` isn't set, and one that differs only in case is the same name. The password
+  needs 8 to 4,096 characters, and can't be blank, a common one, or have a control character.
+- An earlier registrar keeps their password and their tokens, with a surveyor's powers. Nobody but the
+  registrar can have their password changed.
 - Anyone may join, each account has a quota, and resubmissions aren't limited in rate.
 - A lodgement's id begins with the time, and counts up while the clock is set back.
 - Stored lodgements aren't checked again when a reader gets stricter. They keep their values and

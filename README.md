@@ -15,6 +15,18 @@ It listens on `HOST` and `PORT` (127.0.0.1:8080), and keeps its data in the fold
 take. The default has room for about 2,000 bundles of 50 lots, or 4 of the largest. Anyone who joins
 is a surveyor, and the registrar appoints the examiners.
 
+**At each start, `REGISTRAR_NAME` and `REGISTRAR_PASSWORD` decide who the one registrar is.**
+
+- A new password replaces the old one. The old password and that account's earlier tokens get 401.
+- A new name becomes the registrar, and every earlier registrar becomes a surveyor. Their approvals,
+  requisitions and appointments stand, so after a leak, dismiss any examiner whom it let in.
+- If the name is a surveyor's or an examiner's, or the name or the password isn't valid, the server says
+  why and doesn't start. No account changes. So an earlier registrar's name can't be used again.
+- With the same settings, or with no name set, nothing changes. The registrar has to log in again after
+  any start that has a name.
+- Such a start saves the registrar afresh, so it fails if the disk has no room at all, or memory has none
+  for hashing the password. Start with no name to serve reads meanwhile.
+
 **Nobody checks who owns an email address.** Anyone may join under any name that's free, even someone
 else's address. So before appointing an examiner, the registrar should first ask the person which name
 they joined under.
@@ -259,5 +271,5 @@ and leave out the wording of each `message`.
   and a gap can then show that somebody else joined or lodged.
 
 **Also only tested:** splitting the form into its parts, writing the JSON and the CSV, who may lodge
-or appoint examiners, the other limits, retries, simultaneous requests, and that an original is the
+or appoint examiners, that the settings decide the one registrar, the other limits, retries, simultaneous requests, and that an original is the
 file that was sent, byte for byte, even after a crash, a power loss or a full disk.

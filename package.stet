@@ -8,5 +8,8 @@ limits src/main.stet
   may edit ($DATA or data) including $MORE_DATA
   // No change may opt out of the proofs of `State.rules`.
   nobody may use saved_state.Tx.skip_proof
+  // The settings decide who the registrar is, and that takes a permission over every account.
+  only src/main may use src/accounts.set_registrar
+  only src/accounts may use members.allowed_by_app
   // A route learns what's stored only from src/access, so it can't count or walk others' rows.
   only src/access, src/state may use server/store except store.Iter.page, store.Table.insert, store.Table.put

@@ -1,8 +1,11 @@
-// Signing up, logging in and appointing examiners. Nobody can delete an account, since its
-// lodgements are the registry's records.
+// Signing up, logging in, appointing examiners and setting the registrar. Nobody can delete an
+// account, since its lodgements are the registry's records.
 import error
+import settings
+import server/account
 import server/http { Anyone, NoLimit, Request, Response, SignedIn, Staff }
 import server/members
+import server/rules
 import server/verbs { Verbs }
 import ./access
 import ./state { database }
@@ -42,9 +45,56 @@ fn dismiss_examiner(registrar: Staff<Text>, request: Request, name: Str) -> Resp
 
 fn set_role(registrar: Staff<Text>, request: Request, name: Str, role: Int) -> Response {
   database.write(request, registrar, (_, tx) => {
-    // No address is ever confirmed here, so it's the registrar who checks whose it is.
+    // Joining doesn't confirm an address, so it's the registrar who checks whose it is.
     id = error.found(tx.members.any_by_name(name)).id
     members.set_role(edit tx, id, role, members.as_staff(registrar), database)
     http.empty(204)
   })
+}
+
+pub type RegistrarLogin { name: Text, password: settings.Secret }
+
+// Returns none if no name is set.
+pub fn registrar_from_settings() -> RegistrarLogin? {
+  name = try settings.text("REGISTRAR_NAME")
+  if name.is_empty() { return none }
+
+  // This is only for its checks, which also refuse a stray line break, and name the setting.
+  _ = account.hash_env_password("REGISTRAR_PASSWORD", account.PasswordRules {})
+  password = settings.secret("REGISTRAR_PASSWORD") else panic("it has just been checked")
+  RegistrarLogin { name: copy Str(name), password }
+}
+
+// Makes this the one registrar, or fails and changes no account. The library can't say whether the
+// password is a new one, so their tokens always end.
+pub fn set_registrar(login: RegistrarLogin) {
+  // An earlier release may have left several.
+  earlier = database.members().list().items.filter(member => member.role == access.registrar)
+  holder = database.members().any_by_name(login.name)
+  if holder is some(member) and member.role != access.registrar {
+    fail settings.invalid("REGISTRAR_NAME", "that name is taken by a surveyor or an examiner")
+  }
+
+  password = members.hash_password(login.password.expose(), database)
+  database.change(rules.no_caller(), (_, tx) => {
+    // Anyone can fill the store, and that mustn't keep a leaked password from being replaced.
+    tx.allow_when_full()
+    permission = members.allowed_by_app()
+    for member in earlier {
+      members.set_role(edit tx, member.id, access.surveyor, permission, database)
+    }
+
+    id = holder?.id else members.add_account(edit tx, login.name, password, database).id
+    members.set_password(edit tx, id, password, permission, database)
+    members.set_role(edit tx, id, access.registrar, permission, database)
+    if tx.members.get(id) is some(member) and member.unconfirmed {
+      members.confirm_address(edit tx, id, member.name, permission, database)
+    }
+  }) catch e {
+    if e.server_kind() is :bad_name | :name_size {
+      fail settings.invalid("REGISTRAR_NAME", "it isn't a name that anyone could join under")
+    }
+
+    fail error.with_context(e, "saving the registrar (unset REGISTRAR_NAME to start without that)")
+  }
 }

@@ -4,7 +4,8 @@ import settings
 import shlex
 import server/saved_state
 import server/scenarios {
-  Reply, TestClient, anonymous, as_user, kill, power_loss, run_command, start, start_command,
+  Reply, TestClient, anonymous, as_user, kill, power_loss, run_command, set_disk_fault, start,
+  start_command,
 }
 import ./access
 import ./clients { approve, lodge_four, sign_up }
@@ -268,5 +269,19 @@ test "whatever fails as it starts, the server is left with one registrar" with s
     start(["REGISTRAR_NAME="])
     expect try_login("rita", "rita password").int_at("role") == access.registrar
     expect try_login("registrar", "registrar password").int_at("role") == access.surveyor
+  })
+}
+
+test "a start that can't save its registrar is refused, and one with no name still serves"
+    with scenarios {
+  with_server(() => {
+    ann = sign_up("ann")
+    id = lodge_four(ann, "CT 1/1").text_at("id")
+    kill()
+    set_disk_fault(:full)
+    attempt = start_command(shlex.join(settings_for("registrar", "a second password")))
+    expect attempt.wait_for_exit(10s) == 1 and attempt.stderr().contains("unset REGISTRAR_NAME")
+    start(["REGISTRAR_NAME="])
+    expect ann.get("/lodgements/{id}").status() == 200
   })
 }

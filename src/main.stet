@@ -52,14 +52,10 @@ fn main() {
 
   // Check the settings first, since opening the data may upgrade it, and that can't be undone.
   http_config.validate(host)
+  registrar_login = accounts.registrar_from_settings()
   with settings.Given = settings.give(Quota { bytes: quota_mib << 20 }),
       saved_state.Store = database.open(saved_state.Options { files }) {
-    members.add_admin_from_env(
-      "REGISTRAR_NAME",
-      "REGISTRAR_PASSWORD",
-      database,
-      role: access.registrar,
-    )
+    if registrar_login is some(login) { accounts.set_registrar(login) }
     cores.each(config.core_count(port), _ => {
       http.serve(
         host,
