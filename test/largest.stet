@@ -1,6 +1,7 @@
 // Sends the built server the largest bundle that it allows, has one lot queried, corrected and
 // approved, kills the server, and checks what's left. Then it fills `same_parcel` with more of that
-// size. PROGRAM, PORT and URL come from the test runner.
+// size, and sends back a download that's full of marks. PROGRAM, PORT and URL come from the test
+// runner.
 import exec
 import json
 import multipart { Part }
@@ -27,6 +28,14 @@ fn start(quota_mib: Literal = "100") -> exec.Child {
   server
 }
 
+fn registrar(url: Url) -> web.Client {
+  var client = web.Client { site: web.site(url) }
+  entered =
+    client.post_json<json.Tree>("/login", `{"name":"registrar","password":"registrar password"}`)
+  client.auth = web.bearer_from_secret(copy entered.at("token").text(), url)
+  client
+}
+
 fn post_form(api: web.Client, path: Url, parts: [Part]) -> json.Doc {
   form = multipart.encode(parts)
   api.post(path, :bytes(form.content_type, form.body)).json()
@@ -36,6 +45,30 @@ fn post_form(api: web.Client, path: Url, parts: [Part]) -> json.Doc {
 fn label(number: Int) -> Text { "Lot {number.zero_pad(96)}" }
 
 fn owner(number: Int) -> Text { "Owner {number.zero_pad(994)}" }
+
+// The download marks each of these labels, and each of the owners 500 times.
+fn send_back_marked_download(api: web.Client) {
+  var plan = "", schedule = "label,area_dm2,owner\n"
+  for number in 0..lot_count {
+    plan.add("LOT|{number.zero_pad(100)}|100|M1\n")
+    schedule.add("{number.zero_pad(100)},100,=A{";=".repeat(499)}\n")
+  }
+
+  lodged = post_form(api, "/lodgements", [
+    :field("parcel", "CT 67/890"),
+    :field("parent_area_dm2", "{lot_count * 100}"),
+    :file("plan", "plan.txt", "text/plain", plan),
+    :file("schedule", "lots.csv", "text/csv", schedule),
+  ])
+
+  id = lodged.at("id").text()
+  first = api.get("/lodgements/{id}/schedule.csv").body
+  _ = post_form(api, "/lodgements/{id}/uploads", [:file("schedule", "a.csv", "text/csv", first)])
+  if api.get("/lodgements/{id}/schedule.csv").body
+      != first.replace(`"1"` + "\r\n", `"2"` + "\r\n") {
+    panic("sending back the download changed more than its schedule_upload")
+  }
+}
 
 fn main() {
   url = settings.url("URL") else panic("URL isn't set")
@@ -60,10 +93,7 @@ fn main() {
   if receipt.at("status").text() != "accepted" { panic("the bundle wasn't accepted") }
 
   id = receipt.at("id").text()
-  var examiner = web.Client { site: web.site(url) }
-  entered =
-    examiner.post_json<json.Tree>("/login", `{"name":"registrar","password":"registrar password"}`)
-  examiner.auth = web.bearer_from_secret(copy entered.at("token").text(), url)
+  examiner = registrar(url)
   query = json.object().put("lot", label(7)).put("text", owner(7)).finish()
   _ = examiner.post_json<json.Tree>("/lodgements/{id}/requisitions", query)
 
@@ -107,12 +137,13 @@ fn main() {
     newest = copy post_form(api, "/lodgements", bundle).at("id").text()
   }
 
-  shown = examiner.get("/lodgements/{newest}").json()
+  shown = registrar(url).get("/lodgements/{newest}").json()
   if shown.at("same_parcel_count").int() != 21 or shown.at("same_parcel").items().count() != 20 {
     panic("the parcel's other lodgements are wrong")
   }
 
   if shown.at("same_parcel").item(0).at("id").text() != id { panic("the approved one isn't first") }
 
+  send_back_marked_download(api)
   if exec.stop(server, :term, 10s) is not :exited(0) { panic("the server didn't stop cleanly") }
 }
