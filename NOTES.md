@@ -1,10 +1,7 @@
 # Notes
 
 ## Open questions about the spec
-- **Should a surveyor be told that someone else has lodged their parcel?** They aren't. The ticket for
-  `same_parcel` asks for all the other lodgements, but then anyone could join, lodge a parcel and learn
-  who else had, which rule 6 forbids. So a surveyor's `same_parcel` and `same_parcel_count` cover only
-  their own lodgements, even if another's is approved. An examiner's cover everyone's.
+None.
 
 ## Rules that must always hold
 1. Every lot on an accepted schedule matches exactly one label on the plan, whatever its case and
@@ -60,8 +57,9 @@
 - Anyone may join, each account has a quota, and resubmissions aren't limited in rate.
 - A lodgement's id begins with the time, and counts up while the clock is set back.
 - Stored lodgements aren't checked again when a reader gets stricter. They keep their values and
-  their status, and can be read, corrected and fetched. A form that's sent again is read by today's
-  rules, so even a retry of one that was saved may be refused.
+  their status, and can be read, corrected, fetched and approved, with no warning. A form that's sent
+  again is read by today's rules, so even a retry of one that was saved may be refused. So may
+  the download of such a lodgement, if it's sent back.
 - A resubmitted plan names just the lots that it lists, even if it's a whole new export. A lot that
   it leaves out stays until it's withdrawn.
 - A resubmitted file replaces only that document's side of a lot, so a new owner needs no plan.
@@ -83,21 +81,24 @@
 - A retry under the same `Idempotency-Key` gets 200 with the first try's id and upload number, and
   the lodgement's disagreements, stage and `same_parcel_count` as they are now. A requisition's retry
   gets it as it is now. Keys don't expire, and a different upload or requisition under a used key gets
-  409 `key_reused`. The order of the form's parts, and the files' names, don't make it different.
+  409 `key_reused`. The order of the form's parts, and the files' names, don't make it different,
+  except that an early release's uploads have to be retried with their parts in the same order.
   Clearing and approving ignore the header.
 - The merged schedule marks what a spreadsheet would run, or take for a number or for true or false.
   It doesn't mark `MAR12`, which may be read as a date. A `'` of the text's own that could pass for a
   mark gets a second, as in `''True`. Originals aren't altered, so they have no such protection.
 - In a download that's sent back, a `'` stays if a download wouldn't have added it, as in `'t Hart` or
   `'90s Trust`. Its two extra headings are matched as the others are, and their cells are ignored. A
-  first lodgement's schedule can be a download too.
+  first lodgement's schedule can be a download too. One that's over a form's 8 MiB, as thousands of
+  long owners full of quotes can be, gets 413.
 - Examiners, including the registrar, can't lodge or resubmit. A surveyor can fetch all that an
   examiner can of their own lodgements, and gets 404 for anyone else's.
 - Two lodgements may name the same parcel, and both may be accepted, but only one can be approved. The
-  characters that are ignored in comparing parcels are spaces and those that a label can't have.
+  characters that are ignored in comparing parcels are spaces and those that a label can't have,
+  which include those for private use.
 - In `same_parcel`, as in a list, "newest" goes by when a lodgement was first lodged, so a resubmission
   doesn't move it.
 - No account, lodgement, upload or requisition can be deleted, so a surveyor's quota is for all
-  time. Past it, an upload gets 403 `over_quota`.
+  time. Past it, an upload gets 403 `over_quota`, even one that would answer a requisition.
 - Toward the quota of memory, an upload costs 4 KiB, and each lot that it lists or withdraws costs
   400 bytes and three times its text, on each document. A superseded lot still counts.

@@ -3,7 +3,7 @@
 An HTTP service for a land registry's intake. A surveyor uploads a subdivision plan with its lot
 schedule, is told of every disagreement by lot, and resubmits just the lots that need correcting.
 Examiners download the merged schedule, fetch any original upload, raise requisitions and approve the
-lodgement. SPEC.md has the brief, and NOTES.md the rules and the open questions.
+lodgement. SPEC.md has the brief, NOTES.md the rules, and REVIEWS.md the known limits.
 
 ## Running it
 
@@ -32,7 +32,8 @@ else's address. So before appointing an examiner, the registrar should first ask
 they joined under.
 
 **Many accounts can fill the service.** Anyone who can reach it may join, and each account gets its
-own quota. Once its memory or its disk is full, everyone's uploads get 507.
+own quota. Once its memory or its disk is full, everyone's uploads get 507. When memory is low, an upload
+may get 503 as well.
 
 **Keep 50 GB of disk free,** besides up to six times the quota for each account, and watch it. Each
 resubmission writes its whole lodgement again, and the store only frees that space later. One account
@@ -126,9 +127,10 @@ may have 255 bytes, a schedule's row 200 cells, a lodgement 5,000 lots, a label 
 | `POST /lodgements/:id/approval` | An examiner approves, from JSON with `upload`, the last one that they saw |
 | `GET /healthz` | Whether the server is up |
 
-A list comes in pages of up to 50 (`?limit=`), so pass its `next` as `?from=`. An upload that can't
-be read or merged gets 422 with its `problems`, and nothing is saved. Send an `Idempotency-Key`
-header with an upload or a requisition to make it safe to retry.
+A list comes in pages of up to 50 (`?limit=`), so pass its `next` as `?from=`. A page of large
+entries may be short, so only a null `next` marks the end. An upload that can't be read or merged gets
+422 with its `problems`, and nothing is saved. Send an `Idempotency-Key` header with an upload or a
+requisition to make it safe to retry.
 
 A disagreement's `kind` is `not_on_plan`, `not_scheduled`, `repeated_on_plan`,
 `repeated_on_schedule` or `areas_differ`. It's `plan_total` or `schedule_total`, with no lot, if that
@@ -161,12 +163,15 @@ them, each with its `id`, `surveyor`, `parcel`, `lodged_at` and `stage`. An appr
 and the rest follow newest first. Both tell how things stand now, also on an approved lodgement and in
 a retry's receipt, and neither changes a status, a stage or a refusal.
 
-**An examiner is shown everyone's, and a surveyor only their own.** So a surveyor's count of 0 doesn't
-mean that nobody else has lodged the parcel, or had it approved.
+**An examiner is shown everyone's, and a surveyor only their own.** A surveyor isn't told that someone
+else has lodged their parcel, or had it approved, so their count of 0 doesn't mean that nobody has.
 
 **Other spellings of one title aren't caught.** Parcels are compared ignoring only case, spaces and
 invisible characters. So `CT 12/345`, `CT 12-345` and `CT 012/345` are three parcels. Each can be
 approved, and none lists the others.
+
+**A title's numbers need punctuation between them.** Since spaces are ignored, `DP 1 23` and `DP 12 3`
+are one parcel, and approving either bars the other. Write `DP 1/23` and `DP 12/3`.
 
 ## What's proved, and what's tested
 
@@ -177,7 +182,7 @@ saves nothing. These parts are only tested, and many of the rules below rely on 
   by its SHA-256 hash.
 - That a route acts on what the request named (the lodgement, upload, stage or lot), and sends the answer
   that was worked out for it.
-- That a list's pages together have every entry, once and in order, and that only the last is short.
+- That a list's pages together have every entry, once and in order.
 - That a newer lodgement has a greater id. "Newest first" goes by id.
 
 **Proved, about reading an upload:**

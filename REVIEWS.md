@@ -1,5 +1,13 @@
 # Reviews
 
+Each review describes the commit that it names. The owner has since decided every finding:
+
+- **Fixed:** sending back the merged schedule (the first review's gap 3), an examiner with an email
+  address (the second's bug 1), and a registrar's password and replacement (its gap 1).
+- **Settled as the service behaves,** and stated in README.md: `DP 1 23` and `DP 12 3` are one parcel, a
+  surveyor isn't told of another's lodgement, a page may be short, and an upload may get 503.
+- **Every other gap stays as a known limit.**
+
 ## 2027-01-07, of e5b26c6
 
 **No bug was found.** This is what was tried, on the built server:
@@ -19,7 +27,7 @@
   start. Nor will one whose journal was cut after a clean stop. If it's cut after a kill, the server logs
   that and starts with what's left.
 
-### For the owner to decide
+### Gaps
 
 README.md or NOTES.md names each of these gaps, and each could hurt a user. The worst is first.
 
@@ -40,8 +48,7 @@ README.md or NOTES.md names each of these gaps, and each could hurt a user. The 
 6. **Two lots can have labels that look the same.** A bundle with `Lot 1` and `Lоt 1` (Cyrillic `о`), each
    with its own owner, was `accepted`. So were the owners `ditto` and `ʺ` (U+02BA).
 7. **A surveyor isn't told that another has lodged their parcel, though the ticket asks for that.** Bob
-   lodged a parcel that was already approved for Ann, and got `accepted` with a count of 0. This is the
-   open question in NOTES.md.
+   lodged a parcel that was already approved for Ann, and got `accepted` with a count of 0.
 
 ## 2027-01-07, of 528afe9
 
@@ -90,7 +97,7 @@ All of this gave the right answers, on the built server unless it says otherwise
   byte; one file as both plan and schedule; odd file names, encodings, keys, queries and JSON; a resumed
   download; and a copy of the data, reached through a link.
 
-### For the owner to decide
+### Gaps
 
 These are besides the seven above, and the worst is first.
 
