@@ -138,7 +138,6 @@ fn find_columns(row: [Text]) -> Columns? {
 fn has_column(row: [Text], name: Str) -> Bool {
   claim result == has_heading(bytes_of(row), name)
 
-  prove every at in 0..row.size { text_at(bytes_of(row), at) == row[at] }
   row.any(cell => cell.trim().lower_ascii() == name)
 }
 
