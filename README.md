@@ -192,9 +192,8 @@ saves nothing. These parts are only tested, and many of the rules below rely on 
 - A schedule that isn't refused has no line break in any cell, and only blank rows above its headings.
   It gives one lot for each row after them that isn't blank, in order, from that row's label, area and
   owner. That each row is one line of the file is only tested.
-- A download's marks are taken off a schedule's labels and owners exactly when it has both extra
-  headings. Which `'` is such a mark, and so that a download is read back as the lots that it was
-  written from, is only tested.
+- A schedule counts as a download exactly when it has both extra headings. Taking the marks off is only
+  tested, and so is that a download is read back as the lots that it was written from.
 - No owner or parcel that's read has a line break, a control character other than a tab, or a
   direction override.
 - Reading a label or a number itself is only tested. So is that an owner has a letter or digit, that a
