@@ -8,8 +8,9 @@ import server/scenarios {
   start_command,
 }
 import ./access
-import ./clients { approve, lodge_four, sign_up }
-import ./main { with_server }
+import ./testing/clients { approve, lodge_four, sign_up }
+import ./testing/servers { with_server }
+import ./main
 import ./quota { Quota }
 
 test "someone who joined with an email address is appointed and dismissed" with scenarios {
@@ -105,7 +106,7 @@ fn earlier_release(_program: Str) -> u8 {
 fn with_either_release(scene: fn()) {
   scenarios.run(
     main.main,
-    settings: clients.registrar_settings,
+    settings: servers.registrar_settings,
     other_programs: earlier_release,
     scene,
   )

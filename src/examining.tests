@@ -1,9 +1,11 @@
 // These tests run the real server, as those in main.tests do.
 import tasks
 import server/scenarios { Reply, TestClient, kill, power_loss, start }
-import ./clients { approve, clear, lodge_four, log_in, new_examiner, raise, resubmit, sign_up }
-import ./examination_model { Action, Case }
-import ./main { with_server }
+import ./testing/clients {
+  approve, clear, lodge_four, log_in, new_examiner, raise, resubmit, sign_up,
+}
+import ./testing/examination_model { Action, Case }
+import ./testing/servers { with_server }
 
 // Ann has lodged the lodgement whose id the scene is given, and Eve is an examiner.
 fn with_lodgement(scene: fn(TestClient, TestClient, Text)) {

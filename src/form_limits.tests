@@ -1,8 +1,8 @@
 // These tests run the real server, as those in main.tests do.
 import multipart { Part }
 import server/scenarios { Reply, TestClient, anonymous }
-import ./clients { lodge_two_lots, schedule_part, schedule_text, send_form, sign_up }
-import ./main { with_server }
+import ./testing/clients { lodge_two_lots, schedule_part, schedule_text, send_form, sign_up }
+import ./testing/servers { with_quota, with_server }
 
 test "withdrawing too many lots at once is refused with the limit, and saves nothing"
     with scenarios {
@@ -99,7 +99,7 @@ test "a first lodgement's form is told the same limits" with scenarios {
 test "a form that's past either quota is told its size" with scenarios {
   (limit, size) =
     each((Limit.form_bytes, 2_200_000), (Limit.form_bytes, 1_200_000), (Limit.lots, 5_000))
-  scenarios.run(main.main, settings: ["SURVEYOR_QUOTA_MIB=2"], () => {
+  with_quota(mib: 2, () => {
     ann = sign_up("ann")
     path = "/lodgements/{lodge_two_lots(ann).text_at("id")}/uploads"
     expect send_sized(ann, path, :form_bytes, 1_000_000).status() == 201

@@ -1,4 +1,4 @@
-import ./characters
+import ./testing/characters
 
 // Returns the parcel that's read from a form with this field, or none if it gets 400.
 fn parcel_from(written: Str) -> Text? {

@@ -8,15 +8,12 @@ import server/access_test { Customer }
 import server/request_search
 import server/scenarios { Reply, TestClient, anonymous, power_loss, start }
 import server/two_worlds
-import ./clients {
+import ./testing/clients {
   disagreements, lodge, lodge_two_lots, log_in, new_examiner, plan_part, resubmit, schedule_part,
   send_form, sign_up,
 }
-import ./model { Line, Model, Steps, replace_lines }
-
-pub fn with_server(scene: fn()) {
-  scenarios.run(main, settings: clients.registrar_settings, scene)
-}
+import ./testing/merge_model { Line, Model, Steps, replace_lines }
+import ./testing/servers { with_quota, with_server }
 
 test "a bundle that agrees is accepted" with scenarios {
   with_server(() => {
@@ -592,7 +589,7 @@ test "whatever fails, an upload is kept whole or not at all, and a retry saves i
 }
 
 test "an upload past its surveyor's quota is refused whole" with scenarios {
-  scenarios.run(main, settings: ["SURVEYOR_QUOTA_MIB=1"], () => {
+  with_quota(mib: 1, () => {
     ann = sign_up("ann")
     id = lodge_two_lots(ann).text_at("id")
     uploads = "/lodgements/{id}/uploads"
@@ -609,7 +606,7 @@ test "an upload past its surveyor's quota is refused whole" with scenarios {
 
 // These files come to 140 kB, and their lots take over 3 MB of memory.
 test "small files of many lots can't take more memory than the quota" with scenarios {
-  scenarios.run(main, settings: ["SURVEYOR_QUOTA_MIB=1"], () => {
+  with_quota(mib: 1, () => {
     ann = sign_up("ann")
     plan = List.filled_by(5_000, lot => "{lot}|1")
     schedule = List.filled_by(5_000, lot => "{lot},1,A")
@@ -640,7 +637,7 @@ fn use_up_quota(client: TestClient, id: Str) -> Int {
 
 test "resubmitted lots add up toward the quota, which is each surveyor's own and outlasts a restart"
     with scenarios {
-  scenarios.run(main, settings: ["SURVEYOR_QUOTA_MIB=1"], () => {
+  with_quota(mib: 1, () => {
     (ann, bo) = (sign_up("ann"), sign_up("bo"))
     (id, other_id) = (lodge_two_lots(ann).text_at("id"), lodge_two_lots(bo).text_at("id"))
     expect use_up_quota(ann, id) == 3 and use_up_quota(bo, other_id) == 3
@@ -656,7 +653,7 @@ test "resubmitted lots add up toward the quota, which is each surveyor's own and
 // The surveyor has room left for one small upload, and for less than these requisitions' text.
 test "requisitions cost a surveyor no quota, and an upload that's past it answers none"
     with scenarios {
-  scenarios.run(main, settings: clients.registrar_settings + ["SURVEYOR_QUOTA_MIB=1"], () => {
+  with_quota(mib: 1, () => {
     (ann, eve) = (sign_up("ann"), new_examiner("eve"))
     id = lodge_two_lots(ann).text_at("id")
     rows = List.filled(301, "Lot 1,100,{"x".repeat(1_000)}")
@@ -674,7 +671,7 @@ test "requisitions cost a surveyor no quota, and an upload that's past it answer
 }
 
 test "two uploads at once can't share the last of a quota" with scenarios {
-  scenarios.run(main, settings: ["SURVEYOR_QUOTA_MIB=1"], () => {
+  with_quota(mib: 1, () => {
     ann = sign_up("ann")
     rows = List.filled(200, "1,1,{"x".repeat(1_000)}")
     replies =

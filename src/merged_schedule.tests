@@ -1,9 +1,9 @@
 // These tests send the merged schedule back to the reader, and to the server that wrote it.
 import server/scenarios { Reply, TestClient }
-import ./clients { plan_part, plan_text, schedule_part, schedule_text, send_form, sign_up }
+import ./testing/clients { plan_part, plan_text, schedule_part, schedule_text, send_form, sign_up }
 import ./labels
 import ./lots { ScheduleEntry }
-import ./main { with_server }
+import ./testing/servers { with_server }
 import ./reading { Reading }
 import ./schedule_sheet
 import ./wording

@@ -1,5 +1,5 @@
 import ./areas { Area }
-import ./endings { Ending }
+import ./testing/endings { Ending }
 import ./reading { Problem }
 
 fn problem_lines(text: Str) -> List<Int?> { read(text).problems.map(problem => problem.line) }

@@ -1,7 +1,7 @@
 import server/account
 import ./areas
-import ./characters
-import ./endings { Ending }
+import ./testing/characters
+import ./testing/endings { Ending }
 
 fn problem_lines(text: Str) -> List<Int?> { read(text).problems.map(problem => problem.line) }
 

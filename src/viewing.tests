@@ -3,9 +3,9 @@ import json
 import tasks
 import server/scenarios { Reply, TestClient, kill, start }
 import server/two_worlds
-import ./clients { approve, lodge_four, log_in, new_examiner, raise, resubmit, sign_up }
-import ./main { with_server }
-import ./parcel_model { Lodged, others_of, spellings }
+import ./testing/clients { approve, lodge_four, log_in, new_examiner, raise, resubmit, sign_up }
+import ./testing/servers { with_server }
+import ./testing/parcel_model { Lodged, others_of, spellings }
 
 fn lodge(client: TestClient, parcel: Str = "CT 12/345") -> Text {
   lodge_four(client, parcel).text_at("id")

@@ -1,4 +1,4 @@
-// A slow model of `same_parcel`, written from the ticket's words and rule 6 of NOTES.md.
+// A slow model of `same_parcel`, written from "Other lodgements of a parcel" in README.md.
 
 // Each spelling, and a number for the land that it names.
 pub const spellings: List<(Text, Int)> = [

@@ -7,11 +7,6 @@ pub fn sign_up(name: Str) -> TestClient { enter("/join", name) }
 
 pub fn log_in(name: Str) -> TestClient { enter("/login", name) }
 
-pub const registrar_settings: List<Text> = [
-  "REGISTRAR_NAME=registrar",
-  "REGISTRAR_PASSWORD=registrar password",
-]
-
 pub fn new_examiner(name: Str) -> TestClient {
   examiner = sign_up(name)
   expect log_in("registrar").put("/examiners/{name}", "").status() == 204

@@ -1,5 +1,5 @@
-// A slow model of examination, written from the ticket's words. Its lodgements are all of one
-// parcel, and each has Lot 1 to Lot 4, which should be of 25.
+// A slow model of examination, written from "Examination" in README.md. Its lodgements are all of
+// one parcel, and each has Lot 1 to Lot 4, which should be of 25.
 
 pub type LotNumber = Int where 1 <= it <= 2
 pub type Number = Int where 1 <= it <= 2

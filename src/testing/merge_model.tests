@@ -1,5 +1,5 @@
-// A slow model of a lodgement, written from the spec's words. A lot is a number here, and is
-// spelled differently in each file.
+// A slow model of a lodgement, written from SPEC.md. A lot is a number here, and is spelled
+// differently in each file.
 
 pub type LotNumber = Int where 1 <= it <= 3
 pub type Hundreds = Int where 1 <= it <= 2
