@@ -8,7 +8,7 @@ import server/scenarios {
   start_command,
 }
 import ./access
-import ./testing/clients { approve, lodge_four, sign_up }
+import ./testing/clients { approve, lodge_four, refusal, sign_up }
 import ./testing/servers { with_server }
 import ./main
 import ./quota { Quota }
@@ -146,8 +146,8 @@ test "a new name makes the earlier registrar a surveyor, and what they did stand
     expect clients.log_in("rita").put("/examiners/kai", "").status() == 204
     for former in [earlier, clients.log_in("registrar")] {
       expect former.get("/lodgements/{a}").status() == 404
-      refusal = approve(former, b, 1)
-      expect refusal.status() == 403 and refusal.text_at("error") == "not_an_examiner"
+      refused = approve(former, b, 1)
+      expect refusal(refused) == "403 not_an_examiner"
       expect former.put("/examiners/ann", "").status() == 403
     }
 

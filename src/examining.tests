@@ -2,7 +2,7 @@
 import tasks
 import server/scenarios { Reply, TestClient, kill, power_loss, start }
 import ./testing/clients {
-  approve, clear, lodge_four, log_in, new_examiner, raise, resubmit, sign_up,
+  approve, clear, keyed, lodge_four, log_in, new_examiner, pages, raise, refusal, resubmit, sign_up,
 }
 import ./testing/examination_model { Action, Case }
 import ./testing/servers { with_server }
@@ -18,9 +18,6 @@ fn with_lodgement(scene: fn(TestClient, TestClient, Text)) {
 fn requisitions_of(client: TestClient, id: Str) -> Reply {
   client.get("/lodgements/{id}/requisitions")
 }
-
-// As in "409 stale".
-fn refusal(reply: Reply) -> Text { "{reply.status()} {reply.text_at("error")}" }
 
 test "a requisition begins open, with its lot as the lodgement shows it" with scenarios {
   with_lodgement((ann, eve, id) => {
@@ -126,8 +123,6 @@ fn expect_all_refused(client: TestClient, id: Str, expected: Str) {
   expect refusal(approve(client, id, 1)) == expected
   expect refusal(client.post("/lodgements/{id}/approval", "[")) == expected
 }
-
-fn keyed(client: TestClient, key: Str) -> TestClient { client.with_header("idempotency-key", key) }
 
 test "a requisition's retry is known by what it sends, even days later and once its lot is gone"
     with scenarios {
@@ -413,17 +408,9 @@ test "of two approvals of one parcel at once, just one is saved" with scenarios 
   })
 }
 
-// Follows `next` through a stage's list, and returns the ids on each page.
+// The ids on each page of a stage's list.
 fn queue(client: TestClient, stage: Str, limit: Int = 50) -> List<List<Text>> {
-  var pages = List<List<Text>>(), from = ""
-  loop {
-    page = client.get("/lodgements?stage={stage}&limit={limit}&from={from}")
-    pages.push(
-      List.filled_by(page.int_at("lodgements.size"), at => page.text_at("lodgements.{at}.id"))
-    )
-    if page.json_at("next") == "null" { return pages }
-    from = page.text_at("next")
-  }
+  pages(client, "/lodgements?stage={stage}&limit={limit}", "lodgements", "id")
 }
 
 test "a stage's list keeps the caller's usual order, in full pages" with scenarios {

@@ -1,7 +1,9 @@
 // These tests run the real server, as those in main.tests do.
 import multipart { Part }
 import server/scenarios { Reply, TestClient, anonymous }
-import ./testing/clients { lodge_two_lots, schedule_part, schedule_text, send_form, sign_up }
+import ./testing/clients {
+  lodge_two_lots, refusal, schedule_part, schedule_text, send_form, sign_up,
+}
 import ./testing/servers { with_quota, with_server }
 
 test "withdrawing too many lots at once is refused with the limit, and saves nothing"
@@ -10,9 +12,9 @@ test "withdrawing too many lots at once is refused with the limit, and saves not
     ann = sign_up("ann")
     path = "/lodgements/{lodge_two_lots(ann).text_at("id")}"
     before = ann.get(path).body
-    refusal = send_form(ann, "{path}/uploads", List.filled(1_001, Part.field("withdraw", "Lot 1")))
-    expect refusal.status() == 413 and refusal.text_at("error") == "too_large"
-    expect refusal.text_at("message") == "a form can't have more than 1,000 parts"
+    refused = send_form(ann, "{path}/uploads", List.filled(1_001, Part.field("withdraw", "Lot 1")))
+    expect refusal(refused) == "413 too_large"
+    expect refused.text_at("message") == "a form can't have more than 1,000 parts"
     expect ann.get(path).body == before
   })
 }
@@ -74,10 +76,10 @@ test "a form may reach each limit, and one that passes it is told the number" wi
   with_server(() => {
     ann = sign_up("ann")
     path = "/lodgements/{lodge_two_lots(ann).text_at("id")}/uploads"
-    refusal = send_sized(ann, path, limit, limit.most + 1)
-    expect refusal.status() == limit.status and refusal.text_at("error") == limit.error
+    refused = send_sized(ann, path, limit, limit.most + 1)
+    expect refusal(refused) == "{limit.status} {limit.error}"
     expect_gives(
-      refusal.text_at(if limit.status == 422 { "problems.0.message" } else { "message" }),
+      refused.text_at(if limit.status == 422 { "problems.0.message" } else { "message" }),
       limit.most,
     )
 
@@ -89,9 +91,9 @@ test "a form may reach each limit, and one that passes it is told the number" wi
 test "a first lodgement's form is told the same limits" with scenarios {
   limit = each(Limit.parts, Limit.part_headers, Limit.preamble, Limit.form_bytes)
   with_server(() => {
-    refusal = send_sized(sign_up("ann"), "/lodgements", limit, limit.most + 1)
-    expect refusal.status() == 413 and refusal.text_at("error") == "too_large"
-    expect_gives(refusal.text_at("message"), limit.most)
+    refused = send_sized(sign_up("ann"), "/lodgements", limit, limit.most + 1)
+    expect refusal(refused) == "413 too_large"
+    expect_gives(refused.text_at("message"), limit.most)
   })
 }
 
@@ -103,8 +105,8 @@ test "a form that's past either quota is told its size" with scenarios {
     ann = sign_up("ann")
     path = "/lodgements/{lodge_two_lots(ann).text_at("id")}/uploads"
     expect send_sized(ann, path, :form_bytes, 1_000_000).status() == 201
-    refusal = send_sized(ann, path, limit, size)
-    expect refusal.status() == 403 and refusal.text_at("error") == "over_quota"
-    expect_gives(refusal.text_at("message"), 2)
+    refused = send_sized(ann, path, limit, size)
+    expect refusal(refused) == "403 over_quota"
+    expect_gives(refused.text_at("message"), 2)
   })
 }

@@ -9,8 +9,8 @@ import server/request_search
 import server/scenarios { Reply, TestClient, anonymous, power_loss, start }
 import server/two_worlds
 import ./testing/clients {
-  disagreements, lodge, lodge_two_lots, log_in, new_examiner, plan_part, resubmit, schedule_part,
-  send_form, sign_up,
+  disagreements, four_lot_plan, keyed, lodge, lodge_files, lodge_two_lots, log_in, new_examiner,
+  pages, plan_part, refusal, resubmit, schedule_part, send_form, sign_up,
 }
 import ./testing/merge_model { Line, Model, Steps, replace_lines }
 import ./testing/servers { with_quota, with_server }
@@ -44,11 +44,11 @@ test "a bundle that disagrees is kept, and its receipt has every disagreement" w
 
 test "files that can't be read are refused, with each bad line of both" with scenarios {
   with_server(() => {
-    refusal = lodge(sign_up("ann"), ["Lot 1|100", "Lot 2|2.5"], ["Lot 1,100,", "Lot 2,200,Jon"])
-    expect refusal.status() == 422 and refusal.int_at("problems.size") == 2
-    expect refusal.text_at("problems.0.field") == "plan" and refusal.int_at("problems.0.line") == 2
-    expect refusal.text_at("problems.1.field") == "schedule"
-      and refusal.int_at("problems.1.line") == 2
+    refused = lodge(sign_up("ann"), ["Lot 1|100", "Lot 2|2.5"], ["Lot 1,100,", "Lot 2,200,Jon"])
+    expect refused.status() == 422 and refused.int_at("problems.size") == 2
+    expect refused.text_at("problems.0.field") == "plan" and refused.int_at("problems.0.line") == 2
+    expect refused.text_at("problems.1.field") == "schedule"
+      and refused.int_at("problems.1.line") == 2
   })
 }
 
@@ -80,32 +80,17 @@ test "a parcel, a label, marks or an owner can't be just invisible text" (drawn:
     ]
 
     for (parcel, label, marks, owner, status) in cases {
-      reply = send_form(ann, "/lodgements", [
-        :field("parcel", parcel),
-        :field("parent_area_dm2", "1"),
-        plan_part("LOT|{label}|1|{marks}"),
-        schedule_part(clients.schedule_text(["{label},1,{owner}"])),
-      ])
+      schedule = clients.schedule_text(["{label},1,{owner}"])
+      reply = lodge_files(ann, parcel, 1, "LOT|{label}|1|{marks}", schedule)
       expect reply.status() == status
     }
   })
 }
 
-const four_lots = "LOT|Lot 1|25|M1\nLOT|Lot 2|25|M1\nLOT|Lot 3|25|M1\nLOT|Lot 4|25|M1\n"
-
-fn lodge_four_lots(client: TestClient, parcel: Str, schedule: Str) -> Reply {
-  send_form(client, "/lodgements", [
-    :field("parcel", parcel),
-    :field("parent_area_dm2", "100"),
-    plan_part(four_lots),
-    schedule_part(schedule),
-  ])
-}
-
 // Lodges Lot 1 to Lot 4 for Old Owner, and returns the lodgement's path.
 fn lodge_for_old_owner(client: TestClient) -> Text {
   rows = List.filled_by(4, at => "Lot {at + 1},25,Old Owner\n").join("")
-  receipt = lodge_four_lots(client, "CT 1/1", "label,area_dm2,owner\n{rows}")
+  receipt = lodge_files(client, "CT 1/1", 100, four_lot_plan, "label,area_dm2,owner\n{rows}")
   expect receipt.text_at("status") == "accepted"
   "/lodgements/{receipt.text_at("id")}"
 }
@@ -116,25 +101,25 @@ fn expect_refused(schedule: Str, lines: [Int]) -> Reply {
   ann = sign_up("ann")
   path = lodge_for_old_owner(ann)
   before = ann.get(path).body
-  refusal = send_form(ann, "{path}/uploads", [schedule_part(schedule)])
-  expect refusal.status() == 422 and refusal.int_at("problems.size") == lines.size
+  refused = send_form(ann, "{path}/uploads", [schedule_part(schedule)])
+  expect refused.status() == 422 and refused.int_at("problems.size") == lines.size
   for at, line in lines {
-    expect refusal.text_at("problems.{at}.field") == "schedule"
-    expect refusal.int_at("problems.{at}.line") == line
+    expect refused.text_at("problems.{at}.field") == "schedule"
+    expect refused.int_at("problems.{at}.line") == line
   }
 
-  first = lodge_four_lots(ann, "CT 1/1", schedule)
-  expect first.status() == 422 and first.body == refusal.body
+  first = lodge_files(ann, "CT 1/1", 100, four_lot_plan, schedule)
+  expect first.status() == 422 and first.body == refused.body
   expect ann.get(path).body == before and ann.get("{path}/uploads").int_at("uploads.size") == 1
   expect ann.get("/lodgements").int_at("lodgements.size") == 1
-  refusal
+  refused
 }
 
 test "ditto marks can't give a lot the next row for its owner" with scenarios {
   rows = ["Lot 1,25,Iris Tan", `Lot 2,25,"`, `Lot 3,25,"`, "Lot 4,25,Jon Reyes"]
   with_server(() => {
-    refusal = expect_refused(clients.schedule_text(rows), [3])
-    expect refusal.text_at("problems.0.message").contains("stray quote or ditto mark")
+    refused = expect_refused(clients.schedule_text(rows), [3])
+    expect refused.text_at("problems.0.message").contains("stray quote or ditto mark")
   })
 }
 
@@ -186,8 +171,8 @@ test "an owner may have a joiner, which some names need" with scenarios {
 test "a parcel can't have a control character" with scenarios {
   with_server(() => {
     schedule = clients.schedule_text(["Lot 1,25,Iris Tan"])
-    refusal = lodge_four_lots(sign_up("ann"), "CT\u{7} 1/1", schedule)
-    expect refusal.status() == 400 and refusal.text_at("field") == "parcel"
+    refused = lodge_files(sign_up("ann"), "CT\u{7} 1/1", 100, four_lot_plan, schedule)
+    expect refused.status() == 400 and refused.text_at("field") == "parcel"
   })
 }
 
@@ -222,9 +207,9 @@ test "blank rows above the headings are skipped, and still count as lines" with 
     receipt = send_form(ann, uploads, [schedule_part(schedule)])
     expect receipt.status() == 201 and receipt.text_at("status") == "accepted"
 
-    refusal = send_form(ann, uploads, [schedule_part(schedule.replace("300", "x"))])
-    expect refusal.status() == 422 and refusal.int_at("problems.size") == 1
-    expect refusal.int_at("problems.0.line") == 4
+    refused = send_form(ann, uploads, [schedule_part(schedule.replace("300", "x"))])
+    expect refused.status() == 422 and refused.int_at("problems.size") == 1
+    expect refused.int_at("problems.0.line") == 4
 
     empty = send_form(ann, uploads, [schedule_part(",,")])
     expect empty.status() == 422 and empty.text_at("problems.0.message") == "The file has no lots."
@@ -239,7 +224,7 @@ test "a first form needs each of its parts once, and no others" with scenarios {
     expect send_form(ann, "/lodgements", [schedule, plan, area, parcel]).status() == 201
 
     long_name = "x".repeat(256)
-    refused: List<(Str, List<Part>)> = [
+    bad_forms: List<(Str, List<Part>)> = [
       ("parcel", [area, plan, schedule]),
       ("parcel", [:field("parcel", " "), area, plan, schedule]),
       ("parent_area_dm2", [parcel, plan, schedule]),
@@ -251,9 +236,9 @@ test "a first form needs each of its parts once, and no others" with scenarios {
       ("photo", [parcel, area, plan, schedule, :file("photo", "a.png", "", "x")]),
     ]
 
-    for (field, parts) in refused {
-      refusal = send_form(ann, "/lodgements", parts)
-      expect refusal.status() == 400 and refusal.text_at("field") == field
+    for (field, parts) in bad_forms {
+      refused = send_form(ann, "/lodgements", parts)
+      expect refused.status() == 400 and refused.text_at("field") == field
     }
 
     expect send_form(ann, "/lodgements", [parcel, area, plan, plan, schedule]).status() == 400
@@ -398,7 +383,7 @@ test "an examiner downloads the merged schedule, but only while it's accepted" w
     id = lodge_two_lots(ann).text_at("id")
     path = "/lodgements/{id}/schedule.csv"
     _ = resubmit(ann, id, ["Lot 2|150", "3-4|50"])
-    expect eve.get(path).status() == 409 and eve.get(path).text_at("error") == "needs_correction"
+    expect refusal(eve.get(path)) == "409 needs_correction"
 
     _ = resubmit(ann, id, schedule: ["3-4,50,=1+1", `lot 2,150,"Smith, Zoë"`])
     download = eve.get(path)
@@ -468,29 +453,17 @@ test "a lodgement's uploads, and a lot's history, come in pages" with scenarios 
     _ = resubmit(ann, id, schedule: ["Lot 2,200,Lee"])
     _ = lodge_two_lots(ann)
 
-    expect paged_uploads(ann, "/lodgements/{id}/uploads?limit=1", "uploads") == [1, 2, 3]
-    expect paged_uploads(ann, "/lodgements/{id}/history?lot=Lot+2&limit=1", "history") == [1, 3]
+    expect pages(ann, "/lodgements/{id}/uploads?limit=1", "uploads", "upload")
+      == [["1"], ["2"], ["3"]]
+    expect pages(ann, "/lodgements/{id}/history?lot=Lot+2&limit=1", "history", "upload")
+      == [["1"], ["3"]]
   })
-}
-
-// Follows `next` through pages of one item, and returns each item's upload number.
-fn paged_uploads(client: TestClient, path: Str, list: Str) -> List<Int> {
-  var page = client.get(path), numbers = List<Int>()
-  while numbers.size < 5 {
-    expect page.int_at("{list}.size") == 1
-    numbers.push(page.int_at("{list}.0.upload"))
-    if page.json_at("next") == "null" { break }
-    page = client.get("{path}&from={page.text_at("next")}")
-  }
-
-  numbers
 }
 
 test "a late retry neither lodges twice nor undoes a later correction" with scenarios {
   with_server(() => {
     ann = sign_up("ann")
-    (first, second) =
-      (ann.with_header("idempotency-key", "1"), ann.with_header("idempotency-key", "2"))
+    (first, second) = (keyed(ann, "1"), keyed(ann, "2"))
     id = lodge_two_lots(first).text_at("id")
     expect resubmit(second, id, schedule: ["Lot 1,100,Kai"]).status() == 201
     _ = resubmit(ann, id, schedule: ["Lot 1,100,Lee"])
@@ -498,12 +471,12 @@ test "a late retry neither lodges twice nor undoes a later correction" with scen
     retry = resubmit(second, id, schedule: ["Lot 1,100,Kai"])
     expect retry.status() == 200 and retry.int_at("upload") == 2
     expect lodge_two_lots(first).text_at("id") == id
-    expect resubmit(second, id, schedule: ["Lot 1,100,Max"]).text_at("error") == "key_reused"
+    expect refusal(resubmit(second, id, schedule: ["Lot 1,100,Max"])) == "409 key_reused"
     expect ann.get("/lodgements/{id}").text_at("lots.0.schedule.0.owner") == "Lee"
     expect ann.get("/lodgements").int_at("lodgements.size") == 1
 
     // A key is only its sender's.
-    expect lodge_two_lots(sign_up("bo").with_header("idempotency-key", "1")).status() == 201
+    expect lodge_two_lots(keyed(sign_up("bo"), "1")).status() == 201
   })
 }
 
@@ -511,11 +484,11 @@ test "a retry that sends the schedule before the plan gets its receipt" with sce
   with_server(() => {
     ann = sign_up("ann")
     uploads = "/lodgements/{lodge_two_lots(ann).text_at("id")}/uploads"
-    keyed = ann.with_header("idempotency-key", "1")
+    sender = keyed(ann, "1")
     plan = plan_part("LOT|Lot 1|100|M1")
     schedule = schedule_part("label,area_dm2,owner\nLot 1,100,Kai")
-    expect send_form(keyed, uploads, [plan, schedule]).status() == 201
-    expect send_form(keyed, uploads, [schedule, plan]).status() == 200
+    expect send_form(sender, uploads, [plan, schedule]).status() == 201
+    expect send_form(sender, uploads, [schedule, plan]).status() == 200
   })
 }
 
@@ -531,12 +504,12 @@ test "a retry is known by what it sends, in any order" (seed: u64, is_first: Boo
     }
 
     parts += [plan_part("LOT|3|300|M1"), schedule_part("label,area_dm2,owner\n3,300,Kai")]
-    keyed = ann.with_header("idempotency-key", "1")
+    sender = keyed(ann, "1")
     var rng = random.new(seed)
     rng.shuffle(edit parts)
-    first = send_form(keyed, path, parts)
+    first = send_form(sender, path, parts)
     rng.shuffle(edit parts)
-    retry = send_form(keyed, path, parts)
+    retry = send_form(sender, path, parts)
     expect first.status() == 201 and retry.status() == 200 and retry.body == first.body
   })
 }
@@ -545,17 +518,17 @@ test "a used key is refused for another lodgement, or with other fields" with sc
   with_server(() => {
     ann = sign_up("ann")
     (id, other_id) = (lodge_two_lots(ann).text_at("id"), lodge_two_lots(ann).text_at("id"))
-    keyed = ann.with_header("idempotency-key", "1")
-    expect resubmit(keyed, id, withdraw: ["Lot 1"]).status() == 201
-    expect resubmit(keyed, other_id, withdraw: ["Lot 1"]).text_at("error") == "key_reused"
-    expect resubmit(keyed, id, withdraw: ["Lot 2"]).text_at("error") == "key_reused"
-    expect resubmit(keyed, id, withdraw: ["Lot 1"]).status() == 200
+    sender = keyed(ann, "1")
+    expect resubmit(sender, id, withdraw: ["Lot 1"]).status() == 201
+    expect refusal(resubmit(sender, other_id, withdraw: ["Lot 1"])) == "409 key_reused"
+    expect refusal(resubmit(sender, id, withdraw: ["Lot 2"])) == "409 key_reused"
+    expect resubmit(sender, id, withdraw: ["Lot 1"]).status() == 200
   })
 }
 
 test "an upload that's sent twice at once under one key is merged once" with scenarios {
   with_server(() => {
-    ann = sign_up("ann").with_header("idempotency-key", "1")
+    ann = keyed(sign_up("ann"), "1")
     receipts = simulate(only: [], () => tasks.map_index(2, _ => lodge_two_lots(ann)))
     expect receipts.map(receipt => receipt.status()).sorted() == [200, 201]
     expect receipts[0].body == receipts[1].body
@@ -568,16 +541,16 @@ test "whatever fails, an upload is kept whole or not at all, and a retry saves i
   with_server(() => {
     ann = sign_up("ann")
     id = lodge_two_lots(ann).text_at("id")
-    keyed = ann.with_header("idempotency-key", "1")
+    sender = keyed(ann, "1")
     (plan, schedule) = (["Lot 2|150", "Lot 3|50"], ["Lot 2,150,Jon", "Lot 3,50,Kai"])
-    reply = simulate(() => resubmit(keyed, id, plan, schedule))
+    reply = simulate(() => resubmit(sender, id, plan, schedule))
 
     shown = ann.get("/lodgements/{id}")
     expect shown.text_at("status") == "accepted"
     expect [(1, 2), (2, 3)].has((shown.int_at("last_upload"), shown.int_at("lots.size")))
     if reply.end is :status(201) { expect shown.int_at("last_upload") == 2 }
 
-    expect resubmit(keyed, id, plan, schedule).int_at("upload") == 2
+    expect resubmit(sender, id, plan, schedule).int_at("upload") == 2
     power_loss()
     start([])
     uploads = "/lodgements/{id}/uploads"
@@ -598,7 +571,7 @@ test "an upload past its surveyor's quota is refused whole" with scenarios {
     // A refused upload's files aren't kept, so they don't count.
     expect send_form(ann, uploads, [plan_part(padded), :field("withdraw", "Lot 9")]).status() == 422
     expect send_form(ann, uploads, [plan_part(padded)]).status() == 201
-    expect send_form(ann, uploads, [plan_part(padded)]).text_at("error") == "over_quota"
+    expect refusal(send_form(ann, uploads, [plan_part(padded)])) == "403 over_quota"
     expect ann.get("/lodgements/{id}").int_at("last_upload") == 2
     expect lodge_two_lots(sign_up("bo")).status() == 201
   })
@@ -610,8 +583,8 @@ test "small files of many lots can't take more memory than the quota" with scena
     ann = sign_up("ann")
     plan = List.filled_by(5_000, lot => "{lot}|1")
     schedule = List.filled_by(5_000, lot => "{lot},1,A")
-    refusal = lodge(ann, plan.map(it => it[..]), schedule.map(it => it[..]))
-    expect refusal.status() == 403 and refusal.text_at("error") == "over_quota"
+    refused = lodge(ann, plan.map(it => it[..]), schedule.map(it => it[..]))
+    expect refusal(refused) == "403 over_quota"
     expect ann.get("/lodgements").int_at("lodgements.size") == 0
     expect lodge_two_lots(ann).status() == 201
   })
@@ -621,15 +594,15 @@ test "small files of many lots can't take more memory than the quota" with scena
 fn use_up_quota(client: TestClient, id: Str) -> Int {
   rows = List.filled(120, "Lot 1,100,{"x".repeat(1_000)}")
   for upload in 2..10 {
-    keyed = client.with_header("idempotency-key", "{upload}")
-    reply = resubmit(keyed, id, schedule: rows.map(it => it[..]))
+    sender = keyed(client, "{upload}")
+    reply = resubmit(sender, id, schedule: rows.map(it => it[..]))
     if reply.status() != 201 {
-      expect reply.status() == 403 and reply.text_at("error") == "over_quota"
+      expect refusal(reply) == "403 over_quota"
       return upload - 1
     }
 
     // A retry costs nothing, even when there's no room for another such upload.
-    expect resubmit(keyed, id, schedule: rows.map(it => it[..])).status() == 200
+    expect resubmit(sender, id, schedule: rows.map(it => it[..])).status() == 200
   }
 
   panic("the quota wasn't reached")
@@ -645,7 +618,7 @@ test "resubmitted lots add up toward the quota, which is each surveyor's own and
     power_loss()
     start([])
     rows = List.filled(120, "Lot 2,200,{"x".repeat(1_000)}")
-    expect resubmit(ann, id, schedule: rows.map(it => it[..])).text_at("error") == "over_quota"
+    expect refusal(resubmit(ann, id, schedule: rows.map(it => it[..]))) == "403 over_quota"
     expect ann.get("/lodgements/{id}").int_at("last_upload") == 3
   })
 }
@@ -663,7 +636,7 @@ test "requisitions cost a surveyor no quota, and an upload that's past it answer
     }
 
     first_state = "requisitions.0.state"
-    expect resubmit(ann, id, schedule: rows[..2].map(it => it[..])).text_at("error") == "over_quota"
+    expect refusal(resubmit(ann, id, schedule: rows[..2].map(it => it[..]))) == "403 over_quota"
     expect ann.get("/lodgements/{id}/requisitions").text_at(first_state) == "open"
     expect resubmit(ann, id, schedule: ["Lot 1,100,Iris"]).status() == 201
     expect ann.get("/lodgements/{id}/requisitions").text_at(first_state) == "answered"
@@ -734,7 +707,7 @@ fn set_up_surveyor(name: Str) -> Customer {
   // These leave a parcel that's taken, and one that can still be approved.
   rows = clients.schedule_text(List.filled_by(4, at => "Lot {at + 1},25,{name}").map(it => it[..]))
   ids = ["A", "A", "B"].map(
-    parcel => lodge_four_lots(surveyor, "{parcel} of {name}", rows).text_at("id")
+    parcel => lodge_files(surveyor, "{parcel} of {name}", 100, four_lot_plan, rows).text_at("id")
   )
   expect clients.approve(registrar, ids[0], 1).status() == 201
   Customer {
@@ -766,12 +739,12 @@ test "Bo can't tell that Ann has lodged" with scenarios {
     own = lodge_two_lots(bo).text_at("id")
     hidden = worlds
       .secretly(owner: ann, outsiders: [bo, anonymous()], () => {
-        receipt = lodge_two_lots(ann.with_header("idempotency-key", "1"))
+        receipt = lodge_two_lots(keyed(ann, "1"))
         expect clients.raise(registrar, receipt.text_at("id"), "Lot 1").status() == 201
         receipt
       })
       .text_at("id")
-    _ = lodge_two_lots(bo.with_header("idempotency-key", "1"))
+    _ = lodge_two_lots(keyed(bo, "1"))
     for id in [own, hidden] {
       _ = resubmit(bo, id, schedule: ["Lot 1,100,Kai"])
       _ = resubmit(bo, id, schedule: ["Lot 1,many,Kai"])

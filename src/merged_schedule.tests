@@ -1,6 +1,8 @@
 // These tests send the merged schedule back to the reader, and to the server that wrote it.
 import server/scenarios { Reply, TestClient }
-import ./testing/clients { plan_part, plan_text, schedule_part, schedule_text, send_form, sign_up }
+import ./testing/clients {
+  lodge_files, plan_text, schedule_part, schedule_text, send_form, sign_up,
+}
 import ./labels
 import ./lots { ScheduleEntry }
 import ./testing/servers { with_server }
@@ -20,19 +22,15 @@ const five_lots: List<Text> = [
 
 // Returns the lodgement's path.
 fn lodge_five(client: TestClient) -> Text {
-  receipt = send_form(client, "/lodgements", [
-    :field("parcel", "CT 1/1"),
-    :field("parent_area_dm2", "100"),
-    plan_part(plan_text(["007|20", "3-4|20", "Lot 3|20", "Lot 4|20", "{zeros}|20"])),
-    schedule_part(schedule_text([
-      "007,20,True",
-      "3-4,20,@Home Ltd",
-      `Lot 3,20,"Tan,-Jones"`,
-      "Lot 4,20,'t Hart",
-      "{zeros},20,O'Neil",
-    ])),
+  plan = plan_text(["007|20", "3-4|20", "Lot 3|20", "Lot 4|20", "{zeros}|20"])
+  schedule = schedule_text([
+    "007,20,True",
+    "3-4,20,@Home Ltd",
+    `Lot 3,20,"Tan,-Jones"`,
+    "Lot 4,20,'t Hart",
+    "{zeros},20,O'Neil",
   ])
-  "/lodgements/{receipt.text_at("id")}"
+  "/lodgements/{lodge_files(client, "CT 1/1", 100, plan, schedule).text_at("id")}"
 }
 
 // Each lot's label and owner, as in "Lot 1: Iris".

@@ -3,7 +3,9 @@ import json
 import tasks
 import server/scenarios { Reply, TestClient, kill, start }
 import server/two_worlds
-import ./testing/clients { approve, lodge_four, log_in, new_examiner, raise, resubmit, sign_up }
+import ./testing/clients {
+  approve, keyed, lodge_four, log_in, new_examiner, raise, refusal, resubmit, sign_up,
+}
 import ./testing/servers { with_server }
 import ./testing/parcel_model { Lodged, others_of, spellings }
 
@@ -84,7 +86,7 @@ test "the approved one comes first, and is the one that stops an approval" with 
     expect first_other(eve, d) == ["ann", "CT 12/345", "approved"]
 
     refused = approve(eve, d, 1)
-    expect refused.status() == 409 and refused.text_at("error") == "parcel_taken"
+    expect refusal(refused) == "409 parcel_taken"
     expect refused.text_at("message").contains(b)
 
     // An approved lodgement shows one that came after its approval.
@@ -134,12 +136,12 @@ test "lodgements that are already stored show each other" with scenarios {
 test "a retry's receipt has the count as it is now, even after a kill" with scenarios {
   with_server(() => {
     ann = sign_up("ann")
-    keyed = ann.with_header("idempotency-key", "k1")
-    (a, _) = (lodge(keyed), lodge(ann))
+    sender = keyed(ann, "k1")
+    (a, _) = (lodge(sender), lodge(ann))
     kill()
     start([])
 
-    retry = lodge_four(keyed, "CT 12/345")
+    retry = lodge_four(sender, "CT 12/345")
     expect retry.status() == 200 and retry.int_at("upload") == 1 and count_in(retry) == 1
     receipt = resubmit(ann, a, schedule: ["Lot 1,25,Kai"])
     expect receipt.status() == 201 and count_in(receipt) == 1
@@ -177,14 +179,14 @@ test "Bob can't tell that Ann has lodged his parcel, or had it approved" with sc
   set_time_limit(5m)
   two_worlds.run(with_server, worlds => {
     (ann, bob, registrar) = (sign_up("ann"), sign_up("bob"), log_in("registrar"))
-    keyed = bob.with_header("idempotency-key", "k1")
-    own = lodge(keyed)
+    sender = keyed(bob, "k1")
+    own = lodge(sender)
     _ = worlds.secretly(owner: ann, outsiders: [bob], () => {
       expect approve(registrar, lodge(ann), 1).status() == 201
       lodge_four(ann, "CT 12/345")
     })
 
-    _ = (lodge(bob), lodge(keyed), resubmit(bob, own, schedule: ["Lot 1,25,Kai"]))
+    _ = (lodge(bob), lodge(sender), resubmit(bob, own, schedule: ["Lot 1,25,Kai"]))
     _ = (bob.put("/examiners/ann", ""), bob.delete("/examiners/ann"))
     worlds.also_get(["/lodgements?stage=with_examiner"])
   })
@@ -228,7 +230,7 @@ test "after any lodgements and approvals, everyone is shown what the model says"
         :approved => {
           reply = approve(eve, one.id, 1)
           if reply.status() != 201 {
-            expect reply.text_at("error") == "parcel_taken"
+            expect refusal(reply) == "409 parcel_taken"
             expect reply.text_at("message").contains(others(eve, one.id).1[0])
             continue
           }
