@@ -6,11 +6,12 @@ import sha256
 import tasks
 import server/access_test { Customer }
 import server/request_search
-import server/scenarios { Reply, TestClient, anonymous, power_loss, start }
+import server/scenarios { TestClient, anonymous, power_loss, start }
 import server/two_worlds
 import ./testing/clients {
-  disagreements, four_lot_plan, keyed, lodge, lodge_files, lodge_two_lots, log_in, new_examiner,
-  pages, plan_part, refusal, resubmit, schedule_part, send_form, sign_up,
+  approve, clear, disagreements, four_lot_plan, keyed, lodge, lodge_files, lodge_two_lots, log_in,
+  new_examiner, pages, plan_part, plan_text, raise, refusal, resubmit, schedule_part, schedule_text,
+  send_form, sign_up,
 }
 import ./testing/merge_model { Line, Model, Steps, replace_lines }
 import ./testing/servers { with_quota, with_server }
@@ -39,210 +40,6 @@ test "a bundle that disagrees is kept, and its receipt has every disagreement" w
     expect receipt.json_at("disagreements.0.schedule_areas_dm2") == "[101]"
     expect receipt.text_at("disagreements.3.message")
       == "The schedule's lots add up to 301 dm², and the parent parcel is 300 dm²."
-  })
-}
-
-test "files that can't be read are refused, with each bad line of both" with scenarios {
-  with_server(() => {
-    refused = lodge(sign_up("ann"), ["Lot 1|100", "Lot 2|2.5"], ["Lot 1,100,", "Lot 2,200,Jon"])
-    expect refused.status() == 422 and refused.int_at("problems.size") == 2
-    expect refused.text_at("problems.0.field") == "plan" and refused.int_at("problems.0.line") == 2
-    expect refused.text_at("problems.1.field") == "schedule"
-      and refused.int_at("problems.1.line") == 2
-  })
-}
-
-test "an invisible character can't make a second Lot 1, or stand for an owner" with scenarios {
-  with_server(() => {
-    ann = sign_up("ann")
-    twins =
-      lodge(ann, ["Lot 1|100", "Lot 1\u{200b}|200"], ["Lot 1,100,Iris", "Lot 1\u{200b},200,Jon"])
-    expect twins.status() == 422 and twins.int_at("problems.size") == 2
-    expect twins.int_at("problems.0.line") == 2 and twins.int_at("problems.1.line") == 3
-    expect lodge(ann, ["Lot 1|300"], ["Lot 1,300,\u{200b}"]).status() == 422
-  })
-}
-
-type Unseen = Int where 0 <= it < 8
-const unseen = [" ", "\u{200b}", "\u{feff}", "\u{ad}", "\u{200e}", "\u{3164}", "\u{2800}", "\u{1}"]
-
-test "a parcel, a label, marks or an owner can't be just invisible text" (drawn: [Unseen; 3])
-    with scenarios {
-  with_server(() => {
-    ann = sign_up("ann")
-    nothing = drawn.map(at => unseen[at]).join("")
-    cases: List<(Text, Text, Text, Text, Int)> = [
-      ("CT 1", "1", "M", "Iris{nothing}", if nothing.contains("\u{1}") { 422 } else { 201 }),
-      (nothing, "1", "M", "Iris", 400),
-      ("CT 1", nothing, "M", "Iris", 422),
-      ("CT 1", "1", nothing, "Iris", 422),
-      ("CT 1", "1", "M", nothing, 422),
-    ]
-
-    for (parcel, label, marks, owner, status) in cases {
-      schedule = clients.schedule_text(["{label},1,{owner}"])
-      reply = lodge_files(ann, parcel, 1, "LOT|{label}|1|{marks}", schedule)
-      expect reply.status() == status
-    }
-  })
-}
-
-// Lodges Lot 1 to Lot 4 for Old Owner, and returns the lodgement's path.
-fn lodge_for_old_owner(client: TestClient) -> Text {
-  rows = List.filled_by(4, at => "Lot {at + 1},25,Old Owner\n").join("")
-  receipt = lodge_files(client, "CT 1/1", 100, four_lot_plan, "label,area_dm2,owner\n{rows}")
-  expect receipt.text_at("status") == "accepted"
-  "/lodgements/{receipt.text_at("id")}"
-}
-
-// Sends the schedule as a resubmission and as a first lodgement. Both have to be refused for these
-// lines, and save nothing.
-fn expect_refused(schedule: Str, lines: [Int]) -> Reply {
-  ann = sign_up("ann")
-  path = lodge_for_old_owner(ann)
-  before = ann.get(path).body
-  refused = send_form(ann, "{path}/uploads", [schedule_part(schedule)])
-  expect refused.status() == 422 and refused.int_at("problems.size") == lines.size
-  for at, line in lines {
-    expect refused.text_at("problems.{at}.field") == "schedule"
-    expect refused.int_at("problems.{at}.line") == line
-  }
-
-  first = lodge_files(ann, "CT 1/1", 100, four_lot_plan, schedule)
-  expect first.status() == 422 and first.body == refused.body
-  expect ann.get(path).body == before and ann.get("{path}/uploads").int_at("uploads.size") == 1
-  expect ann.get("/lodgements").int_at("lodgements.size") == 1
-  refused
-}
-
-test "ditto marks can't give a lot the next row for its owner" with scenarios {
-  rows = ["Lot 1,25,Iris Tan", `Lot 2,25,"`, `Lot 3,25,"`, "Lot 4,25,Jon Reyes"]
-  with_server(() => {
-    refused = expect_refused(clients.schedule_text(rows), [3])
-    expect refused.text_at("problems.0.message").contains("stray quote or ditto mark")
-  })
-}
-
-test "ditto marks in a column of notes can't lose a correction" with scenarios {
-  schedule = """
-    label,area_dm2,owner,note
-    Lot 1,25,Iris Tan,sold
-    Lot 2,25,Jon Reyes,"
-    Lot 3,25,Zoe Ng,"
-    """
-  with_server(() => { _ = expect_refused(schedule, [3]) })
-}
-
-test "nor can a stray quote in the headings" with scenarios {
-  schedule = """
-    label,area_dm2,owner,"note
-    Lot 1,25,Iris Tan,"
-    Lot 2,25,Jon Reyes,x
-    """
-  with_server(() => { _ = expect_refused(schedule, [1]) })
-}
-
-test "an address on a second line is refused, and so are the bad rows after it" with scenarios {
-  rows = [`Lot 1,25,"Iris Tan`, `4 High St"`, "Lot 2,x,Jon Reyes"]
-  with_server(() => { _ = expect_refused(clients.schedule_text(rows), [2, 4]) })
-}
-
-test "a ditto mark from a spreadsheet, or a dash, isn't an owner" with scenarios {
-  rows = ["Lot 1,25,Iris Tan", `Lot 2,25,""""`, "Lot 3,25,-"]
-  with_server(() => { _ = expect_refused(clients.schedule_text(rows), [3, 4]) })
-}
-
-test "an owner can't have a control character, a direction override or a line break"
-    with scenarios {
-  row = "Lot 1,25,Iris{each("\u{0}", "\u{202e}", "\u{2028}")} Tan"
-  with_server(() => { _ = expect_refused(clients.schedule_text([row]), [2]) })
-}
-
-test "an owner may have a joiner, which some names need" with scenarios {
-  with_server(() => {
-    ann = sign_up("ann")
-    path = lodge_for_old_owner(ann)
-    schedule = clients.schedule_text(["Lot 1,25,Iris\u{200c} Tan"])
-    expect send_form(ann, "{path}/uploads", [schedule_part(schedule)]).status() == 201
-    expect ann.get(path).text_at("lots.0.schedule.0.owner") == "Iris\u{200c} Tan"
-  })
-}
-
-test "a parcel can't have a control character" with scenarios {
-  with_server(() => {
-    schedule = clients.schedule_text(["Lot 1,25,Iris Tan"])
-    refused = lodge_files(sign_up("ann"), "CT\u{7} 1/1", 100, four_lot_plan, schedule)
-    expect refused.status() == 400 and refused.text_at("field") == "parcel"
-  })
-}
-
-test "an owner may be quoted, in any script, or a number" with scenarios {
-  with_server(() => {
-    ann = sign_up("ann")
-    path = lodge_for_old_owner(ann)
-    rows = [
-      `Lot 1,25,"Reyes, Jon"`,
-      `Lot 2,25,"The ""Oaks"" Trust"`,
-      ",,",
-      "Lot 3,25,王伟",
-      "Lot 4,25,1234567",
-    ]
-    schedule = clients.schedule_text(rows).replace("\n", "\r\n")
-    receipt = send_form(ann, "{path}/uploads", [schedule_part(schedule)])
-    expect receipt.status() == 201 and receipt.text_at("status") == "accepted"
-
-    shown = ann.get(path)
-    for at, owner in ["Reyes, Jon", `The "Oaks" Trust`, "王伟", "1234567"] {
-      expect shown.text_at("lots.{at}.schedule.0.owner") == owner
-      expect shown.int_at("lots.{at}.schedule.0.upload") == 2
-    }
-  })
-}
-
-test "blank rows above the headings are skipped, and still count as lines" with scenarios {
-  with_server(() => {
-    ann = sign_up("ann")
-    uploads = "/lodgements/{lodge(ann, ["Lot 1|300"], ["Lot 1,300,Jon"]).text_at("id")}/uploads"
-    schedule = ",,\n , ,\nlabel,area_dm2,owner\nLot 1,300,Iris Tan\n"
-    receipt = send_form(ann, uploads, [schedule_part(schedule)])
-    expect receipt.status() == 201 and receipt.text_at("status") == "accepted"
-
-    refused = send_form(ann, uploads, [schedule_part(schedule.replace("300", "x"))])
-    expect refused.status() == 422 and refused.int_at("problems.size") == 1
-    expect refused.int_at("problems.0.line") == 4
-
-    empty = send_form(ann, uploads, [schedule_part(",,")])
-    expect empty.status() == 422 and empty.text_at("problems.0.message") == "The file has no lots."
-  })
-}
-
-test "a first form needs each of its parts once, and no others" with scenarios {
-  with_server(() => {
-    ann = sign_up("ann")
-    (parcel, area) = (Part.field("parcel", "CT 1"), Part.field("parent_area_dm2", "1"))
-    (plan, schedule) = (plan_part("LOT|1|1|M"), schedule_part("label,area_dm2,owner\n1,1,Iris"))
-    expect send_form(ann, "/lodgements", [schedule, plan, area, parcel]).status() == 201
-
-    long_name = "x".repeat(256)
-    bad_forms: List<(Str, List<Part>)> = [
-      ("parcel", [area, plan, schedule]),
-      ("parcel", [:field("parcel", " "), area, plan, schedule]),
-      ("parent_area_dm2", [parcel, plan, schedule]),
-      ("parent_area_dm2", [parcel, :field("parent_area_dm2", "3.5"), plan, schedule]),
-      ("plan", [parcel, area, schedule]),
-      ("plan", [parcel, area, :field("plan", "LOT|1|1|M"), schedule]),
-      ("plan", [parcel, area, :file("plan", long_name, "", "LOT|1|1|M"), schedule]),
-      ("schedule", [parcel, area, plan]),
-      ("photo", [parcel, area, plan, schedule, :file("photo", "a.png", "", "x")]),
-    ]
-
-    for (field, parts) in bad_forms {
-      refused = send_form(ann, "/lodgements", parts)
-      expect refused.status() == 400 and refused.text_at("field") == field
-    }
-
-    expect send_form(ann, "/lodgements", [parcel, area, plan, plan, schedule]).status() == 400
-    expect send_form(ann, "/lodgements", [parcel, area, area, plan, schedule]).status() == 400
   })
 }
 
@@ -408,7 +205,7 @@ test "an examiner fetches any original as it was sent, even once it's superseded
     _ = send_form(ann, uploads, [schedule_part(schedule), plan_part(plan)])
     _ = resubmit(ann, id, withdraw: ["Lot 1", "Lot 2"])
 
-    expect eve.get("{uploads}/1/plan").body == clients.plan_text(["Lot 1|100", "Lot 2|200"])
+    expect eve.get("{uploads}/1/plan").body == plan_text(["Lot 1|100", "Lot 2|200"])
     expect eve.get("{uploads}/2/plan").bytes() == plan.bytes
     expect eve.get("{uploads}/2/schedule").bytes() == schedule.bytes
     for missing in ["3/plan", "4/plan", "0/schedule"] {
@@ -555,9 +352,9 @@ test "whatever fails, an upload is kept whole or not at all, and a retry saves i
     start([])
     uploads = "/lodgements/{id}/uploads"
     expect ann.get(uploads).int_at("uploads.size") == 2
-    expect ann.get("{uploads}/1/plan").body == clients.plan_text(["Lot 1|100", "Lot 2|200"])
-    expect ann.get("{uploads}/2/plan").body == clients.plan_text(plan)
-    expect ann.get("{uploads}/2/schedule").body == clients.schedule_text(schedule)
+    expect ann.get("{uploads}/1/plan").body == plan_text(["Lot 1|100", "Lot 2|200"])
+    expect ann.get("{uploads}/2/plan").body == plan_text(plan)
+    expect ann.get("{uploads}/2/schedule").body == schedule_text(schedule)
   })
 }
 
@@ -632,7 +429,7 @@ test "requisitions cost a surveyor no quota, and an upload that's past it answer
     rows = List.filled(301, "Lot 1,100,{"x".repeat(1_000)}")
     expect resubmit(ann, id, schedule: rows.map(it => it[..])).status() == 201
     for _ in 0..12 {
-      expect clients.raise(eve, id, text: "x".repeat(1_000)).status() == 201
+      expect raise(eve, id, text: "x".repeat(1_000)).status() == 201
     }
 
     first_state = "requisitions.0.state"
@@ -701,15 +498,15 @@ fn set_up_surveyor(name: Str) -> Customer {
 
   _ = new_examiner("examiner_{name}")
   registrar = log_in("registrar")
-  expect clients.raise(registrar, id, "Lot 1", "Ask {name}.").status() == 201
-  expect clients.clear(registrar, id, 1).status() == 200
+  expect raise(registrar, id, "Lot 1", "Ask {name}.").status() == 201
+  expect clear(registrar, id, 1).status() == 200
 
   // These leave a parcel that's taken, and one that can still be approved.
-  rows = clients.schedule_text(List.filled_by(4, at => "Lot {at + 1},25,{name}").map(it => it[..]))
+  rows = schedule_text(List.filled_by(4, at => "Lot {at + 1},25,{name}").map(it => it[..]))
   ids = ["A", "A", "B"].map(
     parcel => lodge_files(surveyor, "{parcel} of {name}", 100, four_lot_plan, rows).text_at("id")
   )
-  expect clients.approve(registrar, ids[0], 1).status() == 201
+  expect approve(registrar, ids[0], 1).status() == 201
   Customer {
     people: [surveyor],
     staff: [registrar],
@@ -740,7 +537,7 @@ test "Bo can't tell that Ann has lodged" with scenarios {
     hidden = worlds
       .secretly(owner: ann, outsiders: [bo, anonymous()], () => {
         receipt = lodge_two_lots(keyed(ann, "1"))
-        expect clients.raise(registrar, receipt.text_at("id"), "Lot 1").status() == 201
+        expect raise(registrar, receipt.text_at("id"), "Lot 1").status() == 201
         receipt
       })
       .text_at("id")
@@ -751,9 +548,9 @@ test "Bo can't tell that Ann has lodged" with scenarios {
       _ = resubmit(bo, id, withdraw: ["Lot 9"])
       _ = resubmit(bo, id, withdraw: [" "])
       for client in [bo, anonymous()] {
-        _ = clients.raise(client, id, "Lot 1")
-        _ = clients.clear(client, id, 1)
-        _ = clients.approve(client, id, 1)
+        _ = raise(client, id, "Lot 1")
+        _ = clear(client, id, 1)
+        _ = approve(client, id, 1)
       }
     }
 

@@ -1,7 +1,13 @@
+// A schedule's headings, rows and cells, and what makes an owner.
 import server/account
+import server/scenarios { Reply, TestClient }
 import ./areas
 import ./testing/characters
+import ./testing/clients {
+  four_lot_plan, lodge, lodge_files, schedule_part, schedule_text, send_form, sign_up,
+}
 import ./testing/endings { Ending }
+import ./testing/servers { with_server }
 
 fn problem_lines(text: Str) -> List<Int?> { read(text).problems.map(problem => problem.line) }
 
@@ -169,7 +175,7 @@ test "no run of marks is an owner, until it has a word" (start: List<Mark>, end:
   expect owner_from(before + after) is none and owner_from(owner) == owner
 }
 
-// The rest of this file types schedules by hand, line by line, and knows what each line says.
+// The next tests type schedules by hand, line by line, and know what each line says.
 table Typed | written: Str   | meant: Str   | has_stray_quote: Bool {
   plain     | "Ann"          | "Ann"        | false
   quoted    | `"Reyes, Jon"` | "Reyes, Jon" | false
@@ -266,4 +272,127 @@ test "a line break is refused in a blank row above the headings too" {
   found = read(",,\n,\"{ending.written}\",\nlabel,area_dm2,owner\n1,1,A")
   expect found.problems.map(problem => problem.line) == [2]
   expect found.problems[0].message.starts_with("A cell has a line break.")
+}
+
+// The rest of this file sends schedules to the server.
+
+// Lodges Lot 1 to Lot 4 for Old Owner, and returns the lodgement's path.
+fn lodge_for_old_owner(client: TestClient) -> Text {
+  rows = List.filled_by(4, at => "Lot {at + 1},25,Old Owner\n").join("")
+  receipt = lodge_files(client, "CT 1/1", 100, four_lot_plan, "label,area_dm2,owner\n{rows}")
+  expect receipt.text_at("status") == "accepted"
+  "/lodgements/{receipt.text_at("id")}"
+}
+
+// Sends the schedule as a resubmission and as a first lodgement. Both have to be refused for these
+// lines, and save nothing.
+fn expect_refused(schedule: Str, lines: [Int]) -> Reply {
+  ann = sign_up("ann")
+  path = lodge_for_old_owner(ann)
+  before = ann.get(path).body
+  refused = send_form(ann, "{path}/uploads", [schedule_part(schedule)])
+  expect refused.status() == 422 and refused.int_at("problems.size") == lines.size
+  for at, line in lines {
+    expect refused.text_at("problems.{at}.field") == "schedule"
+    expect refused.int_at("problems.{at}.line") == line
+  }
+
+  first = lodge_files(ann, "CT 1/1", 100, four_lot_plan, schedule)
+  expect first.status() == 422 and first.body == refused.body
+  expect ann.get(path).body == before and ann.get("{path}/uploads").int_at("uploads.size") == 1
+  expect ann.get("/lodgements").int_at("lodgements.size") == 1
+  refused
+}
+
+test "ditto marks can't give a lot the next row for its owner" with scenarios {
+  rows = ["Lot 1,25,Iris Tan", `Lot 2,25,"`, `Lot 3,25,"`, "Lot 4,25,Jon Reyes"]
+  with_server(() => {
+    refused = expect_refused(schedule_text(rows), [3])
+    expect refused.text_at("problems.0.message").contains("stray quote or ditto mark")
+  })
+}
+
+test "ditto marks in a column of notes can't lose a correction" with scenarios {
+  schedule = """
+    label,area_dm2,owner,note
+    Lot 1,25,Iris Tan,sold
+    Lot 2,25,Jon Reyes,"
+    Lot 3,25,Zoe Ng,"
+    """
+  with_server(() => { _ = expect_refused(schedule, [3]) })
+}
+
+test "nor can a stray quote in the headings" with scenarios {
+  schedule = """
+    label,area_dm2,owner,"note
+    Lot 1,25,Iris Tan,"
+    Lot 2,25,Jon Reyes,x
+    """
+  with_server(() => { _ = expect_refused(schedule, [1]) })
+}
+
+test "an address on a second line is refused, and so are the bad rows after it" with scenarios {
+  rows = [`Lot 1,25,"Iris Tan`, `4 High St"`, "Lot 2,x,Jon Reyes"]
+  with_server(() => { _ = expect_refused(schedule_text(rows), [2, 4]) })
+}
+
+test "a ditto mark from a spreadsheet, or a dash, isn't an owner" with scenarios {
+  rows = ["Lot 1,25,Iris Tan", `Lot 2,25,""""`, "Lot 3,25,-"]
+  with_server(() => { _ = expect_refused(schedule_text(rows), [3, 4]) })
+}
+
+test "an owner can't have a control character, a direction override or a line break"
+    with scenarios {
+  row = "Lot 1,25,Iris{each("\u{0}", "\u{202e}", "\u{2028}")} Tan"
+  with_server(() => { _ = expect_refused(schedule_text([row]), [2]) })
+}
+
+test "an owner may have a joiner, which some names need" with scenarios {
+  with_server(() => {
+    ann = sign_up("ann")
+    path = lodge_for_old_owner(ann)
+    schedule = schedule_text(["Lot 1,25,Iris\u{200c} Tan"])
+    expect send_form(ann, "{path}/uploads", [schedule_part(schedule)]).status() == 201
+    expect ann.get(path).text_at("lots.0.schedule.0.owner") == "Iris\u{200c} Tan"
+  })
+}
+
+test "an owner may be quoted, in any script, or a number" with scenarios {
+  with_server(() => {
+    ann = sign_up("ann")
+    path = lodge_for_old_owner(ann)
+    rows = [
+      `Lot 1,25,"Reyes, Jon"`,
+      `Lot 2,25,"The ""Oaks"" Trust"`,
+      ",,",
+      "Lot 3,25,王伟",
+      "Lot 4,25,1234567",
+    ]
+    schedule = schedule_text(rows).replace("\n", "\r\n")
+    receipt = send_form(ann, "{path}/uploads", [schedule_part(schedule)])
+    expect receipt.status() == 201 and receipt.text_at("status") == "accepted"
+
+    shown = ann.get(path)
+    for at, owner in ["Reyes, Jon", `The "Oaks" Trust`, "王伟", "1234567"] {
+      expect shown.text_at("lots.{at}.schedule.0.owner") == owner
+      expect shown.int_at("lots.{at}.schedule.0.upload") == 2
+    }
+  })
+}
+
+test "blank rows above the headings are skipped, and still count as lines" with scenarios {
+  with_server(() => {
+    ann = sign_up("ann")
+    uploads = "/lodgements/{lodge(ann, ["Lot 1|300"], ["Lot 1,300,Jon"]).text_at("id")}/uploads"
+    schedule = ",,\n , ,\nlabel,area_dm2,owner\nLot 1,300,Iris Tan\n"
+    receipt = send_form(ann, uploads, [schedule_part(schedule)])
+    expect receipt.status() == 201 and receipt.text_at("status") == "accepted"
+
+    refused = send_form(ann, uploads, [schedule_part(schedule.replace("300", "x"))])
+    expect refused.status() == 422 and refused.int_at("problems.size") == 1
+    expect refused.int_at("problems.0.line") == 4
+
+    empty = send_form(ann, uploads, [schedule_part(",,")])
+    expect empty.status() == 422 and empty.text_at("problems.0.message") == "The file has no lots."
+  })
 }
