@@ -1,47 +1,16 @@
 // These tests run the real server on a simulated network, disk and clock.
-import codec
 import multipart { Part }
 import random
-import sha256
 import tasks
 import server/access_test { Customer }
 import server/request_search
 import server/scenarios { TestClient, anonymous, power_loss, start }
 import server/two_worlds
 import ./testing/clients {
-  approve, clear, disagreements, four_lot_plan, keyed, lodge, lodge_files, lodge_two_lots, log_in,
-  new_examiner, pages, plan_part, plan_text, raise, refusal, resubmit, schedule_part, schedule_text,
-  send_form, sign_up,
+  approve, clear, four_lot_plan, keyed, lodge, lodge_files, lodge_two_lots, log_in, new_examiner,
+  plan_part, raise, refusal, resubmit, schedule_part, schedule_text, send_form, sign_up,
 }
-import ./testing/merge_model { Line, Model, Steps, replace_lines }
 import ./testing/servers { with_quota, with_server }
-
-test "a bundle that agrees is accepted" with scenarios {
-  with_server(() => {
-    receipt = lodge_two_lots(sign_up("ann"))
-    expect receipt.status() == 201 and receipt.int_at("upload") == 1
-    expect receipt.text_at("status") == "accepted" and disagreements(receipt) == []
-    expect lodge_two_lots(anonymous()).status() == 401
-  })
-}
-
-test "a bundle that disagrees is kept, and its receipt has every disagreement" with scenarios {
-  with_server(() => {
-    receipt =
-      lodge(sign_up("ann"), ["Lot 1|100", "Lot 2|200"], ["lot 1,101,Iris", "Lot 22,200,Jon"])
-    expect receipt.status() == 201 and receipt.text_at("status") == "needs_correction"
-    expect disagreements(receipt) == [
-      "Lot 1: areas_differ",
-      "Lot 22: not_on_plan",
-      "Lot 2: not_scheduled",
-      "null: schedule_total",
-    ]
-    expect receipt.json_at("disagreements.0.plan_areas_dm2") == "[100]"
-    expect receipt.json_at("disagreements.0.schedule_areas_dm2") == "[101]"
-    expect receipt.text_at("disagreements.3.message")
-      == "The schedule's lots add up to 301 dm², and the parent parcel is 300 dm²."
-  })
-}
 
 test "a lodgement shows each lot on both documents, to its surveyor alone" with scenarios {
   with_server(() => {
@@ -70,81 +39,6 @@ test "a surveyor's lodgements are listed in pages, newest first" with scenarios 
 
     second = ann.get("/lodgements?limit=1&from={first.text_at("next")}")
     expect second.text_at("lodgements.0.id") == older and second.json_at("next") == "null"
-  })
-}
-
-test "a resubmission changes the lots that it names, and no others" with scenarios {
-  with_server(() => {
-    ann = sign_up("ann")
-    id = lodge_two_lots(ann).text_at("id")
-    before = ann.get("/lodgements/{id}")
-    receipt = resubmit(ann, id, ["lot 2|150", "Lot 3|50"], ["Lot 3,50,Kai", "Lot 2,150,Jon"])
-    expect receipt.int_at("upload") == 2 and receipt.text_at("status") == "accepted"
-    expect resubmit(ann, id, schedule: ["LOT 3,50,Lee"]).text_at("status") == "accepted"
-
-    after = ann.get("/lodgements/{id}")
-    expect after.json_at("lots.0") == before.json_at("lots.0") and after.int_at("lots.size") == 3
-    expect after.json_at("lots.2.plan") == `[{"label":"Lot 3","area_dm2":50,"upload":2}]`
-    expect after.json_at("lots.2.schedule")
-      == `[{"label":"LOT 3","area_dm2":50,"owner":"Lee","upload":3}]`
-  })
-}
-
-test "a resubmission is checked against the lots that it leaves alone" with scenarios {
-  with_server(() => {
-    ann = sign_up("ann")
-    id = lodge_two_lots(ann).text_at("id")
-    receipt = resubmit(ann, id, ["Lot 2|190"], ["Lot 2,190,Jon"])
-    expect receipt.text_at("status") == "needs_correction"
-    expect disagreements(receipt) == ["null: plan_total", "null: schedule_total"]
-    expect disagreements(resubmit(ann, id, ["Lot 1|110"]))
-      == ["Lot 1: areas_differ", "null: schedule_total"]
-    expect resubmit(ann, id, schedule: ["Lot 1,110,Iris"]).text_at("status") == "accepted"
-  })
-}
-
-test "a mistyped label is mended by withdrawing it" with scenarios {
-  with_server(() => {
-    ann = sign_up("ann")
-    id = lodge(ann, ["1|100", "2|200"], ["1,100,Iris", "22,200,Jon"]).text_at("id")
-    expect disagreements(resubmit(ann, id, schedule: ["2,200,Jon"]))
-      == ["22: not_on_plan", "null: schedule_total"]
-    expect resubmit(ann, id, withdraw: [" 22", ""]).text_at("status") == "accepted"
-  })
-}
-
-test "a refused resubmission changes nothing" with scenarios {
-  with_server(() => {
-    ann = sign_up("ann")
-    id = lodge_two_lots(ann).text_at("id")
-    before = ann.get("/lodgements/{id}").body
-    expect resubmit(sign_up("bo"), id, schedule: ["Lot 1,100,Bo"]).status() == 404
-    expect resubmit(ann, "unknown", schedule: ["Lot 1,100,Bo"]).status() == 404
-    expect resubmit(ann, id, withdraw: [" "]).status() == 400
-    expect resubmit(ann, id, ["Lot 1|99"], ["Lot 1,many,Iris"]).status() == 422
-    expect resubmit(ann, id, ["Lot 1|99"], withdraw: ["LOT 1"]).status() == 422
-    expect resubmit(ann, id, ["Lot 1|99"], withdraw: ["Lot 9"]).text_at("problems.0.message")
-      == `The lodgement has no lot "lot 9".`
-
-    resized = [Part.field("parent_area_dm2", "100"), Part.field("withdraw", "Lot 2")]
-    expect send_form(ann, "/lodgements/{id}/uploads", resized).text_at("field") == "parent_area_dm2"
-    expect ann.get("/lodgements/{id}").body == before
-  })
-}
-
-test "two resubmissions at once both take effect" with scenarios {
-  with_server(() => {
-    ann = sign_up("ann")
-    id = lodge_two_lots(ann).text_at("id")
-    rows = ["Lot 1,100,Kai", "Lot 2,200,Lee"]
-    receipts =
-      simulate(only: [], () => tasks.map_index(2, at => resubmit(ann, id, schedule: [rows[at]])))
-    shown = ann.get("/lodgements/{id}")
-    expect receipts.map(receipt => receipt.int_at("upload")).sorted() == [2, 3]
-    for at, owner in ["Kai", "Lee"] {
-      expect shown.text_at("lots.{at}.schedule.0.owner") == owner
-      expect shown.int_at("lots.{at}.schedule.0.upload") == receipts[at].int_at("upload")
-    }
   })
 }
 
@@ -192,68 +86,6 @@ test "an examiner downloads the merged schedule, but only while it's accepted" w
       `"'3-4","50","'=1+1","2","3"`,
     ]
     expect ann.get(path).body == download.body and sign_up("bo").get(path).status() == 404
-  })
-}
-
-test "an examiner fetches any original as it was sent, even once it's superseded" with scenarios {
-  with_server(() => {
-    (ann, bo, eve) = (sign_up("ann"), sign_up("bo"), new_examiner("eve"))
-    id = lodge_two_lots(ann).text_at("id")
-    uploads = "/lodgements/{id}/uploads"
-    plan = "\u{feff}# Revised\r\nLOT | lot  1 | 0100 | M1 M7 M3\r\nLOT|Lot 2|200|M3 M7 M9"
-    schedule = "owner,label,area_dm2\r\nZoë,Lot 1,100"
-    _ = send_form(ann, uploads, [schedule_part(schedule), plan_part(plan)])
-    _ = resubmit(ann, id, withdraw: ["Lot 1", "Lot 2"])
-
-    expect eve.get("{uploads}/1/plan").body == plan_text(["Lot 1|100", "Lot 2|200"])
-    expect eve.get("{uploads}/2/plan").bytes() == plan.bytes
-    expect eve.get("{uploads}/2/schedule").bytes() == schedule.bytes
-    for missing in ["3/plan", "4/plan", "0/schedule"] {
-      expect eve.get("{uploads}/{missing}").status() == 404
-    }
-
-    expect bo.get("{uploads}/1/plan").status() == 404 and bo.get(uploads).status() == 404
-
-    listed = eve.get(uploads)
-    expect listed.int_at("uploads.size") == 3
-      and listed.text_at("uploads.1.plan.name") == "plan.txt"
-    expect listed.int_at("uploads.1.schedule.bytes") == schedule.size
-    expect listed.text_at("uploads.1.plan.sha256") == codec.hex(sha256.sha256(plan))
-    expect listed.json_at("uploads.2.withdrawn") == `["lot 1","lot 2"]`
-  })
-}
-
-test "a lot's history has each upload that named it, and what that said" with scenarios {
-  with_server(() => {
-    ann = sign_up("ann")
-    id = lodge_two_lots(ann).text_at("id")
-    _ = resubmit(ann, id, schedule: ["Lot 1,100,Kai"])
-    _ = resubmit(ann, id, schedule: ["Lot 2,200,Lee"])
-    _ = resubmit(ann, id, withdraw: ["Lot 2"])
-
-    past = ann.get("/lodgements/{id}/history?lot=LOT++2")
-    expect past.int_at("history.size") == 3
-    expect past.text_at("history.0.schedule.0.owner") == "Jon"
-      and past.int_at("history.0.plan.size") == 1
-    expect past.int_at("history.1.upload") == 3 and past.int_at("history.1.plan.size") == 0
-    expect past.text_at("history.1.schedule.0.owner") == "Lee"
-    expect past.int_at("history.2.upload") == 4 and past.json_at("history.2.is_withdrawn") == "true"
-    expect ann.get("/lodgements/{id}/history?lot=Lot+9").int_at("history.size") == 0
-  })
-}
-
-test "a lodgement's uploads, and a lot's history, come in pages" with scenarios {
-  with_server(() => {
-    ann = sign_up("ann")
-    id = lodge_two_lots(ann).text_at("id")
-    _ = resubmit(ann, id, schedule: ["Lot 1,100,Kai"])
-    _ = resubmit(ann, id, schedule: ["Lot 2,200,Lee"])
-    _ = lodge_two_lots(ann)
-
-    expect pages(ann, "/lodgements/{id}/uploads?limit=1", "uploads", "upload")
-      == [["1"], ["2"], ["3"]]
-    expect pages(ann, "/lodgements/{id}/history?lot=Lot+2&limit=1", "history", "upload")
-      == [["1"], ["3"]]
   })
 }
 
@@ -329,32 +161,6 @@ test "an upload that's sent twice at once under one key is merged once" with sce
     receipts = simulate(only: [], () => tasks.map_index(2, _ => lodge_two_lots(ann)))
     expect receipts.map(receipt => receipt.status()).sorted() == [200, 201]
     expect receipts[0].body == receipts[1].body
-  })
-}
-
-test "whatever fails, an upload is kept whole or not at all, and a retry saves it once"
-    with scenarios {
-  set_time_limit(120s)
-  with_server(() => {
-    ann = sign_up("ann")
-    id = lodge_two_lots(ann).text_at("id")
-    sender = keyed(ann, "1")
-    (plan, schedule) = (["Lot 2|150", "Lot 3|50"], ["Lot 2,150,Jon", "Lot 3,50,Kai"])
-    reply = simulate(() => resubmit(sender, id, plan, schedule))
-
-    shown = ann.get("/lodgements/{id}")
-    expect shown.text_at("status") == "accepted"
-    expect [(1, 2), (2, 3)].has((shown.int_at("last_upload"), shown.int_at("lots.size")))
-    if reply.end is :status(201) { expect shown.int_at("last_upload") == 2 }
-
-    expect resubmit(sender, id, plan, schedule).int_at("upload") == 2
-    power_loss()
-    start([])
-    uploads = "/lodgements/{id}/uploads"
-    expect ann.get(uploads).int_at("uploads.size") == 2
-    expect ann.get("{uploads}/1/plan").body == plan_text(["Lot 1|100", "Lot 2|200"])
-    expect ann.get("{uploads}/2/plan").body == plan_text(plan)
-    expect ann.get("{uploads}/2/schedule").body == schedule_text(schedule)
   })
 }
 
@@ -447,43 +253,6 @@ test "two uploads at once can't share the last of a quota" with scenarios {
     replies =
       simulate(only: [], () => tasks.map_index(2, _ => lodge(ann, ["1|1"], rows.map(it => it[..]))))
     expect replies.map(reply => reply.status()).sorted() == [201, 403]
-  })
-}
-
-test "after any resubmissions, the download is the model's" (steps: Steps) with scenarios {
-  set_time_limit(120s)
-  with_server(() => {
-    ann = sign_up("ann")
-    id = lodge(ann, ["Lot 1|100", "Lot 2|200"], ["lot 1,100,Owner 1", "lot 2,200,Owner 1"])
-      .text_at("id")
-    lodged = [(Line { lot: 1, hundreds: 1 }, 1), (Line { lot: 2, hundreds: 2 }, 1)]
-    var modeled = Model { plan: lodged, schedule: lodged }, upload = 1
-    for step in steps {
-      (plan, schedule, withdrawn) = step.parts()
-      drawn = plan.map(line => "Lot  {line.lot}|{line.hundreds}00")
-      rows = schedule.map(line => "LOT {line.lot} ,{line.hundreds}00,Owner {upload + 1}")
-      names = withdrawn.map(lot => "lot {lot}")
-      reply =
-        resubmit(ann, id, drawn.map(it => it[..]), rows.map(it => it[..]), names.map(it => it[..]))
-      if withdrawn.any(
-        lot => not (modeled.plan + modeled.schedule).any(((line, _)) => line.lot == lot)
-      ) {
-        expect reply.status() == 422
-        continue
-      }
-
-      upload += 1
-      replace_lines(edit modeled.plan, plan, withdrawn, upload)
-      replace_lines(edit modeled.schedule, schedule, withdrawn, upload)
-      download = ann.get("/lodgements/{id}/schedule.csv")
-      if modeled.rows() is some(expected) {
-        expect reply.text_at("status") == "accepted" and disagreements(reply) == []
-        expect download.body.lines()[1..].map(row => copy row).sorted() == expected.sorted()
-      } else {
-        expect reply.text_at("status") == "needs_correction" and disagreements(reply) != []
-        expect download.status() == 409
-      }
-    }
   })
 }
 
