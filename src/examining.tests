@@ -2,22 +2,11 @@
 import tasks
 import server/scenarios { Reply, TestClient, kill, power_loss, start }
 import ./testing/clients {
-  approve, clear, keyed, lodge_four, log_in, new_examiner, pages, raise, refusal, resubmit, sign_up,
+  approve, clear, keyed, lodge_four, log_in, new_examiner, pages, raise, refusal, requisitions_of,
+  resubmit, sign_up,
 }
 import ./testing/examination_model { Action, Case }
-import ./testing/servers { with_server }
-
-// Ann has lodged the lodgement whose id the scene is given, and Eve is an examiner.
-fn with_lodgement(scene: fn(TestClient, TestClient, Text)) {
-  with_server(() => {
-    (ann, eve) = (sign_up("ann"), new_examiner("eve"))
-    scene(ann, eve, lodge_four(ann, "CT 12/345").text_at("id"))
-  })
-}
-
-fn requisitions_of(client: TestClient, id: Str) -> Reply {
-  client.get("/lodgements/{id}/requisitions")
-}
+import ./testing/servers { with_lodgement }
 
 test "a requisition begins open, with its lot as the lodgement shows it" with scenarios {
   with_lodgement((ann, eve, id) => {
@@ -122,49 +111,6 @@ fn expect_all_refused(client: TestClient, id: Str, expected: Str) {
   expect refusal(client.post("/lodgements/{id}/requisitions/first/clear", "")) == expected
   expect refusal(approve(client, id, 1)) == expected
   expect refusal(client.post("/lodgements/{id}/approval", "[")) == expected
-}
-
-test "a requisition's retry is known by what it sends, even days later and once its lot is gone"
-    with scenarios {
-  with_lodgement((ann, eve, id) => {
-    (sender, path) = (keyed(eve, "r1"), "/lodgements/{id}/requisitions")
-    expect raise(sender, id, "Lot 9").status() == 400
-    expect sender.post(path, `{"text":"Why?","lot":"Lot 4"}`).status() == 201
-    _ = raise(eve, id)
-    _ = resubmit(ann, id, withdraw: ["Lot 4"])
-    scenarios.move_clock(72h)
-
-    retry = sender.post(path, `{ "lot": "Lot 4", "text": "Why?" }`)
-    expect retry.status() == 200 and retry.int_at("number") == 1
-    expect requisitions_of(eve, id).int_at("requisitions.size") == 2
-  })
-}
-
-test "a used key is refused for any other request, and is only its sender's" with scenarios {
-  with_lodgement((ann, eve, id) => {
-    other_id = lodge_four(keyed(ann, "r1"), "CT 2").text_at("id")
-    sender = keyed(eve, "r1")
-    expect raise(sender, id, "Lot 1").status() == 201
-    expect refusal(raise(sender, id, "Lot 1", "Another.")) == "409 key_reused"
-    expect refusal(raise(sender, id)) == "409 key_reused"
-    expect refusal(raise(sender, other_id, "Lot 1")) == "409 key_reused"
-    expect raise(keyed(new_examiner("max"), "r1"), id, "Lot 1").status() == 201
-
-    // An examiner's keys outlast their appointment.
-    expect log_in("registrar").delete("/examiners/eve").status() == 204
-    expect refusal(raise(sender, id, "Lot 1")) == "403 not_an_examiner"
-    expect refusal(lodge_four(sender, "CT 3")) == "409 key_reused"
-  })
-}
-
-test "requisitions at once get a number each, and a key's twin gets none" with scenarios {
-  with_lodgement((_, eve, id) => {
-    senders = [keyed(eve, "r1"), keyed(eve, "r1"), keyed(eve, "r2")]
-    replies = simulate(only: [], () => tasks.map_index(3, at => raise(senders[at], id)))
-    expect replies.map(reply => reply.status()).sorted() == [200, 201, 201]
-    expect replies[0].body == replies[1].body
-    expect [replies[0].int_at("number"), replies[2].int_at("number")].sorted() == [1, 2]
-  })
 }
 
 // Each requisition's state, `answered_by` and `cleared_by`, as in "cleared null eve".

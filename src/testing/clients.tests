@@ -91,6 +91,10 @@ pub fn raise(client: TestClient, id: Str, lot: Str? = none, text: Str = "Explain
   client.post("/lodgements/{id}/requisitions", body.finish())
 }
 
+pub fn requisitions_of(client: TestClient, id: Str) -> Reply {
+  client.get("/lodgements/{id}/requisitions")
+}
+
 pub fn clear(client: TestClient, id: Str, number: Int) -> Reply {
   client.post("/lodgements/{id}/requisitions/{number}/clear", "")
 }

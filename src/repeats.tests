@@ -1,0 +1,129 @@
+// Retries of an upload or a requisition under an idempotency key. Those after a crash are in
+// lodging.tests and examining.tests, which also has those after an approval.
+import multipart { Part }
+import random
+import tasks
+import server/scenarios
+import ./testing/clients {
+  keyed, lodge_four, lodge_two_lots, log_in, new_examiner, plan_part, raise, refusal,
+  requisitions_of, resubmit, schedule_part, send_form, sign_up,
+}
+import ./testing/servers { with_lodgement, with_server }
+
+test "a late retry neither lodges twice nor undoes a later correction" with scenarios {
+  with_server(() => {
+    ann = sign_up("ann")
+    (first, second) = (keyed(ann, "1"), keyed(ann, "2"))
+    id = lodge_two_lots(first).text_at("id")
+    expect resubmit(second, id, schedule: ["Lot 1,100,Kai"]).status() == 201
+    _ = resubmit(ann, id, schedule: ["Lot 1,100,Lee"])
+
+    retry = resubmit(second, id, schedule: ["Lot 1,100,Kai"])
+    expect retry.status() == 200 and retry.int_at("upload") == 2
+    expect lodge_two_lots(first).text_at("id") == id
+    expect refusal(resubmit(second, id, schedule: ["Lot 1,100,Max"])) == "409 key_reused"
+    expect ann.get("/lodgements/{id}").text_at("lots.0.schedule.0.owner") == "Lee"
+    expect ann.get("/lodgements").int_at("lodgements.size") == 1
+
+    // A key is only its sender's.
+    expect lodge_two_lots(keyed(sign_up("bo"), "1")).status() == 201
+  })
+}
+
+test "a retry that sends the schedule before the plan gets its receipt" with scenarios {
+  with_server(() => {
+    ann = sign_up("ann")
+    uploads = "/lodgements/{lodge_two_lots(ann).text_at("id")}/uploads"
+    sender = keyed(ann, "1")
+    plan = plan_part("LOT|Lot 1|100|M1")
+    schedule = schedule_part("label,area_dm2,owner\nLot 1,100,Kai")
+    expect send_form(sender, uploads, [plan, schedule]).status() == 201
+    expect send_form(sender, uploads, [schedule, plan]).status() == 200
+  })
+}
+
+test "a retry is known by what it sends, in any order" (seed: u64, is_first: Bool) with scenarios {
+  with_server(() => {
+    ann = sign_up("ann")
+    id = lodge_two_lots(ann).text_at("id")
+    path = if is_first { copy "/lodgements" } else { "/lodgements/{id}/uploads" }
+    var parts: List<Part> = if is_first {
+      [:field("parcel", "CT 1"), :field("parent_area_dm2", "300")]
+    } else {
+      [:field("withdraw", "Lot 1"), :field("withdraw", "Lot 2")]
+    }
+
+    parts += [plan_part("LOT|3|300|M1"), schedule_part("label,area_dm2,owner\n3,300,Kai")]
+    sender = keyed(ann, "1")
+    var rng = random.new(seed)
+    rng.shuffle(edit parts)
+    first = send_form(sender, path, parts)
+    rng.shuffle(edit parts)
+    retry = send_form(sender, path, parts)
+    expect first.status() == 201 and retry.status() == 200 and retry.body == first.body
+  })
+}
+
+test "a used key is refused for another lodgement, or with other fields" with scenarios {
+  with_server(() => {
+    ann = sign_up("ann")
+    (id, other_id) = (lodge_two_lots(ann).text_at("id"), lodge_two_lots(ann).text_at("id"))
+    sender = keyed(ann, "1")
+    expect resubmit(sender, id, withdraw: ["Lot 1"]).status() == 201
+    expect refusal(resubmit(sender, other_id, withdraw: ["Lot 1"])) == "409 key_reused"
+    expect refusal(resubmit(sender, id, withdraw: ["Lot 2"])) == "409 key_reused"
+    expect resubmit(sender, id, withdraw: ["Lot 1"]).status() == 200
+  })
+}
+
+test "an upload that's sent twice at once under one key is merged once" with scenarios {
+  with_server(() => {
+    ann = keyed(sign_up("ann"), "1")
+    receipts = simulate(only: [], () => tasks.map_index(2, _ => lodge_two_lots(ann)))
+    expect receipts.map(receipt => receipt.status()).sorted() == [200, 201]
+    expect receipts[0].body == receipts[1].body
+  })
+}
+
+test "a requisition's retry is known by what it sends, even days later and once its lot is gone"
+    with scenarios {
+  with_lodgement((ann, eve, id) => {
+    (sender, path) = (keyed(eve, "r1"), "/lodgements/{id}/requisitions")
+    expect raise(sender, id, "Lot 9").status() == 400
+    expect sender.post(path, `{"text":"Why?","lot":"Lot 4"}`).status() == 201
+    _ = raise(eve, id)
+    _ = resubmit(ann, id, withdraw: ["Lot 4"])
+    scenarios.move_clock(72h)
+
+    retry = sender.post(path, `{ "lot": "Lot 4", "text": "Why?" }`)
+    expect retry.status() == 200 and retry.int_at("number") == 1
+    expect requisitions_of(eve, id).int_at("requisitions.size") == 2
+  })
+}
+
+test "a used key is refused for any other request, and is only its sender's" with scenarios {
+  with_lodgement((ann, eve, id) => {
+    other_id = lodge_four(keyed(ann, "r1"), "CT 2").text_at("id")
+    sender = keyed(eve, "r1")
+    expect raise(sender, id, "Lot 1").status() == 201
+    expect refusal(raise(sender, id, "Lot 1", "Another.")) == "409 key_reused"
+    expect refusal(raise(sender, id)) == "409 key_reused"
+    expect refusal(raise(sender, other_id, "Lot 1")) == "409 key_reused"
+    expect raise(keyed(new_examiner("max"), "r1"), id, "Lot 1").status() == 201
+
+    // An examiner's keys outlast their appointment.
+    expect log_in("registrar").delete("/examiners/eve").status() == 204
+    expect refusal(raise(sender, id, "Lot 1")) == "403 not_an_examiner"
+    expect refusal(lodge_four(sender, "CT 3")) == "409 key_reused"
+  })
+}
+
+test "requisitions at once get a number each, and a key's twin gets none" with scenarios {
+  with_lodgement((_, eve, id) => {
+    senders = [keyed(eve, "r1"), keyed(eve, "r1"), keyed(eve, "r2")]
+    replies = simulate(only: [], () => tasks.map_index(3, at => raise(senders[at], id)))
+    expect replies.map(reply => reply.status()).sorted() == [200, 201, 201]
+    expect replies[0].body == replies[1].body
+    expect [replies[0].int_at("number"), replies[2].int_at("number")].sorted() == [1, 2]
+  })
+}
