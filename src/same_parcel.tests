@@ -1,4 +1,4 @@
-// These tests run the real server, as those in main.tests do.
+// The other lodgements of a parcel: `same_parcel` and `same_parcel_count`.
 import json
 import tasks
 import server/scenarios { Reply, TestClient, kill, start }
