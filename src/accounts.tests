@@ -1,4 +1,4 @@
-// These tests run the real server, as those in main.tests do.
+// Logging in and out, appointing examiners, and how the settings decide the registrar.
 import json
 import settings
 import shlex
@@ -8,10 +8,20 @@ import server/scenarios {
   start_command,
 }
 import ./access
-import ./testing/clients { approve, lodge_four, refusal, sign_up }
-import ./testing/servers { with_server }
 import ./main
 import ./quota { Quota }
+import ./testing/clients { approve, lodge_four, new_examiner, raise, refusal, sign_up }
+import ./testing/servers { with_server }
+
+test "only the registrar appoints examiners" with scenarios {
+  with_server(() => {
+    (ann, eve, registrar) = (sign_up("ann"), new_examiner("eve"), clients.log_in("registrar"))
+    expect ann.put("/examiners/ann", "").status() == 403
+    expect eve.put("/examiners/ann", "").status() == 403
+    expect registrar.put("/examiners/nobody", "").status() == 404
+    expect registrar.delete("/examiners/registrar").status() == 403
+  })
+}
 
 test "someone who joined with an email address is appointed and dismissed" with scenarios {
   with_server(() => {
@@ -136,9 +146,9 @@ test "a new password replaces the registrar's old one, and ends its tokens" with
 test "a new name makes the earlier registrar a surveyor, and what they did stands" with scenarios {
   was_rita_added = each(false, true)
   with_either_release(() => {
-    (ann, eve, earlier) = (sign_up("ann"), clients.new_examiner("eve"), clients.log_in("registrar"))
+    (ann, eve, earlier) = (sign_up("ann"), new_examiner("eve"), clients.log_in("registrar"))
     (a, b) = (lodge_four(ann, "CT 1/1").text_at("id"), lodge_four(ann, "CT 2/2").text_at("id"))
-    expect approve(earlier, a, 1).status() == 201 and clients.raise(earlier, b).status() == 201
+    expect approve(earlier, a, 1).status() == 201 and raise(earlier, b).status() == 201
     if was_rita_added { add_as_earlier_release("rita", "rita password") }
 
     start(settings_for("rita", "rita password"))
@@ -195,7 +205,7 @@ test "after any starts, only the last valid name and password give a registrar's
 ) with scenarios {
   set_time_limit(120s)
   with_either_release(() => {
-    _ = (sign_up("ann@x.org"), clients.new_examiner("eve"))
+    _ = (sign_up("ann@x.org"), new_examiner("eve"))
     var accounts = Map.of_pairs<Text, Account>([
       ("registrar", Account { password: "registrar password", role: access.registrar }),
       ("ann@x.org", Account { password: "ann@x.org password", role: access.surveyor }),
@@ -252,7 +262,7 @@ test "a start with a bad name or password says which, and changes no account" wi
   )
 
   with_server(() => {
-    (registrar, _) = (clients.log_in("registrar"), clients.new_examiner("eve"))
+    (registrar, _) = (clients.log_in("registrar"), new_examiner("eve"))
     said = refused_start(name, password)
     expect said.contains(fault) and not said.contains("a second password")
     start(["REGISTRAR_NAME="])

@@ -1,8 +1,8 @@
-// These tests run the real server, as those in main.tests do.
+// Requisitions, approval, and the stage that they leave a lodgement at.
 import tasks
 import server/scenarios { Reply, TestClient, kill, power_loss, start }
 import ./testing/clients {
-  approve, clear, keyed, lodge_four, log_in, new_examiner, pages, raise, refusal, requisitions_of,
+  approve, clear, keyed, lodge_four, log_in, new_examiner, queue, raise, refusal, requisitions_of,
   resubmit, sign_up,
 }
 import ./testing/examination_model { Action, Case }
@@ -351,39 +351,6 @@ test "of two approvals of one parcel at once, just one is saved" with scenarios 
         expect refusal(reply) == "409 parcel_taken" and stage == "with_examiner"
       }
     }
-  })
-}
-
-// The ids on each page of a stage's list.
-fn queue(client: TestClient, stage: Str, limit: Int = 50) -> List<List<Text>> {
-  pages(client, "/lodgements?stage={stage}&limit={limit}", "lodgements", "id")
-}
-
-test "a stage's list keeps the caller's usual order, in full pages" with scenarios {
-  with_lodgement((ann, eve, a) => {
-    bob = sign_up("bob")
-    [b, c, d] = ["B", "C", "D"].map(parcel => lodge_four(bob, parcel).text_at("id"))
-      else panic("there are three")
-    e = lodge_four(ann, "E", last_area: 26).text_at("id")
-    _ = approve(eve, c, 1)
-
-    expect queue(eve, "with_examiner", limit: 2) == [[d, b], [a]]
-    expect queue(eve, "with_surveyor") == [[e]] and queue(eve, "approved") == [[c]]
-    expect queue(ann, "with_examiner") == [[a]] and queue(ann, "approved") == [[]]
-    expect queue(bob, "with_examiner", limit: 1) == [[d], [b]]
-    for unknown in ["accepted", "APPROVED", ""] {
-      expect eve.get("/lodgements?stage={unknown}").status() == 400
-    }
-  })
-}
-
-test "working through a page of the queue skips nothing on the next" with scenarios {
-  with_lodgement((ann, eve, older) => {
-    newer = lodge_four(ann, "B").text_at("id")
-    path = "/lodgements?stage=with_examiner&limit=1"
-    next = eve.get(path).text_at("next")
-    expect approve(eve, newer, 1).status() == 201
-    expect eve.get("{path}&from={next}").text_at("lodgements.0.id") == older
   })
 }
 

@@ -1,8 +1,8 @@
-// These tests run the real server, as those in main.tests do.
+// Each limit on a request, from both sides, and what its refusal says.
 import multipart { Part }
 import server/scenarios { Reply, TestClient, anonymous }
 import ./testing/clients {
-  lodge_two_lots, refusal, schedule_part, schedule_text, send_form, sign_up,
+  lodge_four, lodge_two_lots, refusal, schedule_part, schedule_text, send_form, sign_up,
 }
 import ./testing/servers { with_quota, with_server }
 
@@ -55,7 +55,7 @@ fn send_sized(client: TestClient, path: Str, limit: Limit, size: Size) -> Reply 
     :login_bytes => return anonymous()
       .post("/login", "name=ann&password=ann+password&x=".pad_end(size, 'x'), :form)
     :file_name => return send_form(client, path, [:file("plan", text, "", "LOT|Lot 1|100|M")])
-    :parcel => return clients.lodge_four(client, text)
+    :parcel => return lodge_four(client, text)
     :label => schedule_text(["{text},1,A"])
     :owner => schedule_text(["Lot 1,1,{text}"])
     :cells => "label,area_dm2,owner{commas}\nLot 1,1,A{commas}"

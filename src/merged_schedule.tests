@@ -1,14 +1,36 @@
-// These tests send the merged schedule back to the reader, and to the server that wrote it.
+// Downloading the merged schedule, and sending it back to the reader and to the server.
 import server/scenarios { Reply, TestClient }
-import ./testing/clients {
-  lodge_files, plan_text, schedule_part, schedule_text, send_form, sign_up,
-}
 import ./labels
 import ./lots { ScheduleEntry }
-import ./testing/servers { with_server }
 import ./reading { Reading }
 import ./schedule_sheet
+import ./testing/clients {
+  lodge_files, lodge_two_lots, new_examiner, plan_text, refusal, resubmit, schedule_text, send_form,
+  sign_up,
+}
+import ./testing/servers { with_server }
 import ./wording
+
+test "an examiner downloads the merged schedule, but only while it's accepted" with scenarios {
+  with_server(() => {
+    (ann, eve) = (sign_up("ann"), new_examiner("eve"))
+    id = lodge_two_lots(ann).text_at("id")
+    path = "/lodgements/{id}/schedule.csv"
+    _ = resubmit(ann, id, ["Lot 2|150", "3-4|50"])
+    expect refusal(eve.get(path)) == "409 needs_correction"
+
+    _ = resubmit(ann, id, schedule: ["3-4,50,=1+1", `lot 2,150,"Smith, Zoë"`])
+    download = eve.get(path)
+    expect download.header("content-type") == "text/csv; charset=utf-8"
+    expect download.body.lines() == [
+      "label,area_dm2,owner,plan_upload,schedule_upload",
+      "Lot 1,100,Iris,1,1",
+      `Lot 2,150,"Smith, Zoë",2,3`,
+      `"'3-4","50","'=1+1","2","3"`,
+    ]
+    expect ann.get(path).body == download.body and sign_up("bo").get(path).status() == 404
+  })
+}
 
 const zeros = "0".repeat(100)
 

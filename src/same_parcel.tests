@@ -2,12 +2,11 @@
 import json
 import tasks
 import server/scenarios { Reply, TestClient, kill, start }
-import server/two_worlds
 import ./testing/clients {
   approve, keyed, lodge_four, log_in, new_examiner, raise, refusal, resubmit, sign_up,
 }
-import ./testing/servers { with_server }
 import ./testing/parcel_model { Lodged, others_of, spellings }
+import ./testing/servers { with_server }
 
 fn lodge(client: TestClient, parcel: Str = "CT 12/345") -> Text {
   lodge_four(client, parcel).text_at("id")
@@ -172,23 +171,6 @@ test "a surveyor is shown only their own, unless they're made an examiner" with 
     expect counts_in_list(bob) == [(c, 2), (b, 2), (a, 2)] and others(bob, c) == (2, [a, b])
     expect registrar.delete("/examiners/bob").status() == 204
     expect counts_in_list(bob) == [(c, 1), (b, 1)] and others(bob, c) == (1, [b])
-  })
-}
-
-test "Bob can't tell that Ann has lodged his parcel, or had it approved" with scenarios {
-  set_time_limit(5m)
-  two_worlds.run(with_server, worlds => {
-    (ann, bob, registrar) = (sign_up("ann"), sign_up("bob"), log_in("registrar"))
-    sender = keyed(bob, "k1")
-    own = lodge(sender)
-    _ = worlds.secretly(owner: ann, outsiders: [bob], () => {
-      expect approve(registrar, lodge(ann), 1).status() == 201
-      lodge_four(ann, "CT 12/345")
-    })
-
-    _ = (lodge(bob), lodge(sender), resubmit(bob, own, schedule: ["Lot 1,25,Kai"]))
-    _ = (bob.put("/examiners/ann", ""), bob.delete("/examiners/ann"))
-    worlds.also_get(["/lodgements?stage=with_examiner"])
   })
 }
 

@@ -126,3 +126,8 @@ pub fn pages(client: TestClient, path: Str, list: Str, field: Str) -> List<List<
 
   panic("no scene has this many pages")
 }
+
+// The ids on each page of a stage's list.
+pub fn queue(client: TestClient, stage: Str, limit: Int = 50) -> List<List<Text>> {
+  pages(client, "/lodgements?stage={stage}&limit={limit}", "lodgements", "id")
+}
