@@ -10,8 +10,19 @@ import server/scenarios {
 import ./access
 import ./main
 import ./quota { Quota }
-import ./testing/clients { approve, lodge_four, new_examiner, raise, refusal, sign_up }
+import ./testing/clients {
+  approve, lodge_forty_sixty, lodge_four, new_examiner, raise, refusal, sign_up,
+}
 import ./testing/servers { with_server }
+
+test "logging out ends just the token that's used" with scenarios {
+  with_server(() => {
+    (first, second) = (sign_up("ann"), clients.log_in("ann"))
+    path = "/lodgements/{lodge_forty_sixty(first).text_at("id")}"
+    expect second.post("/logout", "").status() == 204
+    expect second.get(path).status() == 401 and first.get(path).status() == 200
+  })
+}
 
 test "only the registrar appoints examiners" with scenarios {
   with_server(() => {
@@ -269,6 +280,18 @@ test "a start with a bad name or password says which, and changes no account" wi
     expect try_login("eve", "eve password").int_at("role") == access.examiner
     expect registrar.delete("/examiners/eve").status() == 204
     expect sign_up("rita").put("/examiners/eve", "").status() == 403
+  })
+}
+
+test "a start with a bad quota says so, and leaves the registrar as they were" with scenarios {
+  with_server(() => {
+    _ = sign_up("eve")
+    kill()
+    attempt =
+      start_command(shlex.join(settings_for("rita", "rita password") + ["SURVEYOR_QUOTA_MIB=0"]))
+    expect attempt.wait_for_exit(10s) == 2 and attempt.stderr().contains("SURVEYOR_QUOTA_MIB")
+    start(["SURVEYOR_QUOTA_MIB=1", "REGISTRAR_NAME="])
+    expect clients.log_in("registrar").put("/examiners/eve", "").status() == 204
   })
 }
 

@@ -3,8 +3,8 @@ import codec
 import sha256
 import server/scenarios
 import ./testing/clients {
-  lodge_two_lots, new_examiner, pages, plan_part, plan_text, resubmit, schedule_part, send_form,
-  sign_up,
+  forty_sixty_plan, lodge_forty_sixty, lodge_two_lots, new_examiner, pages, plan_part, plan_text,
+  resubmit, schedule_part, send_form, sign_up,
 }
 import ./testing/servers { with_server }
 
@@ -33,6 +33,26 @@ test "an examiner fetches any original as it was sent, even once it's superseded
     expect listed.int_at("uploads.1.schedule.bytes") == schedule.size
     expect listed.text_at("uploads.1.plan.sha256") == codec.hex(sha256.sha256(plan))
     expect listed.json_at("uploads.2.withdrawn") == `["lot 1","lot 2"]`
+  })
+}
+
+test "a download is named for what it is, whatever the surveyor called the file" with scenarios {
+  with_server(() => {
+    (ann, eve) = (sign_up("ann"), new_examiner("eve"))
+    id = lodge_forty_sixty(ann).text_at("id")
+    path = "/lodgements/{id}"
+    _ = send_form(ann, "{path}/uploads", [:file("plan", "plan.exe", "", forty_sixty_plan)])
+    expect eve.get("{path}/uploads").text_at("uploads.1.plan.name") == "plan.exe"
+    for (download, name) in [
+      ("uploads/2/plan", "plan-{id}-upload-2.txt"),
+      ("uploads/1/schedule", "schedule-{id}-upload-1.csv"),
+      ("schedule.csv", "schedule-{id}-2.csv"),
+    ] {
+      disposition = eve.get("{path}/{download}").header("content-disposition")
+      expect disposition == "attachment; filename=\"{name}\"; filename*=UTF-8''{name}"
+    }
+
+    expect eve.get("{path}/uploads/2/schedule").status() == 404
   })
 }
 

@@ -3,7 +3,8 @@ import multipart { Part }
 import tasks
 import server/scenarios { anonymous, power_loss, start }
 import ./testing/clients {
-  disagreements, keyed, lodge_two_lots, plan_text, schedule_text, send_form, sign_up,
+  approve, disagreements, keyed, lodge_forty_sixty, lodge_two_lots, new_examiner, pages, plan_text,
+  refusal, schedule_text, send_form, sign_up,
 }
 import ./testing/merge_model { Line, Model, Steps, replace_lines }
 import ./testing/servers { with_server }
@@ -76,6 +77,40 @@ test "a mistyped label is mended by withdrawing it" with scenarios {
     expect disagreements(clients.resubmit(ann, id, schedule: ["2,200,Jon"]))
       == ["22: not_on_plan", "null: schedule_total"]
     expect clients.resubmit(ann, id, withdraw: [" 22", ""]).text_at("status") == "accepted"
+  })
+}
+
+test "a withdrawn lot that's sent again comes last, and keeps its history" with scenarios {
+  with_server(() => {
+    (ann, eve) = (sign_up("ann"), new_examiner("eve"))
+    id = lodge_forty_sixty(ann).text_at("id")
+    withdrawn = clients.resubmit(ann, id, withdraw: ["Lot 1"])
+    expect withdrawn.text_at("status") == "needs_correction"
+    expect disagreements(withdrawn) == ["null: plan_total", "null: schedule_total"]
+    restored = clients.resubmit(ann, id, ["LOT 1|40"], ["lot 1,40,Zoe Ng"])
+    expect restored.text_at("status") == "accepted"
+    expect eve.get("/lodgements/{id}/schedule.csv").body.lines()[1..]
+      == ["Lot 2,60,Jon Reyes,1,1", "LOT 1,40,Zoe Ng,3,3"]
+
+    history = "/lodgements/{id}/history?lot=Lot+1"
+    expect pages(eve, history, "history", "upload") == [["1", "2", "3"]]
+    expect pages(eve, history, "history", "is_withdrawn") == [["false", "true", "false"]]
+  })
+}
+
+test "a resubmission is refused for its sender's role, then for an approval, then for its form"
+    with scenarios {
+  with_server(() => {
+    (ann, eve) = (sign_up("ann"), new_examiner("eve"))
+    id = lodge_forty_sixty(ann).text_at("id")
+    (uploads, photo) = ("/lodgements/{id}/uploads", Part.file("photo", "a.png", "", "x"))
+    refused = send_form(ann, uploads, [photo])
+    expect refused.status() == 400 and refused.text_at("field") == "photo"
+    expect refusal(send_form(eve, uploads, [photo])) == "403 not_a_surveyor"
+
+    expect approve(eve, id, 1).status() == 201
+    expect refusal(send_form(ann, uploads, [photo])) == "409 approved"
+    expect refusal(send_form(eve, uploads, [photo])) == "403 not_a_surveyor"
   })
 }
 

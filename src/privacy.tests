@@ -58,11 +58,8 @@ test "Bob can't tell that Ann has lodged his parcel, or had it approved" with sc
       lodge_four(ann, parcel)
     })
 
-    _ = (
-      lodge_four(bob, parcel).text_at("id"),
-      lodge_four(sender, parcel).text_at("id"),
-      resubmit(bob, own, schedule: ["Lot 1,25,Kai"]),
-    )
+    expect lodge_four(bob, parcel).status() == 201 and lodge_four(sender, parcel).status() == 200
+    _ = resubmit(bob, own, schedule: ["Lot 1,25,Kai"])
     _ = (bob.put("/examiners/ann", ""), bob.delete("/examiners/ann"))
     worlds.also_get(["/lodgements?stage=with_examiner"])
   })

@@ -5,8 +5,9 @@ import random
 import tasks
 import server/scenarios
 import ./testing/clients {
-  keyed, lodge_four, lodge_two_lots, log_in, new_examiner, plan_part, raise, refusal,
-  requisitions_of, resubmit, schedule_part, send_form, sign_up,
+  approve, clear, keyed, lodge_forty_sixty, lodge_four, lodge_two_lots, log_in, new_examiner,
+  plan_part, plan_text, raise, refusal, requisitions_of, resubmit, schedule_part, send_form,
+  sign_up,
 }
 import ./testing/servers { with_lodgement, with_server }
 
@@ -125,5 +126,39 @@ test "requisitions at once get a number each, and a key's twin gets none" with s
     expect replies.map(reply => reply.status()).sorted() == [200, 201, 201]
     expect replies[0].body == replies[1].body
     expect [replies[0].int_at("number"), replies[2].int_at("number")].sorted() == [1, 2]
+  })
+}
+
+test "a key can't be blank, and clearing and approving ignore theirs" with scenarios {
+  with_server(() => {
+    (ann, eve) = (sign_up("ann"), new_examiner("eve"))
+    id = lodge_forty_sixty(ann).text_at("id")
+    expect resubmit(keyed(ann, " "), id, ["Lot 1|40"]).status() == 400
+    expect raise(keyed(eve, " "), id).status() == 400
+
+    sender = keyed(eve, "k1")
+    raised = raise(sender, id)
+    expect raised.status() == 201 and raised.int_at("number") == 1
+    expect clear(sender, id, 1).status() == 200 and approve(sender, id, 1).status() == 201
+    expect refusal(approve(sender, id, 1)) == "409 approved"
+  })
+}
+
+test "a bad form is refused before a bad key until the approval, and after it from then on"
+    with scenarios {
+  with_lodgement((ann, eve, id) => {
+    (sender, blank) = (keyed(ann, "u1"), keyed(ann, " "))
+    expect resubmit(sender, id, ["Lot 1|25"]).status() == 201
+    expect refusal(resubmit(sender, id, ["Lot 1|x"])) == "422 refused"
+    expect refusal(resubmit(blank, id, ["Lot 1|x"])) == "422 refused"
+
+    expect approve(eve, id, 2).status() == 201
+    expect refusal(resubmit(sender, id, ["Lot 1|x"])) == "409 key_reused"
+    expect refusal(resubmit(blank, id, ["Lot 1|x"])) == "400 bad_request"
+
+    // A file's name doesn't make it another request, but a retry's form is still checked.
+    (name, plan) = ("x".repeat(256), plan_text(["Lot 1|25"]))
+    renamed = send_form(sender, "/lodgements/{id}/uploads", [:file("plan", name, "", plan)])
+    expect renamed.status() == 400 and renamed.text_at("field") == "plan"
   })
 }

@@ -1,6 +1,8 @@
 // Showing a lodgement, and listing lodgements, in pages and by stage.
 import server/scenarios
-import ./testing/clients { approve, lodge, lodge_four, lodge_two_lots, queue, sign_up }
+import ./testing/clients {
+  approve, lodge, lodge_forty_sixty, lodge_four, lodge_two_lots, new_examiner, queue, sign_up,
+}
 import ./testing/servers { with_lodgement, with_server }
 
 test "a lodgement shows each lot on both documents, to its surveyor alone" with scenarios {
@@ -58,5 +60,20 @@ test "working through a page of the queue skips nothing on the next" with scenar
     next = eve.get(path).text_at("next")
     expect approve(eve, newer, 1).status() == 201
     expect eve.get("{path}&from={next}").text_at("lodgements.0.id") == older
+  })
+}
+
+test "a page of any list has 1 to 50 entries" with scenarios {
+  with_server(() => {
+    (ann, eve) = (sign_up("ann"), new_examiner("eve"))
+    id = lodge_forty_sixty(ann).text_at("id")
+    for query in ["?", "/{id}/uploads?", "/{id}/requisitions?", "/{id}/history?lot=Lot+1&"] {
+      for limit in [0, 51] {
+        refused = eve.get("/lodgements{query}limit={limit}")
+        expect refused.status() == 400 and refused.text_at("field") == "limit"
+      }
+
+      expect eve.get("/lodgements{query}limit=50").status() == 200
+    }
   })
 }

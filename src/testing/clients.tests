@@ -61,6 +61,14 @@ pub fn lodge_two_lots(client: TestClient) -> Reply {
   lodge(client, ["Lot 1|100", "Lot 2|200"], ["lot 1,100,Iris", "LOT  2,200,Jon"])
 }
 
+pub const forty_sixty_plan = plan_text(["Lot 1|40", "Lot 2|60"])
+
+// Lodges that plan, in a parcel of 100.
+pub fn lodge_forty_sixty(client: TestClient) -> Reply {
+  schedule = schedule_text(["Lot 1,40,Iris Tan", "Lot 2,60,Jon Reyes"])
+  lodge_files(client, "CT 12/345", 100, forty_sixty_plan, schedule)
+}
+
 pub const four_lot_plan = plan_text(["Lot 1|25", "Lot 2|25", "Lot 3|25", "Lot 4|25"])
 
 // Lodges that plan, in a parcel of 100.
