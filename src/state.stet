@@ -1,4 +1,6 @@
 // The stored data, and the rules that every change to it has to pass.
+part approval_rules, key_rules, requisition_rules, upload_rules
+
 import settings
 import server/private_rows { Private }
 import server/saved_state { Tx }
@@ -83,166 +85,18 @@ pub State is saved_state.Stored {
   keeps_members = true
   keeps_files = true
 
+  // Each rule is a `keeps_rule`, which checks it before every save, and then a `proved require`,
+  // which proves that no route can break it.
   fn rules(before: State, after: State, edit tx: Tx) {
-    // A new table won't compile until it's listed here.
-    State { lodgements, uploads, requisitions, used_keys } = after
+    // A new table won't compile until it's listed here, as a reminder to give it rules.
+    State { lodgements: _, uploads: _, requisitions: _, used_keys: _ } = after
 
-    only_own = lodgements.all_changes(before.lodgements, (_, was, now) => {
-      (now?.owner == tx.user_id and (was is none or was?.owner == tx.user_id))
-        or is_examination(tx, was, now)
-    })
-
-    kept_only_own =
-      tx.keeps_rule("only its surveyor changes what was lodged, and nobody removes it", only_own)
-    proved require kept_only_own
-
-    // A file is kept for as long as a row holds it, so this keeps the originals too.
-    only_added = uploads.all_old_rows(before.uploads, _ => false)
-    kept_only_added = tx.keeps_rule("an upload is never altered or removed", only_added)
-    proved require kept_only_added
-
-    is_tied = uploads.all_changes(before.uploads, ((id, _), _, now) => {
-      now?.owner == tx.user_id and lodgements.get(id)?.owner == tx.user_id
-    })
-
-    kept_is_tied =
-      tx.keeps_rule("an upload belongs to a lodgement of the surveyor who sent it", is_tied)
-    proved require kept_is_tied
-
-    reader = private_rows.read_as(tx.user_id)
-    is_merged = lodgements.all_changes(before.lodgements, (id, was, now) => {
-      if is_examination(tx, was, now) { return true }
-      later = now?.read(reader) else return false
-      stored = uploads.get((id, later.last_upload)) else return false
-      sent = stored.read(reader) else return false
-      if before.uploads.has((id, later.last_upload)) { return false }
-      kept = was else return merge_check.is_first_version(later, sent.bundle)
-      kept.read(reader) is some(earlier)
-        and merge_check.is_next_version(later, earlier, sent.bundle)
-    })
-
-    kept_is_merged =
-      tx.keeps_rule("what was lodged changes only by the merge of one new upload", is_merged)
-    proved require kept_is_merged
-
-    // With the rule above, this means that the upload is the one that was merged.
-    is_used = uploads.all_changes(before.uploads, ((id, number), _, _) => {
-      lodgements.read(id, stored => stored.read(reader)?.last_upload == number) == true
-        and before.lodgements.read(id, stored => stored.read(reader)?.last_upload == number) != true
-    })
-
-    kept_is_used = tx.keeps_rule("an upload is merged in the change that saves it", is_used)
-    proved require kept_is_used
-
-    // Otherwise a retry could lodge twice, or one surveyor's key could refuse another's upload.
-    own_keys = used_keys.all_changes(before.used_keys, ((sender, _), was, now) => {
-      used = now?.read(reader) else return false
-      saved = (used.lodgement, used.number)
-      is_new_upload = uploads.has(saved) and not before.uploads.has(saved)
-      is_new_requisition = requisitions.has(saved) and not before.requisitions.has(saved)
-      was is none and sender == tx.user_id and (is_new_upload or is_new_requisition)
-    })
-
-    kept_own_keys =
-      tx.keeps_rule("a key is its sender's for good, and names what it came with", own_keys)
-    proved require kept_own_keys
-
-    // Otherwise one surveyor could fill the server's memory, and nobody could lodge.
-    fits_quota = uploads.all_changes(before.uploads, (_, _, _) => {
-      access.own_cost(after, tx) <= settings.Given<Quota>.get().bytes
-    })
-
-    kept_fits_quota = tx.keeps_rule("no upload takes its surveyor past the quota", fits_quota)
-    proved require kept_fits_quota
-
-    // A new upload would change its lodgement, so this rules that out too.
-    is_final = lodgements.all_old_rows(before.lodgements, stored => opened(stored).approval is none)
-      and requisitions.all_changes(before.requisitions, ((id, _), _, _) => {
-        before.lodgements.read(id, stored => opened(stored).approval is not none) != true
-      })
-
-    kept_is_final =
-      tx.keeps_rule("an approved lodgement and its requisitions never change", is_final)
-    proved require kept_is_final
-
-    is_attached = requisitions.all_changes(before.requisitions, ((id, _), was, now) => {
-      now is some(row)
-        and lodgements.read(id, stored => stored.owner == row.owner) == true
-        and (was is none or was?.owner == row.owner)
-    })
-
-    kept_is_attached =
-      tx.keeps_rule("a requisition stays with its lodgement's surveyor for good", is_attached)
-    proved require kept_is_attached
-
-    is_raised = requisitions.all_changes(before.requisitions, (_, was, now) => {
-      was is not none
-        or (now is some(row)
-          and access.may_examine(tx, row.owner)
-          and opened(row).progress() is :open)
-    })
-
-    kept_is_raised =
-      tx.keeps_rule("only an examiner raises a requisition, and it begins open", is_raised)
-    proved require kept_is_raised
-
-    is_answered_or_cleared = requisitions.all_changes(before.requisitions, ((id, _), was, now) => {
-      earlier = opened(was else return true)
-      row = now else return false
-      later = opened(row)
-      if later.cleared_by is not none {
-        return access.may_examine(tx, row.owner)
-          and earlier.cleared_by is none
-          and later == Requisition { ..earlier, cleared_by: later.cleared_by }
-      }
-
-      number = later.answered_by else return false
-      earlier.progress() is :open
-        and later == Requisition { ..earlier, answered_by: number }
-        and not before.uploads.has((id, number))
-        and uploads.read((id, number), sent => earlier.is_addressed_by(opened(sent).bundle)) == true
-    })
-
-    kept_is_answered_or_cleared = tx.keeps_rule(
-      "a requisition changes only as a new upload answers it, or an examiner clears it for good",
-      is_answered_or_cleared,
-    )
-    proved require kept_is_answered_or_cleared
-
-    is_in_step = lodgements.all_changes(before.lodgements, (id, was, now) => {
-      says_open = now.map(stored => opened(stored).has_open_requisition)
-      says_open == was.map(stored => opened(stored).has_open_requisition)
-        or knows_if_open(after, id)
-    })
-      and requisitions.all_changes(before.requisitions, ((id, _), _, _) => knows_if_open(after, id))
-
-    kept_is_in_step =
-      tx.keeps_rule("a lodgement says whether it has an open requisition", is_in_step)
-    proved require kept_is_in_step
-
-    is_approved_as_seen = lodgements.all_changes(before.lodgements, (id, was, now) => {
-      later = opened(now else return true)
-      approval = later.approval else return true
-      is_examination(tx, was, now)
-        and approval.upload == later.last_upload
-        and later.report().is_accepted()
-        and requisitions.count_by(it => it.uncleared, id) == 0
-    })
-
-    kept_is_approved_as_seen = tx.keeps_rule(
-      "only an examiner approves, and only an accepted last upload with every requisition cleared",
-      is_approved_as_seen,
-    )
-    proved require kept_is_approved_as_seen
-
-    is_approved_once = lodgements.all_changes(before.lodgements, (_, _, now) => {
-      later = opened(now else return true)
-      later.approval is none
-        or lodgements.count_by(it => it.approved_parcel, parcels.key_of(later.parcel)) <= 1
-    })
-
-    kept_is_approved_once = tx.keeps_rule("no parcel has two approved lodgements", is_approved_once)
-    proved require kept_is_approved_once
+    keep_upload_rules(before, after, edit tx)
+    keep_merge_rules(before, after, edit tx)
+    keep_key_rule(before, after, edit tx)
+    keep_quota_rule(before, after, edit tx)
+    keep_approval_rules(before, after, edit tx)
+    keep_requisition_rules(before, after, edit tx)
 
     // This part never runs. It follows each lot back through all of its lodgement's uploads.
     if not tx.skips_proof {
@@ -263,11 +117,6 @@ fn is_examination(tx: Tx, was: Private<Lodgement>?, now: Private<Lodgement>?) ->
     and later.owner == earlier.owner
     and access.may_examine(tx, earlier.owner)
     and merge_check.is_same_version(opened(later), opened(earlier))
-}
-
-fn knows_if_open(state: State, id: Text) -> Bool {
-  has_open = state.requisitions.count_by(it => it.open, id) > 0
-  state.lodgements.read(id, stored => opened(stored).has_open_requisition) == has_open
 }
 
 // Only the rules may call this, which the claim in main.stet sees to.
