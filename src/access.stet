@@ -9,9 +9,9 @@ import server/store
 import ./lodgements { Lodgement, Stage, Upload }
 import ./parcel_specs
 import ./parcels
-import ./provenance
 import ./quota { Quota }
 import ./requisitions { Requisition }
+import ./row_specs { lodgement_at, opened, requisition_at, upload_at }
 import ./state { State, UsedKey }
 
 // A member's role. Anyone who joins is a surveyor. The registrar appoints examiners, and is one
@@ -48,7 +48,7 @@ fn read_own<T>(tx: Tx, stored: Private<T>) -> read T? {
 // Returns the lodgement for the change's caller to add an upload to.
 pub fn own_lodgement(state: State, tx: Tx, id: Str) -> Lodgement {
   claim succeeds == (state.lodgements.row(id)?.owner == tx.user_id)
-  claim if succeeds { identical(provenance.lodgement_at(state, id), some(result)) }
+  claim if succeeds { identical(lodgement_at(state, id), some(result)) }
 
   stored = error.found(state.lodgements.get(id))
   error.found(read_own(tx, stored))
@@ -57,7 +57,7 @@ pub fn own_lodgement(state: State, tx: Tx, id: Str) -> Lodgement {
 // Another surveyor's lodgement gets 404, as if it didn't exist.
 pub fn lodgement(state: State, caller: SignedIn<Text>, id: Str) -> Lodgement {
   claim succeeds == (state.lodgements.row(id) is some(row) and may_see(caller, row.owner))
-  claim if succeeds { identical(provenance.lodgement_at(state, id), some(result)) }
+  claim if succeeds { identical(lodgement_at(state, id), some(result)) }
 
   stored = error.found(state.lodgements.get(id))
   error.found(read(caller, stored))
@@ -91,7 +91,7 @@ pub fn lodgement_to_examine(state: State, caller: SignedIn<Text>, tx: Tx, id: St
   claim if succeeds {
     result.id == id
       and state.lodgements.row(id)?.owner == result.surveyor
-      and identical(provenance.lodgement_at(state, id), some(result.lodgement))
+      and identical(lodgement_at(state, id), some(result.lodgement))
   }
 
   if not is_examiner(caller) or tx.role < examiner {
@@ -112,7 +112,7 @@ pub fn next_requisition_number(state: State, examined: Examined) -> Int {
 
 pub fn has_open_requisition(state: State, examined: Examined) -> Bool {
   claim result == any number: Int {
-    provenance.requisition_at(state, examined.id, number)?.progress() == :open
+    requisition_at(state, examined.id, number)?.progress() == :open
   }
 
   state.requisitions.count_by(it => it.open, examined.id) > 0
@@ -120,8 +120,7 @@ pub fn has_open_requisition(state: State, examined: Examined) -> Bool {
 
 pub fn has_uncleared_requisition(state: State, examined: Examined) -> Bool {
   claim result == any number: Int {
-    provenance.requisition_at(state, examined.id, number) is some(raised)
-      and raised.cleared_by is none
+    requisition_at(state, examined.id, number) is some(raised) and raised.cleared_by is none
   }
 
   state.requisitions.count_by(it => it.uncleared, examined.id) > 0
@@ -134,9 +133,14 @@ pub fn approved_for_parcel(state: State, examined: Examined) -> Text? {
       it => it.approved_parcel,
       parcels.key_of(examined.lodgement.parcel),
     ) == 0)
-  claim if result is some(id) { is_in_the_way(state, id, examined.lodgement.parcel) }
+  claim if result is some(id) {
+    parcel_specs.is_in_the_way(state, id, examined.lodgement.parcel)
+  }
+
   claim if result is none {
-    every id: Text { not is_approved_for(state, id, examined.lodgement.parcel) }
+    every id: Text {
+      not parcel_specs.is_approved_for(state, id, examined.lodgement.parcel)
+    }
   }
 
   approved_ids(state, examined.lodgement.parcel).first()
@@ -144,27 +148,14 @@ pub fn approved_for_parcel(state: State, examined: Examined) -> Text? {
 
 // The rules allow at most one. It may be anybody's.
 fn approved_ids(state: State, parcel: Str) -> List<Text> {
-  claim every id in result { is_approved_for(state, id, parcel) }
+  claim every id in result { parcel_specs.is_approved_for(state, id, parcel) }
   claim every id: Text {
-    if is_approved_for(state, id, parcel) { result.has(id) }
+    if parcel_specs.is_approved_for(state, id, parcel) { result.has(id) }
   }
 
   claim result.strictly_sorted((a, b) => a < b)
 
   state.lodgements.all_with_key(it => it.approved_parcel, parcels.key_of(parcel)).keys()
-}
-
-pub spec fn is_approved_for(state: State, id: Text, parcel: Str) -> Bool {
-  provenance.lodgement_at(state, id) is some(other)
-    and other.approval is not none
-    and parcels.key_of(other.parcel) == parcels.key_of(parcel)
-}
-
-// It's the parcel's approved lodgement, or would be the oldest if the rules allowed several.
-pub spec fn is_in_the_way(state: State, id: Text, parcel: Str) -> Bool {
-  is_approved_for(state, id, parcel) and every other: Text {
-    if is_approved_for(state, other, parcel) { id <= other }
-  }
 }
 
 pub fn requisition(
@@ -175,7 +166,7 @@ pub fn requisition(
 ) -> Requisition {
   claim if succeeds {
     state.requisitions.row((examined.id, number))?.owner == examined.surveyor
-      and identical(provenance.requisition_at(state, examined.id, number), some(result))
+      and identical(requisition_at(state, examined.id, number), some(result))
   }
 
   stored = error.found(state.requisitions.get((examined.id, number)))
@@ -188,9 +179,7 @@ pub fn may_examine(tx: Tx, owner: Str) -> Bool { tx.role >= examiner and tx.user
 
 pub fn upload(state: State, caller: SignedIn<Text>, id: Str, number: Int) -> Upload {
   claim succeeds == (state.uploads.row((id, number)) is some(row) and may_see(caller, row.owner))
-  claim if succeeds {
-    identical(provenance.upload_at(state, id, number), some(result))
-  }
+  claim if succeeds { identical(upload_at(state, id, number), some(result)) }
 
   stored = error.found(state.uploads.get((id, number)))
   error.found(read(caller, stored))
@@ -241,7 +230,7 @@ pub fn lodgements_at(
     row = state.lodgements.row(id)
     is_listed = row is some(stored)
       and may_see(caller, stored.owner)
-      and provenance.opened(stored) is some(lodgement)
+      and opened(stored) is some(lodgement)
       and lodgements.is_at(lodgement, stage)
     identical(result.plan.rows.get(id), if is_listed { row } else { none })
   }
@@ -380,12 +369,12 @@ pub fn requisitions(
 pub fn own_open_requisitions(state: State, tx: Tx, id: Str) -> List<(Int, Requisition)> {
   claim every (number, open) in result {
     state.requisitions.row((id, number))?.owner == tx.user_id
-      and identical(provenance.requisition_at(state, id, number), some(open))
+      and identical(requisition_at(state, id, number), some(open))
       and open.progress() is :open
   }
 
   claim every number: Int {
-    if provenance.requisition_at(state, id, number)?.progress() == :open {
+    if requisition_at(state, id, number)?.progress() == :open {
       result.any(found => found.0 == number)
     }
   }

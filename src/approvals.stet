@@ -1,7 +1,7 @@
 // What titles rely on after any number of requests, stated of the rows themselves and not of an
 // index or a single change. `State.rules` proves that every change keeps it true. None of it runs.
-import ./provenance { lodgement_at, requisition_at }
 import ./reconcile
+import ./row_specs { lodgement_at, requisition_at }
 import ./state { State }
 
 // This covers a new store, and one from before there were approvals.

@@ -10,11 +10,12 @@ import server/verbs { Verbs }
 import ./access { Examined }
 import ./labels
 import ./lodgements { Approval, Lodgement }
+import ./parcel_specs
 import ./parcels
-import ./provenance
 import ./reconcile
 import ./repeats
 import ./requisitions { Requisition }
+import ./row_specs { lodgement_at, requisition_at }
 import ./state { database, State }
 import ./views
 import ./wording
@@ -156,7 +157,7 @@ fn save_approval(edit state: State, examined: Examined, approval: Approval) fail
   // No other plan of this land was approved first.
   claim if succeeds {
     every id: Text {
-      not access.is_approved_for(old state, id, examined.lodgement.parcel)
+      not parcel_specs.is_approved_for(old state, id, examined.lodgement.parcel)
     }
   }
 
@@ -181,8 +182,7 @@ spec fn is_first_obstacle(
   is_current = is_unapproved and upload == lodgement.last_upload
   is_accepted = is_current and reconcile.agrees(lodgement.lots, lodgement.parent_area)
   has_uncleared = any number: Int {
-    provenance.requisition_at(state, examined.id, number) is some(raised)
-      and raised.cleared_by is none
+    requisition_at(state, examined.id, number) is some(raised) and raised.cleared_by is none
   }
 
   match obstacle {
@@ -191,7 +191,7 @@ spec fn is_first_obstacle(
     :needs_correction => is_current and not is_accepted
     :uncleared => is_accepted and has_uncleared
     :parcel_taken(id) =>
-      is_accepted and not has_uncleared and access.is_in_the_way(state, id, lodgement.parcel)
+      is_accepted and not has_uncleared and parcel_specs.is_in_the_way(state, id, lodgement.parcel)
   }
 }
 
@@ -215,7 +215,7 @@ spec fn is_rewritten(
   identical(after, State { ..before, lodgements: after.lodgements })
     and after.lodgements.differs_only_at(before.lodgements, examined.id)
     and after.lodgements.row(examined.id)?.owner == examined.surveyor
-    and identical(provenance.lodgement_at(after, examined.id), some(lodgement))
+    and identical(lodgement_at(after, examined.id), some(lodgement))
 }
 
 // An `error.Error` won't do, since its message can't have an id.

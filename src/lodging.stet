@@ -13,9 +13,9 @@ import ./forms { FormProblem }
 import ./lodgements { Lodgement, Upload }
 import ./lots { Bundle }
 import ./parcel_specs
-import ./provenance
 import ./repeats
 import ./requisitions { Requisition }
+import ./row_specs { lodgement_at, opened, requisition_at, upload_at }
 import ./state { database, State }
 import ./views { Receipt }
 
@@ -107,7 +107,7 @@ fn receive(
     prove every key: (Text, Text) {
       identical(state.used_keys.row(key), before.used_keys.row(key))
         or (state.used_keys.row(key) is some(row)
-          and provenance.opened(row) is some(used)
+          and opened(row) is some(used)
           and used.lodgement == id
           and used.number == receipt.upload)
     }
@@ -127,17 +127,17 @@ fn save(
 ) -> Receipt {
   // The receipt is about what was stored, and gives the number that the upload can be fetched by.
   claim if succeeds {
-    provenance.lodgement_at(state, id) is some(saved)
+    lodgement_at(state, id) is some(saved)
       and views.is_true_verdict(result.status, result.disagreements, saved)
       and lodgements.is_at(saved, result.stage)
       and result.id == id
       and result.upload == saved.last_upload
       and (old state).uploads.row((id, result.upload)) is none
-      and identical(provenance.upload_at(state, id, result.upload), some(old upload))
+      and identical(upload_at(state, id, result.upload), some(old upload))
   }
 
   claim if succeeds {
-    provenance.lodgement_at(state, id) is some(saved) and identical(saved, Lodgement {
+    lodgement_at(state, id) is some(saved) and identical(saved, Lodgement {
       ..chosen.with_upload((old upload).bundle),
       has_open_requisition: saved.has_open_requisition,
     })
@@ -150,7 +150,7 @@ fn save(
 
   // The lodgement says whether any of its requisitions is still open, and no other's are touched.
   claim if succeeds {
-    provenance.lodgement_at(state, id)?.has_open_requisition
+    lodgement_at(state, id)?.has_open_requisition
         == (state.requisitions.count_by(it => it.open, id) > 0)
       and every key: (Text, Int) {
         key.0 == id or identical(state.requisitions.row(key), (old state).requisitions.row(key))
@@ -160,7 +160,7 @@ fn save(
   // No requisition that this upload addresses is left open.
   claim if succeeds {
     every number: Int {
-      if provenance.requisition_at(state, id, number) is some(left) and left.progress() is :open {
+      if requisition_at(state, id, number) is some(left) and left.progress() is :open {
         not left.is_addressed_by((old upload).bundle)
       }
     }
@@ -188,7 +188,7 @@ fn answer_requisitions(edit state: State, tx: Tx, id: Str, upload: Int, bundle: 
   // It answers each open one that the upload addresses, and changes no other.
   claim every key: (Text, Int) {
     if key.0 == id
-        and provenance.requisition_at(old state, id, key.1) is some(earlier)
+        and requisition_at(old state, id, key.1) is some(earlier)
         and earlier.progress() is :open
         and earlier.is_addressed_by(bundle) {
       is_answered(state, old state, key, tx.user_id, upload)
@@ -197,9 +197,7 @@ fn answer_requisitions(edit state: State, tx: Tx, id: Str, upload: Int, bundle: 
     }
   }
 
-  claim result == any number: Int {
-    provenance.requisition_at(state, id, number)?.progress() == :open
-  }
+  claim result == any number: Int { requisition_at(state, id, number)?.progress() == :open }
 
   claim result == (state.requisitions.count_by(it => it.open, id) > 0)
 
@@ -221,7 +219,7 @@ fn answer_requisitions(edit state: State, tx: Tx, id: Str, upload: Int, bundle: 
     }
   }
 
-  proof provenance.open_ones_are_counted(state, id)
+  proof open_ones_are_counted(state, id)
   open.any(((_, requisition)) => not requisition.is_addressed_by(bundle))
 }
 
@@ -236,8 +234,8 @@ spec fn is_answered(
     and after.requisitions.row(key) is some(now)
     and was.owner == surveyor
     and now.owner == surveyor
-    and provenance.opened(was) is some(earlier)
-    and identical(provenance.opened(now), some(Requisition { ..earlier, answered_by: upload }))
+    and opened(was) is some(earlier)
+    and identical(opened(now), some(Requisition { ..earlier, answered_by: upload }))
 }
 
 data Refused is Json { error: Text, message: Text, problems: List<FormProblem> }
@@ -245,4 +243,9 @@ data Refused is Json { error: Text, message: Text, problems: List<FormProblem> }
 fn refuse(problems: [FormProblem]) -> Response {
   message = "Nothing was saved, because of these problems."
   http.json(422, json.encode(Refused { error: "refused", message, problems }))
+}
+
+proof fn open_ones_are_counted(state: State, id: Text) {
+  claim (state.requisitions.count_by(it => it.open, id) > 0)
+    == any number: Int { requisition_at(state, id, number)?.progress() == :open }
 }

@@ -1,18 +1,18 @@
-// What `same_parcel` and `same_parcel_count` have to be, stated of the rows themselves and not of
-// an index. None of it runs.
+// Which lodgement of a parcel is approved, and what `same_parcel` and `same_parcel_count` have to
+// be, stated of the rows themselves and not of an index. None of it runs.
 import server/http { SignedIn }
 import server/private_rows { Private }
 import ./access
 import ./lodgements { Lodgement }
 import ./parcels
-import ./provenance { lodgement_at }
+import ./row_specs { lodgement_at, opened }
 import ./state { State }
 
 // There's such a lodgement, it's of this parcel, and the caller may see it.
 pub spec fn is_of(state: State, caller: SignedIn<Text>, id: Text, parcel: Str) -> Bool {
   state.lodgements.row(id) is some(row)
     and access.may_see(caller, row.owner)
-    and provenance.opened(row) is some(lodgement)
+    and opened(row) is some(lodgement)
     and parcels.key_of(lodgement.parcel) == parcels.key_of(parcel)
 }
 
@@ -62,6 +62,19 @@ pub spec fn is_approved(state: State, id: Text) -> Bool {
   lodgement_at(state, id)?.approval is not none
 }
 
+pub spec fn is_approved_for(state: State, id: Text, parcel: Str) -> Bool {
+  lodgement_at(state, id) is some(other)
+    and other.approval is not none
+    and parcels.key_of(other.parcel) == parcels.key_of(parcel)
+}
+
+// It's the parcel's approved lodgement, or would be the oldest if the rules allowed several.
+pub spec fn is_in_the_way(state: State, id: Text, parcel: Str) -> Bool {
+  is_approved_for(state, id, parcel) and every other: Text {
+    if is_approved_for(state, other, parcel) { id <= other }
+  }
+}
+
 pub proof fn has_size_of(
   rows: SpecMap<Text, Private<Lodgement>>,
   state: State,
@@ -98,7 +111,7 @@ pub proof fn what_stops_an_approval_is_listed_first(
 ) {
   require caller.role > access.surveyor,
     not is_approved(state, id),
-    access.is_in_the_way(state, taken, parcel)
+    is_in_the_way(state, taken, parcel)
   claim access.same_parcel(state, caller, id, parcel).first() == taken
 }
 

@@ -1,10 +1,9 @@
 // What's true of every lodgement after any number of uploads: each lot is as the last upload to
 // name it left it. `State.rules` proves that every change keeps this true. None of it runs.
-import server/private_rows { Private }
 import ./labels { LabelKey }
-import ./lodgements { Lodgement, Upload }
+import ./lodgements { Lodgement }
 import ./lots { Bundle, Lots, Supplied }
-import ./requisitions { Requisition }
+import ./row_specs { lodgement_at, upload_at }
 import ./state { State }
 
 pub spec fn holds(state: State) -> Bool {
@@ -66,22 +65,6 @@ spec fn is_side_traced<T: Copy + Owned + Equal>(
   is_credited and is_current and is_whole
 }
 
-pub spec fn lodgement_at(state: State, id: Text) -> Lodgement? {
-  opened(try state.lodgements.row(id))
-}
-
-pub spec fn upload_at(state: State, id: Text, number: Int) -> Upload? {
-  opened(try state.uploads.row((id, number)))
-}
-
-pub spec fn requisition_at(state: State, id: Text, number: Int) -> Requisition? {
-  opened(try state.requisitions.row((id, number)))
-}
-
-pub spec fn opened<T: Copy + Owned>(stored: Private<T>) -> T? {
-  stored.read(private_rows.read_as(stored.owner))
-}
-
 spec fn bundle_at(state: State, id: Text, number: Int) -> Bundle? {
   upload_at(state, id, number)?.bundle
 }
@@ -116,9 +99,4 @@ spec fn merges_one(before: State, after: State, id: Text) -> Bool {
 
 pub proof fn is_kept_by_merges(before: State, after: State) {
   claim if holds(before) and only_merges(before, after) { holds(after) }
-}
-
-pub proof fn open_ones_are_counted(state: State, id: Text) {
-  claim (state.requisitions.count_by(it => it.open, id) > 0)
-    == any number: Int { requisition_at(state, id, number)?.progress() == :open }
 }

@@ -10,7 +10,7 @@ import server/http { Request, SignedIn }
 import server/private_rows { Private }
 import server/rules
 import ./access
-import ./provenance
+import ./row_specs { opened }
 import ./state { State, UsedKey }
 
 pub type Attempt { key_hash: Text, request_hash: Text }
@@ -60,7 +60,7 @@ pub fn Attempt.remember(self, edit state: State, sender: Str, id: Str, number: I
   claim every key: (Text, Text) {
     identical(state.used_keys.row(key), (old state).used_keys.row(key))
       or (state.used_keys.row(key) is some(row)
-        and provenance.opened(row) is some(saved)
+        and opened(row) is some(saved)
         and saved.lodgement == id
         and saved.number == number)
   }

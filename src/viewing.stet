@@ -9,8 +9,8 @@ import ./access
 import ./lodgements { Lodgement, Stage }
 import ./merged_schedule { Row }
 import ./parcel_specs
-import ./provenance
 import ./reconcile
+import ./row_specs { lodgement_at, opened }
 import ./state { database, State }
 import ./views { LodgementView, OtherView, RequisitionView, Summary }
 
@@ -54,7 +54,7 @@ fn list(
 fn summary(state: State, caller: SignedIn<Text>, id: Str, stored: Private<Lodgement>) -> Summary? {
   claim (result is not none) == access.may_see(caller, stored.owner)
   claim if result is some(listed) {
-    provenance.opened(stored) is some(lodgement)
+    opened(stored) is some(lodgement)
       and views.summarizes(listed, id, lodgement)
       and listed.same_parcel_count
         == parcel_specs.count_of_others(state, caller, id, lodgement.parcel)
@@ -71,11 +71,11 @@ fn show(caller: SignedIn<Text>, request: Request, id: Str) -> LodgementView {
 fn view_for(state: State, caller: SignedIn<Text>, id: Str) -> LodgementView {
   claim succeeds == (state.lodgements.row(id) is some(row) and access.may_see(caller, row.owner))
   claim if succeeds {
-    provenance.lodgement_at(state, id) is some(stored) and views.shows_lodgement(result, id, stored)
+    lodgement_at(state, id) is some(stored) and views.shows_lodgement(result, id, stored)
   }
 
   claim if succeeds {
-    provenance.lodgement_at(state, id) is some(stored)
+    lodgement_at(state, id) is some(stored)
       and result.summary.value.same_parcel_count
         == parcel_specs.count_of_others(state, caller, id, stored.parcel)
       and parcel_specs.lists_others(
@@ -89,8 +89,7 @@ fn view_for(state: State, caller: SignedIn<Text>, id: Str) -> LodgementView {
 
   claim if succeeds {
     every sent in result.same_parcel {
-      provenance.lodgement_at(state, sent.id) is some(stored)
-        and views.shows_other(sent, sent.id, stored)
+      lodgement_at(state, sent.id) is some(stored) and views.shows_other(sent, sent.id, stored)
     }
   }
 
@@ -101,7 +100,7 @@ fn view_for(state: State, caller: SignedIn<Text>, id: Str) -> LodgementView {
 }
 
 fn other_view(state: State, caller: SignedIn<Text>, id: Str) -> OtherView {
-  claim provenance.lodgement_at(state, id) is some(stored) and views.shows_other(result, id, stored)
+  claim lodgement_at(state, id) is some(stored) and views.shows_other(result, id, stored)
 
   access.read_lodgement(state, caller, id, stored => views.other(id, stored))
     else panic("only those that the caller may see are listed")
@@ -119,10 +118,10 @@ fn schedule_for(state: State, caller: SignedIn<Text>, id: Str) -> (Int, List<Row
   claim succeeds
     == (state.lodgements.row(id) is some(row)
       and access.may_see(caller, row.owner)
-      and provenance.opened(row) is some(stored)
+      and opened(row) is some(stored)
       and reconcile.agrees(stored.lots, stored.parent_area))
   claim if succeeds {
-    provenance.lodgement_at(state, id) is some(stored)
+    lodgement_at(state, id) is some(stored)
       and result.0 == stored.last_upload
       and merged_schedule.rows(stored.lots, stored.parent_area) == result.1
   }
