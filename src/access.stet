@@ -262,58 +262,38 @@ fn lodgements_of(
   }
 }
 
-// How many lodgements of this parcel the caller may see, other than `id`, which needn't be saved
-// yet. It visits none of them.
-pub fn same_parcel_count(state: State, caller: SignedIn<Text>, id: Str, parcel: Str) -> Int {
-  claim result == parcel_specs.count_of_others(state, caller, id, parcel)
+// How many of those there are.
+pub fn count_of(state: State, caller: SignedIn<Text>, parcel: Str) -> Int {
+  claim result == min(parcel_specs.ids_of(state, caller, parcel).size, 1 << 50)
 
   all = lodgements_of(state, caller, parcel)
   proof parcel_specs.has_size_of(all.plan.rows, state, caller, parcel)
-  stored_key = read_lodgement(state, caller, id, stored => parcels.key_of(stored.parcel))
-  if stored_key == parcels.key_of(parcel) { all.count() - 1 } else { all.count() }
+  all.count()
 }
 
-const max_same_parcel = 20
-
-// The ids of the first of those: an approved one, and then the rest from the newest.
-pub fn same_parcel(state: State, caller: SignedIn<Text>, id: Str, parcel: Str) -> List<Text> {
-  claim parcel_specs.lists_others(result, state, caller, id, parcel)
-
-  approved = approved_ids(state, parcel).filter(other => {
-    other != id and read_lodgement(state, caller, other, _ => true) is not none
-  })
-
-  prove approved.strictly_sorted((a, b) => a < b)
-  newest = newest_of(state, caller, parcel)
-  others = approved + newest.filter(other => other != id and not approved.has(other))
-  prove every other in others {
-    other != id and parcel_specs.is_of(state, caller, other, parcel)
-  }
-
-  prove others.strictly_sorted((a, b) => parcel_specs.comes_before(state, a, b))
-  prove every other in newest { other == id or others.has(other) }
-  proof pigeonhole(newest, other => other, others + [id])
-  prove every other: Text {
-    if other != id and parcel_specs.is_of(state, caller, other, parcel) and not others.has(other) {
-      others.size >= 20 and every shown in others { parcel_specs.comes_before(state, shown, other) }
-    }
-  }
-
-  proof parcel_specs.first_20(others, state, caller, id, parcel)
-  copy others.first_items(max_same_parcel)
-}
-
-// One more than are listed, since the lodgement that lists them may be among them.
-fn newest_of(state: State, caller: SignedIn<Text>, parcel: Str) -> List<Text> {
+// The ids of the newest of those.
+pub fn newest_of(state: State, caller: SignedIn<Text>, parcel: Str, most: Size) -> List<Text> {
   claim every id in result { parcel_specs.is_of(state, caller, id, parcel) }
-  claim result.strictly_sorted((a, b) => a > b)
+  claim result.strictly_sorted((a, b) => a > b) and result.size <= most
   claim every id: Text {
     if parcel_specs.is_of(state, caller, id, parcel) and not result.has(id) {
-      result.size == 21 and every newer in result { newer > id }
+      result.size == most and every newer in result { newer > id }
     }
   }
 
-  lodgements_of(state, caller, parcel).limit(max_same_parcel + 1).keys()
+  lodgements_of(state, caller, parcel).limit(most).keys()
+}
+
+// The ids of those that are approved.
+pub fn approved_of(state: State, caller: SignedIn<Text>, parcel: Str) -> List<Text> {
+  claim every id: Text {
+    result.has(id)
+      == (parcel_specs.is_of(state, caller, id, parcel) and parcel_specs.is_approved(state, id))
+  }
+
+  claim result.strictly_sorted((a, b) => a < b)
+
+  approved_ids(state, parcel).filter(id => read_lodgement(state, caller, id, _ => true) is not none)
 }
 
 // Oldest first.

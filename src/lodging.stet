@@ -16,6 +16,7 @@ import ./parcel_specs
 import ./repeats
 import ./requisitions { Requisition }
 import ./row_specs { lodgement_at, opened, requisition_at, upload_at }
+import ./same_parcel
 import ./state { database, State }
 import ./views { Receipt }
 
@@ -88,7 +89,7 @@ fn receive(
   attachments.create_many(caller, caller.id, folder, contents, database, (state, tx, stored) => {
     if attempt?.earlier(state, caller) is some(used) {
       current = access.own_lodgement(state, tx, used.lodgement)
-      others = access.same_parcel_count(state, caller, used.lodgement, current.parcel)
+      others = same_parcel.count(state, caller, used.lodgement, current.parcel)
       return http.json_of(200, views.receipt(used.lodgement, used.number, current, others))
     }
 
@@ -171,7 +172,7 @@ fn save(
     lodgements.is_deserved(refusal, chosen, (old upload).bundle) and identical(state, old state)
   }
 
-  others = access.same_parcel_count(state, caller, id, chosen.parcel)
+  others = same_parcel.count(state, caller, id, chosen.parcel)
   var lodgement = chosen.with_upload(upload.bundle)
   lodgement.has_open_requisition =
     answer_requisitions(edit state, tx, id, lodgement.last_upload, upload.bundle)

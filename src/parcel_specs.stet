@@ -6,6 +6,7 @@ import ./access
 import ./lodgements { Lodgement }
 import ./parcels
 import ./row_specs { lodgement_at, opened }
+import ./same_parcel
 import ./state { State }
 
 // There's such a lodgement, it's of this parcel, and the caller may see it.
@@ -112,7 +113,7 @@ pub proof fn what_stops_an_approval_is_listed_first(
   require caller.role > access.surveyor,
     not is_approved(state, id),
     is_in_the_way(state, taken, parcel)
-  claim access.same_parcel(state, caller, id, parcel).first() == taken
+  claim same_parcel.listed_ids(state, caller, id, parcel).first() == taken
 }
 
 pub proof fn lists_alike(
@@ -166,4 +167,23 @@ proof fn misses_none(
   prove every other in one { two.has(other) } by {
     if not two.has(other) { pigeonhole(two, it => it, one) }
   }
+}
+
+// Both are the `most` newest of `all`. If `two` left out one of `one`'s, `one` would be too long.
+pub proof fn newest_miss_none(one: [Text], two: [Text], all: [Text], most: Int) {
+  require are_newest(one, all, most), are_newest(two, all, most)
+  claim every id in one { two.has(id) }
+
+  prove every id in one { two.has(id) } by {
+    if not two.has(id) { pigeonhole(two, it => it, one) }
+  }
+}
+
+spec fn are_newest(listed: [Text], all: [Text], most: Int) -> Bool {
+  listed.size <= most
+    and listed.strictly_sorted((a, b) => a > b)
+    and every id in listed { all.has(id) }
+    and every id in all {
+      listed.has(id) or (listed.size == most and every newer in listed { newer > id })
+    }
 }

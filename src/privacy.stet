@@ -8,6 +8,7 @@ import server/store
 import ./access
 import ./lodgements { Stage }
 import ./parcel_specs
+import ./same_parcel
 import ./state { State }
 
 // The two states have the same rows for this surveyor. The rest may differ in any way.
@@ -129,6 +130,36 @@ pub proof fn the_list_at_a_stage_is_the_same(
   )
 }
 
+pub proof fn what_is_found_of_a_parcel_is_the_same(
+  a: State,
+  b: State,
+  caller: SignedIn<Text>,
+  parcel: Str,
+  most: Size,
+) {
+  require caller.role <= access.surveyor, differ_only_in_others(a, b, caller.id)
+  claim access.count_of(a, caller, parcel) == access.count_of(b, caller, parcel)
+  claim access.approved_of(a, caller, parcel) == access.approved_of(b, caller, parcel)
+  claim access.newest_of(a, caller, parcel, most) == access.newest_of(b, caller, parcel, most)
+
+  prove every id: Text {
+    parcel_specs.is_of(a, caller, id, parcel) == parcel_specs.is_of(b, caller, id, parcel)
+  }
+
+  (in_a, in_b) = (parcel_specs.ids_of(a, caller, parcel), parcel_specs.ids_of(b, caller, parcel))
+  pigeonhole(in_a, id => id, in_b)
+  pigeonhole(in_b, id => id, in_a)
+
+  approved = (access.approved_of(a, caller, parcel), access.approved_of(b, caller, parcel))
+  same_members_sorted(approved.0, approved.1, (id, later) => id < later)
+
+  (one, two) =
+    (access.newest_of(a, caller, parcel, most), access.newest_of(b, caller, parcel, most))
+  parcel_specs.newest_miss_none(one, two, in_a, most)
+  parcel_specs.newest_miss_none(two, one, in_a, most)
+  same_members_sorted(one, two, (id, later) => id > later)
+}
+
 pub proof fn a_parcels_other_lodgements_are_the_same(
   a: State,
   b: State,
@@ -137,19 +168,13 @@ pub proof fn a_parcels_other_lodgements_are_the_same(
   parcel: Str,
 ) {
   require caller.role <= access.surveyor, differ_only_in_others(a, b, caller.id)
-  claim access.same_parcel_count(a, caller, id, parcel)
-    == access.same_parcel_count(b, caller, id, parcel)
-  claim access.same_parcel(a, caller, id, parcel) == access.same_parcel(b, caller, id, parcel)
+  claim same_parcel.count(a, caller, id, parcel) == same_parcel.count(b, caller, id, parcel)
+  claim same_parcel.listed_ids(a, caller, id, parcel)
+    == same_parcel.listed_ids(b, caller, id, parcel)
 
-  prove every other: Text {
-    parcel_specs.is_of(a, caller, other, parcel) == parcel_specs.is_of(b, caller, other, parcel)
-  }
-
-  (in_a, in_b) = (parcel_specs.ids_of(a, caller, parcel), parcel_specs.ids_of(b, caller, parcel))
-  pigeonhole(in_a, other => other, in_b)
-  pigeonhole(in_b, other => other, in_a)
+  what_is_found_of_a_parcel_is_the_same(a, b, caller, parcel, 21)
   (one, two) =
-    (access.same_parcel(a, caller, id, parcel), access.same_parcel(b, caller, id, parcel))
+    (same_parcel.listed_ids(a, caller, id, parcel), same_parcel.listed_ids(b, caller, id, parcel))
   parcel_specs.lists_alike(two, b, a, caller, id, parcel)
   parcel_specs.only_one_list(one, two, a, caller, id, parcel)
 }

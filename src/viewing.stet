@@ -11,6 +11,7 @@ import ./merged_schedule { Row }
 import ./parcel_specs
 import ./reconcile
 import ./row_specs { lodgement_at, opened }
+import ./same_parcel
 import ./state { database, State }
 import ./views { LodgementView, OtherView, RequisitionView, Summary }
 
@@ -61,7 +62,7 @@ fn summary(state: State, caller: SignedIn<Text>, id: Str, stored: Private<Lodgem
   }
 
   lodgement = try access.read(caller, stored)
-  views.summary(id, lodgement, access.same_parcel_count(state, caller, id, lodgement.parcel))
+  views.summary(id, lodgement, same_parcel.count(state, caller, id, lodgement.parcel))
 }
 
 fn show(caller: SignedIn<Text>, request: Request, id: Str) -> LodgementView {
@@ -94,8 +95,8 @@ fn view_for(state: State, caller: SignedIn<Text>, id: Str) -> LodgementView {
   }
 
   lodgement = access.lodgement(state, caller, id)
-  count = access.same_parcel_count(state, caller, id, lodgement.parcel)
-  others = access.same_parcel(state, caller, id, lodgement.parcel)
+  count = same_parcel.count(state, caller, id, lodgement.parcel)
+  others = same_parcel.listed_ids(state, caller, id, lodgement.parcel)
   views.lodgement(id, lodgement, count, others.map(other => other_view(state, caller, other)))
 }
 
