@@ -1,7 +1,7 @@
-// Who may do what. Handlers find rows, and look inside them, only through these functions.
-// privacy.stet proves that what they give a surveyor doesn't depend on anyone else's rows.
+// Who may do what, and which rows they may see. Handlers find rows, and look inside them, only
+// through these functions. privacy.stet proves that what they give a surveyor doesn't depend on
+// anyone else's rows.
 import error
-import settings
 import server/http { SignedIn }
 import server/private_rows { Private }
 import server/saved_state { Tx }
@@ -370,22 +370,3 @@ pub fn used_key(state: State, caller: SignedIn<Text>, key_hash: Str) -> UsedKey?
 }
 
 pub fn own_cost(state: State, tx: Tx) -> Size { state.uploads.sum_by(it => it.cost, tx.user_id) }
-
-// Call this once the change has stored its upload, which a refusal then undoes.
-pub fn check_quota(state: State, tx: Tx) {
-  allowed = settings.Given<Quota>.get()
-  if own_cost(state, tx) > allowed.bytes {
-    fail error.forbidden(
-      "these lots would take you past your quota of {allowed.mib()} MiB",
-      code: "over_quota",
-    )
-  }
-}
-
-pub fn new_lodgement_id(state: State, edit tx: Tx) -> Text {
-  claim state.lodgements.row(result) is none
-
-  id = tx.new_id()
-  if state.lodgements.has(id) { panic("a new id is in use") }
-  id
-}

@@ -1,8 +1,7 @@
 // How large a request may be, and what its sender is told of a limit that the library enforces.
 import error
-import settings
 import server/http { Request, Response }
-import ./quota { Quota }
+import ./quota
 
 pub const max_upload_bytes = 8 << 20
 pub const max_other_bytes = 65_536
@@ -15,14 +14,7 @@ pub fn respond(request: Request, failure: error.Error) -> Response {
 // The library's messages give no number, and only their words tell its 413s apart. The tests try
 // each limit on both sides, so they'll notice if those words or its numbers change.
 fn reworded(request: Request, failure: error.Error) -> error.Error? {
-  if failure.server_kind() is :over_quota {
-    mib = settings.Given<Quota>.get().mib()
-    return error.forbidden(
-      "these files would take you past your quota of {mib} MiB",
-      code: "over_quota",
-    )
-  }
-
+  if failure.server_kind() is :over_quota { return quota.exceeded_by(:files) }
   if failure.status != 413 or failure.server_kind() is :over_memory { return none }
   said = failure.public_message()
   reason: error.Sentence = if said.contains("too many parts") {

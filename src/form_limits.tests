@@ -99,14 +99,17 @@ test "a first lodgement's form is told the same limits" with scenarios {
 
 // The first is over the quota by itself, and the second with the upload before it.
 test "a form that's past either quota is told its size" with scenarios {
-  (limit, size) =
-    each((Limit.form_bytes, 2_200_000), (Limit.form_bytes, 1_200_000), (Limit.lots, 5_000))
+  (limit, size, charged) = each(
+    (Limit.form_bytes, 2_200_000, "files"),
+    (Limit.form_bytes, 1_200_000, "files"),
+    (Limit.lots, 5_000, "lots"),
+  )
   with_quota(mib: 2, () => {
     ann = sign_up("ann")
     path = "/lodgements/{lodge_two_lots(ann).text_at("id")}/uploads"
     expect send_sized(ann, path, :form_bytes, 1_000_000).status() == 201
     refused = send_sized(ann, path, limit, size)
     expect refusal(refused) == "403 over_quota"
-    expect_gives(refused.text_at("message"), 2)
+    expect refused.text_at("message") == "these {charged} would take you past your quota of 2 MiB"
   })
 }

@@ -13,6 +13,7 @@ import ./forms { FormProblem }
 import ./lodgements { Lodgement, Upload }
 import ./lots { Bundle }
 import ./parcel_specs
+import ./quota
 import ./repeats
 import ./requisitions { Requisition }
 import ./row_specs { lodgement_at, opened, requisition_at, upload_at }
@@ -34,7 +35,7 @@ fn lodge(caller: SignedIn<Text>, request: Request, form: Form) -> Response {
   forms.require_file(form, "plan")
   forms.require_file(form, "schedule")
   receive(caller, request, form, (state, tx) => {
-    id = access.new_lodgement_id(state, edit tx)
+    id = state.new_lodgement_id(edit tx)
     surveyor = tx.members.get(tx.user_id) else panic("a caller is a member")
     (id, Lodgement { surveyor_name: surveyor.name, parcel, parent_area, lodged_at: tx.now })
   })
@@ -100,7 +101,7 @@ fn receive(
       return refuse([forms.explain(refusal)])
     }
 
-    access.check_quota(state, tx)
+    quota.check_memory(state, tx)
     if attempt is some(first) { first.remember(edit state, tx.user_id, id, receipt.upload) }
 
     // For the rule that a key names what it came with.

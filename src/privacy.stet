@@ -1,6 +1,6 @@
 // Proves that what access.stet gives a surveyor, or refuses them, is the same whatever other
 // surveyors have lodged. package.stet leaves a route no other way to read the tables.
-// `access.check_quota` is only tested, since no proof was found that an index's totals agree.
+// `access.own_cost` is only tested, since no proof was found that an index's totals agree.
 import error
 import server/http { SignedIn }
 import server/saved_state { Tx }

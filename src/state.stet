@@ -79,6 +79,14 @@ pub type State {
 
 pub State is store.Tables
 
+pub fn State.new_lodgement_id(self, edit tx: Tx) -> Text {
+  claim @lodgements.row(result) is none
+
+  id = tx.new_id()
+  if @lodgements.has(id) { panic("a new id is in use") }
+  id
+}
+
 pub const database = saved_state.Database<State>.new()
 
 pub State is saved_state.Stored {
