@@ -24,4 +24,5 @@ pub fn read(written: Str) -> Text? {
   }
 }
 
-pub const requirement = "must be 1 to 100 bytes of printable text, with no invisible characters"
+pub const requirement =
+  "must be 1 to {max_bytes} bytes of printable text, with no invisible characters"

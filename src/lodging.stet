@@ -8,24 +8,31 @@ import server/private_rows { Private }
 import server/saved_state { Tx }
 import server/verbs { Verbs }
 import ./access
-import ./form_limits
 import ./forms { FormProblem }
 import ./lodgements { Lodgement, Upload }
 import ./lots { Bundle }
 import ./parcel_specs
 import ./quota
 import ./repeats
+import ./request_limits
 import ./requisitions { Requisition }
 import ./row_specs { lodgement_at, opened, requisition_at, upload_at }
 import ./same_parcel
 import ./state { database, State }
 import ./views { Receipt }
 
+const lodge_route = "POST /lodgements"
+const resubmit_route = "POST /lodgements/:id/uploads"
+
 pub fn add_routes(edit router: http.Router<Text>) {
-  router.with(http.Options { max_body: form_limits.max_upload_bytes, cpu: 2s }, group => {
-    group.write("POST /lodgements", lodge)
-    group.write("POST /lodgements/:id/uploads", resubmit)
+  router.with(http.Options { max_body: request_limits.max_upload_bytes, cpu: 2s }, group => {
+    group.write(lodge_route, lodge)
+    group.write(resubmit_route, resubmit)
   })
+}
+
+pub fn is_upload(request: Request) -> Bool {
+  [lodge_route, resubmit_route].has("{request.method} {request.route()}")
 }
 
 fn lodge(caller: SignedIn<Text>, request: Request, form: Form) -> Response {

@@ -1,5 +1,6 @@
 // The land registry's intake for survey plans. NOTES.md lists the rules that must always hold.
 import cores
+import error
 import settings
 import system
 import server/attachments
@@ -12,11 +13,11 @@ import server/saved_state
 import ./access
 import ./accounts
 import ./examining
-import ./form_limits
 import ./history
 import ./lodging
 import ./privacy
 import ./quota { Quota }
+import ./request_limits
 import ./state { database }
 import ./viewing
 
@@ -36,12 +37,23 @@ fn sign_in(request: http.SignInRequest) -> auth.SignIn<Text> {
   members.identify_caller(request, database.members())
 }
 
+// The library's refusals for a quota or a size don't give the limit, so those are reworded.
+fn answer_failure(request: http.Request, failure: error.Error) -> http.Response {
+  told = if failure.server_kind() is :over_quota {
+    quota.exceeded_by(:files)
+  } else {
+    request_limits.reworded(failure, lodging.is_upload(request)) else failure
+  }
+
+  http.coded_errors(request, told)
+}
+
 fn main() {
   system.private_file_modes()  // so that this machine's other users can't read what it saves
   host = settings.host("HOST") else "127.0.0.1"
   port = settings.port("PORT") else 8080
   http_config = http.Config {
-    max_body: form_limits.max_other_bytes,
+    max_body: request_limits.max_other_bytes,
     logged_params: ["id"],
     staff_role: access.registrar,
   }
@@ -62,7 +74,7 @@ fn main() {
         port,
         http_config,
         sign_in,
-        form_limits.respond,
+        answer_failure,
         add_routes,
         store: database.upkeep(),
       )

@@ -113,3 +113,7 @@ test "a form that's past either quota is told its size" with scenarios {
     expect refused.text_at("message") == "these {charged} would take you past your quota of 2 MiB"
   })
 }
+
+test "a limit is written with a comma between its thousands" (number: Size) {
+  expect "{with_commas(number)}" == number.with_commas()
+}
