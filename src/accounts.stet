@@ -6,6 +6,7 @@ import server/account
 import server/http { Anyone, NoLimit, Request, Response, SignedIn, Staff }
 import server/members
 import server/rules
+import server/saved_state { Tx }
 import server/verbs { Verbs }
 import ./access
 import ./state { database }
@@ -50,6 +51,10 @@ fn set_role(registrar: Staff<Text>, request: Request, name: Str, role: Int) -> R
     members.set_role(edit tx, id, role, members.as_staff(registrar), database)
     http.empty(204)
   })
+}
+
+pub fn caller_name(tx: Tx) -> Text {
+  tx.members.get(tx.user_id)?.name else panic("a caller is a member")
 }
 
 pub type RegistrarLogin { name: Text, password: settings.Secret }

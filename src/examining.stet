@@ -5,9 +5,9 @@ import error
 import json { Json }
 import server/http { Later, Request, Response, SignedIn }
 import server/private_rows { Private }
-import server/saved_state { Tx }
 import server/verbs { Verbs }
 import ./access { Examined }
+import ./accounts
 import ./labels
 import ./lodgements { Approval, Lodgement }
 import ./parcel_specs
@@ -47,13 +47,13 @@ fn raise_requisition(
     requisition = Requisition {
       text: read_text(sent.text),
       lot: sent.lot.map(written => read_lot(written, examined.lodgement)),
-      examiner: caller_name(tx),
+      examiner: accounts.caller_name(tx),
       raised_at: tx.now,
     }
 
     number = access.next_requisition_number(state, examined)
     state.requisitions.insert((id, number), Private(examined.surveyor, requisition))
-    update_stage(edit state, examined)
+    update_open_mark(edit state, examined)
     if attempt is some(first) { first.remember(edit state, tx.user_id, id, number) }
     http.json_of(201, views.requisition(number, requisition))
   })
@@ -88,18 +88,18 @@ fn clear_requisition(caller: SignedIn<Text>, id: Str, number: Later<Int>) -> Res
     var requisition = access.requisition(state, caller, examined, wanted)
     if requisition.cleared_by is none {
       examined.lodgement.refuse_if_approved()
-      requisition.cleared_by = caller_name(tx)
+      requisition.cleared_by = accounts.caller_name(tx)
       state.requisitions.put((id, wanted), Private(examined.surveyor, requisition))
-      update_stage(edit state, examined)
+      update_open_mark(edit state, examined)
     }
 
     http.json_of(200, views.requisition(wanted, requisition))
   })
 }
 
-// Call this after changing a requisition. It writes the lodgement, which may take megabytes, only
-// when its first requisition opens or its last stops being open.
-fn update_stage(edit state: State, examined: Examined) {
+// Call this after changing a requisition, to keep `has_open_requisition` right. It writes the
+// lodgement, which may take megabytes, only if that changes.
+fn update_open_mark(edit state: State, examined: Examined) {
   claim if (state.requisitions.count_by(it => it.open, examined.id) > 0)
       == examined.lodgement.has_open_requisition {
     identical(state, old state)
@@ -122,7 +122,7 @@ fn approve_lodgement(caller: SignedIn<Text>, id: Str, body: Later<NewApproval>) 
   database.change(caller, (state, tx) => {
     examined = access.lodgement_to_examine(state, caller, tx, id)
     approval = Approval {
-      examiner: caller_name(tx),
+      examiner: accounts.caller_name(tx),
       upload: body.read().upload,
       approved_at: tx.now,
     }
@@ -231,8 +231,4 @@ fn refuse(found: Obstacle) -> Response {
   }
 
   http.json(409, json.encode(Refused { error: code, message }))
-}
-
-fn caller_name(tx: Tx) -> Text {
-  tx.members.get(tx.user_id)?.name else panic("a caller is a member")
 }

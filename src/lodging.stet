@@ -20,6 +20,7 @@ import ./row_specs { lodgement_at, opened, requisition_at, upload_at }
 import ./same_parcel
 import ./state { database, State }
 import ./views { Receipt }
+import ./accounts
 
 const lodge_route = "POST /lodgements"
 const resubmit_route = "POST /lodgements/:id/uploads"
@@ -43,8 +44,8 @@ fn lodge(caller: SignedIn<Text>, request: Request, form: Form) -> Response {
   forms.require_file(form, "schedule")
   receive(caller, request, form, (state, tx) => {
     id = state.new_lodgement_id(edit tx)
-    surveyor = tx.members.get(tx.user_id) else panic("a caller is a member")
-    (id, Lodgement { surveyor_name: surveyor.name, parcel, parent_area, lodged_at: tx.now })
+    surveyor_name = accounts.caller_name(tx)
+    (id, Lodgement { surveyor_name, parcel, parent_area, lodged_at: tx.now })
   })
 }
 
