@@ -26,7 +26,9 @@ pub fn add_routes(edit router: http.Router<Text>) {
   router.write("POST /lodgements/:id/approval", approve_lodgement)
 }
 
-data NewRequisition is Json { text: Text, lot: Text? }
+// Its JSON is in the hashes that repeats.stet saves, so its fields have to keep their names and
+// order.
+pub data NewRequisition is Json { text: Text, lot: Text? }
 
 fn raise_requisition(
   caller: SignedIn<Text>,

@@ -55,7 +55,7 @@ fn resubmit(caller: SignedIn<Text>, request: Request, id: Str, form: Form) -> Re
   // The change checks these again. Here they spare reading and storing files that can't be saved,
   // and nobody is told to mend a file when it's too late to send one.
   if database.read(request, state => access.lodgement(state, caller, id).approval is not none) {
-    attempt = repeats.attempt(request, form)
+    attempt = repeats.form_attempt(request, form)
     is_retry = database.read(request, state => attempt?.earlier(state, caller) is not none)
     if not is_retry { fail lodgements.already_approved() }
   }
@@ -92,7 +92,7 @@ fn receive(
     :unreadable(problems) => return refuse(problems)
   }
 
-  attempt = repeats.attempt(request, form)
+  attempt = repeats.form_attempt(request, form)
   contents = form.files.map(file => file.content[..])
   folder = database.upload_folder()
   attachments.create_many(caller, caller.id, folder, contents, database, (state, tx, stored) => {

@@ -15,28 +15,35 @@ import ./state { State, UsedKey }
 
 pub type Attempt { key_hash: Text, request_hash: Text }
 
-// What two requests have to share to be the same. Their bodies needn't, since each time that a
-// client encodes a form it chooses a new boundary, and may put the parts in another order.
-data Compared is Json { path: Text, fields: List<(Text, Text)>, files: List<(Text, Text)> }
-
-pub fn attempt(request: Request, form: Form) -> Attempt? {
+pub fn form_attempt(request: Request, form: Form) -> Attempt? {
   key_hash = try key_hash_of(request)
-  files =
-    form.files.map(file => (copy file.header.field_name, codec.hex(sha256.sha256(file.content))))
-  compared = Compared {
-    path: request.path,
-    fields: form.fields.all.sorted(),
-    files: files.sorted(),
-  }
-
-  Attempt { key_hash, request_hash: rules.hash_key(json.encode(compared)) }
+  Attempt { key_hash, request_hash: form_hash(request.path, form) }
 }
 
-// The body is compared as it was read, so its spacing and the order of its fields don't count.
 pub fn json_attempt<T: Json>(request: Request, body: T) -> Attempt? {
   key_hash = try key_hash_of(request)
-  compared = Compared { path: request.path, fields: [("body", json.encode(body))], files: [] }
-  Attempt { key_hash, request_hash: rules.hash_key(json.encode(compared)) }
+  Attempt { key_hash, request_hash: json_hash(request.path, body) }
+}
+
+// What two requests have to share to be the same. The hash of its JSON is saved with each key, and
+// keys never expire, so any change to that JSON would refuse earlier requests' retries.
+data Compared is Json { path: Text, fields: List<(Text, Text)>, files: List<(Text, Text)> }
+
+fn Compared.hashed(self) -> Text { rules.hash_key(json.encode(self)) }
+
+// The body's bytes won't do, since each time that a client encodes a form it chooses a new
+// boundary, and may put the parts in another order.
+fn form_hash(path: Str, form: Form) -> Text {
+  files =
+    form.files.map(file => (copy file.header.field_name, codec.hex(sha256.sha256(file.content))))
+  Compared { path, fields: form.fields.all.sorted(), files: files.sorted() }.hashed()
+}
+
+// The body is compared as it was read, so its spacing and the order of its fields don't count. It
+// goes in as a field called "body" because `Compared` was made for forms, and the saved hashes now
+// fix both. The path keeps it from matching a real form.
+fn json_hash<T: Json>(path: Str, body: T) -> Text {
+  Compared { path, fields: [("body", json.encode(body))], files: [] }.hashed()
 }
 
 fn key_hash_of(request: Request) -> Text? {

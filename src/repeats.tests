@@ -4,6 +4,7 @@ import multipart { Part }
 import random
 import tasks
 import server/scenarios
+import ./examining { NewRequisition }
 import ./testing/clients {
   approve, clear, keyed, lodge_forty_sixty, lodge_four, lodge_two_lots, log_in, new_examiner,
   plan_part, plan_text, raise, refusal, requisitions_of, resubmit, schedule_part, send_form,
@@ -161,4 +162,18 @@ test "a bad form is refused before a bad key until the approval, and after it fr
     renamed = send_form(sender, "/lodgements/{id}/uploads", [:file("plan", name, "", plan)])
     expect renamed.status() == 400 and renamed.text_at("field") == "plan"
   })
+}
+
+// If one of these changes, the retry of a request that an earlier release saved gets `key_reused`.
+test "a request has the hash that earlier releases saved for it" {
+  sent = multipart.encode([:field("withdraw", "Lot 2"), plan_part("LOT|Lot 1|100|M1")])
+  form = multipart.read_with_files(sent.content_type, sent.body)
+  expect form_hash("/lodgements/a/uploads", form)
+    == "836a4929c87d4103b47b0c5c891a99b3c20a84d44b7a749b1dbc00c2f4673bc6"
+
+  path = "/lodgements/a/requisitions"
+  expect json_hash(path, NewRequisition { text: "Why?", lot: "Lot 1" })
+    == "18676ed01a49859b8a39b85fe2c801601cef22079bddb4da88270d8b9a023ae0"
+  expect json_hash(path, NewRequisition { text: "Why?", lot: none })
+    == "70c54c7a9cd55c2ab7d1e0371b733115673168ec3a3a8e6ba47a43ac80c905a6"
 }

@@ -59,6 +59,8 @@ pub RequisitionIndexes is store.Indexes<(Text, Int), Private<Requisition>> {
 // The upload or the requisition that was made under an idempotency key. The hash covers the
 // request's path, so one is never taken for the other.
 pub data UsedKey { request_hash: Text, lodgement: Text, number: Int }
+
+// Keys were first saved when only uploads had them, and those rows still have to be read.
 pub UsedKey is store.Row { number as "upload" }
 
 // A key's owner is its sender. Any other row's is the surveyor whose lodgement it belongs to.
