@@ -8,19 +8,20 @@ import server/private_rows { Private }
 import server/saved_state { Tx }
 import server/verbs { Verbs }
 import ./access
+import ./accounts
+import ./areas { Area }
 import ./forms { FormProblem }
-import ./lodgements { Lodgement, Upload }
+import ./lodgements { Lodgement, Parcel, Upload }
 import ./lots { Bundle }
 import ./parcel_specs
 import ./quota
-import ./repeats
+import ./repeats { Attempt }
 import ./request_limits
 import ./requisitions { Requisition }
 import ./row_specs { lodgement_at, opened, requisition_at, upload_at }
 import ./same_parcel
-import ./state { database, State }
+import ./state { database, State, UsedKey }
 import ./views { Receipt }
-import ./accounts
 
 const lodge_route = "POST /lodgements"
 const resubmit_route = "POST /lodgements/:id/uploads"
@@ -36,49 +37,51 @@ pub fn is_upload(request: Request) -> Bool {
   [lodge_route, resubmit_route].has("{request.method} {request.route()}")
 }
 
+// The lodgement that an upload is for.
+type Target = new(Parcel, Area) | existing(Text)
+
 fn lodge(caller: SignedIn<Text>, request: Request, form: Form) -> Response {
   access.permit_lodging(caller)
   forms.check_names(form, ["parcel", "parent_area_dm2"])
-  (parcel, parent_area) = (forms.parcel(form), forms.parent_area(form))
+  target = Target.new(forms.parcel(form), forms.parent_area(form))
   forms.require_file(form, "plan")
   forms.require_file(form, "schedule")
-  receive(caller, request, form, (state, tx) => {
-    id = state.new_lodgement_id(edit tx)
-    surveyor_name = accounts.caller_name(tx)
-    (id, Lodgement { surveyor_name, parcel, parent_area, lodged_at: tx.now })
-  })
+  receive(caller, request, form, target)
 }
 
 fn resubmit(caller: SignedIn<Text>, request: Request, id: Str, form: Form) -> Response {
   access.permit_lodging(caller)
-
-  // The change checks these again. Here they spare reading and storing files that can't be saved,
-  // and nobody is told to mend a file when it's too late to send one.
-  if database.read(request, state => access.lodgement(state, caller, id).approval is not none) {
-    attempt = repeats.form_attempt(request, form)
-    is_retry = database.read(request, state => attempt?.earlier(state, caller) is not none)
-    if not is_retry { fail lodgements.already_approved() }
-  }
-
+  known_retry = admit_resubmission(caller, request, id, form)
   forms.check_names(form, ["withdraw"])
   if form.files.is_empty() and forms.withdrawn(form).is_empty() {
     fail error.bad_request("a resubmission needs a plan, a schedule or a lot to withdraw")
   }
 
-  receive(caller, request, form, (state, tx) => {
-    lodgement = access.own_lodgement(state, tx, id)
-    lodgement.refuse_if_approved()
-    (copy id, lodgement)
-  })
+  receive(caller, request, form, :existing(id), known_retry)
 }
 
-// Reads the form's files, and then in one change keeps them and merges their lots into the
-// lodgement that `choose` returns with its id.
+// Refuses a lodgement that's missing or approved before the form is checked, so that nobody is told
+// to mend a file when it's too late to send one. Only a retry gets past an approval, and its
+// attempt is returned so that the form is hashed just once.
+fn admit_resubmission(caller: SignedIn<Text>, request: Request, id: Str, form: Form) -> Attempt? {
+  if database.read(request, state => access.lodgement(state, caller, id).approval is none) {
+    return none
+  }
+
+  attempt = repeats.form_attempt(request, form)
+  is_retry = database.read(request, state => attempt?.earlier(state, caller) is not none)
+  if not is_retry { fail lodgements.already_approved() }
+  attempt
+}
+
+// Does the slow work on a form, which other writers needn't wait for, and then makes one change.
+// Only that change can tell a retry for sure, since its twin may be saved at any time before.
 fn receive(
   caller: SignedIn<Text>,
   request: Request,
   form: Form,
-  choose: pure fn(State, edit Tx) -> (Text, Lodgement) fails error.Error,
+  target: Target,
+  known_retry: Attempt? = none,
 ) -> Response {
   // The lots that are saved are the ones that were read from this form.
   claim before save(_, _, _, _, _, upload) {
@@ -92,38 +95,58 @@ fn receive(
     :unreadable(problems) => return refuse(problems)
   }
 
-  attempt = repeats.form_attempt(request, form)
+  attempt = known_retry else repeats.form_attempt(request, form)
   contents = form.files.map(file => file.content[..])
   folder = database.upload_folder()
   attachments.create_many(caller, caller.id, folder, contents, database, (state, tx, stored) => {
     if attempt?.earlier(state, caller) is some(used) {
-      current = access.own_lodgement(state, tx, used.lodgement)
-      others = same_parcel.count(state, caller, used.lodgement, current.parcel)
-      return http.json_of(200, views.receipt(used.lodgement, used.number, current, others))
+      return answer_retry(state, caller, tx, used)
     }
 
-    spec before = state
-    (id, chosen) = choose(state, edit tx)
     upload = forms.upload(form, stored, bundle, tx.now)
-    receipt = save(edit state, caller, tx, id, chosen, upload) catch refusal {
-      return refuse([forms.explain(refusal)])
-    }
-
-    quota.check_memory(state, tx)
-    if attempt is some(first) { first.remember(edit state, tx.user_id, id, receipt.upload) }
-
-    // For the rule that a key names what it came with.
-    prove state.uploads.has((id, receipt.upload)) and not before.uploads.has((id, receipt.upload))
-    prove every key: (Text, Text) {
-      identical(state.used_keys.row(key), before.used_keys.row(key))
-        or (state.used_keys.row(key) is some(row)
-          and opened(row) is some(used)
-          and used.lodgement == id
-          and used.number == receipt.upload)
-    }
-
-    http.json_of(201, receipt)
+    add_upload(edit state, caller, edit tx, target, upload, attempt)
   })
+}
+
+fn answer_retry(state: State, caller: SignedIn<Text>, tx: Tx, used: UsedKey) -> Response {
+  current = access.own_lodgement(state, tx, used.lodgement)
+  others = same_parcel.count(state, caller, used.lodgement, current.parcel)
+  http.json_of(200, views.receipt(used.lodgement, used.number, current, others))
+}
+
+// Saves an upload that isn't a retry, charges its surveyor for it, and uses up its key.
+fn add_upload(
+  edit state: State,
+  caller: SignedIn<Text>,
+  edit tx: Tx,
+  target: Target,
+  take upload: Upload,
+  attempt: Attempt?,
+) -> Response {
+  (id, chosen) = choose(state, edit tx, target)
+  receipt = save(edit state, caller, tx, id, chosen, upload) catch refusal {
+    return refuse([forms.explain(refusal)])
+  }
+
+  quota.check_memory(state, tx)
+  if attempt is some(first) { first.remember(edit state, tx.user_id, id, receipt.upload) }
+  http.json_of(201, receipt)
+}
+
+// Returns the target's id, and the lodgement as it is before the upload.
+fn choose(state: State, edit tx: Tx, target: Target) -> (Text, Lodgement) {
+  match target {
+    :new(parcel, parent_area) => {
+      id = state.new_lodgement_id(edit tx)
+      surveyor_name = accounts.caller_name(tx)
+      (id, Lodgement { surveyor_name, parcel, parent_area, lodged_at: tx.now })
+    }
+    :existing(id) => {
+      lodgement = access.own_lodgement(state, tx, id)
+      lodgement.refuse_if_approved()  // That may have happened since the upload was admitted.
+      (id, lodgement)
+    }
+  }
 }
 
 // Merges the upload into `chosen`, and stores both, with the requisitions that it answers.
