@@ -2,13 +2,11 @@
 
 import error
 
-// This is 100,000 km², which is several times the largest holding on Earth.
-const max_area = 10_000_000_000_000
-
-pub type Area = Int where 1 <= it <= max_area
+// The largest is 100,000 km², which is several times the largest holding on Earth.
+pub type Area = Int where 1 <= it <= 10_000_000_000_000
 
 pub const requirement: error.Sentence =
-  "must be a whole number of square decimetres, from 1 to {max_area}"
+  "must be a whole number of square decimetres, from 1 to 10000000000000"
 
 // Only digits are read, since "1.500" and "1,500" mean different things in different offices.
 pub fn read(written: Str) -> Area? { Area.of(try written.trim().to_u64()) }

@@ -43,7 +43,7 @@ pub fn parcel(form: Form) -> Parcel {
   }
 
   if visible.shows_something(trimmed) and Parcel.of(copy trimmed) is some(name) { return name }
-  fail bad_part("parcel", "must be 1 to {lodgements.max_parcel_bytes} bytes of visible text")
+  fail bad_part("parcel", "must be 1 to 200 bytes of visible text")
 }
 
 pub fn parent_area(form: Form) -> Area {

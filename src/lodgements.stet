@@ -7,10 +7,8 @@ import ./lots { Bundle, Lots, Supplied }
 import ./reading
 import ./reconcile { Report }
 
-pub const max_parcel_bytes = 200
-
 // The parent parcel's title reference.
-pub type Parcel = Text where 1 <= it.size <= max_parcel_bytes
+pub type Parcel = Text where 1 <= it.size <= 200
 
 // Whether it's accepted isn't stored. That's worked out from the lots, so it can't be out of date.
 pub data Lodgement {
