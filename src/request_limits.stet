@@ -35,6 +35,11 @@ pub fn reworded(failure: error.Error, is_upload: Bool) -> error.Error? {
 
 // `Int.with_commas` gives a Text, which a Sentence can't hold.
 fn with_commas(number: Size) -> error.Sentence {
-  if number < 1_000 { return "{number}" }
-  "{with_commas(number / 1_000)},{number / 100 % 10}{number / 10 % 10}{number % 10}"
+  var leading = number, groups: error.Sentence = ""
+  while leading >= 1_000 {
+    groups = ",{leading / 100 % 10}{leading / 10 % 10}{leading % 10}{groups}"
+    leading /= 1_000
+  }
+
+  "{leading}{groups}"
 }
