@@ -2,6 +2,7 @@
 // so that a title can't be drawn up from a sheet that disagrees with its plan.
 import csv
 import ./areas { Area }
+import ./headings
 import ./labels { LabelKey }
 import ./lots { Lots }
 import ./reconcile
@@ -70,9 +71,16 @@ spec fn is_faithful(row: Row, lots: Lots) -> Bool {
 // `:words` stops a spreadsheet from turning a label such as 3-4 into a date.
 fn writer() -> csv.Writer { csv.Writer.for_people(',', [:words, :general, :words]) }
 
+// A surveyor may send this back, so schedule_sheet.stet has to read it as the same lots.
 pub fn sheet(listed: [Row]) -> csv.Writer {
   var out = writer()
-  out.write_row(["label", "area_dm2", "owner", "plan_upload", "schedule_upload"])
+  out.write_row([
+    headings.label,
+    headings.area,
+    headings.owner,
+    headings.plan_upload,
+    headings.schedule_upload,
+  ])
   for row in listed {
     out.write_row([
       row.label,

@@ -2,6 +2,7 @@
 import csv
 import unicode
 import ./areas
+import ./headings
 import ./labels
 import ./lots { ScheduleEntry }
 import ./merged_schedule
@@ -119,30 +120,31 @@ fn read_headings(row: [Text]) -> Columns {
   }
 
   if is_broken(row) { fail broken_row() }
-  find_columns(row) else fail BadLine {
-    message: "The first row must have the headings label, area_dm2 and owner, once each.",
+  find_columns(row) else {
+    needed = "{headings.label}, {headings.area} and {headings.owner}"
+    fail BadLine { message: "The first row must have the headings {needed}, once each." }
   }
 }
 
 fn find_columns(row: [Text]) -> Columns? {
-  headings = row.map(cell => cell.trim().lower_ascii())
+  names = heading_names(row)
   Columns {
-    label: try only_position(headings, "label"),
-    area: try only_position(headings, "area_dm2"),
-    owner: try only_position(headings, "owner"),
+    label: try only_position(names, headings.label),
+    area: try only_position(names, headings.area),
+    owner: try only_position(names, headings.owner),
     count: row.size,
-    is_download: has_column(row, "plan_upload") and has_column(row, "schedule_upload"),
+    is_download: names.has(headings.plan_upload) and names.has(headings.schedule_upload),
   }
 }
 
-fn has_column(row: [Text], name: Str) -> Bool {
-  claim result == has_heading(bytes_of(row), name)
+fn heading_names(row: [Text]) -> List<Text> {
+  claim every name: Text { result.has(name) == has_heading(bytes_of(row), name) }
 
-  row.any(cell => cell.trim().lower_ascii() == name)
+  row.map(cell => cell.trim().lower_ascii())
 }
 
-fn only_position(headings: [Text], name: Str) -> Size? {
-  if headings.count(heading => heading == name) == 1 { headings.find(name) } else { none }
+fn only_position(names: [Text], wanted: Str) -> Size? {
+  if names.count(name => name == wanted) == 1 { names.find(wanted) } else { none }
 }
 
 fn read_lot(row: [Text], columns: Columns) -> ScheduleEntry {
