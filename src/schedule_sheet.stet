@@ -64,32 +64,68 @@ fn read_rows(edit rows: csv.Reader, edit found: Reading<ScheduleEntry>) {
   }
 
   spec sheet = csv.table_of(rows.remaining(), ',')
-  spec var top = 0
-  loop {
-    invariant rows.separator_byte() == ',' and not rows.is_exact()
-    invariant 0 <= top <= sheet.size and csv.table_of(rows.remaining(), ',') == sheet[top..]
-    invariant are_blank_above(sheet, top)
-
-    if not rows.next() { return }
-    prove top < sheet.size and bytes_of(rows.row) == sheet[top]
-    if not is_skipped(rows.row) { break }
-    spec top += 1
-  }
-
+  if not skip_to_headings(edit rows) { return }
+  spec top = sheet.size - csv.table_of(rows.remaining(), ',').size - 1
   columns = read_headings(rows.row) catch bad {
     found.problems.push(Problem { line: rows.line, message: bad.message })
     return
   }
 
-  spec var done = top + 1
+  read_lots(edit rows, columns, edit found)
+  prove if (old found).entries.is_empty() and found.problems.is_empty() {
+    are_columns_of(columns, sheet[top]) and is_read_from(found.entries, columns, sheet[top + 1..])
+  }
+}
+
+// Moves to the first row that isn't blank, and returns false if there's none.
+fn skip_to_headings(edit rows: csv.Reader) -> Bool {
+  proved require rows.separator_byte() == ',' and not rows.is_exact()
+  claim if succeeds { rows.separator_byte() == ',' and not rows.is_exact() }
+  claim if succeeds and result {
+    sheet = csv.table_of((old rows).remaining(), ',')
+    below = csv.table_of(rows.remaining(), ',')
+    top = sheet.size - below.size - 1
+    top >= 0
+      and are_blank_above(sheet, top)
+      and bytes_of(rows.row) == sheet[top]
+      and below == sheet[top + 1..]
+  }
+
+  spec sheet = csv.table_of(rows.remaining(), ',')
+  spec var top = 0
   while rows.next() {
     invariant rows.separator_byte() == ',' and not rows.is_exact()
-    invariant top < done <= sheet.size and csv.table_of(rows.remaining(), ',') == sheet[done..]
+    invariant 0 <= top <= sheet.size and csv.table_of(rows.remaining(), ',') == sheet[top..]
+    invariant are_blank_above(sheet, top)
+
+    prove top < sheet.size and bytes_of(rows.row) == sheet[top]
+    if not is_skipped(rows.row) { return true }
+    spec top += 1
+  }
+
+  false
+}
+
+fn read_lots(edit rows: csv.Reader, columns: Columns, edit found: Reading<ScheduleEntry>) {
+  proved require rows.separator_byte() == ',' and not rows.is_exact()
+  claim if succeeds and (old found).entries.is_empty() and found.problems.is_empty() {
+    is_read_from(found.entries, columns, csv.table_of((old rows).remaining(), ','))
+  }
+
+  claim if (old found).entries.is_empty() {
+    every entry in found.entries { visible.is_plain_line(entry.owner) }
+  }
+
+  spec below = csv.table_of(rows.remaining(), ',')
+  spec var done = 0
+  while rows.next() {
+    invariant rows.separator_byte() == ',' and not rows.is_exact()
+    invariant 0 <= done <= below.size and csv.table_of(rows.remaining(), ',') == below[done..]
     invariant if (old found).entries.is_empty() and found.problems.is_empty() {
-      is_read_from(found.entries, columns, sheet[top + 1..done])
+      is_read_from(found.entries, columns, below[..done])
     }
 
-    prove done < sheet.size and bytes_of(rows.row) == sheet[done]
+    prove done < below.size and bytes_of(rows.row) == below[done]
     spec done += 1
     if is_skipped(rows.row) { continue }
     if not found.add_line(rows.line, () => read_lot(rows.row, columns)) { return }
