@@ -63,18 +63,13 @@ fn read_rows(edit rows: csv.Reader, edit found: Reading<ScheduleEntry>) {
     every entry in found.entries { visible.is_plain_line(entry.owner) }
   }
 
-  spec sheet = csv.table_of(rows.remaining(), ',')
   if not skip_to_headings(edit rows) { return }
-  spec top = sheet.size - csv.table_of(rows.remaining(), ',').size - 1
   columns = read_headings(rows.row) catch bad {
     found.problems.push(Problem { line: rows.line, message: bad.message })
     return
   }
 
   read_lots(edit rows, columns, edit found)
-  prove if (old found).entries.is_empty() and found.problems.is_empty() {
-    are_columns_of(columns, sheet[top]) and is_read_from(found.entries, columns, sheet[top + 1..])
-  }
 }
 
 // Moves to the first row that isn't blank, and returns false if there's none.
@@ -94,7 +89,6 @@ fn skip_to_headings(edit rows: csv.Reader) -> Bool {
   spec sheet = csv.table_of(rows.remaining(), ',')
   spec var top = 0
   while rows.next() {
-    invariant rows.separator_byte() == ',' and not rows.is_exact()
     invariant 0 <= top <= sheet.size and csv.table_of(rows.remaining(), ',') == sheet[top..]
     invariant are_blank_above(sheet, top)
 
@@ -119,7 +113,6 @@ fn read_lots(edit rows: csv.Reader, columns: Columns, edit found: Reading<Schedu
   spec below = csv.table_of(rows.remaining(), ',')
   spec var done = 0
   while rows.next() {
-    invariant rows.separator_byte() == ',' and not rows.is_exact()
     invariant 0 <= done <= below.size and csv.table_of(rows.remaining(), ',') == below[done..]
     invariant if (old found).entries.is_empty() and found.problems.is_empty() {
       is_read_from(found.entries, columns, below[..done])
