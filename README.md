@@ -5,80 +5,92 @@ schedule, is told of every disagreement by lot, and resubmits just the lots that
 Examiners download the merged schedule, fetch any original upload, raise requisitions and approve the
 lodgement. SPEC.md has the brief, NOTES.md the rules, and REVIEWS.md the known limits.
 
-## Running it
+## A first lodgement
 
-    stet build
-    REGISTRAR_NAME=registrar REGISTRAR_PASSWORD='choose a password' tmp/main
+Run these in one shell, from the project's folder. They build the server, start it in an empty folder,
+and define two helpers for signing in.
 
-It listens on `HOST` and `PORT` (127.0.0.1:8080), and keeps its data in the folder `DATA` (data).
-`SURVEYOR_QUOTA_MIB` (100) limits each surveyor's files, and separately the memory that their lots
-take. The default has room for about 2,000 bundles of 50 lots, or 4 of the largest. Anyone who joins
-is a surveyor, and the registrar appoints the examiners.
+```sh
+stet build
+SERVER=$PWD/tmp/main URL=http://127.0.0.1:8080
+cd "$(mktemp -d)"
+REGISTRAR_NAME=registrar REGISTRAR_PASSWORD='choose a password' "$SERVER" > server.log 2>&1 &
+curl -s --retry 5 --retry-connrefused $URL/healthz > /dev/null
 
-**At each start, `REGISTRAR_NAME` and `REGISTRAR_PASSWORD` decide who the one registrar is.**
+field() { sed -E "s/.*\"$1\":\"([^\"]*)\".*/\1/"; }
+enter() { curl -s $URL/$1 --json "{\"name\":\"$2\",\"password\":\"$3\"}" | field token; }
+```
 
-- A new password replaces the old one. The old password and that account's earlier tokens get 401.
-- A new name becomes the registrar, and every earlier registrar becomes a surveyor. Their approvals,
-  requisitions and appointments stand, so after a leak, dismiss any examiner whom it let in.
-- If the name is a surveyor's or an examiner's, or the name or the password isn't valid, the server says
-  why and doesn't start. No account changes. So an earlier registrar's name can't be used again.
-- With the same settings, or with no name set, nothing changes. The registrar has to log in again after
-  any start that has a name.
-- Such a start saves the registrar afresh, so it fails if the disk has no room at all, or memory has none
-  for hashing the password. Start with no name to serve reads meanwhile.
+Ann joins, which makes her a surveyor. She lodges a plan, and a schedule with a slip in Lot 2's area.
 
-**Nobody checks who owns an email address.** Anyone may join under any name that's free, even someone
-else's address. So before appointing an examiner, the registrar should first ask the person which name
-they joined under.
+```sh
+ANN="Authorization: Bearer $(enter join ann 'a long password')"
+printf 'LOT | Lot 1 | 45000 | M1 M2 M5 M6\nLOT | Lot 2 | 55000 | M2 M3 M4 M5\n' > plan.txt
+printf 'label,area_dm2,owner\nlot 1,45000,Iris Tan\nLOT  2,50500,Jon Reyes\n' > lots.csv
+curl -s $URL/lodgements -H "$ANN" -F parcel='CT 12/345' -F parent_area_dm2=100000 \
+  -F plan=@plan.txt -F schedule=@lots.csv | tee receipt.json
+ID=$(field id < receipt.json)
+```
 
-**Many accounts can fill the service.** Anyone who can reach it may join, and each account gets its
-own quota. Once its memory or its disk is full, everyone's uploads get 507. When memory is low, an upload
-may get 503 as well.
+Her receipt lists what disagrees. It comes on one line, and your `id` will differ.
 
-**Keep 50 GB of disk free,** besides up to six times the quota for each account, and watch it. Each
-resubmission writes its whole lodgement again, and the store only frees that space later. One account
-that corrected the largest lodgement without a pause used up to 10 GB. Four at once used 30 GB in
-about three minutes, and that was still growing. Resubmissions aren't limited in rate, so the 50 GB
-covers a burst, and not someone who keeps it up. An examiner's request also writes the whole lodgement
-if it approves it, opens its only open requisition or clears its last.
+```json
+{
+  "id": "0668a13e0a0f71385254dd20852fb323", "upload": 1, "status": "needs_correction",
+  "stage": "with_surveyor", "same_parcel_count": 0,
+  "disagreements": [
+    {
+      "lot": "Lot 2", "kind": "areas_differ",
+      "message": "The schedule's area for this lot isn't the plan's.",
+      "plan_areas_dm2": [55000], "schedule_areas_dm2": [50500]
+    },
+    {
+      "lot": null, "kind": "schedule_total",
+      "message": "The schedule's lots add up to 95500 dm², and the parent parcel is 100000 dm².",
+      "plan_areas_dm2": [100000], "schedule_areas_dm2": [95500]
+    }
+  ]
+}
+```
 
-**Back up the data before upgrading** from a release without requisitions. This one opens that data as
-it is, but the older one refuses it once a requisition or an approval has been saved.
+She resubmits that one lot, and the next receipt says `accepted`.
 
-Join, and lodge a bundle whose schedule has a slip in Lot 2's area:
+```sh
+printf 'label,area_dm2,owner\nLot 2,55000,Jon Reyes\n' > fix.csv
+curl -s $URL/lodgements/$ID/uploads -H "$ANN" -F schedule=@fix.csv
+```
 
-    URL=http://127.0.0.1:8080
-    field() { sed -E "s/.*\"$1\":\"([^\"]*)\".*/\1/"; }
-    enter() { curl -s $URL/$1 --json "{\"name\":\"$2\",\"password\":\"$3\"}" | field token; }
-    ANN="Authorization: Bearer $(enter join ann 'a long password')"
+Eve joins, and the registrar appoints her as an examiner. She downloads the merged schedule.
 
-    printf 'LOT | Lot 1 | 45000 | M1 M2 M5 M6\nLOT | Lot 2 | 55000 | M2 M3 M4 M5\n' > plan.txt
-    printf 'label,area_dm2,owner\nlot 1,45000,Iris Tan\nLOT  2,50500,Jon Reyes\n' > lots.csv
-    curl -s $URL/lodgements -H "$ANN" -F parcel='CT 12/345' -F parent_area_dm2=100000 \
-      -F plan=@plan.txt -F schedule=@lots.csv | tee receipt.json
-    ID=$(field id < receipt.json)
+```sh
+EVE="Authorization: Bearer $(enter join eve 'another password')"
+REGISTRAR="Authorization: Bearer $(enter login registrar 'choose a password')"
+curl -s -X PUT $URL/examiners/eve -H "$REGISTRAR"
+curl -s $URL/lodgements/$ID/schedule.csv -H "$EVE"
+```
 
-The receipt's `status` is `needs_correction`, and its `disagreements` say why. Correct that one lot,
-and it's `accepted`:
+Its last two columns say which upload supplied each lot.
 
-    printf 'label,area_dm2,owner\nLot 2,55000,Jon Reyes\n' > fix.csv
-    curl -s $URL/lodgements/$ID/uploads -H "$ANN" -F schedule=@fix.csv
+```csv
+label,area_dm2,owner,plan_upload,schedule_upload
+Lot 1,45000,Iris Tan,1,1
+Lot 2,55000,Jon Reyes,1,2
+```
 
-Appoint an examiner, who downloads the merged schedule and the first upload's:
+Eve finds the lodgement in her queue, fetches the schedule that Ann first sent, and raises a
+requisition. Ann answers it with a third upload, and Eve clears it and approves. The last line stops
+the server.
 
-    EVE="Authorization: Bearer $(enter join eve 'another password')"
-    curl -s -X PUT $URL/examiners/eve -H "Authorization: Bearer $(enter login registrar 'choose a password')"
-    curl -s $URL/lodgements/$ID/schedule.csv -H "$EVE"
-    curl -s $URL/lodgements/$ID/uploads/1/schedule -H "$EVE"
-
-She finds it in her queue and raises a requisition. Ann answers it, and Eve clears it and approves:
-
-    curl -s "$URL/lodgements?stage=with_examiner" -H "$EVE"
-    curl -s $URL/lodgements/$ID/requisitions -H "$EVE" --json '{"lot":"Lot 2","text":"Full name?"}'
-    printf 'label,area_dm2,owner\nLot 2,55000,Jonathan Reyes\n' > fix.csv
-    curl -s $URL/lodgements/$ID/uploads -H "$ANN" -F schedule=@fix.csv
-    curl -s -X POST $URL/lodgements/$ID/requisitions/1/clear -H "$EVE"
-    curl -s $URL/lodgements/$ID/approval -H "$EVE" --json '{"upload":3}'
+```sh
+curl -s "$URL/lodgements?stage=with_examiner" -H "$EVE"
+curl -s $URL/lodgements/$ID/uploads/1/schedule -H "$EVE"
+curl -s $URL/lodgements/$ID/requisitions -H "$EVE" --json '{"lot":"Lot 2","text":"Full name?"}'
+printf 'label,area_dm2,owner\nLot 2,55000,Jonathan Reyes\n' > fix.csv
+curl -s $URL/lodgements/$ID/uploads -H "$ANN" -F schedule=@fix.csv
+curl -s -X POST $URL/lodgements/$ID/requisitions/1/clear -H "$EVE"
+curl -s $URL/lodgements/$ID/approval -H "$EVE" --json '{"upload":3}'
+kill $!
+```
 
 ## The files
 
@@ -172,6 +184,44 @@ approved, and none lists the others.
 
 **A title's numbers need punctuation between them.** Since spaces are ignored, `DP 1 23` and `DP 12 3`
 are one parcel, and approving either bars the other. Write `DP 1/23` and `DP 12/3`.
+
+## Running it for a registry
+
+Start tmp/main as the example does, with a password of your own.
+It listens on `HOST` and `PORT` (127.0.0.1:8080), and keeps its data in the folder `DATA` (data).
+`SURVEYOR_QUOTA_MIB` (100) limits each surveyor's files, and separately the memory that their lots
+take. The default has room for about 2,000 bundles of 50 lots, or 4 of the largest. Anyone who joins
+is a surveyor, and the registrar appoints the examiners.
+
+**At each start, `REGISTRAR_NAME` and `REGISTRAR_PASSWORD` decide who the one registrar is.**
+
+- A new password replaces the old one. The old password and that account's earlier tokens get 401.
+- A new name becomes the registrar, and every earlier registrar becomes a surveyor. Their approvals,
+  requisitions and appointments stand, so after a leak, dismiss any examiner whom it let in.
+- If the name is a surveyor's or an examiner's, or the name or the password isn't valid, the server says
+  why and doesn't start. No account changes. So an earlier registrar's name can't be used again.
+- With the same settings, or with no name set, nothing changes. The registrar has to log in again after
+  any start that has a name.
+- Such a start saves the registrar afresh, so it fails if the disk has no room at all, or memory has none
+  for hashing the password. Start with no name to serve reads meanwhile.
+
+**Nobody checks who owns an email address.** Anyone may join under any name that's free, even someone
+else's address. So before appointing an examiner, the registrar should first ask the person which name
+they joined under.
+
+**Many accounts can fill the service.** Anyone who can reach it may join, and each account gets its
+own quota. Once its memory or its disk is full, everyone's uploads get 507. When memory is low, an upload
+may get 503 as well.
+
+**Keep 50 GB of disk free,** besides up to six times the quota for each account, and watch it. Each
+resubmission writes its whole lodgement again, and the store only frees that space later. One account
+that corrected the largest lodgement without a pause used up to 10 GB. Four at once used 30 GB in
+about three minutes, and that was still growing. Resubmissions aren't limited in rate, so the 50 GB
+covers a burst, and not someone who keeps it up. An examiner's request also writes the whole lodgement
+if it approves it, opens its only open requisition or clears its last.
+
+**Back up the data before upgrading** from a release without requisitions. This one opens that data as
+it is, but the older one refuses it once a requisition or an approval has been saved.
 
 ## What's proved, and what's tested
 
