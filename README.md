@@ -223,107 +223,78 @@ if it approves it, opens its only open requisition or clears its last.
 **Back up the data before upgrading** from a release without requisitions. This one opens that data as
 it is, but the older one refuses it once a requisition or an approval has been saved.
 
-## What's proved, and what's tested
+## What's proved, and what's only tested
 
-The proofs trust the library's store and sign-in, and say nothing of a request that panics, which
-saves nothing. These parts are only tested, and many of the rules below rely on them:
+A number in brackets is a rule in NOTES.md. The proofs trust the library's store and sign-in, and say
+nothing of a request that panics, which saves nothing. They cover a reply's values, but not the wording
+of its `message`. **These things are only tested, and many of the proofs rely on them:**
 
-- Whether two labels are the same lot, and whether two parcels are the same. A long parcel is compared
-  by its SHA-256 hash.
-- That a route acts on what the request named (the lodgement, upload, stage or lot), and sends the answer
-  that was worked out for it.
-- That a list's pages together have every entry, once and in order.
-- That a newer lodgement has a greater id. "Newest first" goes by id.
+- Labels and parcels are compared rightly. A long parcel is compared by its SHA-256 hash.
+- A form is split into its parts rightly, and JSON and CSV are written rightly.
+- A route acts on the lodgement, upload, stage or lot that was named, and sends the answer that was
+  worked out for it, even when requests arrive at once.
+- A list's pages together have every entry, once and in order.
+- A newer lodgement has a greater id, which is what "newest first" goes by.
 
-**Proved, about reading an upload:**
+**Checking and merging.** A † marks what's proved of every route, and also checked before each save.
 
-- A plan that isn't refused gives one lot for each line that isn't blank or a comment, in order,
-  from that line's label and area.
-- A schedule that isn't refused has no line break in any cell, and only blank rows above its headings.
-  It gives one lot for each row after them that isn't blank, in order, from that row's label, area and
-  owner. That each row is one line of the file is only tested.
-- A schedule counts as a download exactly when it has both extra headings. Taking the marks off is only
-  tested, and so is that a download is read back as the lots that it was written from.
-- No owner or parcel that's read has a line break, a control character other than a tab, or a
-  direction override.
-- Reading a label or a number itself is only tested. So is that an owner has a letter or digit, that a
-  well-formed file isn't refused, and the lines and messages of a refused one's problems.
-- An upload is saved with all the lots that were read from its form and no others, and it withdraws
-  just the labels that the form does. That each of the form's files is found and read, and that a new
-  lodgement has the form's parcel and parent area, are only tested.
-- Lots that were read are refused only if the upload withdraws a label that it also lists or that the
-  lodgement doesn't have, or would leave over 5,000 lots on the plan or the schedule. Refusals of the
-  form itself, and for a role, a quota, a reused key or an approved lodgement, are only tested.
+| Rule | Proved | Only tested |
+|-|-|-|
+| Acceptance (1, 2) | A `status` is `accepted` exactly when each label is once on each document, with the same area, and the areas add up to the parent parcel's. | |
+| Disagreements (3) | Every missing label, repeated label, differing area and wrong total is listed once, with its areas, and nothing else is. There are none exactly when it's accepted. | |
+| Merging (4) | † Lots change only by the merge of one new upload, and every saved upload is merged. A lot that it names gets just what was sent, credited to it, or is removed if withdrawn. The others keep their values and source. | |
+| A lot's source (4) | From an empty store, each lot always has the values of the upload that it's credited to, no correction or withdrawal is undone, and a lot is gone only if withdrawn. Nothing checks this of an older release's rows. | |
+| Originals (5) | † No upload's record is altered or removed, and no lodgement is removed. | An original is the file that was sent, byte for byte, even after a crash, a power loss or a full disk. |
+| Retries (7) | † No key is altered or removed, or used up by anyone else. | A retry is saved once, and gets the right receipt and count. |
+| Quotas (8) | † No upload is saved if the memory that's charged to its surveyor would then be over the quota. | That charge is added up rightly and covers what the lots take, and the quota on files holds. |
+| Refusals | Lots that were read are refused only for withdrawing a label that's also listed or isn't there, or for leaving over 5,000 lots on a document. | The other limits hold, and so do the refusals for a bad form, a role, a quota, a reused key or an approval. |
 
-**Proved of every route, about what's stored.** The first four are also checked before each save.
+**Reading an upload**
 
-- A lodgement's lots change only by the merge of one new upload, including its first, and every
-  upload that's saved is merged. A lot that it names gets just what was sent, credited to that upload,
-  or is removed if it was withdrawn. Every other lot keeps its values and their source.
-- No route alters or removes an upload's record, or removes a lodgement. Nobody but its surveyor
-  changes anything in a lodgement other than its requisitions and its approval.
-- No route alters or removes an idempotency key, or uses up anyone else's.
-- No upload is saved if the memory that's charged to its surveyor would then be over the quota. Adding
-  up that charge, that it covers the memory that their lots take, and the quota on files are only tested.
-- After any number of uploads, each lot has the values of the upload that it's credited to, no later
-  correction or withdrawal has been undone, and a lot is gone only if it was withdrawn. That's proved
-  from an empty store, and nothing checks it of rows that an older release saved.
+| Rule | Proved | Only tested |
+|-|-|-|
+| A plan | Unless it's refused, each line that isn't blank or a comment gives one lot, in order, from its label and area. | Each label and number is read rightly, a good file isn't refused, and problems have the right lines and messages. |
+| A schedule (9) | Unless it's refused, no cell has a line break, and only blank rows are above the headings. Each later row that isn't blank gives one lot, in order, from its label, area and owner. | The same holds as for a plan, and each row is one line of the file. |
+| A download (15) | A schedule counts as a download exactly when it has both extra headings. | Its marks come off, so it's read as the lots that it was written from. |
+| Owners and parcels | None that's read has a line break, a control character other than a tab, or a direction override. | An owner has a letter or a digit. |
+| A form | An upload is saved with all the lots that were read from its form and no others, and withdraws just the labels that the form does. | Each file is found and read, and a new lodgement has the form's parcel and parent area. |
 
-**Proved, about examination.** The first five are proved of every route, and also checked before each
-save. An upload *addresses* the requisitions on the lots that it lists or withdraws, and those with no lot.
+**Examining.** An upload *addresses* the requisitions on the lots that it lists or withdraws, and those
+with no lot.
 
-- Only an examiner raises, clears or approves, and never on a lodgement of their own.
-- A lodgement is approved only at its last upload, while it's accepted, with every requisition
-  cleared. After that, neither it nor its requisitions change.
-- No parcel gets a second approved lodgement.
-- A requisition begins open and is never removed. Only two things change it: a new upload that addresses
-  it answers it if it's open, and an examiner clears it for good.
-- A lodgement is marked as having an open requisition exactly when it has one. Its stage uses that mark.
-- After any number of requests, every approved lodgement is accepted, at its approval's upload, with
-  every requisition cleared.
-- An upload answers every open requisition of its lodgement that it addresses, and no other.
-- An examiner's well-formed approval of someone else's lodgement is refused only for one of the five
-  reasons under "Examination", and for the first that applies.
-- Only tested: a requisition's number, checking its `text` and `lot`, that the right one is cleared,
-  the names and times that are recorded, and each refusal's status and `error`.
+| Rule | Proved | Only tested |
+|-|-|-|
+| Approval (10) | † A lodgement is approved only at its last upload, while it's accepted, with every requisition cleared. After that, neither it nor its requisitions change. | The right name and time are recorded. |
+| After approval (10) | After any number of requests, every approved lodgement still meets those three conditions. | |
+| One approval (11) | † No parcel gets a second approved lodgement. | |
+| Who examines (12) | † Only an examiner raises, clears or approves, and never on a lodgement of their own. | |
+| Requisitions | † One begins open and is never removed. It changes only as a new upload that addresses it answers it while it's open, or as an examiner clears it for good. | Its `text` and `lot` are checked, its number, names and time are right, and the right one is cleared. |
+| Answering | An upload answers every open requisition of its lodgement that it addresses, and no other. | |
+| The open mark | † A lodgement is marked as having an open requisition exactly when it has one. Its stage uses that mark. | |
+| Refusals | An examiner's well-formed approval of another's lodgement is refused only for the first that applies of the five reasons under "Examination". | Each refusal has the right status and `error`. |
 
-**Proved, about what a user is sent.** These are about the values before they're written as JSON or CSV,
-and leave out the wording of each `message`.
+**What a user is sent**
 
-- The `status` in a receipt, a list or a lodgement is `accepted` exactly when each label is once on
-  the plan and once on the schedule, with the same area, and the areas add up to the parent parcel's.
-- The `disagreements` have every missing label, repeated label, differing area and wrong total, each
-  once and with its areas, and nothing else. There are none exactly when it's accepted.
-- Each `stage` follows the rule under "Examination". An approval and a requisition are shown as they're
-  stored.
-- The list for a stage has just the lodgements at that stage that the caller may see, newest first.
-- A new upload's receipt is about the lodgement as it was saved. A retry's receipt, including its count,
-  is only tested.
-- `same_parcel_count` is the number of lodgements of that parcel that the caller may see, other than
-  this one.
-- `same_parcel` has the first 20 of those, or all if there are fewer, each once and as it's stored. An
-  approved one is first, and the rest follow newest first.
-- For an examiner, the first in `same_parcel` is the lodgement that a `parcel_taken` would name.
-- A lodgement shows each of its stored lots once, with the upload that supplied it.
-- There's a merged schedule exactly when the lodgement is accepted. It has each lot once, with its
-  stored area, owner and uploads, and it adds up to the parent parcel. Putting those in the file's rows
-  and columns is only tested, and **the file may add a `'` to a label or an owner,** as "The files"
-  says.
-- An entry in a lot's history says just what that upload said of the lot.
+| Rule | Proved | Only tested |
+|-|-|-|
+| A receipt | A new upload's is about the lodgement as it was saved. | A retry's is right too. |
+| A lodgement | Each stored lot is shown once, with the upload that supplied it. An approval and a requisition are shown as they're stored. | |
+| Stages | Each `stage` follows the rule under "Examination". A stage's list has just those at that stage that the caller may see, newest first. | |
+| The merged schedule | There's one exactly when the lodgement is accepted. It has each lot once, with its stored area, owner and uploads, and adds up to the parent parcel. | Those values reach the file's rows and columns, where **a label or an owner may gain a `'`**. |
+| A lot's history | An entry says just what that upload said of the lot. | |
+| The same parcel (14) | `same_parcel_count` counts the parcel's other lodgements that the caller may see. `same_parcel` has the first 20, each once and as it's stored: an approved one, then the newest. | |
+| A taken parcel (13) | For an examiner, the first in `same_parcel` is the one that a `parcel_taken` would name. | |
 
-**Proved, about privacy:**
+**Privacy and roles**
 
-- A stored lodgement, upload or requisition is opened for its surveyor and the examiners, and for nobody else.
-- What's looked up for a surveyor is the same whatever other surveyors have lodged. That covers each
-  record, each "not found", what's in their lists and in what order, and `same_parcel` and its count.
-  That others' uploads don't count toward their quota is only tested.
-- A surveyor who tries to raise, clear or approve gets the same refusal whatever the id.
-- That a surveyor's whole reply is the same, including a page's `next`, is only tested. The test tries
-  every route, with and without another surveyor's lodgement.
-- Nothing hides how long a reply takes, that the store is full, or that an account's name is taken.
-  A new lodgement's id begins with the time, but counts up if the clock stands still or is set back,
-  and a gap can then show that somebody else joined or lodged.
+| Rule | Proved | Only tested |
+|-|-|-|
+| Who changes (6) | † Only its surveyor changes anything in a lodgement but its requisitions and its approval. | Only a surveyor lodges. |
+| Who sees (6) | A stored lodgement, upload or requisition is opened for its surveyor and the examiners, and for nobody else. | |
+| Others' lodgements (6) | What's looked up for a surveyor is the same whatever others have lodged: each record, each "not found", their lists and the order of those, and `same_parcel` and its count. | So is their whole reply on every route, including a page's `next`. Others' uploads don't count toward their quota. |
+| Guessing ids (6) | A surveyor who tries to raise, clear or approve gets the same refusal whatever the id. | |
+| The registrar (16) | | The settings decide the one registrar, and nobody else appoints examiners. |
 
-**Also only tested:** splitting the form into its parts, writing the JSON and the CSV, who may lodge
-or appoint examiners, that the settings decide the one registrar, the other limits, retries, simultaneous requests, and that an original is the
-file that was sent, byte for byte, even after a crash, a power loss or a full disk.
+Nothing hides how long a reply takes, that the store is full, or that an account's name is taken. A new
+lodgement's id begins with the time, but counts up if the clock stands still or is set back, and a gap
+can then show that somebody else joined or lodged.
