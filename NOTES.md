@@ -1,8 +1,5 @@
 # Notes
 
-## Open questions about the spec
-None.
-
 ## Rules that must always hold
 1. Every lot on an accepted schedule matches exactly one label on the plan, whatever its case and
    spacing, and no label on the plan is left unscheduled.
@@ -32,42 +29,26 @@ None.
     registrar's powers.
 
 ## Other rules that a user would notice
-- The plan's format is the one in README.md.
+
+### Lodging and resubmitting
+- Examiners, including the registrar, can't lodge or resubmit. A surveyor can fetch all that an
+  examiner can of their own lodgements, and gets 404 for anyone else's.
 - The surveyor declares the parent area on the first form, and an examiner compares it with the
   title. A resubmission can't change it or the parcel, so if either is wrong, they lodge afresh.
-- A bundle that disagrees is kept and merged. The lodgement isn't accepted until nothing disagrees,
-  and a resubmission that brings a new disagreement takes the acceptance away again.
-- "Accepted" means that a lodgement's checks pass, not that an examiner has approved it.
-- A requisition's text is trimmed and then held to an owner's rules. Its lot is matched as labels
-  are, so a blank one gets 400.
-- An upload answers a requisition by naming its lot, even with the same values or wrong ones. Only
-  an examiner's clearing settles it, and a requisition that was answered keeps its `answered_by`.
-- An examiner's write is refused for the caller's role first, then for a missing lodgement or their
-  own, and then for a body of the wrong shape.
-- Once a lodgement is approved, a resubmission or a requisition gets 409 `approved` even if its lots
-  or its text are bad too. Clearing a requisition again still gets 200.
-- Requisitions aren't limited in number, and count toward nobody's quota.
-- A blank `?stage=` is an unknown stage.
-- "Lot 1" and "Lot1" are different lots, since a run of spaces counts as one but isn't dropped. So
-  are labels that only look alike, such as "Lot 1" with a Cyrillic "о".
-- An empty `REGISTRAR_NAME` isn't set, and one that differs only in case is the same name. The password
-  needs 8 to 4,096 characters, and can't be blank, a common one, or have a control character.
-- An earlier registrar keeps their password and their tokens, with a surveyor's powers. Nobody but the
-  registrar can have their password changed.
-- Anyone may join, each account has a quota, and resubmissions aren't limited in rate.
-- A lodgement's id begins with the time, and counts up while the clock is set back.
-- Stored lodgements aren't checked again when a reader gets stricter. They keep their values and
-  their status, and can be read, corrected, fetched and approved, with no warning. A form that's sent
-  again is read by today's rules, so even a retry of one that was saved may be refused. So may
-  the download of such a lodgement, if it's sent back.
-- A resubmitted plan names just the lots that it lists, even if it's a whole new export. A lot that
-  it leaves out stays until it's withdrawn.
-- A resubmitted file replaces only that document's side of a lot, so a new owner needs no plan.
+- A form with a part that its route doesn't know is refused with 400.
+- A bundle that disagrees is kept and merged. "Accepted" means only that nothing disagrees now, so a
+  resubmission can take it away, and two lodgements of one parcel may both be accepted.
+- A resubmitted file replaces only that document's side of the lots that it lists, so a new owner needs
+  no plan. A lot that it leaves out stays until it's withdrawn, even if the file is a whole new export.
 - Withdrawing removes a label from both documents. It's refused if the lodgement has no such label,
   or if the same upload also lists it. Its history stays, and a later upload may bring it back.
 - A lot is shown by the plan's spelling of its label, in the order that it was first scheduled.
-- A label with an invisible character, such as a zero-width space, is refused. A parcel or a lot's
-  marks may have them, but needs something visible too.
+- "Newest" goes by when a lodgement was first lodged, so a resubmission doesn't move it in a list or in
+  `same_parcel`.
+
+### Reading the files
+- "Lot 1" and "Lot1" are different lots, since a run of spaces counts as one but isn't dropped. So
+  are labels that only look alike, such as "Lot 1" with a Cyrillic "о".
 - An owner's letters and digits are those that Unicode calls letters and decimal digits. That
   includes ʺ (U+02BA) and ˮ (U+02EE), though they look like ditto marks.
 - Every lot on a plan needs boundary marks, but they aren't checked, and are only in the original.
@@ -76,14 +57,12 @@ None.
 - A schedule's problem has the line where its row begins, and a row has at most one. Later rows'
   problems are listed too, unless the headings or a row above them are at fault, or the file isn't CSV,
   as it isn't with a quote that's misplaced or never closed, or with a lone CR outside quotes.
-- Any request other than an upload may have 65,536 bytes.
-- A form with a part that its route doesn't know is refused with 400.
-- A retry under the same `Idempotency-Key` gets 200 with the first try's id and upload number, and
-  the lodgement's disagreements, stage and `same_parcel_count` as they are now. A requisition's retry
-  gets it as it is now. Keys don't expire, and a different upload or requisition under a used key gets
-  409 `key_reused`. The order of the form's parts, and the files' names, don't make it different,
-  except that an early release's uploads have to be retried with their parts in the same order.
-  Clearing and approving ignore the header.
+- Stored lodgements aren't checked again when a reader gets stricter. They keep their values and
+  their status, and can be read, corrected, fetched and approved, with no warning. A form that's sent
+  again is read by today's rules, so even a retry of one that was saved may be refused. So may
+  the download of such a lodgement, if it's sent back.
+
+### Downloads
 - The merged schedule marks what a spreadsheet would run, or take for a number or for true or false.
   It doesn't mark `MAR12`, which may be read as a date. A `'` of the text's own that could pass for a
   mark gets a second, as in `''True`. Originals aren't altered, so they have no such protection.
@@ -91,14 +70,31 @@ None.
   `'90s Trust`. Its two extra headings are matched as the others are, and their cells are ignored. A
   first lodgement's schedule can be a download too. One that's over a form's 8 MiB, as thousands of
   long owners full of quotes can be, gets 413.
-- Examiners, including the registrar, can't lodge or resubmit. A surveyor can fetch all that an
-  examiner can of their own lodgements, and gets 404 for anyone else's.
-- Two lodgements may name the same parcel, and both may be accepted, but only one can be approved. The
-  characters that are ignored in comparing parcels are spaces and those that a label can't have,
-  which include those for private use.
-- In `same_parcel`, as in a list, "newest" goes by when a lodgement was first lodged, so a resubmission
-  doesn't move it.
-- No account, lodgement, upload or requisition can be deleted, so a surveyor's quota is for all
-  time. Past it, an upload gets 403 `over_quota`, even one that would answer a requisition.
-- Toward the quota of memory, an upload costs 4 KiB, and each lot that it lists or withdraws costs
-  400 bytes and three times its text, on each document. A superseded lot still counts.
+
+### Examining
+- A requisition's lot is matched as labels are, so a blank one gets 400.
+- An upload answers a requisition even with the same values or wrong ones. Only an examiner's clearing
+  settles it, and a requisition that was answered keeps its `answered_by`.
+- An examiner's write is refused for the caller's role first, then for a missing lodgement or their
+  own, and then for a body of the wrong shape.
+- Once a lodgement is approved, a resubmission or a requisition gets 409 `approved` even if its lots
+  or its text are bad too. Clearing a requisition again still gets 200.
+
+### Retries
+- A retry under the same `Idempotency-Key` gets 200 with the first try's id and upload number, and the
+  rest of the receipt as things are now. A requisition's retry gets it as it is now. Clearing and
+  approving ignore the header.
+- Keys don't expire, and a different upload or requisition under a used key gets 409 `key_reused`. The
+  order of the form's parts, and the files' names, don't make it different, except that an early
+  release's uploads have to be retried with their parts in the same order.
+
+### Accounts and quotas
+- An empty `REGISTRAR_NAME` isn't set, and one that differs only in case is the same name. The password
+  needs 8 to 4,096 characters, and can't be blank, a common one, or have a control character.
+- An earlier registrar keeps their password and their tokens. Nobody but the registrar can have their
+  password changed.
+- A quota is for all time, since no account, lodgement, upload or requisition can be deleted. Toward
+  the one on memory, an upload costs 4 KiB, and each lot that it lists or withdraws costs 400 bytes and
+  three times its text, on each document, even once it's superseded. Requisitions cost nothing, and
+  aren't limited in number. Past either quota, an upload gets 403 `over_quota`, even one that would
+  answer a requisition.

@@ -111,13 +111,15 @@ Both are UTF-8, and areas are whole square decimetres, in digits alone.
 - **An owner** needs a visible letter or digit, of any script. So a ditto mark or a dash is refused,
   and a word such as "ditto" is taken as written.
 - **An owner or a parcel,** once trimmed, can't have a line break, any other control character but a
-  tab, or a direction override (U+202D, U+202E). Other invisible characters are allowed, since some
-  names need them. A bad parcel gets 400.
+  tab, or a direction override (U+202D, U+202E). A bad parcel gets 400.
+- **An invisible character,** such as a zero-width space or one for private use, is refused in a label.
+  An owner, a parcel or a lot's marks may have any that isn't barred above, since some names need
+  them, but each needs something visible too.
 
 A form may have 8 MiB and 1,000 parts, and each `withdraw` is a part. A part's headers may have 8,192
-bytes, and so may any text before the first part. Past those, it gets 413 `too_large`. A file's name
-may have 255 bytes, a schedule's row 200 cells, a lodgement 5,000 lots, a label 100 bytes and an owner
-1,000. A refusal's message gives the limit that was passed.
+bytes, and so may any text before the first part. Any request but an upload may have 65,536 bytes. Past
+those, it gets 413 `too_large`. A file's name may have 255 bytes, a schedule's row 200 cells, a lodgement
+5,000 lots, a label 100 bytes and an owner 1,000. A refusal's message gives the limit that was passed.
 
 ## Routes
 
@@ -127,7 +129,7 @@ may have 255 bytes, a schedule's row 200 cells, a lodgement 5,000 lots, a label 
 | `PUT`, `DELETE /examiners/:name` | The registrar appoints or dismisses an examiner, by the name that they joined under, percent-encoded |
 | `POST /lodgements` | Lodges the fields `parcel` and `parent_area_dm2`, and the files `plan` and `schedule` |
 | `POST /lodgements/:id/uploads` | Resubmits any of `plan`, `schedule`, and a field `withdraw` for each label to remove |
-| `GET /lodgements` | A surveyor's own lodgements, or all of them for an examiner, newest first. `?stage=` keeps one stage |
+| `GET /lodgements` | A surveyor's own lodgements, or all of them for an examiner, newest first. `?stage=` keeps one stage, and a blank or unknown one gets 400 |
 | `GET /lodgements/:id` | Its status, stage, approval, disagreements and lots, with the upload that supplied each, and the parcel's other lodgements |
 | `GET /lodgements/:id/schedule.csv` | The merged schedule, or 409 while the lodgement needs correction |
 | `GET /lodgements/:id/uploads` | Its uploads, oldest first |
@@ -179,8 +181,8 @@ a retry's receipt, and neither changes a status, a stage or a refusal.
 else has lodged their parcel, or had it approved, so their count of 0 doesn't mean that nobody has.
 
 **Other spellings of one title aren't caught.** Parcels are compared ignoring only case, spaces and
-invisible characters. So `CT 12/345`, `CT 12-345` and `CT 012/345` are three parcels. Each can be
-approved, and none lists the others.
+the invisible characters that a label can't have, which include those for private use. So `CT 12/345`,
+`CT 12-345` and `CT 012/345` are three parcels. Each can be approved, and none lists the others.
 
 **A title's numbers need punctuation between them.** Since spaces are ignored, `DP 1 23` and `DP 12 3`
 are one parcel, and approving either bars the other. Write `DP 1/23` and `DP 12/3`.
