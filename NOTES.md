@@ -48,7 +48,8 @@
 
 ### Reading the files
 - "Lot 1" and "Lot1" are different lots, since a run of spaces counts as one but isn't dropped. So
-  are labels that only look alike, such as "Lot 1" with a Cyrillic "о".
+  are labels that only look alike, such as "Lot 1" with a Cyrillic "о", and those that differ only as
+  the Turkish "ı" and "I".
 - An owner's letters and digits are those that Unicode calls letters and decimal digits. That
   includes ʺ (U+02BA) and ˮ (U+02EE), though they look like ditto marks.
 - Every lot on a plan needs boundary marks, but they aren't checked, and are only in the original.
@@ -85,16 +86,17 @@
   rest of the receipt as things are now. A requisition's retry gets it as it is now. Clearing and
   approving ignore the header.
 - Keys don't expire, and a different upload or requisition under a used key gets 409 `key_reused`. The
-  order of the form's parts, and the files' names, don't make it different, except that an early
-  release's uploads have to be retried with their parts in the same order.
+  order of the form's parts, and the files' names, don't make it different. But if an early release
+  saved an upload whose fields or files weren't in alphabetical order, such as its schedule before its
+  plan, any retry gets `key_reused`, and sending it under a new key saves it twice.
 
 ### Accounts and quotas
 - An empty `REGISTRAR_NAME` isn't set, and one that differs only in case is the same name. The password
   needs 8 to 4,096 characters, and can't be blank, a common one, or have a control character.
 - An earlier registrar keeps their password and their tokens. Nobody but the registrar can have their
-  password changed.
+  password changed, and no account can be renamed.
 - A quota is for all time, since no account, lodgement, upload or requisition can be deleted. Toward
   the one on memory, an upload costs 4 KiB, and each lot that it lists or withdraws costs 400 bytes and
   three times its text, on each document, even once it's superseded. Requisitions cost nothing, and
   aren't limited in number. Past either quota, an upload gets 403 `over_quota`, even one that would
-  answer a requisition.
+  answer a requisition. The only way out is to raise the quota for every account.

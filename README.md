@@ -1,9 +1,10 @@
 # Survey plan lodgement uploads
 
-An HTTP service for a land registry's intake. A surveyor uploads a subdivision plan with its lot
-schedule, is told of every disagreement by lot, and resubmits just the lots that need correcting.
-Examiners download the merged schedule, fetch any original upload, raise requisitions and approve the
-lodgement. SPEC.md has the brief, NOTES.md the rules, and REVIEWS.md the known limits.
+This is an HTTP service for a land registry's intake. When land is subdivided, a surveyor uploads the
+plan with its lot schedule, is told of every disagreement by lot, and resubmits just the lots that need
+correcting. Examiners download the merged schedule, fetch any original upload, raise requisitions (which
+ask for a correction or an explanation) and approve the lodgement. SPEC.md has the brief, and NOTES.md
+has the rules that must always hold and the finer points.
 
 ## A first lodgement
 
@@ -182,7 +183,9 @@ else has lodged their parcel, or had it approved, so their count of 0 doesn't me
 
 **Other spellings of one title aren't caught.** Parcels are compared ignoring only case, spaces and
 the invisible characters that a label can't have, which include those for private use. So `CT 12/345`,
-`CT 12-345` and `CT 012/345` are three parcels. Each can be approved, and none lists the others.
+`CT 12-345` and `CT 012/345` are three parcels. Each can be approved, and none lists the others. The
+same goes for titles that only look alike, as with Cyrillic or full-width letters, and for those that
+differ in Turkish case, such as `İZMİR 12` and `İzmir 12`.
 
 **A title's numbers need punctuation between them.** Since spaces are ignored, `DP 1 23` and `DP 12 3`
 are one parcel, and approving either bars the other. Write `DP 1/23` and `DP 12/3`.
@@ -213,7 +216,8 @@ they joined under.
 
 **Many accounts can fill the service.** Anyone who can reach it may join, and each account gets its
 own quota. Once its memory or its disk is full, everyone's uploads get 507. When memory is low, an upload
-may get 503 as well.
+may get 503 as well. Leave some memory spare: an account at its 100 MiB quota held about 170 MiB just
+after the largest uploads. A page of 50 of the largest lodgements took up to 8 s with 16 callers at once.
 
 **Keep 50 GB of disk free,** besides up to six times the quota for each account, and watch it. Each
 resubmission writes its whole lodgement again, and the store only frees that space later. One account
@@ -221,6 +225,10 @@ that corrected the largest lodgement without a pause used up to 10 GB. Four at o
 about three minutes, and that was still growing. Resubmissions aren't limited in rate, so the 50 GB
 covers a burst, and not someone who keeps it up. An examiner's request also writes the whole lodgement
 if it approves it, opens its only open requisition or clears its last.
+
+**Damaged data isn't repaired.** An original that's cut or altered on disk gets 503. If the store's journal
+is cut after a clean stop, the server won't start, and if it's cut after a kill, the server logs that and
+starts with what's left. A second server won't start on the same data.
 
 **Back up the data before upgrading** from a release without requisitions. This one opens that data as
 it is, but the older one refuses it once a requisition or an approval has been saved.
