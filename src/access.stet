@@ -9,7 +9,6 @@ import server/store
 import ./lodgements { Lodgement, Stage, Upload }
 import ./parcel_specs
 import ./parcels
-import ./quota { Quota }
 import ./requisitions { Requisition }
 import ./row_specs { lodgement_at, opened, requisition_at, upload_at }
 import ./state { State, UsedKey }
